@@ -1,0 +1,18 @@
+# Notes
+
+## Open questions
+- **What is an uncertainty?** It's taken to be one fixed amount for each test, plus or minus, in the
+  test's own unit. A percentage, or one that grows toward the grid's edges, can't be written.
+- **What is "roomy"?** It's taken to be room to drift from the preferred point, with the tightest
+  side mattering most. Room is measured as a share of each setting's span on the grid. The box
+  needn't have the largest volume.
+- **Is a result that lands exactly on its limit a pass?** It's taken to be one.
+
+## Rules that must always hold
+1. Every grid point inside the recommended box passes every test, with its uncertainty included.
+2. No side of the box can move outward another step without failing or leaving the grid.
+3. The passing and failing counts add up exactly to the grid's size.
+4. Rounding never decides a test. A point passes or fails as it would by hand, in exact arithmetic.
+5. The box holds my preferred point. If that point fails, I'm told so, and get no box.
+6. The tests that are said to block a side are just those that fail one step beyond it.
+7. A mistake in my file is refused with its place, and is never guessed at.
