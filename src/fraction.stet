@@ -36,6 +36,11 @@ pub fn Fraction.is_whole(self) -> Bool { @denominator == Integer.from_int(1) }
 
 pub fn Fraction.is_below(self, other: Fraction) -> Bool { @sub(other).sign() < 0 }
 
+// Returns the size of the numerator or the denominator, whichever is longer.
+pub fn Fraction.bit_length(self) -> Int {
+  max(@numerator.magnitude.bit_length(), @denominator.magnitude.bit_length())
+}
+
 pub fn Fraction.neg(self) -> Fraction {
   Fraction { numerator: @numerator.neg(), denominator: @denominator }
 }

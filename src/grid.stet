@@ -1,0 +1,37 @@
+// Places on the grid. A coordinate counts steps from the start of a setting's range.
+
+pub const axis_count = 4
+
+// The pass map takes a bit for each point, which at this size is 1.25 GB.
+pub const max_points = 10_000_000_000
+
+// Stands for a setting, by its position in the file.
+pub type Axis = Int where 0 <= it < axis_count
+
+pub type Point = [Int; axis_count]
+
+// A box of grid points, which includes both `low` and `high`.
+pub data Region { low: Point, high: Point }
+  where every axis in 0..axis_count { 0 <= low[axis] <= high[axis] < max_points }
+
+pub fn Region.has(self, point: Point) -> Bool {
+  @low[0] <= point[0] <= @high[0]
+    and @low[1] <= point[1] <= @high[1]
+    and @low[2] <= point[2] <= @high[2]
+    and @low[3] <= point[3] <= @high[3]
+}
+
+pub fn Region.covers(self, inner: Region) -> Bool { @has(inner.low) and @has(inner.high) }
+
+pub fn Region.length(self, axis: Axis) -> Size { @high[axis] - @low[axis] + 1 }
+
+pub fn Region.point_count(self) -> Size { @length(0) * @length(1) * @length(2) * @length(3) }
+
+test "a region includes both of its ends" {
+  region = Region { low: [1, 0, 5, 2], high: [3, 0, 6, 11] }
+  expect region.point_count() == 60
+  expect region.has([1, 0, 5, 2]) and region.has([3, 0, 6, 11])
+  expect not region.has([0, 0, 5, 2]) and not region.has([3, 0, 6, 12])
+  expect region.covers(region)
+  expect not region.covers(Region { low: [1, 0, 5, 2], high: [3, 1, 6, 11] })
+}

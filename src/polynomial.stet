@@ -1,0 +1,93 @@
+// Exact polynomials in a grid point's four coordinates.
+import arrays
+import ./fraction { Fraction }
+import ./grid { Axis, Point, axis_count }
+
+// The bound on rounding errors in the sweep depends on this limit.
+pub const max_degree = 20
+
+// Without this limit, a few nested powers could make a number that fills the memory.
+const max_coefficient_bits = 16_384
+
+// The power of each coordinate in one term.
+pub type Powers = [Size; axis_count]
+
+const no_powers: Powers = [0; axis_count]
+
+// No coefficient is zero, and no term's powers add up to more than `max_degree`.
+pub type Polynomial { pub readonly terms: Map<Powers, Fraction> }
+
+pub type TooLarge = degree | coefficient
+
+pub fn Polynomial.constant(value: Fraction) -> Polynomial {
+  var polynomial = Polynomial { terms: Map() }
+  polynomial.add_term(no_powers, value)
+  polynomial
+}
+
+// Returns `start` plus `step` times the coordinate on `axis`.
+pub fn Polynomial.linear(axis: Axis, start: Fraction, step: Fraction) -> Polynomial {
+  var polynomial = Polynomial.constant(start), powers = no_powers
+  powers[axis] = 1
+  polynomial.add_term(powers, step)
+  polynomial
+}
+
+fn Polynomial.add_term(edit self, powers: Powers, coefficient: Fraction) {
+  sum = if @terms.get(powers) is some(earlier) { earlier.add(coefficient) } else { coefficient }
+  if sum.sign() == 0 { _ = @terms.swap_remove(powers) } else { @terms[powers] = sum }
+}
+
+// Returns the polynomial's one value, or none if that depends on the point.
+pub fn Polynomial.as_constant(self) -> Fraction? {
+  if @terms.all((powers, _) => powers == no_powers) { @at([0; axis_count]) } else { none }
+}
+
+pub fn Polynomial.neg(self) -> Polynomial {
+  var terms = Map<Powers, Fraction>()
+  for powers, coefficient in @terms { terms[powers] = coefficient.neg() }
+  Polynomial { terms }
+}
+
+pub fn Polynomial.add(take self, other: Polynomial) -> Polynomial {
+  for powers, coefficient in other.terms { @add_term(powers, coefficient) }
+  self
+}
+
+pub fn Polynomial.mul(self, other: Polynomial) -> Polynomial {
+  var product = Polynomial { terms: Map() }
+  for left_powers, left in @terms {
+    for right_powers, right in other.terms {
+      powers: Powers = arrays.filled_by(axis => left_powers[axis] + right_powers[axis])
+      if powers.sum() > max_degree { fail TooLarge.degree }
+
+      coefficient = left.mul(right)
+      if coefficient.bit_length() > max_coefficient_bits { fail TooLarge.coefficient }
+      product.add_term(powers, coefficient)
+    }
+  }
+
+  product
+}
+
+pub fn Polynomial.pow(self, exponent: Size) -> Polynomial {
+  if exponent > max_degree { fail TooLarge.degree }
+
+  var power = Polynomial.constant(Fraction.of(1))
+  for _ in 0..exponent { power = power.mul(self) }
+  power
+}
+
+pub fn Polynomial.at(self, point: Point) -> Fraction {
+  var sum = Fraction.of(0)
+  for powers, coefficient in @terms {
+    var term = coefficient
+    for axis, power in powers {
+      for _ in 0..power { term = term.mul(Fraction.of(point[axis])) }
+    }
+
+    sum = sum.add(term)
+  }
+
+  sum
+}
