@@ -1,0 +1,155 @@
+// Reads a plan's file: four settings, and then one or more tests. Line breaks count as spaces.
+//
+//     setting NAME ["UNIT"] from NUMBER to NUMBER step NUMBER prefer NUMBER
+//     test NAME ["UNIT"] formula FORMULA uncertainty NUMBER [min NUMBER] [max NUMBER]
+import scan { Scanner }
+import ./formula { Names, Number, name_chars, read_formula, read_number, token_start }
+import ./fraction { Fraction }
+import ./grid { axis_count, max_points }
+import ./plan { Bound, Limit, Plan, Setting, Test }
+
+pub fn parse(text: Str) -> Plan {
+  // Editors on Windows may start a file with a byte-order mark.
+  var input = scan.new(text.trim_prefix("\u{feff}"), scan.Comments { line: "#" })
+  var settings = List<Setting>(), names: Names = Map(), point_count = 1
+  for axis in 0..axis_count {
+    if not input.eat_keyword("setting", name_chars) {
+      fail input.error("expected \"setting\", since a plan starts with {axis_count} of them")
+    }
+
+    name = read_new_name(edit input, name => names.has(name))
+    setting = read_setting(edit input, name, max_points / point_count)
+    point_count *= setting.steps + 1
+    names[name] = setting.polynomial(axis)
+    settings.push(setting)
+  }
+
+  var limits = List<Limit>(), test_names = Set<Text>()
+  while limits.is_empty() or input.skip_to_token() is not none {
+    expect_keyword(edit input, "test")
+    name = read_new_name(edit input, name => names.has(name) or test_names.has(name))
+    test_names.add(name)
+    limits.append(read_test(edit input, name, names))
+  }
+
+  Plan { settings, limits }
+}
+
+fn expect_keyword(edit input: Scanner, keyword: Str) {
+  if not input.eat_keyword(keyword, name_chars) { fail input.error("expected \"{keyword}\"") }
+}
+
+fn read_new_name(edit input: Scanner, is_taken: fn(Str) -> Bool) -> Text {
+  start = token_start(edit input)
+  name = input.eat_word(name_chars)
+  if name.is_empty() or name[0].is_digit() { fail input.error_at(start, "expected a name") }
+  if is_taken(name) {
+    fail input.error_at(start, "the name \"{name}\" is already in use")
+  }
+
+  name
+}
+
+fn read_unit(edit input: Scanner) -> Text {
+  if not input.eat_token("\"") { return "" }
+
+  unit = input.eat_chars_while(c => c != '"' and c != '\n' and not c.is_unsafe_to_print())
+  if not input.eat("\"") { fail input.error("expected the unit's closing quote") }
+  unit
+}
+
+// A number with its offset in the file, for the checks that come after it has been read.
+data Field { number: Number, offset: Size }
+
+fn read_field(edit input: Scanner, keyword: Str) -> Field {
+  expect_keyword(edit input, keyword)
+  offset = token_start(edit input)
+  Field { number: read_number(edit input), offset }
+}
+
+// The setting may have up to `max_values` values before the grid is too large.
+fn read_setting(edit input: Scanner, name: Str, max_values: Int) -> Setting {
+  unit = read_unit(edit input)
+  start = read_field(edit input, "from").number
+  end = read_field(edit input, "to")
+  step = read_field(edit input, "step")
+  preferred = read_field(edit input, "prefer")
+
+  if step.number.value.sign() <= 0 { fail input.error_at(step.offset, "a step has to be above 0") }
+  if end.number.value.is_below(start.value) {
+    fail input.error_at(end.offset, "the range ends below its start")
+  }
+
+  if preferred.number.value.is_below(start.value)
+      or end.number.value.is_below(preferred.number.value) {
+    fail input.error_at(preferred.offset, "the preferred value is outside the range")
+  }
+
+  steps = steps_to(input, end, start, step.number)
+  if not steps.is_below(Fraction.of(max_values)) {
+    message = "the grid would have over {max_points.with_commas()} points"
+    fail input.error_at(step.offset, message)
+  }
+
+  Setting {
+    name,
+    unit,
+    start: start.value,
+    step: step.number.value,
+    places: max(start.places, step.number.places),
+    steps: as_count(steps),
+    preferred_step: as_count(steps_to(input, preferred, start, step.number)),
+  }
+}
+
+// Returns how many steps the field's value is from the start, and fails unless that's whole.
+fn steps_to(input: Scanner, field: Field, start: Number, step: Number) -> Fraction {
+  per_unit = step.value.inverse() else panic("a step is above 0")
+  steps = field.number.value.sub(start.value).mul(per_unit)
+  if steps.is_whole() { return steps }
+
+  message =
+    "{field.number.text()} isn't {start.text()} plus a whole number of steps of {step.text()}"
+  fail input.error_at(field.offset, message)
+}
+
+fn as_count(steps: Fraction) -> Size {
+  steps.floor().to_int() else panic("a count of steps is within the grid's limit")
+}
+
+// Returns the test's limits, with the minimum first.
+fn read_test(edit input: Scanner, name: Str, names: Names) -> List<Limit> {
+  unit = read_unit(edit input)
+  expect_keyword(edit input, "formula")
+  formula = read_formula(edit input, names)
+  if not input.eat_keyword("uncertainty", name_chars) {
+    fail input.error("expected an operator such as \"*\", or \"uncertainty\"")
+  }
+
+  start = token_start(edit input)
+  uncertainty = read_number(edit input)
+  if uncertainty.value.sign() < 0 {
+    fail input.error_at(start, "an uncertainty can't be negative")
+  }
+
+  test = Test { name, unit, formula, uncertainty }
+  limits_start = token_start(edit input)
+  var limits = List<Limit>()
+  for bound in Bound.all {
+    if input.eat_keyword(bound.name, name_chars) {
+      limits.push(Limit { test, bound, value: read_number(edit input) })
+    }
+  }
+
+  if limits.is_empty() { fail input.error("expected \"min\" or \"max\"") }
+  if limits is [low, high] and high.value.value.is_below(low.value.value) {
+    fail input.error_at(limits_start, "the minimum is above the maximum")
+  }
+
+  start_of_next = token_start(edit input)
+  if Bound.all.any(bound => input.eat_keyword(bound.name, name_chars)) {
+    fail input.error_at(start_of_next, "a test has at most one \"min\", and then one \"max\"")
+  }
+
+  limits
+}

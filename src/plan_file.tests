@@ -1,0 +1,81 @@
+const sample = """
+  setting force "kN" from 8 to 24 step 0.5 prefer 15  # A comment.
+  setting speed from -20 to 80 step 10 prefer -20
+  setting moisture "%" from 1.25 to 4.25 step 1 prefer 4.25
+  setting lubricant "%" from 1 to 1 step 1 prefer 1
+  test hardness "N" formula 10 * force
+    - speed * lubricant uncertainty 4 min 80 max 130
+  test crumbling formula moisture / 3 uncertainty 0 max 1
+  """
+
+// Returns the mistake that comes of replacing some of the sample's text.
+fn mistake(from: Str, to: Str) -> Text {
+  _ = parse(sample.replace(from, to)) catch e { return "{e.line}:{e.column}: {e.message}" }
+  "accepted"
+}
+
+test "settings become a grid" {
+  plan = parse(sample)
+  expect plan.grid().high == [32, 10, 3, 0]
+  expect plan.preferred() == [14, 0, 3, 0]
+  expect plan.settings.map(setting => setting.value_text(0)) == ["8.0", "-20", "1.25", "1"]
+  expect plan.settings.map(setting => setting.unit) == ["kN", "", "%", "%"]
+}
+
+test "the uncertainty counts against a minimum and against a maximum" {
+  // Force is 10, speed is 10 and moisture is 2.25, so hardness is 90 and crumbling is 0.75.
+  margins = parse(sample).limits.map(limit => limit.margin().at([4, 3, 1, 0]).to_fixed(2, :floor))
+  expect margins == ["6.00", "36.00", "0.25"]
+}
+
+test "a file from Windows reads the same" {
+  expect parse("\u{feff}" + sample.replace("\n", "\r\n")) == parse(sample)
+}
+
+test "a mistake in a setting is refused" {
+  expect mistake("step 0.5", each("step 0", "step -1")) == "1:38: a step has to be above 0"
+  expect mistake("to 24", "to 7") == "1:30: the range ends below its start"
+  expect mistake("to 24", "to 24.2") == "1:30: 24.2 isn't 8 plus a whole number of steps of 0.5"
+  expect mistake("prefer 15", "prefer 15.1")
+    == "1:49: 15.1 isn't 8 plus a whole number of steps of 0.5"
+  expect mistake("prefer 15", each("prefer 7.5", "prefer 1e99"))
+    == "1:49: the preferred value is outside the range"
+  expect mistake("step 0.5", "step 0,5") == `1:39: expected "prefer"`
+  expect mistake("setting speed", "setting force") == `2:9: the name "force" is already in use`
+  expect mistake("setting speed", "setting 2nd") == "2:9: expected a name"
+  expect mistake(`"kN"`, each(`"kN`, "\"k\u{1b}N\"")).ends_with("expected the unit's closing quote")
+  expect mistake("setting lubricant", "# ")
+    == `5:1: expected "setting", since a plan starts with 4 of them`
+}
+
+test "a mistake in a test is refused" {
+  expect mistake("10 * force", "10 force")
+    == `5:30: expected an operator such as "*", or "uncertainty"`
+  expect mistake("uncertainty 4", "uncertainty -4") == "6:35: an uncertainty can't be negative"
+  expect mistake("min 80", "min 131") == "6:37: the minimum is above the maximum"
+  expect mistake("min 80 max 130", "") == `7:1: expected "min" or "max"`
+  expect mistake("min 80 max 130", each("max 130 min 80", "max 130 max 80"))
+    == `6:45: a test has at most one "min", and then one "max"`
+  expect mistake("max 130", "mx 130") == `6:44: expected "test"`
+  expect mistake("test crumbling", "test hardness") == `7:6: the name "hardness" is already in use`
+  expect parse(sample.cut_text("test").0) fails scan.ParseError { message: `expected "test"`, .. }
+}
+
+test "the grid may have ten billion points, and no more" {
+  line = "from 1 to 100 step 1 prefer 1"
+  start = "setting a {line} setting b {line} setting c {line} setting d from 1 to"
+  end = "step 1 prefer 1 test t formula a uncertainty 0 min 0"
+  expect parse("{start} 10000 {end}").grid().point_count() == max_points
+  expect parse("{start} {each("10001", "1e300")} {end}") fails scan.ParseError {
+    message: "the grid would have over 10,000,000,000 points",
+    ..,
+  }
+}
+
+test "a damaged file is read or refused, without a panic" (position: u16, new_byte: u8?) {
+  var bytes = copy sample.bytes
+  at = Int(position) % bytes.size
+  if new_byte is some(byte) { bytes[at] = byte } else { bytes.truncate(at) }
+  plan = parse(bytes.utf8_lossy()) catch _ { return }
+  expect plan.grid().has(plan.preferred())
+}
