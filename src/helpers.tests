@@ -1,0 +1,54 @@
+// Slow and obvious ways to make and to visit regions and maps.
+import sim
+import ./grid { Point, Region, axis_count }
+import ./pass_map { Layout, PassMap }
+
+pub fn points_of(region: Region) -> List<Point> {
+  var points = List<Point>()
+  for a in region.low[0]..=region.high[0] {
+    for b in region.low[1]..=region.high[1] {
+      for c in region.low[2]..=region.high[2] {
+        for d in region.low[3]..=region.high[3] { points.push([a, b, c, d]) }
+      }
+    }
+  }
+
+  points
+}
+
+// Any one of the region's axes may span a few words, and another a few vectors.
+pub fn any_region() -> Region {
+  var low = [0; axis_count], high = [0; axis_count]
+  (longest, long) = (Sim.below(axis_count), Sim.below(axis_count))
+  for axis in 0..axis_count {
+    max_length = if axis == longest { 140 } else if axis == long { 20 } else { 3 }
+    low[axis] = Sim.below(3)
+    high[axis] = low[axis] + Sim.below(max_length)
+  }
+
+  Region { low, high }
+}
+
+pub fn any_point_in(region: Region) -> Point {
+  var point = region.low
+  for axis in 0..axis_count { point[axis] += Sim.below(region.length(axis)) }
+  point
+}
+
+// Returns a map in which all points pass but these.
+pub fn map_without(region: Region, failures: [Point]) -> PassMap {
+  layout = Layout.of(region)
+  var words = List<u64>()
+  for index in 0..layout.strip_count() {
+    strip = layout.strip(index)
+    var strip_words = List.filled(layout.strip_size(), u64(0))
+    for point in points_of(strip) {
+      bit = u64(Int(not failures.has(point))) << (point[layout.bits] - strip.low[layout.bits])
+      strip_words[point[layout.lanes] - strip.low[layout.lanes]] |= bit
+    }
+
+    words.append(strip_words)
+  }
+
+  PassMap { layout, words }
+}
