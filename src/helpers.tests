@@ -1,7 +1,11 @@
-// Slow and obvious ways to make and to visit regions and maps.
+// Slow and obvious ways to make the values that several modules' tests need.
+import scan
 import sim
+import ./formula
+import ./fraction { Fraction }
 import ./grid { Point, Region, axis_count }
 import ./pass_map { Layout, PassMap }
+import ./polynomial { Polynomial }
 
 pub fn points_of(region: Region) -> List<Point> {
   var points = List<Point>()
@@ -51,4 +55,16 @@ pub fn map_without(region: Region, failures: [Point]) -> PassMap {
   }
 
   PassMap { layout, words }
+}
+
+// Returns the polynomial for a formula in the coordinates a, b, c and d.
+pub fn polynomial_of(text: Str) -> Polynomial {
+  var names: formula.Names = Map(), input = scan.new(text)
+  for axis, name in ["a", "b", "c", "d"] {
+    names[name] = Polynomial.linear(axis, Fraction.of(0), Fraction.of(1))
+  }
+
+  polynomial = formula.read_formula(edit input, names)
+  input.expect_end()
+  polynomial
 }

@@ -1,0 +1,98 @@
+// A limit's margin, made ready to be evaluated at millions of points.
+//
+// Only the margin's sign matters, so it's scaled until its coefficients are whole. The sweep
+// evaluates it in floats, and trusts a result that's at least `tolerance` from zero. The few points
+// that are nearer are settled here, in exact integers.
+import big { Integer }
+import masks
+import ./fraction { Fraction }
+import ./grid { Axis, Point, Region }
+import ./polynomial { Polynomial, Powers }
+
+// A float holds every whole number of up to this many bits.
+const exact_bits = 53
+
+// A larger margin is scaled down to this size, so that no float overflows. That loses less than 1
+// of each coefficient, and so less than 2^680 in all, which is nothing beside the tolerance.
+const max_bits = 900
+
+// The tolerance is 2^-43 of the sum of the terms' sizes, which covers 1,000 roundings of 2^-53.
+// At degree 20, the sweep rounds a term once as a coefficient, 20 times by its powers, and at most
+// 231 times as it adds up the terms that differ only on two axes.
+const tolerance_exponent = -43
+
+pub data Term { powers: Powers, exact: Integer, rounded: F64 }
+
+pub type Margin { pub readonly terms: List<Term>, pub readonly tolerance: F64 }
+
+// The tolerance holds for the points of `region`.
+pub fn Margin.new(polynomial: Polynomial, region: Region) -> Margin {
+  coefficients = whole_coefficients(polynomial)
+
+  // No step of an evaluation can give a number that's larger than this.
+  var bound = Integer.from_int(0)
+  for powers, coefficient in coefficients {
+    var size = coefficient.abs()
+    for axis, power in powers { size = times_power(size, max(region.high[axis], 1), power) }
+    bound = bound.add(size)
+  }
+
+  bits = bound.magnitude.bit_length()
+  shift = max(bits - max_bits, 0)
+  terms = coefficients.map((powers, exact) => Term { powers, exact, rounded: scaled(exact, shift) })
+
+  // Simple formulas are the ones that tie with a limit at many points, and floats get them exactly.
+  tolerance = if bits <= exact_bits { 0.0 } else { scaled(bound, shift).ldexp(tolerance_exponent) }
+  Margin { terms, tolerance }
+}
+
+// Returns the coefficients times their least common denominator.
+fn whole_coefficients(polynomial: Polynomial) -> Map<Powers, Integer> {
+  var scale = Fraction.of(1)
+  for _, coefficient in polynomial.terms {
+    scale = scale.mul(Fraction.from_decimal(coefficient.mul(scale).denominator, 0))
+  }
+
+  Map.of_pairs(
+    polynomial.terms.map((powers, coefficient) => (powers, coefficient.mul(scale).floor()))
+  )
+}
+
+fn times_power(take factor: Integer, base: Int, power: Size) -> Integer {
+  for _ in 0..power { factor = factor.mul_int(base) }
+  factor
+}
+
+fn scaled(number: Integer, shift: Size) -> F64 {
+  number.shr(shift).to_float() else panic("a scaled number is far below the largest float")
+}
+
+pub fn Margin.degree(self, axis: Axis) -> Size {
+  @terms.map(term => term.powers[axis]).max() else 0
+}
+
+// Bit k of `candidates` stands for the point that's k steps from `first` on `axis`. Returns the
+// candidates whose exact margin is zero or more.
+pub fn Margin.exactly_met(self, first: Point, axis: Axis, candidates: u64) -> u64 {
+  // On this line, the margin is a polynomial in one coordinate.
+  var line = List.filled(@degree(axis) + 1, Integer.from_int(0))
+  for term in @terms {
+    var value = term.exact
+    for other, power in term.powers {
+      if other != axis { value = times_power(value, first[other], power) }
+    }
+
+    line[term.powers[axis]] = line[term.powers[axis]].add(value)
+  }
+
+  var met: u64 = 0, left = candidates
+  while left != 0 {
+    bit = masks.first_set_bit(left)
+    var value = Integer.from_int(0)
+    for coefficient in reverse line { value = value.mul_int(first[axis] + bit).add(coefficient) }
+    if value.sign() >= 0 { met |= u64(1) << bit }
+    left = masks.clear_first_set_bit(left)
+  }
+
+  met
+}
