@@ -1,0 +1,95 @@
+import sim
+import ./grid { Point }
+import ./helpers { any_point_in, any_region, points_of, polynomial_of }
+
+// Compares all of a survey with the plain version, which asks `is_met` about one point at a time.
+fn expect_plain_answers(survey: Survey, margin_count: Size, is_met: fn(Int, Point) -> Bool) {
+  var plain = Counts { misses: List.filled(margin_count, 0) }
+  for point in points_of(survey.map.layout.region) {
+    var passes = true
+    for index in 0..margin_count {
+      if is_met(index, point) { continue }
+      plain.misses[index] += 1
+      passes = false
+    }
+
+    if passes { plain.passing += 1 } else { plain.failing += 1 }
+    expect survey.map.passes(point) == passes
+  }
+
+  expect survey.counts == plain
+}
+
+// A coefficient times some coordinates, whose axes may repeat.
+data Product { coefficient: Int, axes: List<Int> }
+
+fn any_product() -> Product {
+  degree = Sim.below(sim.one_of([3, 3, 9]))
+  favorite = Sim.below(4)
+  axes = List.filled_by(degree, _ => sim.one_of([favorite, favorite, Sim.below(4)]))
+  Product { coefficient: Sim.below(2001) - 1000, axes }
+}
+
+fn value_at(products: [Product], point: Point) -> i128 {
+  var sum: i128 = 0
+  for product in products {
+    var value = i128(product.coefficient)
+    for axis in product.axes { value *= point[axis] }
+    sum += value
+  }
+
+  sum
+}
+
+fn text_of(products: [Product]) -> Text {
+  names = ["a", "b", "c", "d"]
+  products
+    .map(product => "{product.coefficient}" + product.axes.map(axis => "*{names[axis]}").join(""))
+    .join(" + ")
+}
+
+// Each margin is zero at a point of the region. A positive scale changes no sign, and a long one
+// makes the floats round.
+test "the sweep agrees with whole-number arithmetic at every point" (_seed: u8) {
+  region = any_region()
+  formulas =
+    List.filled_by(1 + Sim.below(3), _ => List.filled_by(1 + Sim.below(5), _ => any_product()))
+  limits = formulas.map(products => value_at(products, any_point_in(region)))
+  scale = sim.one_of(["1", "0.1", "1.2345678901234567891", "7e300"])
+  polynomials = List.filled_by(
+    formulas.size,
+    index => polynomial_of("{scale} * ({text_of(formulas[index])} - {limits[index]})"),
+  )
+
+  survey = sweep_in_jobs(polynomials, region, sim.one_of([1, 40, words_per_job]))
+  expect_plain_answers(survey, formulas.size, (index, point) => {
+    value_at(formulas[index], point) >= limits[index]
+  })
+}
+
+const small = Region { low: [0, 0, 0, 0], high: [17, 1, 70, 1] }
+
+test "a difference that's far too small for a float still decides" {
+  tiny = each("1e-20", "1e-400")
+  survey = sweep([polynomial_of("0.1 * c - 0.3 * a + {tiny} * (b - d)")], small)
+  expect_plain_answers(survey, 1, (_, point) => {
+    [a, b, c, d] = point
+    c > 3 * a or (c == 3 * a and b >= d)
+  })
+}
+
+test "terms that nearly cancel, at the highest degree" {
+  survey = sweep([polynomial_of("1 - (c - 2 * a - 30)^20")], small)
+  expect_plain_answers(survey, 1, (_, point) => (point[2] - 2 * point[0] - 30).abs() <= 1)
+}
+
+test "coordinates at the far end of the longest axis" {
+  region = Region { low: [0, 9_999_999_900, 0, 0], high: [0, 9_999_999_999, 0, 0] }
+  survey = sweep([polynomial_of("(b - 9999999950)^2 - 9")], region)
+  expect_plain_answers(survey, 1, (_, point) => (point[1] - 9_999_999_950).abs() >= 3)
+}
+
+test "a margin of exactly zero is met everywhere" {
+  expect sweep([polynomial_of("0")], small).counts
+    == Counts { passing: 5112, failing: 0, misses: [0] }
+}
