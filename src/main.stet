@@ -5,6 +5,7 @@ import system
 import ./plan_file
 import ./report
 import ./sweep
+import ./window
 
 // Finds a range of press settings in which every tablet test passes.
 data Options {
@@ -13,6 +14,7 @@ data Options {
 
 Options is cli.Cli { plan as "PLAN" }
 
+const exit_no_window = 1
 const exit_bad_plan = 2
 const exit_output_lost = 3
 
@@ -33,9 +35,14 @@ fn main() -> u8 {
   }
 
   survey = sweep.sweep(plan.limits.map(limit => limit.margin()), plan.grid())
-  io.write_stdout(report.counts_text(plan, survey.counts)) catch e {
+  (exit_code, verdict) = match window.grow(survey.map, plan.preferred()) {
+    some(box) => (u8(0), report.window_text(plan, box))
+    none => (u8(exit_no_window), report.no_window_text(plan))
+  }
+
+  io.write_stdout("{report.counts_text(plan, survey.counts)}\n{verdict}") catch e {
     return report_error(exit_output_lost, "the output is incomplete: {e.text()}")
   }
 
-  0
+  exit_code
 }

@@ -22,14 +22,68 @@ const small_counts = """
 
   """
 
+const small_window = """
+  Operating range: 30 points, all passing
+    setting    from  preferred    to  unit
+    force       9.0       10.0  11.0  kN
+    speed        10         20    30  rpm
+    moisture      2          2     2  %
+    lubricant   0.5        1.0   1.0
+
+  What blocks each side:
+    force below 9.0 kN: hardness under 88 N
+      hardness fails at 6 of the next 6 points
+        such as force 8.5, speed 10, moisture 2, lubricant 0.5: 85.00 +/- 2 N
+    force above 11.0 kN: hardness over 112 N
+      hardness fails at 6 of the next 6 points
+        such as force 11.5, speed 10, moisture 2, lubricant 0.5: 115.00 +/- 2 N
+    speed below 10 rpm: the grid ends
+    speed above 30 rpm: dissolving over 4.1 min
+      dissolving fails at 10 of the next 10 points
+        such as force 9.0, speed 40, moisture 2, lubricant 0.5: 4.500 +/- 0.1 min
+    moisture below 2 %: the grid ends
+    moisture above 2 %: the grid ends
+    lubricant below 0.5: the grid ends
+    lubricant above 1.0: dissolving over 4.1 min
+      dissolving fails at 5 of the next 15 points
+        such as force 9.0, speed 30, moisture 2, lubricant 1.5: 4.500 +/- 0.1 min
+
+  """
+
 fn with_tool(scene: fn()) {
   scenarios.run(main, autostart: false, files: [("small.plan", small_plan)], scene)
 }
 
 test "a plan is read from a file or from standard input" with scenarios {
+  expected = "{small_counts}\n{small_window}"
   with_tool(() => {
-    expect run_command("small.plan") == CommandResult { stdout: small_counts }
-    expect run_command("-", input: small_plan) == CommandResult { stdout: small_counts }
+    expect run_command("small.plan") == CommandResult { stdout: expected }
+    expect run_command("-", input: small_plan) == CommandResult { stdout: expected }
+  })
+}
+
+test "a preferred point that fails gets its reasons, and no range" with scenarios {
+  plan = small_plan.replace("prefer 10", "prefer 8").replace("prefer 20", "prefer 50")
+  verdict = """
+    No operating range: the preferred point fails
+      force 8.0, speed 50, moisture 2, lubricant 1.0
+      hardness under 88 N: 80.00 +/- 2 N
+      dissolving over 4.1 min: 6.000 +/- 0.1 min
+
+    """
+
+  with_tool(() => {
+    expect run_command("-", input: plan)
+      == CommandResult { exit_code: 1, stdout: "{small_counts}\n{verdict}" }
+  })
+}
+
+test "a narrow miss isn't printed as a pass" with scenarios {
+  with_tool(() => {
+    low = run_command("-", input: small_plan.replace("5 * force", "-1e-30 + 4.5 * force"))
+    expect low.stdout.contains("hardness under 88 N: 89.99 +/- 2 N")
+    high = run_command("-", input: small_plan.replace("5 * force", "1e-30 + 5.5 * force"))
+    expect high.stdout.contains("hardness over 112 N: 110.01 +/- 2 N")
   })
 }
 

@@ -1,8 +1,11 @@
 // Puts the results into words and tables.
 import unicode
+import ./blockers { Miss, blocker, misses_in }
 import ./fraction { Fraction }
+import ./grid { Point, Region }
 import ./plan { Limit, Plan }
 import ./sweep { Counts }
+import ./window { Side, all_sides }
 
 pub fn counts_text(plan: Plan, counts: Counts) -> Text {
   grid = plan.grid()
@@ -23,6 +26,77 @@ fn count_row(label: Str, count: Size, total: Size) -> List<Text> {
   per_point = Fraction.of(total).inverse() else panic("a grid has at least one point")
   percent = Fraction.of(100 * count).mul(per_point).to_fixed(1, :half_up)
   [label, count.with_commas(), "{percent}%"]
+}
+
+pub fn window_text(plan: Plan, box: Region) -> Text {
+  var rows: List<List<Text>> = [["setting", "from", "preferred", "to", "unit"]]
+  for axis, setting in plan.settings {
+    values =
+      [box.low[axis], setting.preferred_step, box.high[axis]].map(at => setting.value_text(at))
+    rows.push([setting.name] + values + [setting.unit])
+  }
+
+  var text = "Operating range: {points_text(box.point_count())}, all passing\n"
+  text += indented_table(rows, [:left, :right, :right, :right])
+  text += "\nWhat blocks each side:\n"
+  for side in all_sides { text += side_text(plan, box, side) }
+  text
+}
+
+fn side_text(plan: Plan, box: Region, side: Side) -> Text {
+  setting = plan.settings[side.axis]
+  direction = match side.direction {
+    :down => "below"
+    :up => "above"
+  }
+
+  title = with_unit("{setting.name} {direction} {setting.value_text(side.edge(box))}", setting.unit)
+  match blocker(plan, box, side) {
+    :grid_edge => "  {title}: the grid ends\n"
+    :tests(layer, misses) => {
+      details = misses.map(miss => miss_details(plan, miss, layer))
+      "  {title}: {misses.map(miss => miss_text(miss.limit)).join(", ")}\n{details.join("")}"
+    }
+  }
+}
+
+fn miss_details(plan: Plan, miss: Miss, layer: Region) -> Text {
+  share = "{miss.count.with_commas()} of the next {points_text(layer.point_count())}"
+  prediction = prediction_text(miss.limit, miss.example)
+  "    {miss.limit.test.name} fails at {share}\n"
+    + "      such as {point_text(plan, miss.example)}: {prediction}\n"
+}
+
+pub fn no_window_text(plan: Plan) -> Text {
+  preferred = plan.preferred()
+  var text = "No operating range: the preferred point fails\n  {point_text(plan, preferred)}\n"
+  for miss in misses_in(plan, Region { low: preferred, high: preferred }) {
+    text += "  {miss_text(miss.limit)}: {prediction_text(miss.limit, preferred)}\n"
+  }
+
+  text
+}
+
+fn point_text(plan: Plan, point: Point) -> Text {
+  var parts = List<Text>()
+  for axis, setting in plan.settings {
+    parts.push("{setting.name} {setting.value_text(point[axis])}")
+  }
+
+  parts.join(", ")
+}
+
+// The prediction is rounded toward failing, so that a narrow miss never looks like a pass.
+fn prediction_text(limit: Limit, point: Point) -> Text {
+  rounding: Round = match limit.bound {
+    :min => :floor
+    :max => :ceiling
+  }
+
+  test = limit.test
+  places = max(limit.value.places, test.uncertainty.places) + 2
+  prediction = test.formula.at(point).to_fixed(places, rounding)
+  with_unit("{prediction} +/- {test.uncertainty.text()}", test.unit)
 }
 
 // Names the way to miss a limit, as in "hardness under 80 N".
