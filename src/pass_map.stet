@@ -42,6 +42,15 @@ pub fn Layout.strip(self, index: Size) -> Region {
 
 // Returns the index of a strip's first word.
 fn Layout.strip_start(self, on_outer: Int, on_inner: Int, block: Int) -> Int {
+  claim result == @exact_strip_start(on_outer, on_inner, block)
+
+  plane = (on_outer - @region.low[@outer]) * @region.length(@inner) + on_inner - @region.low[@inner]
+  (plane * @block_count() + block) * @strip_size()
+}
+
+spec fn Layout.exact_strip_start(self, on_outer: Int, on_inner: Int, block: Int) -> Int {
+  opaque
+
   plane = (on_outer - @region.low[@outer]) * @region.length(@inner) + on_inner - @region.low[@inner]
   (plane * @block_count() + block) * @strip_size()
 }
@@ -49,14 +58,42 @@ fn Layout.strip_start(self, on_outer: Int, on_inner: Int, block: Int) -> Int {
 // Returns a word in which the bits from `first` to `last` are set.
 pub fn bits_between(first: Int, last: Int) -> u64 {
   require 0 <= first <= last < word_bits
+  claim every bit in 0..64 { has_bit(result, bit) == (first <= bit <= last) }
 
   (u64.max_value() <<% first) & (u64.max_value() >> (word_bits - 1 - last))
 }
 
+// Returns the lowest bit that's set in `wanted` but not in `word`.
+inline fn first_clear_bit(word: u64, wanted: u64) -> Int? {
+  claim if result is some(bit) { has_bit(wanted, bit) and not has_bit(word, bit) }
+  claim if result is none {
+    every bit in 0..64 { has_bit(word, bit) or not has_bit(wanted, bit) }
+  }
+
+  clear = wanted & ~word
+  if clear == 0 { none } else { clear.trailing_zeros() }
+}
+
 pub data PassMap { layout: Layout, words: List<u64> }
 
-// A point that's outside the map's region doesn't pass.
-pub fn PassMap.passes(self, point: Point) -> Bool {
+// What the map says of a point. One that's outside the map's region doesn't pass.
+pub spec fn PassMap.passes(self, point: Point) -> Bool {
+  Layout { region, outer, inner, lanes, bits } = @layout
+  offset = point[bits] - region.low[bits]
+  start = @layout.exact_strip_start(point[outer], point[inner], offset / word_bits)
+  word = @words.get(start + point[lanes] - region.low[lanes]) else 0
+  region.has(point) and has_bit(word, offset % word_bits)
+}
+
+pub spec fn PassMap.passes_throughout(self, part: Region) -> Bool {
+  every point: Point {
+    if part.has(point) { @passes(point) }
+  }
+}
+
+pub fn PassMap.is_passing(self, point: Point) -> Bool {
+  claim result == @passes(point)
+
   Layout { region, outer, inner, lanes, bits } = @layout
   if not region.has(point) { return false }
 
@@ -69,30 +106,82 @@ pub fn PassMap.passes(self, point: Point) -> Bool {
 // Returns a failing point of `part`, or none if they all pass. It looks at 64 points at a time.
 pub fn PassMap.find_failure(self, part: Region) -> Point? {
   require @layout.region.covers(part)
+  claim if result is some(point) { part.has(point) and not @passes(point) }
+  claim if result is none { @passes_throughout(part) }
 
-  Layout { region, outer, inner, lanes, bits } = @layout
-  first = part.low[bits] - region.low[bits]
-  last = part.high[bits] - region.low[bits]
+  Layout { outer, inner, .. } = @layout
   for on_outer in part.low[outer]..part.high[outer] + 1 {
-    for on_inner in part.low[inner]..part.high[inner] + 1 {
-      for block in first / word_bits..last / word_bits + 1 {
-        base = block * word_bits
-        wanted = bits_between(max(first - base, 0), min(last - base, word_bits - 1))
-        start = @layout.strip_start(on_outer, on_inner, block) - region.low[lanes]
-        for on_lanes in part.low[lanes]..part.high[lanes] + 1 {
-          failing = wanted & ~@words[start + on_lanes]
-          if failing == 0 { continue }
+    invariant every point: Point {
+      if part.has(point) and point[outer] < on_outer { @passes(point) }
+    }
 
-          var point = part.low
-          point[outer] = on_outer
-          point[inner] = on_inner
-          point[lanes] = on_lanes
-          point[bits] = region.low[bits] + base + failing.trailing_zeros()
-          return point
+    for on_inner in part.low[inner]..part.high[inner] + 1 {
+      invariant every point: Point {
+        if part.has(point) and point[outer] == on_outer and point[inner] < on_inner {
+          @passes(point)
         }
       }
+
+      if @failure_in_plane(part, on_outer, on_inner) is some(point) { return point }
     }
   }
 
   none
+}
+
+inline fn PassMap.failure_in_plane(self, part: Region, on_outer: Int, on_inner: Int) -> Point? {
+  proved require @layout.region.covers(part)
+  proved require part.low[@layout.outer] <= on_outer <= part.high[@layout.outer]
+  proved require part.low[@layout.inner] <= on_inner <= part.high[@layout.inner]
+  claim if result is some(point) { part.has(point) and not @passes(point) }
+  claim if result is none {
+    every point: Point {
+      if is_in_plane(point, part, @layout, on_outer, on_inner) { @passes(point) }
+    }
+  }
+
+  Layout { region, outer, inner, lanes, bits } = @layout
+  first = part.low[bits] - region.low[bits]
+  last = part.high[bits] - region.low[bits]
+  for block in first / word_bits..last / word_bits + 1 {
+    invariant every point: Point {
+      if is_in_plane(point, part, @layout, on_outer, on_inner)
+          and (point[bits] - region.low[bits]) / word_bits < block {
+        @passes(point)
+      }
+    }
+
+    base = block * word_bits
+    wanted = bits_between(max(first - base, 0), min(last - base, word_bits - 1))
+    start = @layout.strip_start(on_outer, on_inner, block) - region.low[lanes]
+    for on_lanes in part.low[lanes]..part.high[lanes] + 1 {
+      invariant every point: Point {
+        if is_in_plane(point, part, @layout, on_outer, on_inner)
+            and (point[bits] - region.low[bits]) / word_bits == block
+            and point[lanes] < on_lanes {
+          @passes(point)
+        }
+      }
+
+      bit = first_clear_bit(@words[start + on_lanes], wanted) else continue
+      var point = part.low
+      point[outer] = on_outer
+      point[inner] = on_inner
+      point[lanes] = on_lanes
+      point[bits] = region.low[bits] + base + bit
+      return point
+    }
+  }
+
+  none
+}
+
+spec fn is_in_plane(
+  point: Point,
+  part: Region,
+  layout: Layout,
+  on_outer: Int,
+  on_inner: Int,
+) -> Bool {
+  part.has(point) and point[layout.outer] == on_outer and point[layout.inner] == on_inner
 }

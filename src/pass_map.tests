@@ -15,8 +15,8 @@ test "a map says which points pass" (failure_count: Few) {
   region = any_region()
   failures = List.filled_by(failure_count, _ => any_point_in(region))
   map = map_without(region, failures)
-  for point in points_of(region) { expect map.passes(point) == not failures.has(point) }
-  expect not map.passes([region.high[0] + 1, region.low[1], region.low[2], region.low[3]])
+  for point in points_of(region) { expect map.is_passing(point) == not failures.has(point) }
+  expect not map.is_passing([region.high[0] + 1, region.low[1], region.low[2], region.low[3]])
 }
 
 test "a failure is found just when the part has one" (failure_count: Few) {

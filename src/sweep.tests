@@ -14,7 +14,7 @@ fn expect_plain_answers(survey: Survey, margin_count: Size, is_met: fn(Int, Poin
     }
 
     if passes { plain.passing += 1 } else { plain.failing += 1 }
-    expect survey.map.passes(point) == passes
+    expect survey.map.is_passing(point) == passes
   }
 
   expect survey.counts == plain

@@ -62,17 +62,85 @@ fn share_of_span(steps: Int, axis: Axis, grid: Region) -> F64 {
   F64(steps.abs()) / F64(max(grid.length(axis) - 1, 1))
 }
 
+// True if `point` is one step outside the box on this side, and within it on the other axes.
+spec fn is_just_beyond(point: Point, box: Region, side: Side) -> Bool {
+  every axis in 0..axis_count {
+    if axis != side.axis {
+      box.low[axis] <= point[axis] <= box.high[axis]
+    } else if side.direction is :down {
+      point[axis] == box.low[axis] - 1
+    } else {
+      point[axis] == box.high[axis] + 1
+    }
+  }
+}
+
+// A point that's off the grid doesn't pass either.
+spec fn is_blocked(map: PassMap, box: Region, side: Side) -> Bool {
+  any point: Point { is_just_beyond(point, box, side) and not map.passes(point) }
+}
+
+proof fn blocked_by(point: Point, map: PassMap, box: Region, side: Side) {
+  require is_just_beyond(point, box, side), not map.passes(point)
+  claim is_blocked(map, box, side)
+}
+
+// The same point goes on blocking a side, since the box can only take in points that pass.
+proof fn stays_blocked(map: PassMap, box: Region, wider: Region, side: Side) {
+  require wider.covers(box), map.passes_throughout(wider)
+  claim if is_blocked(map, box, side) { is_blocked(map, wider, side) }
+
+  prove every point: Point {
+    if is_just_beyond(point, box, side) and not map.passes(point) { is_blocked(map, wider, side) }
+  } by {
+    prove not wider.has(point)
+    blocked_by(point, map, wider, side)
+  }
+}
+
+// Returns the box after one more step on this side, or none if the side is blocked.
+fn step_out(map: PassMap, box: Region, side: Side) -> Region? {
+  proved require map.layout.region.covers(box) and map.passes_throughout(box)
+  claim if result is some(wider) {
+    wider.covers(box) and map.layout.region.covers(wider) and map.passes_throughout(wider)
+  }
+
+  claim if result is none { is_blocked(map, box, side) }
+
+  layer = side.next_layer(box, map.layout.region) else {
+    proof blocked_by(box.low.with_item_at(side.axis, side.next_coordinate(box)), map, box, side)
+    return none
+  }
+
+  if map.find_failure(layer) is some(point) {
+    proof blocked_by(point, map, box, side)
+    return none
+  }
+
+  side.moved_out(box)
+}
+
 // Returns none if the preferred point fails.
 //
 // Each step goes to the side that it would leave nearest to the preferred point, so no side takes
-// room that a tighter one could have had. A side that's blocked stays blocked, since its next layer
-// only gets wider.
+// room that a tighter one could have had.
 pub fn grow(map: PassMap, preferred: Point) -> Region? {
-  if not map.passes(preferred) { return none }
+  claim (result is none) == not map.passes(preferred)
+  claim if result is some(box) { box.has(preferred) and map.layout.region.covers(box) }
+  claim if result is some(box) { map.passes_throughout(box) }
+  claim if result is some(box) {
+    every side: Side { is_blocked(map, box, side) }
+  }
+
+  if not map.is_passing(preferred) { return none }
 
   grid = map.layout.region
   var box = Region { low: preferred, high: preferred }, open_sides = all_sides
   loop {
+    invariant box.has(preferred) and grid.covers(box)
+    invariant map.passes_throughout(box)
+    invariant every side: Side { open_sides.has(side) or is_blocked(map, box, side) }
+
     side = open_sides.min_by(each_side => {
       share_of_span(
         each_side.next_coordinate(box) - preferred[each_side.axis],
@@ -81,8 +149,14 @@ pub fn grow(map: PassMap, preferred: Point) -> Region? {
       )
     }) else return box
 
-    if side.next_layer(box, grid) is some(layer) and map.find_failure(layer) is none {
-      box = side.moved_out(box)
+    if step_out(map, box, side) is some(wider) {
+      prove every other: Side {
+        if is_blocked(map, box, other) { is_blocked(map, wider, other) }
+      } by {
+        stays_blocked(map, box, wider, other)
+      }
+
+      box = wider
     } else {
       open_sides.retain(other => other != side)
     }
