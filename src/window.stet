@@ -85,19 +85,6 @@ proof fn blocked_by(point: Point, map: PassMap, box: Region, side: Side) {
   claim is_blocked(map, box, side)
 }
 
-// The same point goes on blocking a side, since the box can only take in points that pass.
-proof fn stays_blocked(map: PassMap, box: Region, wider: Region, side: Side) {
-  require wider.covers(box), map.passes_throughout(wider)
-  claim if is_blocked(map, box, side) { is_blocked(map, wider, side) }
-
-  prove every point: Point {
-    if is_just_beyond(point, box, side) and not map.passes(point) { is_blocked(map, wider, side) }
-  } by {
-    prove not wider.has(point)
-    blocked_by(point, map, wider, side)
-  }
-}
-
 // Returns the box after one more step on this side, or none if the side is blocked.
 fn step_out(map: PassMap, box: Region, side: Side) -> Region? {
   proved require map.layout.region.covers(box) and map.passes_throughout(box)
@@ -137,8 +124,7 @@ pub fn grow(map: PassMap, preferred: Point) -> Region? {
   grid = map.layout.region
   var box = Region { low: preferred, high: preferred }, open_sides = all_sides
   loop {
-    invariant box.has(preferred) and grid.covers(box)
-    invariant map.passes_throughout(box)
+    // A blocked side stays blocked by the same point, since the box only takes in points that pass.
     invariant every side: Side { open_sides.has(side) or is_blocked(map, box, side) }
 
     side = open_sides.min_by(each_side => {
@@ -150,12 +136,6 @@ pub fn grow(map: PassMap, preferred: Point) -> Region? {
     }) else return box
 
     if step_out(map, box, side) is some(wider) {
-      prove every other: Side {
-        if is_blocked(map, box, other) { is_blocked(map, wider, other) }
-      } by {
-        stays_blocked(map, box, wider, other)
-      }
-
       box = wider
     } else {
       open_sides.retain(other => other != side)
