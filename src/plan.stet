@@ -1,5 +1,4 @@
 // What the engineers supply: the settings to try, and the limits that a tablet has to meet.
-import arrays
 import ./formula { Number }
 import ./fraction { Fraction }
 import ./grid { Axis, Point, Region, axis_count }
@@ -48,7 +47,13 @@ pub fn Limit.margin(self) -> Polynomial {
 }
 
 pub fn Plan.grid(self) -> Region {
-  Region { low: [0; axis_count], high: arrays.filled_by(axis => @settings[axis].steps) }
+  Region { low: [0; axis_count], high: @point_from(setting => setting.steps) }
 }
 
-pub fn Plan.preferred(self) -> Point { arrays.filled_by(axis => @settings[axis].preferred_step) }
+pub fn Plan.preferred(self) -> Point { @point_from(setting => setting.preferred_step) }
+
+fn Plan.point_from(self, coordinate: fn(Setting) -> Int) -> Point {
+  var point = [0; axis_count]
+  for axis, setting in @settings { point[axis] = coordinate(setting) }
+  point
+}

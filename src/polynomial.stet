@@ -1,5 +1,4 @@
 // Exact polynomials in a grid point's four coordinates.
-import arrays
 import ./fraction { Fraction }
 import ./grid { Axis, Point, axis_count }
 
@@ -58,7 +57,8 @@ pub fn Polynomial.mul(self, other: Polynomial) -> Polynomial {
   var product = Polynomial { terms: Map() }
   for left_powers, left in @terms {
     for right_powers, right in other.terms {
-      powers: Powers = arrays.filled_by(axis => left_powers[axis] + right_powers[axis])
+      var powers = left_powers
+      for axis, power in right_powers { powers[axis] += power }
       if powers.sum() > max_degree { fail TooLarge.degree }
 
       coefficient = left.mul(right)

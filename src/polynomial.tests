@@ -7,7 +7,7 @@ fn Line.polynomial(self) -> Polynomial {
 fn Line.at(self, point: Point) -> Int { @start + @step * point[@axis] }
 
 test "expanding a formula doesn't change its value" (a: Line, b: Line, c: Line, at: [u8; 4]) {
-  point: Point = arrays.map(at, step => Int(step))
+  point: Point = [at[0], at[1], at[2], at[3]]
   expanded = a.polynomial().add(b.polynomial().neg()).pow(2).mul(c.polynomial())
   expect expanded.at(point) == Fraction.of((a.at(point) - b.at(point)).pow(2) * c.at(point))
 }

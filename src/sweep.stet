@@ -2,7 +2,6 @@
 //
 // Each lane of a vector builds one word of the pass map, a bit at each step. So a comparison's
 // result stays in its lane, which is about three times as fast as packing lanes into a mask.
-import arrays
 import parallel
 import ./grid { Region }
 import ./margin { Margin }
@@ -17,7 +16,7 @@ const words_per_job = 4096
 type Floats = [F64; lane_count]
 type Words = [u64; lane_count]
 
-const lane_offsets: Floats = arrays.filled_by(lane => F64(lane))
+const lane_offsets: Floats = [0, 1, 2, 3, 4, 5, 6, 7, 8, 9, 10, 11, 12, 13, 14, 15]
 
 // `misses` has the number of points that miss each margin. A point can miss several.
 pub data Counts { passing: Size = 0, failing: Size = 0, misses: List<Size> }
