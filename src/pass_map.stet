@@ -37,7 +37,7 @@ pub fn Layout.strip(self, index: Size) -> Region {
   high[@outer] = low[@outer]
   high[@inner] = low[@inner]
   high[@bits] = min(low[@bits] + word_bits - 1, high[@bits])
-  Region { low, high }
+  Region { low, high }  // allow(slow-guard): it only loops over four axes.
 }
 
 // Returns the index of a strip's first word.

@@ -47,6 +47,7 @@ pub fn Limit.margin(self) -> Polynomial {
 }
 
 pub fn Plan.grid(self) -> Region {
+  // allow(slow-guard): it only loops over four axes.
   Region { low: [0; axis_count], high: @point_from(setting => setting.steps) }
 }
 

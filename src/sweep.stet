@@ -41,6 +41,8 @@ fn sweep_in_jobs(polynomials: [Polynomial], region: Region, job_words: Size) -> 
   )
 
   var words = List.filled(layout.strip_count() * layout.strip_size(), u64(0))
+
+  // allow(slow-guard): the bounds are checked once for each sweep.
   parts = parallel.map_parts(edit words, bounds, (job, edit part) => {
     sweep_strips(margins, layout, job * strips_per_job, edit part)
   })
