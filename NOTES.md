@@ -16,3 +16,17 @@
 5. The box holds my preferred point. If that point fails, I'm told so, and get no box.
 6. The tests that are said to block a side are just those that fail one step beyond it.
 7. A mistake in my file is refused with its place, and is never guessed at.
+
+## Other rules
+- The box grows a step at a time, on the side that the step would leave nearest to the preferred
+  point. Of sides that tie, the earlier setting goes first, and down before up.
+- If the preferred point fails, the counts and the limits that it misses are printed. No other point
+  is tried in its place.
+- A point that misses several limits counts once as failing, and once beside each of those limits.
+- A prediction is printed with two more places than its limit or uncertainty has, and is rounded
+  toward failing.
+- A step has to be above 0, an uncertainty can't be negative, and a minimum can't be above its
+  maximum. Names are ASCII letters, digits and underscores, don't start with a digit, and all differ.
+- The spec gives no limits. These keep a slip of the keyboard from exhausting the machine, and a plan
+  that's beyond one is refused: 10,000,000,000 grid points, a degree of 20, 200 levels of nesting,
+  5,000 digits in a number, an exponent of 400 either way, and 16,384 bits in a product.
