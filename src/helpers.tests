@@ -68,3 +68,53 @@ pub fn polynomial_of(text: Str) -> Polynomial {
   input.expect_end()
   polynomial
 }
+
+// A coefficient times some coordinates, whose axes may repeat.
+pub data Product { coefficient: Int, axes: List<Int> }
+
+fn any_product() -> Product {
+  degree = Sim.below(sim.one_of([3, 3, 9]))
+  favorite = Sim.below(4)
+  axes = List.filled_by(degree, _ => sim.one_of([favorite, favorite, Sim.below(4)]))
+  Product { coefficient: Sim.below(2001) - 1000, axes }
+}
+
+fn value_at(products: [Product], point: Point) -> i128 {
+  var sum: i128 = 0
+  for product in products {
+    var value = i128(product.coefficient)
+    for axis in product.axes { value *= point[axis] }
+    sum += value
+  }
+
+  sum
+}
+
+// A margin that's worked out a point at a time, in whole numbers. It's met where the products add
+// up to `limit` or more. A positive scale changes no sign, and a long one makes floats round.
+pub data PlainMargin { products: List<Product>, limit: i128, scale: Text }
+
+// Returns a margin that's zero at some point of the region.
+pub fn any_plain_margin(region: Region) -> PlainMargin {
+  products = List.filled_by(1 + Sim.below(5), _ => any_product())
+  PlainMargin {
+    limit: value_at(products, any_point_in(region)),
+    products,
+    scale: sim.one_of(["1", "0.1", "1.2345678901234567891", "7e300"]),
+  }
+}
+
+pub fn PlainMargin.is_met(self, point: Point) -> Bool { value_at(@products, point) >= @limit }
+
+pub fn PlainMargin.polynomial(self) -> Polynomial {
+  names = ["a", "b", "c", "d"]
+  sum = @products
+    .map(product => "{product.coefficient}" + product.axes.map(axis => "*{names[axis]}").join(""))
+    .join(" + ")
+  polynomial_of("{@scale} * ({sum} - {@limit})")
+}
+
+pub fn any_part_of(region: Region) -> Region {
+  low = any_point_in(region)
+  Region { low, high: any_point_in(Region { low, high: region.high }) }
+}

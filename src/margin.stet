@@ -5,6 +5,7 @@
 // that are nearer are settled here, in exact integers.
 import big { Integer }
 import masks
+import ./bounds { Expansion }
 import ./fraction { Fraction }
 import ./grid { Axis, Point, Region }
 import ./polynomial { Polynomial, Powers }
@@ -23,7 +24,11 @@ const tolerance_exponent = -43
 
 pub data Term { powers: Powers, exact: Integer, rounded: F64 }
 
-pub type Margin { pub readonly terms: List<Term>, pub readonly tolerance: F64 }
+pub type Margin {
+  pub readonly terms: List<Term>,
+  pub readonly tolerance: F64,
+  pub readonly expansion: Expansion,
+}
 
 // The tolerance holds for the points of `region`.
 pub fn Margin.new(polynomial: Polynomial, region: Region) -> Margin {
@@ -42,8 +47,10 @@ pub fn Margin.new(polynomial: Polynomial, region: Region) -> Margin {
   terms = coefficients.map((powers, exact) => Term { powers, exact, rounded: scaled(exact, shift) })
 
   // Simple formulas are the ones that tie with a limit at many points, and floats get them exactly.
-  tolerance = if bits <= exact_bits { 0.0 } else { scaled(bound, shift).ldexp(tolerance_exponent) }
-  Margin { terms, tolerance }
+  size = scaled(bound, shift)
+  tolerance = if bits <= exact_bits { 0.0 } else { size.ldexp(tolerance_exponent) }
+  expansion = Expansion.new(terms.map(term => (term.powers, term.rounded)), size)
+  Margin { terms, tolerance, expansion }
 }
 
 // Returns the coefficients times their least common denominator.

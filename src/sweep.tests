@@ -1,6 +1,6 @@
 import sim
 import ./grid { Point }
-import ./helpers { any_point_in, any_region, points_of, polynomial_of }
+import ./helpers { any_plain_margin, any_region, points_of, polynomial_of }
 
 // Compares all of a survey with the plain version, which asks `is_met` about one point at a time.
 fn expect_plain_answers(survey: Survey, margin_count: Size, is_met: fn(Int, Point) -> Bool) {
@@ -20,51 +20,12 @@ fn expect_plain_answers(survey: Survey, margin_count: Size, is_met: fn(Int, Poin
   expect survey.counts == plain
 }
 
-// A coefficient times some coordinates, whose axes may repeat.
-data Product { coefficient: Int, axes: List<Int> }
-
-fn any_product() -> Product {
-  degree = Sim.below(sim.one_of([3, 3, 9]))
-  favorite = Sim.below(4)
-  axes = List.filled_by(degree, _ => sim.one_of([favorite, favorite, Sim.below(4)]))
-  Product { coefficient: Sim.below(2001) - 1000, axes }
-}
-
-fn value_at(products: [Product], point: Point) -> i128 {
-  var sum: i128 = 0
-  for product in products {
-    var value = i128(product.coefficient)
-    for axis in product.axes { value *= point[axis] }
-    sum += value
-  }
-
-  sum
-}
-
-fn text_of(products: [Product]) -> Text {
-  names = ["a", "b", "c", "d"]
-  products
-    .map(product => "{product.coefficient}" + product.axes.map(axis => "*{names[axis]}").join(""))
-    .join(" + ")
-}
-
-// Each margin is zero at a point of the region. A positive scale changes no sign, and a long one
-// makes the floats round.
 test "the sweep agrees with whole-number arithmetic at every point" (_seed: u8) {
   region = any_region()
-  formulas =
-    List.filled_by(1 + Sim.below(3), _ => List.filled_by(1 + Sim.below(5), _ => any_product()))
-  limits = formulas.map(products => value_at(products, any_point_in(region)))
-  scale = sim.one_of(["1", "0.1", "1.2345678901234567891", "7e300"])
-  polynomials = List.filled_by(
-    formulas.size,
-    index => polynomial_of("{scale} * ({text_of(formulas[index])} - {limits[index]})"),
-  )
-
+  plain = List.filled_by(1 + Sim.below(3), _ => any_plain_margin(region))
+  polynomials = plain.map(margin => margin.polynomial())
   survey = sweep_in_jobs(polynomials, region, sim.one_of([1, 40, words_per_job]))
-  expect_plain_answers(survey, formulas.size, (index, point) => {
-    value_at(formulas[index], point) >= limits[index]
-  })
+  expect_plain_answers(survey, plain.size, (index, point) => plain[index].is_met(point))
 }
 
 const small = Region { low: [0, 0, 0, 0], high: [17, 1, 70, 1] }

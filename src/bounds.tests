@@ -1,0 +1,35 @@
+import ./helpers { any_part_of, any_plain_margin, any_region, points_of, polynomial_of }
+import ./margin { Margin }
+
+test "an estimate is never wrong" (_seed: u8) {
+  grid = any_region()
+  plain = any_plain_margin(grid)
+  region = any_part_of(grid)
+  misses = points_of(region).filter(point => not plain.is_met(point))
+  match Margin.new(plain.polynomial(), grid).expansion.estimate(region) {
+    :met => expect misses.is_empty()
+    :missed => expect misses.size == region.point_count()
+    :unsure(lowest_part, _) => {
+      expect region.covers(lowest_part)
+      expect misses.is_empty() or misses.any(point => lowest_part.has(point))
+    }
+  }
+}
+
+const box = Region { low: [10, 10, 10, 10], high: [20, 20, 20, 20] }
+
+fn estimate_of(text: Str) -> Estimate {
+  Margin.new(polynomial_of(text), box).expansion.estimate(box)
+}
+
+test "a plane is bounded exactly, even where it ties" {
+  expect estimate_of("a - b + 10") is :met
+  expect estimate_of("a - b - 11") is :missed
+  expect estimate_of("a - b + 9") is :unsure(..)
+  expect estimate_of("a - b - 10") is :unsure(..)
+}
+
+test "the least value is looked for at the low end of each slope" {
+  expect estimate_of("a^2 - b * a / 2 + 9 * (c - 15)^2 - 200")
+    == :unsure(Region { low: [10, 20, 10, 10], high: [10, 20, 20, 10] }, 2)
+}
