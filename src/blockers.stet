@@ -1,6 +1,8 @@
 // Says which limits stop each side of the box.
 import ./grid { Point, Region }
+import ./margin { Margin }
 import ./plan { Limit, Plan }
+import ./search { first_miss }
 import ./sweep { sweep }
 import ./window { Side }
 
@@ -10,16 +12,19 @@ pub data Miss { limit: Limit, count: Size, example: Point }
 // `misses` are those in `layer`, which is the points that the side's next step would add.
 pub type Blocker = grid_edge | tests(layer: Region, misses: List<Miss>)
 
-pub fn blocker(plan: Plan, box: Region, side: Side) -> Blocker {
+// `margins` are the plan's, here and below.
+pub fn blocker(plan: Plan, margins: [Margin], box: Region, side: Side) -> Blocker {
   layer = side.next_layer(box, plan.grid()) else return :grid_edge
-  :tests(layer, misses_in(plan, layer))
+  :tests(layer, misses_in(plan, margins, layer))
 }
 
-// The grid's map doesn't say why a point fails, so this sweeps the region again for each limit.
-pub fn misses_in(plan: Plan, region: Region) -> List<Miss> {
-  plan.limits.filter_map(limit => {
-    survey = sweep([limit.margin()], region)
-    example = try survey.map.find_failure(region)
-    Miss { limit, count: survey.counts.failing, example }
-  })
+pub fn misses_in(plan: Plan, margins: [Margin], region: Region) -> List<Miss> {
+  var misses = List<Miss>()
+  for index, limit in plan.limits {
+    example = first_miss(margins[index], region) else continue
+    count = sweep(margins[index..=index], region).counts.failing
+    misses.push(Miss { limit, count, example })
+  }
+
+  misses
 }

@@ -11,7 +11,8 @@ const two_walls = """
 
 fn blocker_of(axis: grid.Axis, direction: window.Direction) -> Blocker {
   box = Region { low: [0, 0, 0, 0], high: [4, 3, 0, 0] }
-  blocker(plan_file.parse(two_walls), box, Side { axis, direction })
+  plan = plan_file.parse(two_walls)
+  blocker(plan, plan.margins(), box, Side { axis, direction })
 }
 
 fn summary(found: Blocker) -> List<Text> {

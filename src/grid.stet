@@ -27,6 +27,27 @@ pub fn Region.length(self, axis: Axis) -> Size { @high[axis] - @low[axis] + 1 }
 
 pub fn Region.point_count(self) -> Size { @length(0) * @length(1) * @length(2) * @length(3) }
 
+// Returns the part of the region from `first` to `last` on one axis.
+pub fn Region.slice(self, axis: Axis, first: Int, last: Int) -> Region {
+  var low = @low, high = @high
+  (low[axis], high[axis]) = (first, last)
+  Region { low, high }  // allow(slow-guard): it only loops over four axes.
+}
+
+// Cuts the region in two near its middle, so that the first half's length is a multiple of `unit`.
+pub fn Region.halves(self, axis: Axis, unit: Size) -> (Region, Region) {
+  require 0 < unit < @length(axis)
+
+  cut = @low[axis] + @length(axis).ceil_div(unit) / 2 * unit
+  (@slice(axis, @low[axis], cut - 1), @slice(axis, cut, @high[axis]))
+}
+
+test "a region is halved at a multiple of the unit" {
+  region = Region { low: [1, 10, 0, 0], high: [2, 139, 0, 0] }
+  expect region.halves(1, 64) == (region.slice(1, 10, 73), region.slice(1, 74, 139))
+  expect region.halves(0, 1) == (region.slice(0, 1, 1), region.slice(0, 2, 2))
+}
+
 test "a region includes both of its ends" {
   region = Region { low: [1, 0, 5, 2], high: [3, 0, 6, 11] }
   expect region.point_count() == 60

@@ -34,10 +34,11 @@ fn main() -> u8 {
     return report_error(exit_bad_plan, "line {e.line}, column {e.column}: {e.message}")
   }
 
-  survey = sweep.sweep(plan.limits.map(limit => limit.margin()), plan.grid())
+  margins = plan.margins()
+  survey = sweep.sweep(margins, plan.grid())
   (exit_code, verdict) = match window.grow(survey.map, plan.preferred()) {
-    some(box) => (u8(0), report.window_text(plan, box))
-    none => (u8(exit_no_window), report.no_window_text(plan))
+    some(box) => (u8(0), report.window_text(plan, margins, box))
+    none => (u8(exit_no_window), report.no_window_text(plan, margins))
   }
 
   io.write_stdout("{report.counts_text(plan, survey.counts)}\n{verdict}") catch e {

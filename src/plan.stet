@@ -2,6 +2,7 @@
 import ./formula { Number }
 import ./fraction { Fraction }
 import ./grid { Axis, Point, Region, axis_count }
+import ./margin { Margin }
 import ./polynomial { Polynomial }
 
 // A setting's values are `start` plus 0 to `steps` times `step`, which `places` digits after the
@@ -49,6 +50,12 @@ pub fn Limit.margin(self) -> Polynomial {
 pub fn Plan.grid(self) -> Region {
   // allow(slow-guard): it only loops over four axes.
   Region { low: [0; axis_count], high: @point_from(setting => setting.steps) }
+}
+
+// Returns a margin for each limit, in the same order.
+pub fn Plan.margins(self) -> List<Margin> {
+  grid = @grid()
+  @limits.map(limit => Margin.new(limit.margin(), grid))
 }
 
 pub fn Plan.preferred(self) -> Point { @point_from(setting => setting.preferred_step) }

@@ -3,6 +3,7 @@ import unicode
 import ./blockers { Miss, blocker, misses_in }
 import ./fraction { Fraction }
 import ./grid { Point, Region }
+import ./margin { Margin }
 import ./plan { Limit, Plan }
 import ./sweep { Counts }
 import ./window { Side, all_sides }
@@ -28,7 +29,7 @@ fn count_row(label: Str, count: Size, total: Size) -> List<Text> {
   [label, count.with_commas(), "{percent}%"]
 }
 
-pub fn window_text(plan: Plan, box: Region) -> Text {
+pub fn window_text(plan: Plan, margins: [Margin], box: Region) -> Text {
   var rows: List<List<Text>> = [["setting", "from", "preferred", "to", "unit"]]
   for axis, setting in plan.settings {
     values =
@@ -39,11 +40,11 @@ pub fn window_text(plan: Plan, box: Region) -> Text {
   var text = "Operating range: {points_text(box.point_count())}, all passing\n"
   text += indented_table(rows, [:left, :right, :right, :right])
   text += "\nWhat blocks each side:\n"
-  for side in all_sides { text += side_text(plan, box, side) }
+  for side in all_sides { text += side_text(plan, margins, box, side) }
   text
 }
 
-fn side_text(plan: Plan, box: Region, side: Side) -> Text {
+fn side_text(plan: Plan, margins: [Margin], box: Region, side: Side) -> Text {
   setting = plan.settings[side.axis]
   direction = match side.direction {
     :down => "below"
@@ -51,7 +52,7 @@ fn side_text(plan: Plan, box: Region, side: Side) -> Text {
   }
 
   title = with_unit("{setting.name} {direction} {setting.value_text(side.edge(box))}", setting.unit)
-  match blocker(plan, box, side) {
+  match blocker(plan, margins, box, side) {
     :grid_edge => "  {title}: the grid ends\n"
     :tests(layer, misses) => {
       details = misses.map(miss => miss_details(plan, miss, layer))
@@ -67,10 +68,10 @@ fn miss_details(plan: Plan, miss: Miss, layer: Region) -> Text {
     + "      such as {point_text(plan, miss.example)}: {prediction}\n"
 }
 
-pub fn no_window_text(plan: Plan) -> Text {
+pub fn no_window_text(plan: Plan, margins: [Margin]) -> Text {
   preferred = plan.preferred()
   var text = "No operating range: the preferred point fails\n  {point_text(plan, preferred)}\n"
-  for miss in misses_in(plan, Region { low: preferred, high: preferred }) {
+  for miss in misses_in(plan, margins, Region { low: preferred, high: preferred }) {
     text += "  {miss_text(miss.limit)}: {prediction_text(miss.limit, preferred)}\n"
   }
 

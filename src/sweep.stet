@@ -6,7 +6,7 @@ import parallel
 import ./grid { Region }
 import ./margin { Margin }
 import ./pass_map { Layout, PassMap, bits_between }
-import ./polynomial { Polynomial, max_degree }
+import ./polynomial { max_degree }
 
 const lane_count = 16
 
@@ -26,14 +26,13 @@ pub data Counts { passing: Size = 0, failing: Size = 0, misses: List<Size> }
 pub data Survey { map: PassMap, counts: Counts }
   where counts.passing + counts.failing == map.layout.region.point_count()
 
-// A point passes if each of the polynomials is zero or more there.
-pub fn sweep(polynomials: [Polynomial], region: Region) -> Survey {
-  sweep_in_jobs(polynomials, region, words_per_job)
+// A point passes if each of the margins is zero or more there.
+pub fn sweep(margins: [Margin], region: Region) -> Survey {
+  sweep_in_jobs(margins, region, words_per_job)
 }
 
-fn sweep_in_jobs(polynomials: [Polynomial], region: Region, job_words: Size) -> Survey {
+fn sweep_in_jobs(margins: [Margin], region: Region, job_words: Size) -> Survey {
   layout = Layout.of(region)
-  margins = polynomials.map(polynomial => Margin.new(polynomial, region))
   strips_per_job = job_words.ceil_div(layout.strip_size())
   bounds = List.filled_by(
     layout.strip_count().ceil_div(strips_per_job) + 1,

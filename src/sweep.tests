@@ -23,16 +23,20 @@ fn expect_plain_answers(survey: Survey, margin_count: Size, is_met: fn(Int, Poin
 test "the sweep agrees with whole-number arithmetic at every point" (_seed: u8) {
   region = any_region()
   plain = List.filled_by(1 + Sim.below(3), _ => any_plain_margin(region))
-  polynomials = plain.map(margin => margin.polynomial())
-  survey = sweep_in_jobs(polynomials, region, sim.one_of([1, 40, words_per_job]))
+  margins = plain.map(margin => Margin.new(margin.polynomial(), region))
+  survey = sweep_in_jobs(margins, region, sim.one_of([1, 40, words_per_job]))
   expect_plain_answers(survey, plain.size, (index, point) => plain[index].is_met(point))
+}
+
+fn sweep_of(text: Str, region: Region) -> Survey {
+  sweep([Margin.new(polynomial_of(text), region)], region)
 }
 
 const small = Region { low: [0, 0, 0, 0], high: [17, 1, 70, 1] }
 
 test "a difference that's far too small for a float still decides" {
   tiny = each("1e-20", "1e-400")
-  survey = sweep([polynomial_of("0.1 * c - 0.3 * a + {tiny} * (b - d)")], small)
+  survey = sweep_of("0.1 * c - 0.3 * a + {tiny} * (b - d)", small)
   expect_plain_answers(survey, 1, (_, point) => {
     [a, b, c, d] = point
     c > 3 * a or (c == 3 * a and b >= d)
@@ -40,17 +44,16 @@ test "a difference that's far too small for a float still decides" {
 }
 
 test "terms that nearly cancel, at the highest degree" {
-  survey = sweep([polynomial_of("1 - (c - 2 * a - 30)^20")], small)
+  survey = sweep_of("1 - (c - 2 * a - 30)^20", small)
   expect_plain_answers(survey, 1, (_, point) => (point[2] - 2 * point[0] - 30).abs() <= 1)
 }
 
 test "coordinates at the far end of the longest axis" {
   region = Region { low: [0, 9_999_999_900, 0, 0], high: [0, 9_999_999_999, 0, 0] }
-  survey = sweep([polynomial_of("(b - 9999999950)^2 - 9")], region)
+  survey = sweep_of("(b - 9999999950)^2 - 9", region)
   expect_plain_answers(survey, 1, (_, point) => (point[1] - 9_999_999_950).abs() >= 3)
 }
 
 test "a margin of exactly zero is met everywhere" {
-  expect sweep([polynomial_of("0")], small).counts
-    == Counts { passing: 5112, failing: 0, misses: [0] }
+  expect sweep_of("0", small).counts == Counts { passing: 5112, failing: 0, misses: [0] }
 }
