@@ -25,6 +25,15 @@ pub fn Region.covers(self, inner: Region) -> Bool { @has(inner.low) and @has(inn
 
 pub fn Region.length(self, axis: Axis) -> Size { @high[axis] - @low[axis] + 1 }
 
+pub fn Region.longest_axis(self) -> Axis {
+  var longest: Axis = 0
+  for axis in 1..axis_count {
+    if @length(axis) > @length(longest) { longest = axis }
+  }
+
+  longest
+}
+
 pub fn Region.point_count(self) -> Size { @length(0) * @length(1) * @length(2) * @length(3) }
 
 // Returns the part of the region from `first` to `last` on one axis.

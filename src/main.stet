@@ -36,7 +36,7 @@ fn main() -> u8 {
 
   margins = plan.margins()
   survey = sweep.sweep(margins, plan.grid())
-  (exit_code, verdict) = match window.grow(survey.map, plan.preferred()) {
+  (exit_code, verdict) = match window.grow(margins, plan.grid(), plan.preferred()) {
     some(box) => (u8(0), report.window_text(plan, margins, box))
     none => (u8(exit_no_window), report.no_window_text(plan, margins))
   }

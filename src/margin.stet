@@ -78,6 +78,8 @@ pub fn Margin.degree(self, axis: Axis) -> Size {
   @terms.map(term => term.powers[axis]).max() else 0
 }
 
+pub fn Margin.is_met(self, point: Point) -> Bool { @exactly_met(point, 0, 1) != 0 }
+
 // Bit k of `candidates` stands for the point that's k steps from `first` on `axis`. Returns the
 // candidates whose exact margin is zero or more.
 pub fn Margin.exactly_met(self, first: Point, axis: Axis, candidates: u64) -> u64 {

@@ -1,6 +1,7 @@
 // Grows the operating window: a box of passing points around the preferred one.
 import ./grid { Axis, Point, Region, axis_count }
-import ./pass_map { PassMap }
+import ./margin { Margin }
+import ./search { is_met_throughout }
 
 pub type Direction = down | up
 
@@ -25,10 +26,18 @@ pub fn Side.edge(self, box: Region) -> Int {
   }
 }
 
-fn Side.next_coordinate(self, box: Region) -> Int {
+fn Side.steps_between(self, inner: Region, outer: Region) -> Int {
   match @direction {
-    :down => box.low[@axis] - 1
-    :up => box.high[@axis] + 1
+    :down => inner.low[@axis] - outer.low[@axis]
+    :up => outer.high[@axis] - inner.high[@axis]
+  }
+}
+
+// Returns the points that the box would gain by some steps on this side.
+fn Side.gain(self, box: Region, steps: Int) -> Region {
+  match @direction {
+    :down => box.slice(@axis, box.low[@axis] - steps, box.low[@axis] - 1)
+    :up => box.slice(@axis, box.high[@axis] + 1, box.high[@axis] + steps)
   }
 }
 
@@ -37,30 +46,22 @@ fn Side.next_coordinate(self, box: Region) -> Int {
 pub fn Side.next_layer(self, box: Region, grid: Region) -> Region? {
   require grid.covers(box)
 
-  if @edge(box) == @edge(grid) { return none }
-
-  var low = box.low, high = box.high
-  low[@axis] = @next_coordinate(box)
-  high[@axis] = @next_coordinate(box)
-  Region { low, high }
+  if @edge(box) == @edge(grid) { none } else { @gain(box, 1) }
 }
 
-fn Side.moved_out(self, box: Region) -> Region {
-  var low = box.low, high = box.high
+fn Side.moved_out(self, box: Region, steps: Int) -> Region {
   match @direction {
-    :down => low[@axis] -= 1
-    :up => high[@axis] += 1
+    :down => box.slice(@axis, box.low[@axis] - steps, box.high[@axis])
+    :up => box.slice(@axis, box.low[@axis], box.high[@axis] + steps)
   }
-
-  Region { low, high }
 }
+
+fn span(grid: Region, axis: Axis) -> Size { max(grid.length(axis) - 1, 1) }
 
 // Returns a distance on an axis as a share of the grid's span there, so that settings with
 // different units and steps can be compared. On a grid of the allowed size, rounding can't reorder
 // two shares.
-fn share_of_span(steps: Int, axis: Axis, grid: Region) -> F64 {
-  F64(steps.abs()) / F64(max(grid.length(axis) - 1, 1))
-}
+fn share_of_span(steps: Int, axis: Axis, grid: Region) -> F64 { F64(steps) / F64(span(grid, axis)) }
 
 // True if `point` is one step outside the box on this side, and within it on the other axes.
 spec fn is_just_beyond(point: Point, box: Region, side: Side) -> Bool {
@@ -75,68 +76,97 @@ spec fn is_just_beyond(point: Point, box: Region, side: Side) -> Bool {
   }
 }
 
-// A point that's off the grid doesn't pass either.
-spec fn is_blocked(map: PassMap, box: Region, side: Side) -> Bool {
-  any point: Point { is_just_beyond(point, box, side) and not map.passes(point) }
+// The points that meet every margin are those that pass.
+data Study { margins: [Margin], grid: Region }
+
+fn Study.all_pass(self, region: Region) -> Bool {
+  @margins.all(margin => is_met_throughout(margin, region))
 }
 
-proof fn blocked_by(point: Point, map: PassMap, box: Region, side: Side) {
-  require is_just_beyond(point, box, side), not map.passes(point)
-  claim is_blocked(map, box, side)
+// A point that's off the grid doesn't pass.
+spec fn Study.passes(self, point: Point) -> Bool {
+  @grid.has(point) and @margins.all(margin => margin.is_met(point))
 }
 
-// Returns the box after one more step on this side, or none if the side is blocked.
-fn step_out(map: PassMap, box: Region, side: Side) -> Region? {
-  proved require map.layout.region.covers(box) and map.passes_throughout(box)
-  claim if result is some(wider) {
-    wider.covers(box) and map.layout.region.covers(wider) and map.passes_throughout(wider)
+spec fn Study.passes_throughout(self, part: Region) -> Bool {
+  every point: Point {
+    if part.has(point) { @passes(point) }
+  }
+}
+
+spec fn Study.is_blocked(self, box: Region, side: Side) -> Bool {
+  any point: Point { is_just_beyond(point, box, side) and not @passes(point) }
+}
+
+// Returns the box after some more steps on this side, or none if one of them is blocked.
+fn Study.step_out(self, box: Region, side: Side, steps: Int) -> Region? {
+  if steps > side.steps_between(box, @grid) or not @all_pass(side.gain(box, steps)) { return none }
+  side.moved_out(box, steps)
+}
+
+// Moves all the sides out to one share of their spans from `start`, or returns none if a step on
+// the way is blocked. The share is that of `next`'s next step, plus `stride` steps of the longest
+// axis.
+fn Study.leap(
+  self,
+  box: Region,
+  start: Region,
+  sides: [Side],
+  next: Side,
+  stride: Size,
+) -> Region? {
+  if next.edge(box) == next.edge(@grid) { return none }
+
+  longest = span(@grid, @grid.longest_axis())
+  reach = stride + scaled(next.steps_between(start, box) + 1, longest, span(@grid, next.axis), :up)
+  var wider = box
+  for side in sides {
+    distance = scaled(reach, span(@grid, side.axis), longest, :down)
+    steps = min(distance - side.steps_between(start, wider), side.steps_between(wider, @grid))
+    if steps > 0 { wider = try @step_out(wider, side, steps) }
   }
 
-  claim if result is none { is_blocked(map, box, side) }
+  wider
+}
 
-  layer = side.next_layer(box, map.layout.region) else {
-    proof blocked_by(box.low.with_item_at(side.axis, side.next_coordinate(box)), map, box, side)
-    return none
-  }
-
-  if map.find_failure(layer) is some(point) {
-    proof blocked_by(point, map, box, side)
-    return none
-  }
-
-  side.moved_out(box)
+fn scaled(steps: Int, to_span: Size, from_span: Size, rounding: Round) -> Int {
+  steps.mul_div(to_span, from_span, rounding) else panic("a distance is near the grid's size")
 }
 
 // Returns none if the preferred point fails.
 //
 // Each step goes to the side that it would leave nearest to the preferred point, so no side takes
-// room that a tighter one could have had.
-pub fn grow(map: PassMap, preferred: Point) -> Region? {
-  claim (result is none) == not map.passes(preferred)
-  claim if result is some(box) { box.has(preferred) and map.layout.region.covers(box) }
-  claim if result is some(box) { map.passes_throughout(box) }
-  claim if result is some(box) {
-    every side: Side { is_blocked(map, box, side) }
+// room that a tighter one could have had. That fixes the order of the steps until a side is
+// blocked, so they're tried in leaps, which grow while they succeed and shrink when they don't.
+pub fn grow(margins: [Margin], grid: Region, preferred: Point) -> Region? {
+  require grid.has(preferred)
+  tested claim (result is none) == not Study { margins, grid }.passes(preferred)
+  tested claim if result is some(box) { box.has(preferred) and grid.covers(box) }
+  tested claim if result is some(box) { Study { margins, grid }.passes_throughout(box) }
+  tested claim if result is some(box) {
+    every side: Side { Study { margins, grid }.is_blocked(box, side) }
   }
 
-  if not map.is_passing(preferred) { return none }
+  study = Study { margins, grid }
+  start = Region { low: preferred, high: preferred }
+  if not study.all_pass(start) { return none }
 
-  grid = map.layout.region
-  var box = Region { low: preferred, high: preferred }, open_sides = all_sides
+  var box = start, open_sides = all_sides, stride: Size = 0
   loop {
-    // A blocked side stays blocked by the same point, since the box only takes in points that pass.
-    invariant every side: Side { open_sides.has(side) or is_blocked(map, box, side) }
-
     side = open_sides.min_by(each_side => {
-      share_of_span(
-        each_side.next_coordinate(box) - preferred[each_side.axis],
-        each_side.axis,
-        grid,
-      )
+      share_of_span(each_side.steps_between(start, box) + 1, each_side.axis, grid)
     }) else return box
 
-    if step_out(map, box, side) is some(wider) {
-      box = wider
+    outcome = if stride == 0 {
+      study.step_out(box, side, 1)
+    } else {
+      study.leap(box, start, open_sides, side, stride)
+    }
+
+    if outcome is some(wider) {
+      (box, stride) = (wider, 2 * stride + 1)
+    } else if stride > 0 {
+      stride /= 4
     } else {
       open_sides.retain(other => other != side)
     }

@@ -1,8 +1,60 @@
-import ./helpers { any_point_in, any_region, map_without, points_of }
+import sim
+import ./helpers { any_plain_margin, any_point_in, any_region, points_of, polynomial_of }
 
 type FailureCount = Int where 0 <= it <= 12
 
 fn box_of(low: Point, high: Point) -> Region { Region { low, high } }
+
+// Grows a box on a grid where all points pass but these.
+fn grow_without(grid: Region, failures: [Point], preferred: Point) -> Region? {
+  margins = failures.map(([a, b, c, d]) => {
+    Margin.new(polynomial_of("(a - {a})^2 + (b - {b})^2 + (c - {c})^2 + (d - {d})^2 - 1"), grid)
+  })
+
+  grow(margins, grid, preferred)
+}
+
+// The plain version takes one step at a time, and looks at each point that the step adds.
+fn plain_grow(grid: Region, preferred: Point, passes: fn(Point) -> Bool) -> Region? {
+  if not passes(preferred) { return none }
+
+  var box = box_of(preferred, preferred), open_sides = all_sides
+  loop {
+    side = open_sides.min_by(each_side => {
+      steps = (each_side.edge(box) - preferred[each_side.axis]).abs() + 1
+      F64(steps) / F64(max(grid.length(each_side.axis) - 1, 1))
+    }) else return box
+
+    if side.next_layer(box, grid) is some(layer) and points_of(layer).all(passes) {
+      box = side.moved_out(box, 1)
+    } else {
+      open_sides.retain(other => other != side)
+    }
+  }
+}
+
+test "leaps give the box that single steps do, among lone failures" (count: FailureCount) {
+  grid = any_region()
+  failures = List.filled_by(count, _ => any_point_in(grid))
+  preferred = any_point_in(grid)
+  expect grow_without(grid, failures, preferred)
+    == plain_grow(grid, preferred, point => not failures.has(point))
+}
+
+test "leaps give the box that single steps do, between curved limits" (_seed: u8) {
+  grid = any_region()
+  preferred = any_point_in(grid)
+  plain = List.filled_by(6, _ => any_plain_margin(grid)).filter(margin => margin.is_met(preferred))
+  margins = plain.map(margin => Margin.new(margin.polynomial(), grid))
+  expect grow(margins, grid, preferred)
+    == plain_grow(grid, preferred, point => plain.all(margin => margin.is_met(point)))
+}
+
+test "a box can be billions of steps long" {
+  grid = box_of([0, 0, 0, 0], [0, 0, 9_999_999_999, 0])
+  expect grow([Margin.new(polynomial_of("9000000001 - c"), grid)], grid, [0, 0, 5, 0])
+    == box_of([0, 0, 0, 0], [0, 0, 9_000_000_001, 0])
+}
 
 // Returns the box one step larger on a side, or none if that leaves the grid.
 fn widened(box: Region, axis: Axis, step: Int, grid: Region) -> Region? {
@@ -17,7 +69,7 @@ test "the box holds no failure, and every step outward meets one or leaves the g
   grid = any_region()
   failures = List.filled_by(count, _ => any_point_in(grid))
   preferred = any_point_in(grid)
-  box = grow(map_without(grid, failures), preferred) else {
+  box = grow_without(grid, failures, preferred) else {
     expect failures.has(preferred)
     return
   }
@@ -52,7 +104,7 @@ test "the box allows every drift that's smaller than the one to the nearest fail
   grid = any_region()
   failures = List.filled_by(count, _ => any_point_in(grid))
   preferred = any_point_in(grid)
-  box = grow(map_without(grid, failures), preferred) else return
+  box = grow_without(grid, failures, preferred) else return
   nearest = failures.map(point => drift(preferred, point, grid)).min() else F64.infinity()
   for point in points_of(grid) {
     if drift(preferred, point, grid) < nearest { expect box.has(point) }
@@ -61,17 +113,16 @@ test "the box allows every drift that's smaller than the one to the nearest fail
 
 test "with no failures, the box is the whole grid" {
   grid = box_of([0, 0, 0, 0], each([0, 0, 0, 0], [2, 70, 0, 5]))
-  expect grow(map_without(grid, []), grid.high) == grid
+  expect grow_without(grid, [], grid.high) == grid
 }
 
 test "a fine step doesn't cost a setting its room" {
   // The failure is 10% of the span away on the fine axis, and 30% on the coarse one.
   grid = box_of([0, 0, 0, 0], [100, 10, 0, 0])
-  expect grow(map_without(grid, [[60, 8, 0, 0]]), [50, 5, 0, 0])
-    == box_of([0, 0, 0, 0], [100, 7, 0, 0])
+  expect grow_without(grid, [[60, 8, 0, 0]], [50, 5, 0, 0]) == box_of([0, 0, 0, 0], [100, 7, 0, 0])
 }
 
 test "of two sides that tie, the earlier setting moves first" {
   grid = box_of([0, 0, 0, 0], [4, 4, 0, 0])
-  expect grow(map_without(grid, [[3, 3, 0, 0]]), [2, 2, 0, 0]) == box_of([0, 0, 0, 0], [4, 2, 0, 0])
+  expect grow_without(grid, [[3, 3, 0, 0]], [2, 2, 0, 0]) == box_of([0, 0, 0, 0], [4, 2, 0, 0])
 }
