@@ -22,7 +22,7 @@ pub fn misses_in(plan: Plan, margins: [Margin], region: Region) -> List<Miss> {
   var misses = List<Miss>()
   for index, limit in plan.limits {
     example = first_miss(margins[index], region) else continue
-    count = sweep(margins[index..=index], region).counts.failing
+    count = sweep(margins[index..=index], region).failing
     misses.push(Miss { limit, count, example })
   }
 

@@ -2,7 +2,7 @@
 
 pub const axis_count = 4
 
-// The pass map takes a bit for each point, which at this size is 1.25 GB.
+// Where bounds don't help, a sweep evaluates every point, so this limits its time.
 pub const max_points = 10_000_000_000
 
 // Stands for a setting, by its position in the file.

@@ -4,7 +4,6 @@ import sim
 import ./formula
 import ./fraction { Fraction }
 import ./grid { Point, Region, axis_count }
-import ./pass_map { Layout, PassMap }
 import ./polynomial { Polynomial }
 
 pub fn points_of(region: Region) -> List<Point> {
@@ -37,24 +36,6 @@ pub fn any_point_in(region: Region) -> Point {
   var point = region.low
   for axis in 0..axis_count { point[axis] += Sim.below(region.length(axis)) }
   point
-}
-
-// Returns a map in which all points pass but these.
-pub fn map_without(region: Region, failures: [Point]) -> PassMap {
-  layout = Layout.of(region)
-  var words = List<u64>()
-  for index in 0..layout.strip_count() {
-    strip = layout.strip(index)
-    var strip_words = List.filled(layout.strip_size(), u64(0))
-    for point in points_of(strip) {
-      bit = u64(Int(not failures.has(point))) << (point[layout.bits] - strip.low[layout.bits])
-      strip_words[point[layout.lanes] - strip.low[layout.lanes]] |= bit
-    }
-
-    words.append(strip_words)
-  }
-
-  PassMap { layout, words }
 }
 
 // Returns the polynomial for a formula in the coordinates a, b, c and d.

@@ -35,13 +35,13 @@ fn main() -> u8 {
   }
 
   margins = plan.margins()
-  survey = sweep.sweep(margins, plan.grid())
+  counts = sweep.sweep(margins, plan.grid())
   (exit_code, verdict) = match window.grow(margins, plan.grid(), plan.preferred()) {
     some(box) => (u8(0), report.window_text(plan, margins, box))
     none => (u8(exit_no_window), report.no_window_text(plan, margins))
   }
 
-  io.write_stdout("{report.counts_text(plan, survey.counts)}\n{verdict}") catch e {
+  io.write_stdout("{report.counts_text(plan, counts)}\n{verdict}") catch e {
     return report_error(exit_output_lost, "the output is incomplete: {e.text()}")
   }
 

@@ -18,7 +18,7 @@ const exact_bits = 53
 const max_bits = 900
 
 // The tolerance is 2^-43 of the sum of the terms' sizes, which covers 1,000 roundings of 2^-53.
-// At degree 20, the sweep rounds a term once as a coefficient, 22 times by its powers, and at most
+// At degree 20, a strip rounds a term once as a coefficient, 22 times by its powers, and at most
 // 231 times as it adds up the terms that differ only on two axes.
 const tolerance_exponent = -43
 

@@ -1,11 +1,11 @@
 // Puts the results into words and tables.
 import unicode
 import ./blockers { Miss, blocker, misses_in }
+import ./counts { Counts }
 import ./fraction { Fraction }
 import ./grid { Point, Region }
 import ./margin { Margin }
 import ./plan { Limit, Plan }
-import ./sweep { Counts }
 import ./window { Side, all_sides }
 
 pub fn counts_text(plan: Plan, counts: Counts) -> Text {

@@ -1,8 +1,8 @@
 // Looks for points of a region that miss a margin. That usually takes only a few estimates, however
 // large the region is.
 import ./grid { Axis, Point, Region }
+import ./layout { Layout, word_bits }
 import ./margin { Margin }
-import ./pass_map { Layout, word_bits }
 import ./sweep { sweep }
 
 // Estimates get nowhere along a ridge that touches the limit. So after about this many
@@ -30,9 +30,7 @@ pub fn is_met_throughout(margin: Margin, region: Region) -> Bool {
   unsettled.is_empty() or is_swept_clean(margin, region)
 }
 
-fn is_swept_clean(margin: Margin, region: Region) -> Bool {
-  sweep([margin], region).counts.failing == 0
-}
+fn is_swept_clean(margin: Margin, region: Region) -> Bool { sweep([margin], region).failing == 0 }
 
 // Returns the first point that misses the margin, in the order of the region's strips.
 pub fn first_miss(margin: Margin, region: Region) -> Point? {
