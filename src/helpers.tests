@@ -4,7 +4,9 @@ import sim
 import ./formula
 import ./fraction { Fraction }
 import ./grid { Point, Region, axis_count }
+import ./layout { Layout }
 import ./polynomial { Polynomial }
+import ./tile { Tile }
 
 pub fn points_of(region: Region) -> List<Point> {
   var points = List<Point>()
@@ -77,15 +79,50 @@ pub data PlainMargin { products: List<Product>, limit: i128, scale: Text }
 
 // Returns a margin that's zero at some point of the region.
 pub fn any_plain_margin(region: Region) -> PlainMargin {
-  products = List.filled_by(1 + Sim.below(5), _ => any_product())
+  margin_of(List.filled_by(1 + Sim.below(5), _ => any_product()), any_point_in(region))
+}
+
+fn margin_of(take products: List<Product>, zero: Point) -> PlainMargin {
   PlainMargin {
-    limit: value_at(products, any_point_in(region)),
+    limit: value_at(products, zero),
     products,
     scale: sim.one_of(["1", "0.1", "1.2345678901234567891", "7e300"]),
   }
 }
 
-pub fn PlainMargin.is_met(self, point: Point) -> Bool { value_at(@products, point) >= @limit }
+// Returns a product of up to three planes that cut through the region, so that a line can cross
+// zero up to three times. Half the time it's then bent by another term, and moved up or down.
+pub fn any_cubic_margin(region: Region) -> PlainMargin {
+  var products: List<Product> = [Product { coefficient: sim.one_of([1, -1]), axes: [] }]
+  var zero = region.low
+  for _ in 0..sim.one_of([1, 2, 2, 3, 3, 3]) {
+    zero = any_point_in(region)
+    plane = any_plane_through(zero)
+    products = products.flat_map(left => plane.map(right => Product {
+      coefficient: left.coefficient * right.coefficient,
+      axes: left.axes + right.axes,
+    }))
+  }
+
+  if Sim.below(2) == 0 { return margin_of(products, zero) }
+
+  products.push(Product { coefficient: 1, axes: List.filled_by(Sim.below(4), _ => Sim.below(4)) })
+  margin_of(products, any_point_in(region))
+}
+
+fn any_plane_through(point: Point) -> List<Product> {
+  var plane = List<Product>(), steepest = sim.one_of([1, 9, 999])
+  for axis in 0..axis_count {
+    plane.push(Product { coefficient: Sim.below(2 * steepest + 1) - steepest, axes: [axis] })
+  }
+
+  plane.push(Product { coefficient: -Int(value_at(plane, point)), axes: [] })
+  plane
+}
+
+pub fn PlainMargin.at(self, point: Point) -> i128 { value_at(@products, point) - @limit }
+
+pub fn PlainMargin.is_met(self, point: Point) -> Bool { @at(point) >= 0 }
 
 pub fn PlainMargin.polynomial(self) -> Polynomial {
   names = ["a", "b", "c", "d"]
@@ -98,4 +135,16 @@ pub fn PlainMargin.polynomial(self) -> Polynomial {
 pub fn any_part_of(region: Region) -> Region {
   low = any_point_in(region)
   Region { low, high: any_point_in(Region { low, high: region.high }) }
+}
+
+// Returns a tile of up to some 2,000 points, in any of its shapes.
+pub fn any_tile() -> Tile {
+  var high = [0; axis_count]
+  high[Sim.below(axis_count)] = 1
+  layout = Layout.of(Region { low: [0; axis_count], high })
+  [y, z, t, x] = sim.one_of([[8, 8, 2, 20], [2, 2, 16, 40], [1, 2, 3, 400], [3, 3, 3, 80]])
+  low = layout.by_axis(Sim.below(9), Sim.below(9), Sim.below(9), Sim.below(900))
+  high = layout.by_axis(Sim.below(y), Sim.below(z), Sim.below(t), 2 + Sim.below(x))
+  for axis in 0..axis_count { high[axis] += low[axis] }
+  Tile.of(layout.for_part(Region { low, high }))
 }

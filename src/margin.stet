@@ -24,9 +24,12 @@ const tolerance_exponent = -43
 
 pub data Term { powers: Powers, exact: Integer, rounded: F64 }
 
+// `noise` is what the tolerance would be if whole numbers weren't exact in floats.
 pub type Margin {
   pub readonly terms: List<Term>,
+  pub readonly total_degree: Size,
   pub readonly tolerance: F64,
+  pub readonly noise: F64,
   pub readonly expansion: Expansion,
 }
 
@@ -46,11 +49,17 @@ pub fn Margin.new(polynomial: Polynomial, region: Region) -> Margin {
   shift = max(bits - max_bits, 0)
   terms = coefficients.map((powers, exact) => Term { powers, exact, rounded: scaled(exact, shift) })
 
-  // Simple formulas are the ones that tie with a limit at many points, and floats get them exactly.
   size = scaled(bound, shift)
-  tolerance = if bits <= exact_bits { 0.0 } else { size.ldexp(tolerance_exponent) }
-  expansion = Expansion.new(terms.map(term => (term.powers, term.rounded)), size)
-  Margin { terms, tolerance, expansion }
+  noise = size.ldexp(tolerance_exponent)
+
+  // Simple formulas are the ones that tie with a limit at many points, and floats get them exactly.
+  Margin {
+    total_degree: terms.map(term => term.powers.sum()).max() else 0,
+    tolerance: if bits <= exact_bits { 0.0 } else { noise },
+    noise,
+    expansion: Expansion.new(terms.map(term => (term.powers, term.rounded)), size),
+    terms,
+  }
 }
 
 // Returns the coefficients times their least common denominator.
