@@ -43,8 +43,9 @@ pub inline fn place(y: Size, z: Size, t: Size) -> Size {
   degree * (degree + 1) * (degree + 2) / 6 + rest * (rest + 1) / 2 + t
 }
 
-// `noise` bounds what rounding in doubles does to a value, or to a slope along x.
-pub data Cubic { lines: [Line; term_count], noise: F64 }
+// `noise` bounds what rounding in doubles does to a value, or to a slope along x. `leads_down` is
+// true if the coefficient of x^3 is negative, even if it's too small for a double.
+pub data Cubic { lines: [Line; term_count], noise: F64, leads_down: Bool }
 
 pub fn Cubic.of(margin: Margin, layout: Layout) -> Cubic {
   require margin.total_degree <= 3
@@ -55,7 +56,8 @@ pub fn Cubic.of(margin: Margin, layout: Layout) -> Cubic {
     lines[at][term.powers[layout.bits]] = term.rounded
   }
 
-  Cubic { lines, noise: margin.noise }
+  leads_down = margin.terms.any(term => term.powers[layout.bits] == 3 and term.exact.negative)
+  Cubic { lines, noise: margin.noise, leads_down }
 }
 
 // Adds one line, times the origin's coordinate on y, z or t, to another.
@@ -92,7 +94,7 @@ pub inline fn Cubic.about(self, origin: [F64; 3]) -> Cubic {
     }
   }
 
-  Cubic { lines, noise: @noise }
+  Cubic { lines, noise: @noise, leads_down: @leads_down }
 }
 
 // Returns the same polynomial, with x measured from `origin`.
@@ -152,6 +154,23 @@ pub inline fn Segments.mask(self) -> u32 { (u32(1) << @count) - 1 }
 
 // Each mask has a bit for the segments where that's sure to be so, on all of a tile's lines.
 pub data Profile { met: u32, missed: u32, rising: u32, falling: u32 }
+
+// Returns none if the margin may change sign in the segment.
+pub inline fn Profile.is_met(self, segment: Size) -> Bool? {
+  bit = u32(1) << segment
+  if ((@met | @missed) & bit) == 0 { none } else { (@met & bit) != 0 }
+}
+
+// Returns the first segment after this one for which `is_met` differs.
+pub inline fn Profile.end_of_run(self, segment: Size, segments: Segments) -> Size {
+  alike = match @is_met(segment) {
+    some(true) => @met
+    some(false) => @missed
+    none => segments.mask() & ~(@met | @missed)
+  }
+
+  segment + (~(alike >> segment)).trailing_zeros()
+}
 
 // The cubic has to be about the tile's center.
 pub inline fn Cubic.profile(self, scales: Scales, segments: Segments) -> Profile {

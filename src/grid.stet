@@ -43,6 +43,16 @@ pub fn Region.slice(self, axis: Axis, first: Int, last: Int) -> Region {
   Region { low, high }  // allow(slow-guard): it only loops over four axes.
 }
 
+// Cuts the region into slices that are `width` thick, apart from the last.
+pub fn Region.slices(self, axis: Axis, width: Size) -> List<Region> {
+  require width > 0
+
+  List.filled_by(@length(axis).ceil_div(width), index => {
+    first = @low[axis] + index * width
+    @slice(axis, first, min(first + width - 1, @high[axis]))
+  })
+}
+
 // Cuts the region in two near its middle, so that the first half's length is a multiple of `unit`.
 pub fn Region.halves(self, axis: Axis, unit: Size) -> (Region, Region) {
   require 0 < unit < @length(axis)

@@ -1,6 +1,7 @@
 // Slow and obvious ways to make the values that several modules' tests need.
 import scan
 import sim
+import ./counts { Counts }
 import ./formula
 import ./fraction { Fraction }
 import ./grid { Point, Region, axis_count }
@@ -147,4 +148,21 @@ pub fn any_tile() -> Tile {
   high = layout.by_axis(Sim.below(y), Sim.below(z), Sim.below(t), 2 + Sim.below(x))
   for axis in 0..axis_count { high[axis] += low[axis] }
   Tile.of(layout.for_part(Region { low, high }))
+}
+
+// The plain version of a sweep, which asks `is_met` about one margin and point at a time.
+pub fn plain_counts(region: Region, margin_count: Size, is_met: fn(Int, Point) -> Bool) -> Counts {
+  var counts = Counts.none_yet(margin_count)
+  for point in points_of(region) {
+    var passes = true
+    for index in 0..margin_count {
+      if is_met(index, point) { continue }
+      counts.misses[index] += 1
+      passes = false
+    }
+
+    if passes { counts.passing += 1 } else { counts.failing += 1 }
+  }
+
+  counts
 }

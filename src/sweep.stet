@@ -6,8 +6,10 @@ import parallel
 import ./counts { Counts }
 import ./grid { Axis, Point, Region, axis_count }
 import ./layout { Layout, word_bits }
+import ./lines
 import ./margin { Margin }
 import ./strips
+import ./tile { max_rows, patch_width }
 
 // A large region is shared among the cores in about this many jobs.
 const job_count = 512
@@ -17,16 +19,29 @@ const job_count = 512
 data Survey { region: Region, counts: Counts }
   where counts.passing + counts.failing == region.point_count()
 
+// `lines` is much faster, but only takes margins up to cubics.
+type Kernel = lines | strips
+
 // Says how a region is cut up. A block is at most `longest` on each axis, and cuts come at
 // multiples of `units`, so that vectors are full.
-data Blocks { layout: Layout, longest: Point, units: Point }
+data Blocks { kernel: Kernel, layout: Layout, longest: Point, units: Point }
 
-fn Blocks.of(region: Region) -> Blocks {
+fn Blocks.of(margins: [Margin], region: Region) -> Blocks {
   layout = Layout.of(region)
-  Blocks {
-    layout,
-    longest: layout.by_axis(4, 4, 4 * strips.lane_count, 4 * word_bits),
-    units: layout.by_axis(1, 1, strips.lane_count, word_bits),
+  if lines.can_count(margins, layout) {
+    Blocks {
+      kernel: :lines,
+      layout,
+      longest: layout.by_axis(4 * patch_width, 4 * patch_width, 2 * max_rows, lines.max_length),
+      units: layout.by_axis(patch_width, patch_width, max_rows, 1),
+    }
+  } else {
+    Blocks {
+      kernel: :strips,
+      layout,
+      longest: layout.by_axis(4, 4, 4 * strips.lane_count, 4 * word_bits),
+      units: layout.by_axis(1, 1, strips.lane_count, word_bits),
+    }
   }
 }
 
@@ -53,7 +68,7 @@ fn Blocks.add_jobs(self, region: Region, max_points: Size, edit jobs: List<Regio
 
 // A point passes if each of the margins is zero or more there.
 pub fn sweep(margins: [Margin], region: Region) -> Counts {
-  sweep_in_blocks(margins, region, Blocks.of(region))
+  sweep_in_blocks(margins, region, Blocks.of(margins, region))
 }
 
 fn sweep_in_blocks(margins: [Margin], region: Region, blocks: Blocks) -> Counts {
@@ -94,7 +109,11 @@ fn count_part(margins: [Margin], open: [Size], part: Region, blocks: Blocks, edi
     count_part(margins, unsure, early, blocks, edit counts)
     count_part(margins, unsure, late, blocks, edit counts)
   } else {
-    strips.count(margins, unsure, blocks.layout.for_part(part), edit counts)
+    layout = blocks.layout.for_part(part)
+    match blocks.kernel {
+      :lines => lines.count(margins, unsure, layout, edit counts)
+      :strips => strips.count(margins, unsure, layout, edit counts)
+    }
   }
 
   if all_fail {

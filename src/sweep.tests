@@ -1,29 +1,14 @@
 import sim
-import ./helpers { any_part_of, any_plain_margin, any_region, points_of, polynomial_of }
-
-// The plain version asks `is_met` about one point at a time.
-fn plain_counts(region: Region, margin_count: Size, is_met: fn(Int, Point) -> Bool) -> Counts {
-  var counts = Counts.none_yet(margin_count)
-  for point in points_of(region) {
-    var passes = true
-    for index in 0..margin_count {
-      if is_met(index, point) { continue }
-      counts.misses[index] += 1
-      passes = false
-    }
-
-    if passes { counts.passing += 1 } else { counts.failing += 1 }
-  }
-
-  counts
+import ./helpers {
+  any_part_of, any_plain_margin, any_region, plain_counts, points_of, polynomial_of,
 }
 
 // Small blocks make a small region go through every stage.
-fn any_blocks(region: Region) -> Blocks {
-  blocks = Blocks.of(region)
+fn any_blocks(margins: [Margin], region: Region) -> Blocks {
+  blocks = Blocks.of(margins, region)
   sim.one_of([
     blocks,
-    Blocks { ..blocks, longest: blocks.units },
+    Blocks { ..blocks, kernel: :strips },
     Blocks { ..blocks, longest: [5, 5, 5, 5], units: [1, 1, 1, 1] },
   ])
 }
@@ -33,7 +18,7 @@ test "the sweep agrees with whole-number arithmetic, in a region and in its part
   plain = List.filled_by(1 + Sim.below(3), _ => any_plain_margin(grid))
   margins = plain.map(margin => Margin.new(margin.polynomial(), grid))
   for region in [grid, any_part_of(grid), any_part_of(grid)] {
-    expect sweep_in_blocks(margins, region, any_blocks(region))
+    expect sweep_in_blocks(margins, region, any_blocks(margins, region))
       == plain_counts(region, plain.size, (index, point) => plain[index].is_met(point))
   }
 }
