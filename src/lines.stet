@@ -2,16 +2,16 @@
 // degree 3 at most.
 import masks
 import ./band { Band }
+import ./bisect { bisect_row }
 import ./counts { Counts }
-import ./cubic { Cubic, Segments, min_segment_length, scales_on }
-import ./grid { Point }
-import ./layout { Layout, bits_between, word_bits }
+import ./cubic { Cubic, Scales, Segments, min_segment_length, scales_on }
+import ./layout { Layout }
 import ./margin { Margin }
 import ./passing { Change, Passing }
-import ./tile { Patch, Sheet, Tile, blank_sheet, lane_count, max_rows, patch_width }
+import ./recheck { exact_crossings }
+import ./tile { Patch, Sheet, Tile, blank_sheet, lane_count, tile_width }
 
-// A tile's sums are exact in 32-bit floats, with room to spare, if its lines are no longer than
-// this.
+// With lines no longer than this, a patch's sums are exact in 32-bit floats.
 pub const max_length = 1024
 
 pub fn can_count(margins: [Margin], layout: Layout) -> Bool {
@@ -19,8 +19,7 @@ pub fn can_count(margins: [Margin], layout: Layout) -> Bool {
     and margins.all(margin => margin.total_degree <= 3)
 }
 
-// A margin that the block's bounds leave open, and its index among the counts.
-data OpenMargin { index: Size, margin: read Margin, cubic: Cubic }
+data OpenMargin { margin: read Margin, cubic: Cubic }
 
 // Adds the layout's points to the counts, going by the margins whose indexes are in `open`.
 pub simd fn count(margins: [Margin], open: [Size], layout: Layout, edit counts: Counts) {
@@ -28,181 +27,193 @@ pub simd fn count(margins: [Margin], open: [Size], layout: Layout, edit counts: 
 
   Layout { region, outer, inner, lanes, .. } = layout
   segments = Segments.of(layout)
-  block = Tile.of(layout)
-  var unsure = List<OpenMargin>()
-  for index in open {
-    cubic = Cubic.of(margins[index], layout)
-    if cubic.about(block.center).profile(scales_on(block), segments).met != segments.mask() {
-      unsure.push(OpenMargin { index, margin: margins[index], cubic })
-    }
-  }
+  open_margins = open.map(index => {
+    OpenMargin { margin: margins[index], cubic: Cubic.of(margins[index], layout) }
+  })
 
-  var crossings = Crossings {}, passing = Passing.new()
-  for on_y in region.slices(outer, patch_width) {
-    for on_z in on_y.slices(inner, patch_width) {
-      for part in on_z.slices(lanes, max_rows) {
+  var outline = Outline {}, passing = Passing.new(), pieces = [blank_sheet; 3]
+  var misses = List.filled(open.size, 0)
+  for on_y in region.slices(outer, tile_width) {
+    for on_z in on_y.slices(inner, tile_width) {
+      for part in on_z.slices(lanes, tile_width) {
         tile = Tile.of(layout.for_part(part))
-        count_tile(unsure, tile, segments, edit crossings, edit passing, edit counts)
+        outline.draw(open_margins, tile, segments, edit misses)
+        passing_count =
+          count_tile(open_margins, tile, outline, edit passing, edit pieces, edit misses)
+        counts.passing += passing_count
+        counts.failing += part.point_count() - passing_count
       }
     }
   }
+
+  for position, index in open { counts.misses[index] += misses[position] }
 }
 
-// `crossings` and `passing` are scratch space.
-simd fn count_tile(
+// A place where a margin changes between met and missed, on each of a tile's lines. `margin` is its
+// position among the open ones.
+data Crossing { margin: Size, place: Place, change: Change }
+
+// A crossing is as far along every line, or else in one of the pieces of a band.
+type Place = fixed(Size) | in_band(band: Size, piece: Size)
+
+// What bounds say of a tile. Each margin's crossings are in order along the lines.
+type Outline { bands: List<Band> = [], crossings: List<Crossing> = [], all_fail: Bool = false }
+
+// Outlines a new tile. A margin that's missed at the end of the lines is counted as if it were
+// missed all along them, which its crossings later put right.
+simd fn Outline.draw(
+  edit self,
   margins: [OpenMargin],
   tile: Tile,
   segments: Segments,
-  edit crossings: Crossings,
-  edit passing: Passing,
-  edit counts: Counts,
+  edit misses: [Int],
 ) {
+  @bands.clear()
+  @crossings.clear()
   scales = scales_on(tile)
-  patch = Patch.of(tile)
-  passing.reset(tile.row_count(), tile.line_length())
-
-  // Once each segment has missed some margin, it doesn't matter how their crossings overlap.
   var failed: u32 = 0
-  for open in margins {
+  for margin, open in margins {
     cubic = open.cubic.about(tile.center)
     profile = cubic.profile(scales, segments)
-    if profile.met == segments.mask() { continue }
+    failed |= profile.missed
 
-    crossings.clear()
-    var at = 0
+    first = @crossings.size
+    var is_met = true, at = 0
     while at < segments.count {
       end = profile.end_of_run(at, segments)
-      if profile.is_met(at) is some(is_met) {
-        crossings.enter(segments.start(at), is_met)
-      } else {
-        band = Band.new(cubic, tile, scales, segments, profile, at, end)
-        crossings.add_band(band, open, tile, patch)
+      known = profile.is_met(at)
+      if known is none {
+        @bands.push(Band.new(cubic, tile, scales, segments, profile, at, end))
+      }
+
+      starts_met = known else @bands[@bands.size - 1].starts_met()
+      if at > 0 and starts_met != is_met { @add(margin, :fixed(segments.start(at)), starts_met) }
+      is_met = starts_met
+
+      if known is none {
+        for piece in 0..@bands[@bands.size - 1].piece_count {
+          is_met = not is_met
+          @add(margin, :in_band(@bands.size - 1, piece), is_met)
+        }
       }
 
       at = end
     }
 
-    counts.misses[open.index] += crossings.miss_count(tile, patch)
-    failed |= profile.missed
-    if failed != segments.mask() { crossings.apply_to(edit passing) }
+    if @crossings.size > first {
+      if @crossings[first].change is :gap_closes { @crossings[first].change = :first_met }
+      if not is_met { @crossings[@crossings.size - 1].change = :last_met }
+    }
+
+    if not is_met { misses[margin] += tile.layout.region.point_count() }
   }
 
-  passing_count = if failed == segments.mask() { 0 } else { patch.total(passing.lengths()) }
-  counts.passing += passing_count
-  counts.failing += tile.point_count() - passing_count
+  @all_fail = failed == segments.mask()
 }
 
-// The places where one margin changes between met and missed, in order along each of a tile's
-// lines. Only the first `count` sheets are in use, and the rest are kept for the next margin.
-type Crossings { sheets: List<Sheet> = [], count: Size = 0, starts_met: Bool = true }
-
-inline fn Crossings.clear(edit self) { @count = 0 }
-
-// True if the margin is met after this many crossings.
-inline fn Crossings.is_met_after(self, count: Size) -> Bool { @starts_met == (count % 2 == 0) }
-
-inline fn Crossings.add_sheets(edit self, count: Size) {
-  @count += count
-  if @count > @sheets.size { @sheets.grow_to(@count, blank_sheet) }
+inline fn Outline.add(edit self, margin: Size, place: Place, is_met_after: Bool) {
+  change: Change = if is_met_after { :gap_closes } else { :gap_opens }
+  @crossings.push(Crossing { margin, place, change })
 }
 
-// Goes on to a stretch that begins `start` steps along the lines.
-inline fn Crossings.enter(edit self, start: Size, is_met: Bool) {
-  if start == 0 {
-    @starts_met = is_met
-  } else if is_met != @is_met_after(@count) {
-    @add_sheets(1)
-    @sheets[@count - 1].fill([F32(start); lane_count])
+// Adds each crossing to the misses, and returns the number of passing points. `passing` and
+// `pieces` are scratch space.
+simd fn count_tile(
+  margins: [OpenMargin],
+  tile: Tile,
+  outline: Outline,
+  edit passing: Passing,
+  edit pieces: [Sheet; 3],
+  edit misses: [Int],
+) -> Size {
+  if outline.crossings.is_empty() {
+    return if outline.all_fail { 0 } else { tile.layout.region.point_count() }
   }
+
+  var passing_count = 0
+  tile.each_patch(patch => {
+    if not outline.all_fail { passing.reset(patch.row_count, tile.line_length()) }
+
+    var totals = [0; 3]
+    for Crossing { margin, place, change } in outline.crossings {
+      piece = match place {
+        :fixed(steps) => {
+          pieces[0].fill([F32(steps); lane_count])
+          totals[0] = whole(patch.sheet_total(pieces[0]))
+          0
+        }
+        :in_band(band, piece) => {
+          if piece == 0 {
+            totals = find_crossings(margins[margin], outline.bands[band], tile, patch, edit pieces)
+          }
+
+          piece
+        }
+      }
+
+      misses[margin] += if change.is_met_after { totals[piece] } else { -totals[piece] }
+      if not outline.all_fail { passing.add(change, pieces[piece]) }
+    }
+
+    if not outline.all_fail { passing_count += whole(patch.total(passing.lengths())) }
+  })
+
+  passing_count
 }
 
-inline fn Crossings.add_band(edit self, band: Band, open: OpenMargin, tile: Tile, patch: Patch) {
-  @enter(band.start, band.starts_met())
-  @add_sheets(band.piece_count)
-  edit pieces = @sheets[@count - band.piece_count..@count]
-  doubts = band.find_crossings(tile, patch, edit pieces) else return
+inline fn whole(total: Int?) -> Int { total else panic("every crossing has been settled") }
 
-  for row in 0..max_rows {
-    var lanes = doubts[row]
+// Fills in a sheet of crossings for each of the band's pieces, and returns their totals.
+simd fn find_crossings(
+  open: OpenMargin,
+  band: Band,
+  tile: Tile,
+  patch: Patch,
+  edit pieces: [Sheet; 3],
+) -> [Int; 3] {
+  planes = band.planes(patch)
+  for row in 0..patch.row_count {
+    bisect_row(band, planes, F32(row) - patch.reach, row, edit pieces)
+  }
+
+  var totals = [0; 3]
+  for piece in 0..band.piece_count {
+    totals[piece] = patch.sheet_total(pieces[piece])
+      else return settle_doubts(open, band, tile, patch, edit pieces)
+  }
+
+  totals
+}
+
+// Replaces the crossings of each line that has a NaN among them, and returns the totals.
+simd fn settle_doubts(
+  open: OpenMargin,
+  band: Band,
+  tile: Tile,
+  patch: Patch,
+  edit pieces: [Sheet; 3],
+) -> [Int; 3] {
+  for row in 0..patch.row_count {
+    var lanes: u64 = 0
+    for piece in 0..band.piece_count {
+      lanes |= masks.bitmask_x64(k => pieces[piece][row][k].is_nan())
+    }
+
     while lanes != 0 {
       lane = masks.first_set_bit(lanes)
       lanes = masks.clear_first_set_bit(lanes)
 
-      // A lane that's off the grid still needs its crossings in order, and then counts for nothing.
-      exact = match tile.line_start(row, lane) {
-        some(start) => exact_crossings(open, band, tile.layout, start)
+      // A lane that's beyond the tile's edge counts for nothing, so any crossings will do.
+      exact = match patch.line_start(tile, row, lane) {
+        some(start) => exact_crossings(open.margin, open.cubic, band, tile.layout, start)
         none => [band.end; 3]
       }
 
-      for piece in 0..pieces.size { pieces[piece][row][lane] = F32(exact[piece]) }
-    }
-  }
-}
-
-// Evaluates each point of the band on one line, in doubles, and then exactly if need be.
-simd fn exact_crossings(open: OpenMargin, band: Band, layout: Layout, start: Point) -> [Size; 3] {
-  origin = [F64(start[layout.outer]), F64(start[layout.inner]), F64(start[layout.lanes])]
-  [d, c, b, a] = open.cubic.about(origin).lines[0]
-  tolerance = open.margin.tolerance
-  var crossings = [band.end; 3], count = 0, was_met = u64(Int(band.starts_met()))
-  for at in band.start..band.end by word_bits {
-    var first = copy start, values = [0.0; word_bits]
-    first[layout.bits] += at
-    for k in 0..word_bits {
-      x = F64(first[layout.bits]) + bit_offsets[k]
-      values[k] = a.mul_add(x, b).mul_add(x, c).mul_add(x, d)
-    }
-
-    in_use = bits_between(0, min(band.end - at, word_bits) - 1)
-    var met = masks.bitmask_x64(k => values[k] >= tolerance)
-    doubtful = in_use & ~met & masks.bitmask_x64(k => values[k] >= -tolerance)
-    if doubtful != 0 { met |= open.margin.exactly_met(first, layout.bits, doubtful) }
-
-    var changes = in_use & (met ^ ((met <<% 1) | was_met))
-    while changes != 0 {
-      if count == band.piece_count { panic("a piece of a line crosses zero at most once") }
-      crossings[count] = at + masks.first_set_bit(changes)
-      count += 1
-      changes = masks.clear_first_set_bit(changes)
-    }
-
-    was_met = met >> (word_bits - 1)
-  }
-
-  crossings
-}
-
-const bit_offsets = offsets()
-
-fn offsets() -> [F64; word_bits] {
-  var row = [0.0; word_bits]
-  for k in 0..word_bits { row[k] = F64(k) }
-  row
-}
-
-inline fn Crossings.miss_count(self, tile: Tile, patch: Patch) -> Size {
-  at_end = if @is_met_after(@count) { 0 } else { tile.point_count() }
-  if @count == 0 { return at_end }
-
-  var lengths = [F32(0); lane_count]
-  for index in 0..@count {
-    sign: F32 = if @is_met_after(index + 1) { 1.0 } else { -1.0 }
-    for row in @sheets[index][..tile.row_count()] {
-      for k in 0..lane_count { lengths[k] = row[k].mul_add(sign, lengths[k]) }
+      for piece in 0..band.piece_count { pieces[piece][row][lane] = F32(exact[piece]) }
     }
   }
 
-  at_end + patch.total(lengths)
-}
-
-inline fn Crossings.apply_to(self, edit passing: Passing) {
-  for index in 0..@count {
-    change: Change = if @is_met_after(index + 1) {
-      if index == 0 { :first_met } else { :gap_closes }
-    } else {
-      if index == @count - 1 { :last_met } else { :gap_opens }
-    }
-
-    passing.add(change, @sheets[index])
-  }
+  var totals = [0; 3]
+  for piece in 0..band.piece_count { totals[piece] = whole(patch.sheet_total(pieces[piece])) }
+  totals
 }

@@ -1,5 +1,5 @@
 import sim
-import ./grid { Region }
+import ./grid { Point, Region }
 import ./helpers { any_cubic_margin, any_tile, plain_counts, polynomial_of }
 
 fn counts_of(margins: [Margin], layout: Layout) -> Counts {

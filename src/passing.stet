@@ -1,4 +1,4 @@
-// Works out how much of each of a tile's lines meets every margin, from where each one crosses
+// Works out how much of each of a patch's lines meets every margin, from where each one crosses
 // zero.
 import ./tile { Row, Sheet, blank_sheet, greater, lane_count, lesser }
 
@@ -15,7 +15,7 @@ pub type Passing {
 
 pub fn Passing.new() -> Passing { Passing { start: blank_sheet, end: blank_sheet } }
 
-// Starts on a tile whose lines all pass.
+// Starts on a patch whose lines all pass.
 pub inline fn Passing.reset(edit self, row_count: Size, line_length: Size) {
   @row_count = row_count
   @start[..row_count].fill([0.0; lane_count])
@@ -26,7 +26,12 @@ pub inline fn Passing.reset(edit self, row_count: Size, line_length: Size) {
 
 // Says what happens to a margin at its crossing. It may be missed all the way up to there, or all
 // the way on from there, or else for a gap.
-pub type Change = first_met | last_met | gap_opens | gap_closes
+pub table Change | is_met_after: Bool {
+  first_met      | true
+  last_met       | false
+  gap_opens      | false
+  gap_closes     | true
+}
 
 pub simd fn Passing.add(edit self, change: Change, crossings: Sheet) {
   match change {

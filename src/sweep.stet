@@ -9,7 +9,7 @@ import ./layout { Layout, word_bits }
 import ./lines
 import ./margin { Margin }
 import ./strips
-import ./tile { max_rows, patch_width }
+import ./tile { tile_width }
 
 // A large region is shared among the cores in about this many jobs.
 const job_count = 512
@@ -32,8 +32,8 @@ fn Blocks.of(margins: [Margin], region: Region) -> Blocks {
     Blocks {
       kernel: :lines,
       layout,
-      longest: layout.by_axis(4 * patch_width, 4 * patch_width, 2 * max_rows, lines.max_length),
-      units: layout.by_axis(patch_width, patch_width, max_rows, 1),
+      longest: layout.by_axis(2 * tile_width, 2 * tile_width, 4 * tile_width, lines.max_length),
+      units: layout.by_axis(tile_width, tile_width, tile_width, 1),
     }
   } else {
     Blocks {
