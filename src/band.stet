@@ -33,6 +33,7 @@ pub type Band {
   pub readonly end: Size,
   pub readonly piece_count: PieceCount,
   is_negated: Bool,
+  pub readonly is_quadratic: Bool,
   pub readonly middle: Size,
   pub readonly tolerance: F32,
   lines: [[F32; 4]; term_count],
@@ -86,6 +87,7 @@ pub inline fn Band.new(
     end: stop,
     piece_count,
     is_negated,
+    is_quadratic: cubic.is_quadratic,
     middle,
     tolerance: tolerance + F32(cubic.noise / size),
     lines: rounded,

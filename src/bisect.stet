@@ -1,4 +1,5 @@
 // Finds a band's crossings by cutting each line at its turns, and bisecting each piece.
+import masks
 import ./band { Band, Planes, horner }
 import ./tile { Row, Sheet, blank_row, clamped, greater, lane_count, lesser }
 
@@ -70,18 +71,22 @@ inline fn cuts_at_turns(curves: Curves, low: F32, high: F32) -> (Row, Row) {
 // Finds the crossings of the piece from `start` up to `end`.
 inline fn bisect(band: Band, curves: Curves, start: Row, end: Row, rises: Bool, edit found: Row) {
   tolerance = band.tolerance
-
-  // The points up to `behind` surely haven't crossed.
-  var behind = blank_row, last = blank_row, crossing_count: u32 = 0
+  var last = blank_row, clearances = blank_row
   for k in 0..lane_count {
     last[k] = end[k] - 1.0
-    stays_short = is_short(curves.at(k, last[k]), tolerance, rises)
-    at_once = is_short(curves.at(k, start[k]), tolerance, not rises)
-    behind[k] = if stays_short { last[k] } else { start[k] - 1.0 }
-    crossing_count |= if stays_short | at_once { 0 } else { 1 }
+    (at_start, at_last) = (curves.at(k, start[k]), curves.at(k, last[k]))
+    clearances[k] = if rises { greater(at_start, -at_last) } else { greater(-at_start, at_last) }
+    found[k] = F32(band.middle) + if is_short(at_last, 0.0, rises) { end[k] } else { start[k] }
   }
 
-  step_count = if crossing_count == 0 { 0 } else { (band.end - band.start).bit_width() }
+  // Often no lane's piece reaches zero at all.
+  if all_above(clearances, tolerance) { return }
+
+  // The points up to `behind` surely haven't crossed.
+  var behind = blank_row
+  for k in 0..lane_count { behind[k] = start[k] - 1.0 }
+
+  step_count = (band.end - band.start).bit_width()
   var stride = F32(1 << step_count)
   for _ in 0..step_count {
     stride *= 0.5
@@ -96,6 +101,15 @@ inline fn bisect(band: Band, curves: Curves, start: Row, end: Row, rises: Bool, 
     is_sure = (behind[k] == last[k]) | has_crossed
     found[k] = if is_sure { behind[k] + F32(band.middle + 1) } else { F32.nan() }
   }
+}
+
+inline fn all_above(row: Row, bar: F32) -> Bool {
+  var least = [F32(0); 16]
+  for k in 0..16 {
+    least[k] = lesser(lesser(row[k], row[k + 16]), lesser(row[k + 32], row[k + 48]))
+  }
+
+  masks.bitmask_x16(k => least[k] > bar) == 0xffff
 }
 
 // True if a piece that's going this way surely hasn't reached zero.

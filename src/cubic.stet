@@ -45,7 +45,7 @@ pub inline fn place(y: Size, z: Size, t: Size) -> Size {
 
 // `noise` bounds what rounding in doubles does to a value, or to a slope along x. `leads_down` is
 // true if the coefficient of x^3 is negative, even if it's too small for a double.
-pub data Cubic { lines: [Line; term_count], noise: F64, leads_down: Bool }
+pub data Cubic { lines: [Line; term_count], noise: F64, leads_down: Bool, is_quadratic: Bool }
 
 pub fn Cubic.of(margin: Margin, layout: Layout) -> Cubic {
   require margin.total_degree <= 3
@@ -57,7 +57,7 @@ pub fn Cubic.of(margin: Margin, layout: Layout) -> Cubic {
   }
 
   leads_down = margin.terms.any(term => term.powers[layout.bits] == 3 and term.exact.negative)
-  Cubic { lines, noise: margin.noise, leads_down }
+  Cubic { lines, noise: margin.noise, leads_down, is_quadratic: margin.total_degree <= 2 }
 }
 
 // Adds one line, times the origin's coordinate on y, z or t, to another.
@@ -94,7 +94,7 @@ pub inline fn Cubic.about(self, origin: [F64; 3]) -> Cubic {
     }
   }
 
-  Cubic { lines, noise: @noise, leads_down: @leads_down }
+  Cubic { lines, noise: @noise, leads_down: @leads_down, is_quadratic: @is_quadratic }
 }
 
 // Returns the same polynomial, with x measured from `origin`.

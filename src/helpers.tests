@@ -138,12 +138,12 @@ pub fn any_part_of(region: Region) -> Region {
   Region { low, high: any_point_in(Region { low, high: region.high }) }
 }
 
-// Returns a tile of up to some 2,000 points, in any of its shapes.
+// Returns a tile of up to some 6,000 points, in any of its shapes.
 pub fn any_tile() -> Tile {
   var high = [0; axis_count]
   high[Sim.below(axis_count)] = 1
   layout = Layout.of(Region { low: [0; axis_count], high })
-  [y, z, t, x] = sim.one_of([[8, 8, 2, 20], [2, 2, 16, 40], [1, 2, 3, 400], [3, 3, 3, 80]])
+  [y, z, t, x] = sim.one_of([[16, 16, 2, 10], [2, 2, 16, 40], [1, 2, 3, 400], [3, 3, 3, 80]])
   low = layout.by_axis(Sim.below(9), Sim.below(9), Sim.below(9), Sim.below(900))
   high = layout.by_axis(Sim.below(y), Sim.below(z), Sim.below(t), 2 + Sim.below(x))
   for axis in 0..axis_count { high[axis] += low[axis] }

@@ -5,14 +5,18 @@ import ./band { Band }
 import ./bisect { bisect_row }
 import ./counts { Counts }
 import ./cubic { Cubic, Scales, Segments, min_segment_length, scales_on }
+import ./follow { follow }
 import ./layout { Layout }
 import ./margin { Margin }
 import ./passing { Change, Passing }
 import ./recheck { exact_crossings }
-import ./tile { Patch, Sheet, Tile, blank_sheet, lane_count, tile_width }
+import ./tile { Patch, Sheet, Tile, blank_sheet, doubt_count, lane_count, tile_width }
 
 // With lines no longer than this, a patch's sums are exact in 32-bit floats.
 pub const max_length = 1024
+
+// With more lanes in doubt than this, it's quicker to bisect a row than to recheck them.
+const max_rechecks = 1
 
 pub fn can_count(margins: [Margin], layout: Layout) -> Bool {
   layout.region.length(layout.bits) >= min_segment_length
@@ -172,8 +176,15 @@ simd fn find_crossings(
   edit pieces: [Sheet; 3],
 ) -> [Int; 3] {
   planes = band.planes(patch)
+  if band.piece_count == 1
+      and patch.total(follow(band, planes, patch, edit pieces[0])) is some(total) {
+    return [total, 0, 0]
+  }
+
   for row in 0..patch.row_count {
-    bisect_row(band, planes, F32(row) - patch.reach, row, edit pieces)
+    if band.piece_count > 1 or doubt_count(pieces[0][row]) > max_rechecks {
+      bisect_row(band, planes, F32(row) - patch.reach, row, edit pieces)
+    }
   }
 
   var totals = [0; 3]

@@ -16,6 +16,31 @@ test "a tile's counts agree with whole-number arithmetic at every point" (_seed:
     == plain_counts(layout.region, plain.size, (index, point) => plain[index].is_met(point))
 }
 
+// Counts could hide two mistakes that cancel.
+test "each point of a band is on the right side of its line's crossings" (_seed: u8) {
+  tile = any_tile()
+  plain = any_cubic_margin(tile.layout.region)
+  margin = Margin.new(plain.polynomial(), tile.layout.region)
+  open = OpenMargin { margin, cubic: Cubic.of(margin, tile.layout) }
+  var outline = Outline {}, pieces = [blank_sheet; 3], misses = [0]
+  outline.draw([open], tile, Segments.of(tile.layout), edit misses)
+
+  for band in outline.bands {
+    tile.each_patch(patch => {
+      _ = find_crossings(open, band, tile, patch, edit pieces)
+      for line in 0..patch.row_count * lane_count {
+        (row, lane) = (line / lane_count, line % lane_count)
+        var point = patch.line_start(tile, row, lane) else continue
+        for steps in band.start..band.end {
+          point[tile.layout.bits] = tile.layout.region.low[tile.layout.bits] + steps
+          passed = pieces[..band.piece_count].count(piece => piece[row][lane] <= F32(steps))
+          expect plain.is_met(point) == (band.starts_met() == (passed % 2 == 0))
+        }
+      }
+    })
+  }
+}
+
 fn counts_in(high: Point, formulas: [Str]) -> Counts {
   region = Region { low: [0, 0, 0, 0], high }
   counts_of(formulas.map(text => Margin.new(polynomial_of(text), region)), Layout.of(region))

@@ -112,6 +112,12 @@ pub inline fn Patch.sheet_total(self, sheet: Sheet) -> Int? {
   @total(sums)
 }
 
+pub inline fn doubt_count(row: Row) -> Size {
+  var count: u32 = 0
+  for k in 0..lane_count { count += u32(Int(row[k].is_nan())) }
+  count
+}
+
 // These take one instruction each, unlike min and max. If `a` is a NaN, they return `b`.
 pub inline fn lesser(a: F32, b: F32) -> F32 {
   if a < b { a } else { b }
