@@ -1,47 +1,65 @@
 // Finds a band's crossings by cutting each line at its turns, and bisecting each piece.
+//
+// Each stage goes through all the rows before the next begins, since one row's steps would have to
+// wait for each other.
 import masks
 import ./band { Band, Planes, horner }
-import ./tile { Row, Sheet, blank_row, clamped, greater, lane_count, lesser }
+import ./tile { Patch, Row, Sheet, blank_row, blank_sheet, clamped, greater, lane_count, lesser }
 
-// One row's polynomials in x: a x^3 + b x^2 + c x + d.
-data Curves { a: F32, b: Row, c: Row, d: Row }
-
-inline fn Curves.of(planes: Planes, t: F32) -> Curves {
-  var b = blank_row, c = blank_row, d = blank_row
-  for k in 0..lane_count { (b[k], c[k], d[k]) = planes.on_line(k, t) }
-  Curves { a: planes.xxx, b, c, d }
+// Scratch space. Each line's polynomial is a x^3 + b x^2 + c x + d, and its pieces run from one of
+// `cuts` up to the next. `live` has the rows where a piece may reach zero.
+pub type Bisector {
+  a: F32 = 0.0,
+  b: Sheet = blank_sheet,
+  c: Sheet = blank_sheet,
+  d: Sheet = blank_sheet,
+  cuts: [Sheet; 4] = [blank_sheet; 4],
+  live: List<Size> = [],
 }
 
-inline fn Curves.at(self, k: Size, x: F32) -> F32 { horner(@a, @b[k], @c[k], @d[k], x) }
+pub fn Bisector.new() -> Bisector { Bisector {} }
 
-// Fills in one row of each piece's sheet.
-pub simd fn bisect_row(band: Band, planes: Planes, t: F32, row: Size, edit pieces: [Sheet; 3]) {
-  curves = Curves.of(planes, t)
+// Fills in these rows of each piece's sheet.
+pub simd fn Bisector.run(
+  edit self,
+  band: Band,
+  planes: Planes,
+  patch: Patch,
+  rows: [Size],
+  edit pieces: [Sheet; 3],
+) {
   (low, high) = (band.low(), band.high())
-  (start, end) = ([low; lane_count], [high + 1.0; lane_count])
-  match band.piece_count {
-    1 => bisect(band, curves, start, end, true, edit pieces[0][row])
-    2 => {
-      cut = cut_at_bottom(curves, low, high)
-      bisect(band, curves, start, cut, false, edit pieces[0][row])
-      bisect(band, curves, cut, end, true, edit pieces[1][row])
+  @a = planes.xxx
+  for row in rows {
+    t = F32(row) - patch.reach
+    var b = blank_row, c = blank_row, d = blank_row
+    for k in 0..lane_count { (b[k], c[k], d[k]) = planes.on_line(k, t) }
+    (@b[row], @c[row], @d[row]) = (b, c, d)
+
+    @cuts[0][row] = [low; lane_count]
+    @cuts[band.piece_count][row] = [high + 1.0; lane_count]
+    if band.piece_count == 2 {
+      @cuts[1][row] = cut_at_bottom(@a, b, c, low, high)
+    } else if band.piece_count == 3 {
+      (@cuts[1][row], @cuts[2][row]) = cuts_at_turns(@a, b, c, low, high)
     }
-    else => {
-      (early, late) = cuts_at_turns(curves, low, high)
-      bisect(band, curves, start, early, true, edit pieces[0][row])
-      bisect(band, curves, early, late, false, edit pieces[1][row])
-      bisect(band, curves, late, end, true, edit pieces[2][row])
+  }
+
+  for piece in 0..band.piece_count {
+    if (band.piece_count - piece) % 2 == 1 {
+      @bisect(band, rows, piece, true, edit pieces[piece])
+    } else {
+      @bisect(band, rows, piece, false, edit pieces[piece])
     }
   }
 }
 
 // Returns the first point after the lowest, for curves that bend upward all through the band. Here
 // and below, a turn that's outside the band leaves a piece of one point.
-inline fn cut_at_bottom(curves: Curves, low: F32, high: F32) -> Row {
+inline fn cut_at_bottom(a: F32, b: Row, c: Row, low: F32, high: F32) -> Row {
   var cut = blank_row
   for k in 0..lane_count {
-    (b, c) = (curves.b[k], curves.c[k])
-    bottom = -c / (b + greater((-3.0 * curves.a).mul_add(c, b * b), 0.0).sqrt())
+    bottom = -c[k] / (b[k] + greater((-3.0 * a).mul_add(c[k], b[k] * b[k]), 0.0).sqrt())
     cut[k] = clamped(bottom.ceil(), low + 1.0, high)
   }
 
@@ -49,16 +67,15 @@ inline fn cut_at_bottom(curves: Curves, low: F32, high: F32) -> Row {
 }
 
 // Returns the first points after the curves stop rising, and after they start again.
-inline fn cuts_at_turns(curves: Curves, low: F32, high: F32) -> (Row, Row) {
-  lead = 3.0 * greater(curves.a, 1e-18)  // This changes a value by far less than the tolerance.
+inline fn cuts_at_turns(a: F32, b: Row, c: Row, low: F32, high: F32) -> (Row, Row) {
+  lead = 3.0 * greater(a, 1e-18)  // This changes a value by far less than the tolerance.
   var early = blank_row, late = blank_row
   for k in 0..lane_count {
     // This form of the quadratic formula never subtracts numbers that nearly cancel.
-    (b, c) = (curves.b[k], curves.c[k])
-    square = (-lead).mul_add(c, b * b)
+    square = (-lead).mul_add(c[k], b[k] * b[k])
     root = greater(square, 0.0).sqrt()
-    sum = (if b < 0.0 { root } else { -root }) - b
-    (far, quotient) = (sum / lead, c / sum)
+    sum = (if b[k] < 0.0 { root } else { -root }) - b[k]
+    (far, quotient) = (sum * (1.0 / lead), c[k] / sum)
     near = if square > 0.0 { quotient } else { far }
 
     cut = clamped(lesser(far, near).ceil(), low + 1.0, high - 1.0)
@@ -68,38 +85,66 @@ inline fn cuts_at_turns(curves: Curves, low: F32, high: F32) -> (Row, Row) {
   (early, late)
 }
 
-// Finds the crossings of the piece from `start` up to `end`.
-inline fn bisect(band: Band, curves: Curves, start: Row, end: Row, rises: Bool, edit found: Row) {
-  tolerance = band.tolerance
-  var last = blank_row, clearances = blank_row
-  for k in 0..lane_count {
-    last[k] = end[k] - 1.0
-    (at_start, at_last) = (curves.at(k, start[k]), curves.at(k, last[k]))
-    clearances[k] = if rises { greater(at_start, -at_last) } else { greater(-at_start, at_last) }
-    found[k] = F32(band.middle) + if is_short(at_last, 0.0, rises) { end[k] } else { start[k] }
+inline fn Bisector.at(self, row: Size, k: Size, x: F32) -> F32 {
+  horner(@a, @b[row][k], @c[row][k], @d[row][k], x)
+}
+
+// Finds the crossings of one piece. While it works, `found` has the first point of each line that
+// may have crossed.
+inline fn Bisector.bisect(
+  edit self,
+  band: Band,
+  rows: [Size],
+  piece: Size,
+  rises: Bool,
+  edit found: Sheet,
+) {
+  (middle, tolerance) = (F32(band.middle), band.tolerance)
+  @live.clear()
+  for row in rows {
+    var clearances = blank_row, at_an_end = blank_row
+    for k in 0..lane_count {
+      (start, end) = (@cuts[piece][row][k], @cuts[piece + 1][row][k])
+      (at_first, at_last) = (@at(row, k, start), @at(row, k, end - 1.0))
+      clearances[k] = if rises { greater(at_first, -at_last) } else { greater(-at_first, at_last) }
+      at_an_end[k] = middle + if is_short(at_last, 0.0, rises) { end } else { start }
+    }
+
+    // Often no lane's piece reaches zero at all.
+    if all_above(clearances, tolerance) {
+      found[row] = at_an_end
+    } else {
+      found[row] = @cuts[piece][row]
+      @live.push(row)
+    }
   }
-
-  // Often no lane's piece reaches zero at all.
-  if all_above(clearances, tolerance) { return }
-
-  // The points up to `behind` surely haven't crossed.
-  var behind = blank_row
-  for k in 0..lane_count { behind[k] = start[k] - 1.0 }
 
   step_count = (band.end - band.start).bit_width()
   var stride = F32(1 << step_count)
   for _ in 0..step_count {
     stride *= 0.5
-    for k in 0..lane_count {
-      x = lesser(behind[k] + stride, last[k])
-      behind[k] = if is_short(curves.at(k, x), tolerance, rises) { x } else { behind[k] }
+    for row in @live {
+      var first = found[row]
+      for k in 0..lane_count {
+        x = first[k] + (stride - 1.0)
+        has_room = x < @cuts[piece + 1][row][k]
+        is_behind = has_room & is_short(@at(row, k, x), tolerance, rises)
+        first[k] = if is_behind { first[k] + stride } else { first[k] }
+      }
+
+      found[row] = first
     }
   }
 
-  for k in 0..lane_count {
-    has_crossed = is_short(curves.at(k, behind[k] + 1.0), tolerance, not rises)
-    is_sure = (behind[k] == last[k]) | has_crossed
-    found[k] = if is_sure { behind[k] + F32(band.middle + 1) } else { F32.nan() }
+  for row in @live {
+    var first = found[row]
+    for k in 0..lane_count {
+      has_crossed = is_short(@at(row, k, first[k]), tolerance, not rises)
+      is_sure = (first[k] == @cuts[piece + 1][row][k]) | has_crossed
+      first[k] = if is_sure { first[k] + middle } else { F32.nan() }
+    }
+
+    found[row] = first
   }
 }
 

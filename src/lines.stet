@@ -1,29 +1,21 @@
 // Counts a block's points by where each margin crosses zero on each line. The margins have to be of
 // degree 3 at most.
-import masks
 import ./band { Band }
-import ./bisect { bisect_row }
 import ./counts { Counts }
-import ./cubic { Cubic, Scales, Segments, min_segment_length, scales_on }
-import ./follow { follow }
+import ./crossings { Crossings, CubicMargin }
+import ./cubic { Cubic, Segments, min_segment_length, scales_on }
 import ./layout { Layout }
 import ./margin { Margin }
 import ./passing { Change, Passing }
-import ./recheck { exact_crossings }
-import ./tile { Patch, Sheet, Tile, blank_sheet, doubt_count, lane_count, tile_width }
+import ./tile { Tile, tile_width }
 
 // With lines no longer than this, a patch's sums are exact in 32-bit floats.
 pub const max_length = 1024
-
-// With more lanes in doubt than this, it's quicker to bisect a row than to recheck them.
-const max_rechecks = 1
 
 pub fn can_count(margins: [Margin], layout: Layout) -> Bool {
   layout.region.length(layout.bits) >= min_segment_length
     and margins.all(margin => margin.total_degree <= 3)
 }
-
-data OpenMargin { margin: read Margin, cubic: Cubic }
 
 // Adds the layout's points to the counts, going by the margins whose indexes are in `open`.
 pub simd fn count(margins: [Margin], open: [Size], layout: Layout, edit counts: Counts) {
@@ -32,10 +24,10 @@ pub simd fn count(margins: [Margin], open: [Size], layout: Layout, edit counts: 
   Layout { region, outer, inner, lanes, .. } = layout
   segments = Segments.of(layout)
   open_margins = open.map(index => {
-    OpenMargin { margin: margins[index], cubic: Cubic.of(margins[index], layout) }
+    CubicMargin { margin: margins[index], cubic: Cubic.of(margins[index], layout) }
   })
 
-  var outline = Outline {}, passing = Passing.new(), pieces = [blank_sheet; 3]
+  var outline = Outline {}, passing = Passing.new(), found = Crossings.new()
   var misses = List.filled(open.size, 0)
   for on_y in region.slices(outer, tile_width) {
     for on_z in on_y.slices(inner, tile_width) {
@@ -43,7 +35,7 @@ pub simd fn count(margins: [Margin], open: [Size], layout: Layout, edit counts: 
         tile = Tile.of(layout.for_part(part))
         outline.draw(open_margins, tile, segments, edit misses)
         passing_count =
-          count_tile(open_margins, tile, outline, edit passing, edit pieces, edit misses)
+          count_tile(open_margins, tile, outline, edit passing, edit found, edit misses)
         counts.passing += passing_count
         counts.failing += part.point_count() - passing_count
       }
@@ -67,7 +59,7 @@ type Outline { bands: List<Band> = [], crossings: List<Crossing> = [], all_fail:
 // missed all along them, which its crossings later put right.
 simd fn Outline.draw(
   edit self,
-  margins: [OpenMargin],
+  margins: [CubicMargin],
   tile: Tile,
   segments: Segments,
   edit misses: [Int],
@@ -121,13 +113,13 @@ inline fn Outline.add(edit self, margin: Size, place: Place, is_met_after: Bool)
 }
 
 // Adds each crossing to the misses, and returns the number of passing points. `passing` and
-// `pieces` are scratch space.
+// `found` are scratch space.
 simd fn count_tile(
-  margins: [OpenMargin],
+  margins: [CubicMargin],
   tile: Tile,
   outline: Outline,
   edit passing: Passing,
-  edit pieces: [Sheet; 3],
+  edit found: Crossings,
   edit misses: [Int],
 ) -> Size {
   if outline.crossings.is_empty() {
@@ -138,93 +130,28 @@ simd fn count_tile(
   tile.each_patch(patch => {
     if not outline.all_fail { passing.reset(patch.row_count, tile.line_length()) }
 
-    var totals = [0; 3]
     for Crossing { margin, place, change } in outline.crossings {
       piece = match place {
         :fixed(steps) => {
-          pieces[0].fill([F32(steps); lane_count])
-          totals[0] = whole(patch.sheet_total(pieces[0]))
+          found.fix(steps, patch)
           0
         }
         :in_band(band, piece) => {
           if piece == 0 {
-            totals = find_crossings(margins[margin], outline.bands[band], tile, patch, edit pieces)
+            found.find(margins[margin], outline.bands[band], tile, patch)
           }
 
           piece
         }
       }
 
-      misses[margin] += if change.is_met_after { totals[piece] } else { -totals[piece] }
-      if not outline.all_fail { passing.add(change, pieces[piece]) }
+      total = found.total(piece, patch)
+      misses[margin] += if change.is_met_after { total } else { -total }
+      if not outline.all_fail { passing.add(change, found.sheets[piece]) }
     }
 
-    if not outline.all_fail { passing_count += whole(patch.total(passing.lengths())) }
+    if not outline.all_fail { passing_count += patch.total(passing.lengths()) }
   })
 
   passing_count
-}
-
-inline fn whole(total: Int?) -> Int { total else panic("every crossing has been settled") }
-
-// Fills in a sheet of crossings for each of the band's pieces, and returns their totals.
-simd fn find_crossings(
-  open: OpenMargin,
-  band: Band,
-  tile: Tile,
-  patch: Patch,
-  edit pieces: [Sheet; 3],
-) -> [Int; 3] {
-  planes = band.planes(patch)
-  if band.piece_count == 1
-      and patch.total(follow(band, planes, patch, edit pieces[0])) is some(total) {
-    return [total, 0, 0]
-  }
-
-  for row in 0..patch.row_count {
-    if band.piece_count > 1 or doubt_count(pieces[0][row]) > max_rechecks {
-      bisect_row(band, planes, F32(row) - patch.reach, row, edit pieces)
-    }
-  }
-
-  var totals = [0; 3]
-  for piece in 0..band.piece_count {
-    totals[piece] = patch.sheet_total(pieces[piece])
-      else return settle_doubts(open, band, tile, patch, edit pieces)
-  }
-
-  totals
-}
-
-// Replaces the crossings of each line that has a NaN among them, and returns the totals.
-simd fn settle_doubts(
-  open: OpenMargin,
-  band: Band,
-  tile: Tile,
-  patch: Patch,
-  edit pieces: [Sheet; 3],
-) -> [Int; 3] {
-  for row in 0..patch.row_count {
-    var lanes: u64 = 0
-    for piece in 0..band.piece_count {
-      lanes |= masks.bitmask_x64(k => pieces[piece][row][k].is_nan())
-    }
-
-    while lanes != 0 {
-      lane = masks.first_set_bit(lanes)
-      lanes = masks.clear_first_set_bit(lanes)
-
-      // A lane that's beyond the tile's edge counts for nothing, so any crossings will do.
-      exact = match patch.line_start(tile, row, lane) {
-        some(start) => exact_crossings(open.margin, open.cubic, band, tile.layout, start)
-        none => [band.end; 3]
-      }
-
-      for piece in 0..band.piece_count { pieces[piece][row][lane] = F32(exact[piece]) }
-    }
-  }
-
-  var totals = [0; 3]
-  for piece in 0..band.piece_count { totals[piece] = whole(patch.sheet_total(pieces[piece])) }
-  totals
 }

@@ -1,5 +1,6 @@
 import sim
 import ./grid { Point, Region }
+import ./tile { lane_count }
 import ./helpers { any_cubic_margin, any_tile, plain_counts, polynomial_of }
 
 fn counts_of(margins: [Margin], layout: Layout) -> Counts {
@@ -21,19 +22,19 @@ test "each point of a band is on the right side of its line's crossings" (_seed:
   tile = any_tile()
   plain = any_cubic_margin(tile.layout.region)
   margin = Margin.new(plain.polynomial(), tile.layout.region)
-  open = OpenMargin { margin, cubic: Cubic.of(margin, tile.layout) }
-  var outline = Outline {}, pieces = [blank_sheet; 3], misses = [0]
+  open = CubicMargin { margin, cubic: Cubic.of(margin, tile.layout) }
+  var outline = Outline {}, found = Crossings.new(), misses = [0]
   outline.draw([open], tile, Segments.of(tile.layout), edit misses)
 
   for band in outline.bands {
     tile.each_patch(patch => {
-      _ = find_crossings(open, band, tile, patch, edit pieces)
+      found.find(open, band, tile, patch)
       for line in 0..patch.row_count * lane_count {
         (row, lane) = (line / lane_count, line % lane_count)
         var point = patch.line_start(tile, row, lane) else continue
         for steps in band.start..band.end {
           point[tile.layout.bits] = tile.layout.region.low[tile.layout.bits] + steps
-          passed = pieces[..band.piece_count].count(piece => piece[row][lane] <= F32(steps))
+          passed = found.sheets[..band.piece_count].count(piece => piece[row][lane] <= F32(steps))
           expect plain.is_met(point) == (band.starts_met() == (passed % 2 == 0))
         }
       }

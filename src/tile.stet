@@ -88,9 +88,8 @@ pub fn Patch.line_start(self, tile: Tile, row: Size, lane: Size) -> Point? {
   if region.has(point) { point } else { none }
 }
 
-// Adds up the lanes that are in the tile, or returns none if any lane is a NaN. The others hold
-// whole numbers, whose sum is below 2^24.
-pub inline fn Patch.total(self, row: Row) -> Int? {
+// Adds up the lanes that are in the tile. They hold whole numbers, whose sum is below 2^24.
+pub inline fn Patch.total(self, row: Row) -> Int {
   var sums = [F32(0); 16]
   for quarter in 0..4 {
     for k in 0..16 {
@@ -100,22 +99,17 @@ pub inline fn Patch.total(self, row: Row) -> Int? {
 
   var sum: F32 = 0.0
   for k in 0..4 { sum += sums[k] + sums[k + 4] + (sums[k + 8] + sums[k + 12]) }
-  sum.to_int()
+  sum.to_int() else panic("every crossing has been settled")
 }
 
-pub inline fn Patch.sheet_total(self, sheet: Sheet) -> Int? {
+// Adds up each lane, over all of its rows.
+pub inline fn Patch.sums(self, sheet: Sheet) -> Row {
   var sums = blank_row
   for row in sheet[..@row_count] {
     for k in 0..lane_count { sums[k] += row[k] }
   }
 
-  @total(sums)
-}
-
-pub inline fn doubt_count(row: Row) -> Size {
-  var count: u32 = 0
-  for k in 0..lane_count { count += u32(Int(row[k].is_nan())) }
-  count
+  sums
 }
 
 // These take one instruction each, unlike min and max. If `a` is a NaN, they return `b`.
