@@ -1,7 +1,10 @@
 // tablet-press PLAN
 import cli
 import io
+import parallel
 import system
+import ./margin { Margin }
+import ./plan { Plan }
 import ./plan_file
 import ./report
 import ./sweep
@@ -23,6 +26,14 @@ fn report_error(exit_code: u8, message: Str) -> u8 {
   io.report(exit_code, "tablet-press: {system.unquoted_line(message)}")
 }
 
+// Returns the exit code, and the part of the report that follows the counts.
+fn find_range(plan: Plan, margins: [Margin]) -> (u8, Text) {
+  match window.grow(margins, plan.grid(), plan.preferred()) {
+    some(box) => (0, report.window_text(plan, margins, box))
+    none => (exit_no_window, report.no_window_text(plan, margins))
+  }
+}
+
 fn main() -> u8 {
   options = cli.read<Options>("tablet-press") catch e { return cli.report(e) }
   bytes = io.reader_or_stdin(options.plan.path()).read_all() catch e {
@@ -35,11 +46,8 @@ fn main() -> u8 {
   }
 
   margins = plan.margins()
-  counts = sweep.sweep(margins, plan.grid())
-  (exit_code, verdict) = match window.grow(margins, plan.grid(), plan.preferred()) {
-    some(box) => (u8(0), report.window_text(plan, margins, box))
-    none => (u8(exit_no_window), report.no_window_text(plan, margins))
-  }
+  (counts, (exit_code, verdict)) =
+    parallel.both_complete(() => sweep.sweep(margins, plan.grid()), () => find_range(plan, margins))
 
   io.write_stdout("{report.counts_text(plan, counts)}\n{verdict}") catch e {
     return report_error(exit_output_lost, "the output is incomplete: {e.text()}")
