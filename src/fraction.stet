@@ -1,15 +1,36 @@
 // Exact numbers. A file's decimals are read into these, so 0.1 is exactly a tenth.
 import big { Integer }
 
-// A fraction is kept in its lowest terms, with a positive denominator, so `==` compares values.
-pub type Fraction { pub readonly numerator: Integer, pub readonly denominator: Integer }
+// A fraction is kept in its lowest terms, with a positive denominator, and is `small` whenever both
+// parts fit. So `==` compares values. A plan's numbers are nearly all small, and need no memory.
+pub type Fraction { parts: Parts }
+
+type Parts =
+  | small(numerator: Word, denominator: Word)
+  | large(numerator: Integer, denominator: Integer)
+
+// This leaves out the most negative Int, which can't be negated.
+type Word = Int where it > Int.min_value()
+
+// The highest power of ten that's a Word.
+const max_small_exponent = 18
 
 pub fn Fraction.of(whole: Int) -> Fraction {
-  Fraction { numerator: Integer.from_int(whole), denominator: Integer.from_int(1) }
+  small(whole, 1) else reduced(Integer.from_int(whole), Integer.from_int(1))
+}
+
+// The parts have to be in their lowest terms. Returns none if one of them is missing or doesn't
+// fit.
+inline fn small(numerator: Int?, denominator: Int?) -> Fraction? {
+  Fraction { parts: :small(try Word.of(try numerator), try Word.of(try denominator)) }
 }
 
 // Returns `digits` times ten to the power `exponent`.
 pub fn Fraction.from_decimal(digits: Integer, exponent: Int) -> Fraction {
+  if digits.to_int() is some(whole) and -max_small_exponent <= exponent <= 0 {
+    return Fraction.of(whole).mul(Fraction { parts: :small(1, Int(10).pow(-exponent)) })
+  }
+
   reduced(digits.mul(power_of_ten(max(exponent, 0))), power_of_ten(max(-exponent, 0)))
 }
 
@@ -20,52 +41,105 @@ fn reduced(numerator: Integer, denominator: Integer) -> Fraction {
 
   common = numerator.magnitude.gcd(denominator.magnitude)
   divisor = Integer.from_sign_and_magnitude(denominator.negative, common)
-  Fraction {
-    numerator: quotient(numerator, divisor, :down),
-    denominator: quotient(denominator, divisor, :down),
-  }
+  (top, bottom) = (quotient(numerator, divisor, :down), quotient(denominator, divisor, :down))
+  small(top.to_int(), bottom.to_int()) else Fraction { parts: :large(top, bottom) }
 }
 
-fn quotient(dividend: Integer, divisor: Integer, rounding: Round) -> Integer {
+pub fn quotient(dividend: Integer, divisor: Integer, rounding: Round) -> Integer {
   dividend.div_rounded(divisor, rounding) else panic("a denominator is never zero")
 }
 
-pub fn Fraction.sign(self) -> Int { @numerator.sign() }
+pub fn Fraction.numerator(self) -> Integer {
+  match @parts {
+    :small(numerator, _) => Integer.from_int(numerator)
+    :large(numerator, _) => numerator
+  }
+}
 
-pub fn Fraction.is_whole(self) -> Bool { @denominator == Integer.from_int(1) }
+pub fn Fraction.denominator(self) -> Integer {
+  match @parts {
+    :small(_, denominator) => Integer.from_int(denominator)
+    :large(_, denominator) => denominator
+  }
+}
+
+pub fn Fraction.sign(self) -> Int {
+  match @parts {
+    :small(numerator, _) => numerator.sign()
+    :large(numerator, _) => numerator.sign()
+  }
+}
+
+pub fn Fraction.is_whole(self) -> Bool { @denominator() == Integer.from_int(1) }
 
 pub fn Fraction.is_below(self, other: Fraction) -> Bool { @sub(other).sign() < 0 }
 
 // Returns the size of the numerator or the denominator, whichever is longer.
 pub fn Fraction.bit_length(self) -> Int {
-  max(@numerator.magnitude.bit_length(), @denominator.magnitude.bit_length())
+  match @parts {
+    :small(numerator, denominator) => max(numerator.abs(), denominator).bit_width()
+    :large(numerator, denominator) =>
+      max(numerator.magnitude.bit_length(), denominator.magnitude.bit_length())
+  }
 }
 
 pub fn Fraction.neg(self) -> Fraction {
-  Fraction { numerator: @numerator.neg(), denominator: @denominator }
+  match @parts {
+    :small(numerator, denominator) => Fraction { parts: :small(-numerator, denominator) }
+    :large(numerator, denominator) => Fraction { parts: :large(numerator.neg(), denominator) }
+  }
 }
 
 pub fn Fraction.add(self, other: Fraction) -> Fraction {
-  numerator = @numerator.mul(other.denominator).add(other.numerator.mul(@denominator))
-  reduced(numerator, @denominator.mul(other.denominator))
+  if @parts is :small(a, b) and other.parts is :small(c, d) and small_sum(a, b, c, d) is some(sum) {
+    return sum
+  }
+
+  numerator = @numerator().mul(other.denominator()).add(other.numerator().mul(@denominator()))
+  reduced(numerator, @denominator().mul(other.denominator()))
+}
+
+// Returns a/b + c/d, or none if a step overflows. Only a factor that b and d share can cancel.
+fn small_sum(a: Word, b: Word, c: Word, d: Word) -> Fraction? {
+  shared_factor = b.gcd(d)
+  (left, right) = (try a.checked_mul(d / shared_factor), try c.checked_mul(b / shared_factor))
+  numerator = try Word.of(try left.checked_add(right))
+  common = numerator.gcd(shared_factor)
+  small(numerator / common, (b / shared_factor).checked_mul(d / common))
 }
 
 pub fn Fraction.sub(self, other: Fraction) -> Fraction { @add(other.neg()) }
 
 pub fn Fraction.mul(self, other: Fraction) -> Fraction {
-  reduced(@numerator.mul(other.numerator), @denominator.mul(other.denominator))
+  if @parts is :small(a, b)
+      and other.parts is :small(c, d)
+      and small_product(a, b, c, d) is some(product) {
+    return product
+  }
+
+  reduced(@numerator().mul(other.numerator()), @denominator().mul(other.denominator()))
+}
+
+// Returns a/b times c/d, or none if that doesn't fit.
+fn small_product(a: Word, b: Word, c: Word, d: Word) -> Fraction? {
+  (first, second) = (a.gcd(d), c.gcd(b))
+  small((a / first).checked_mul(c / second), (b / second).checked_mul(d / first))
 }
 
 // Returns one divided by this number, or none if it's zero.
 pub fn Fraction.inverse(self) -> Fraction? {
-  if @numerator.is_zero() { none } else { reduced(@denominator, @numerator) }
+  match @parts {
+    :small(0, _) => none
+    :small(numerator, denominator) => small(numerator.sign() * denominator, numerator.abs())
+    :large(numerator, denominator) => reduced(denominator, numerator)
+  }
 }
 
-pub fn Fraction.floor(self) -> Integer { quotient(@numerator, @denominator, :floor) }
+pub fn Fraction.floor(self) -> Integer { quotient(@numerator(), @denominator(), :floor) }
 
 // Writes the number with exactly `places` digits after the point.
 pub fn Fraction.to_fixed(self, places: Size, rounding: Round) -> Text {
-  scaled = quotient(@numerator.mul(power_of_ten(places)), @denominator, rounding)
+  scaled = quotient(@numerator().mul(power_of_ten(places)), @denominator(), rounding)
   sign = if scaled.negative { "-" } else { "" }
   digits = scaled.magnitude.decimal().pad_start(places + 1, '0')
   if places == 0 { return "{sign}{digits}" }

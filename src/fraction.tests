@@ -1,3 +1,5 @@
+import sim
+
 fn decimal(digits: Int, exponent: Int) -> Fraction {
   Fraction.from_decimal(Integer.from_int(digits), exponent)
 }
@@ -20,6 +22,29 @@ test "arithmetic follows the school rules" (a: i8, b: i8, c: i8, d: i8) {
   expect x.mul(y) == ratio(Int(a) * c, Int(b) * d)
   expect x.is_below(y) == (F64(a) / F64(b) < F64(c) / F64(d))
   expect x.inverse() == if a == 0 { none } else { ratio(b, a) }
+}
+
+// Numbers of every length, with the factors of 2 and 5 that decimals have.
+fn any_part() -> Int {
+  sim.one_of([1, 10, 1 << Sim.below(31), Int(5).pow(Sim.below(14))])
+    * (1 + Sim.below(sim.one_of([3, 1000, 1 << 32])))
+}
+
+test "words give the answers that long numbers do, up to where they overflow" (_seed: u8) {
+  [a, b, c, d] = List.filled_by(4, _ => {
+    Integer.from_int(sim.one_of([any_part(), -any_part(), Int.min_value(), Int.max_value()]))
+  }) else panic("there are four")
+
+  (x, y) = (reduced(a, b), reduced(c, d))
+  expect x.add(y) == reduced(a.mul(d).add(c.mul(b)), b.mul(d))
+  expect x.mul(y) == reduced(a.mul(c), b.mul(d))
+  expect x.neg() == reduced(a.neg(), b) and x.inverse() == reduced(b, a)
+  expect x.sub(x) == Fraction.of(0) and x.mul(Fraction.of(0)) == Fraction.of(0)
+  expect x.bit_length()
+    == max(x.numerator().magnitude.bit_length(), x.denominator().magnitude.bit_length())
+
+  places = Sim.below(22)
+  expect Fraction.from_decimal(a, -places) == reduced(a, power_of_ten(places))
 }
 
 test "a number is rounded in the direction that's asked for" {

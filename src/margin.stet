@@ -6,7 +6,7 @@
 import big { Integer }
 import masks
 import ./bounds { Expansion }
-import ./fraction { Fraction }
+import ./fraction { quotient }
 import ./grid { Axis, Point, Region }
 import ./polynomial { Polynomial, Powers }
 
@@ -39,7 +39,7 @@ pub fn Margin.new(polynomial: Polynomial, region: Region) -> Margin {
 
   // No step of an evaluation can give a number that's larger than this.
   var bound = Integer.from_int(0)
-  for powers, coefficient in coefficients {
+  for (powers, coefficient) in coefficients {
     var size = coefficient.abs()
     for axis, power in powers { size = times_power(size, max(region.high[axis], 1), power) }
     bound = bound.add(size)
@@ -47,7 +47,8 @@ pub fn Margin.new(polynomial: Polynomial, region: Region) -> Margin {
 
   bits = bound.magnitude.bit_length()
   shift = max(bits - max_bits, 0)
-  terms = coefficients.map((powers, exact) => Term { powers, exact, rounded: scaled(exact, shift) })
+  terms =
+    coefficients.map(((powers, exact)) => Term { powers, exact, rounded: scaled(exact, shift) })
 
   size = scaled(bound, shift)
   noise = size.ldexp(tolerance_exponent)
@@ -63,15 +64,17 @@ pub fn Margin.new(polynomial: Polynomial, region: Region) -> Margin {
 }
 
 // Returns the coefficients times their least common denominator.
-fn whole_coefficients(polynomial: Polynomial) -> Map<Powers, Integer> {
-  var scale = Fraction.of(1)
+fn whole_coefficients(polynomial: Polynomial) -> List<(Powers, Integer)> {
+  var scale = Integer.from_int(1)
   for _, coefficient in polynomial.terms {
-    scale = scale.mul(Fraction.from_decimal(coefficient.mul(scale).denominator, 0))
+    denominator = coefficient.denominator()
+    common = scale.magnitude.gcd(denominator.magnitude).to_integer()
+    scale = scale.mul(quotient(denominator, common, :down))
   }
 
-  Map.of_pairs(
-    polynomial.terms.map((powers, coefficient) => (powers, coefficient.mul(scale).floor()))
-  )
+  polynomial.terms.map((powers, coefficient) => {
+    (powers, coefficient.numerator().mul(quotient(scale, coefficient.denominator(), :down)))
+  })
 }
 
 fn times_power(take factor: Integer, base: Int, power: Size) -> Integer {
