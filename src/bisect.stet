@@ -2,9 +2,10 @@
 //
 // Each stage goes through all the rows before the next begins, since one row's steps would have to
 // wait for each other.
-import masks
 import ./band { Band, Planes, horner }
-import ./tile { Patch, Row, Sheet, blank_row, blank_sheet, clamped, greater, lane_count, lesser }
+import ./tile {
+  Patch, Row, Sheet, all_above, blank_row, blank_sheet, clamped, greater, lane_count, lesser,
+}
 
 // Scratch space. Each line's polynomial is a x^3 + b x^2 + c x + d, and its pieces run from one of
 // `cuts` up to the next. `live` has the rows where a piece may reach zero.
@@ -38,7 +39,9 @@ pub simd fn Bisector.run(
 
     @cuts[0][row] = [low; lane_count]
     @cuts[band.piece_count][row] = [high + 1.0; lane_count]
-    if band.piece_count == 2 {
+    if band.piece_count == 2 and @a == 0.0 {
+      @cuts[1][row] = cut_at_vertex(b, c, low, high)
+    } else if band.piece_count == 2 {
       @cuts[1][row] = cut_at_bottom(@a, b, c, low, high)
     } else if band.piece_count == 3 {
       (@cuts[1][row], @cuts[2][row]) = cuts_at_turns(@a, b, c, low, high)
@@ -61,6 +64,16 @@ inline fn cut_at_bottom(a: F32, b: Row, c: Row, low: F32, high: F32) -> Row {
   for k in 0..lane_count {
     bottom = -c[k] / (b[k] + greater((-3.0 * a).mul_add(c[k], b[k] * b[k]), 0.0).sqrt())
     cut[k] = clamped(bottom.ceil(), low + 1.0, high)
+  }
+
+  cut
+}
+
+// The same, for parabolas.
+inline fn cut_at_vertex(b: Row, c: Row, low: F32, high: F32) -> Row {
+  var cut = blank_row
+  for k in 0..lane_count {
+    cut[k] = clamped((-0.5 * c[k] / b[k]).ceil(), low + 1.0, high)
   }
 
   cut
@@ -119,6 +132,11 @@ inline fn Bisector.bisect(
     }
   }
 
+  if band.piece_count == 2 and @a == 0.0 {
+    @solve_parabolas(band, piece, rises, edit found)
+    return
+  }
+
   step_count = (band.end - band.start).bit_width()
   var stride = F32(1 << step_count)
   for _ in 0..step_count {
@@ -148,13 +166,29 @@ inline fn Bisector.bisect(
   }
 }
 
-inline fn all_above(row: Row, bar: F32) -> Bool {
-  var least = [F32(0); 16]
-  for k in 0..16 {
-    least[k] = lesser(lesser(row[k], row[k + 16]), lesser(row[k + 32], row[k + 48]))
-  }
+// Takes the live rows' crossings from the quadratic formula, and checks the point on each side.
+inline fn Bisector.solve_parabolas(self, band: Band, piece: Size, rises: Bool, edit found: Sheet) {
+  for row in @live {
+    var crossings = blank_row
+    for k in 0..lane_count {
+      (b, c, d) = (@b[row][k], @c[row][k], @d[row][k])
+      (start, end) = (@cuts[piece][row][k], @cuts[piece + 1][row][k])
+      root = greater((-4.0 * b).mul_add(d, c * c), 0.0).sqrt()
+      solved = clamped((((if rises { root } else { -root }) - c) * 0.5 / b).ceil(), start, end)
 
-  masks.bitmask_x16(k => least[k] > bar) == 0xffff
+      // A piece of one point may lie beyond the other root.
+      by_cut = if rises { start } else { end - 1.0 }
+      is_above = b.mul_add(by_cut, c).mul_add(by_cut, d) > 0.0
+      x = if not is_above { solved } else if rises { start } else { end }
+
+      (before, after) = (b.mul_add(x - 1.0, c).mul_add(x - 1.0, d), b.mul_add(x, c).mul_add(x, d))
+      is_sure = ((x == start) | is_short(before, band.tolerance, rises))
+        & ((x == end) | is_short(after, band.tolerance, not rises))
+      crossings[k] = if is_sure { x + F32(band.middle) } else { F32.nan() }
+    }
+
+    found[row] = crossings
+  }
 }
 
 // True if a piece that's going this way surely hasn't reached zero.

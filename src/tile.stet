@@ -3,6 +3,7 @@
 // The lines run along x, which is the layout's `bits` axis, and y, z and t are its `outer`, `inner`
 // and `lanes` axes. Vector code works on a patch of a tile, which is up to 16 rows that follow each
 // other on t. A row's 64 lanes are 8 by 8 lines on y and z.
+import masks
 import ./grid { Point, Region }
 import ./layout { Layout }
 
@@ -110,6 +111,16 @@ pub inline fn Patch.sums(self, sheet: Sheet) -> Row {
   }
 
   sums
+}
+
+// A NaN may be overlooked.
+pub inline fn all_above(row: Row, bar: F32) -> Bool {
+  var least = [F32(0); 16]
+  for k in 0..16 {
+    least[k] = lesser(lesser(row[k], row[k + 16]), lesser(row[k + 32], row[k + 48]))
+  }
+
+  masks.bitmask_x16(k => least[k] > bar) == 0xffff
 }
 
 // These take one instruction each, unlike min and max. If `a` is a NaN, they return `b`.
