@@ -12,8 +12,13 @@ import ./tile { Tile, tile_width }
 // With lines no longer than this, a patch's sums are exact in 32-bit floats.
 pub const max_length = 1024
 
+// Sorting the gaps on a line takes time by the square of their number, so with more margins than
+// this, it's quicker to evaluate every point.
+const max_margins = 256
+
 pub fn can_count(margins: [Margin], layout: Layout) -> Bool {
   layout.region.length(layout.bits) >= min_segment_length
+    and margins.size <= max_margins
     and margins.all(margin => margin.total_degree <= 3)
 }
 

@@ -1,4 +1,5 @@
 // What the engineers supply: the settings to try, and the limits that a tablet has to meet.
+import parallel
 import ./formula { Number }
 import ./fraction { Fraction }
 import ./grid { Axis, Point, Region, axis_count }
@@ -55,7 +56,7 @@ pub fn Plan.grid(self) -> Region {
 // Returns a margin for each limit, in the same order.
 pub fn Plan.margins(self) -> List<Margin> {
   grid = @grid()
-  @limits.map(limit => Margin.new(limit.margin(), grid))
+  parallel.map(@limits, limit => Margin.new(limit.margin(), grid))
 }
 
 pub fn Plan.preferred(self) -> Point { @point_from(setting => setting.preferred_step) }

@@ -11,7 +11,7 @@ const max_work = 32_768
 
 pub fn is_met_throughout(margin: Margin, region: Region) -> Bool {
   var unsettled: List<Region> = [region]
-  for _ in 0..max_work.ceil_div(margin.expansion.cost()) {
+  for _ in 0..max_work / margin.expansion.cost() {
     part = unsettled.pop() else break
     match margin.expansion.estimate(part) {
       :met => {}

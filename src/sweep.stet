@@ -72,9 +72,8 @@ pub fn sweep(margins: [Margin], region: Region) -> Counts {
 }
 
 fn sweep_in_blocks(margins: [Margin], region: Region, blocks: Blocks) -> Counts {
-  [a, b, c, d] = blocks.longest
   var jobs = List<Region>()
-  blocks.add_jobs(region, max(region.point_count() / job_count, a * b * c * d), edit jobs)
+  blocks.add_jobs(region, region.point_count() / job_count, edit jobs)
 
   every_margin = List<Size>.filled_by(margins.size, index => index)
   parts = parallel.map(jobs, job => {
