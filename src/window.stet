@@ -76,7 +76,13 @@ spec fn is_just_beyond(point: Point, box: Region, side: Side) -> Bool {
   }
 }
 
-// The points that meet every margin are those that pass.
+spec fn Side.corner_beyond(self, box: Region) -> Point {
+  box.low.with_item_at(
+    @axis,
+    if @direction is :down { box.low[@axis] - 1 } else { box.high[@axis] + 1 },
+  )
+}
+
 data Study { margins: [Margin], grid: Region }
 
 fn Study.all_pass(self, region: Region) -> Bool {
@@ -98,10 +104,34 @@ spec fn Study.is_blocked(self, box: Region, side: Side) -> Bool {
   any point: Point { is_just_beyond(point, box, side) and not @passes(point) }
 }
 
+proof fn Study.blocked_by(self, point: Point, box: Region, side: Side) {
+  require is_just_beyond(point, box, side), not @passes(point)
+  claim @is_blocked(box, side)
+}
+
+// The claims below that speak of passing points rest on this, which is only tested.
+spec fn Study.is_searched_right(self) -> Bool {
+  every part: Region {
+    if @grid.covers(part) { @all_pass(part) == @passes_throughout(part) }
+  }
+}
+
 // Returns the box after some more steps on this side, or none if one of them is blocked.
 fn Study.step_out(self, box: Region, side: Side, steps: Int) -> Region? {
-  if steps > side.steps_between(box, @grid) or not @all_pass(side.gain(box, steps)) { return none }
-  side.moved_out(box, steps)
+  proved require @grid.covers(box) and steps > 0
+  claim if result is some(wider) { wider.covers(box) and @grid.covers(wider) }
+  claim if result is some(wider) and @is_searched_right() and @passes_throughout(box) {
+    @passes_throughout(wider)
+  }
+
+  claim if result is none and steps == 1 and @is_searched_right() { @is_blocked(box, side) }
+
+  if steps > side.steps_between(box, @grid) {
+    proof if steps == 1 { @blocked_by(side.corner_beyond(box), box, side) }
+    return none
+  }
+
+  if @all_pass(side.gain(box, steps)) { side.moved_out(box, steps) } else { none }
 }
 
 // Moves all the sides out to one share of their spans from `start`, or returns none if a step on
@@ -115,12 +145,21 @@ fn Study.leap(
   next: Side,
   stride: Size,
 ) -> Region? {
+  proved require @grid.covers(box)
+  claim if result is some(wider) { wider.covers(box) and @grid.covers(wider) }
+  claim if result is some(wider) and @is_searched_right() and @passes_throughout(box) {
+    @passes_throughout(wider)
+  }
+
   if next.edge(box) == next.edge(@grid) { return none }
 
   longest = span(@grid, @grid.longest_axis())
   reach = stride + scaled(next.steps_between(start, box) + 1, longest, span(@grid, next.axis), :up)
   var wider = box
   for side in sides {
+    invariant wider.covers(box) and @grid.covers(wider)
+    invariant if @is_searched_right() and @passes_throughout(box) { @passes_throughout(wider) }
+
     distance = scaled(reach, span(@grid, side.axis), longest, :down)
     steps = min(distance - side.steps_between(start, wider), side.steps_between(wider, @grid))
     if steps > 0 { wider = try @step_out(wider, side, steps) }
@@ -133,34 +172,44 @@ fn scaled(steps: Int, to_span: Size, from_span: Size, rounding: Round) -> Int {
   steps.mul_div(to_span, from_span, rounding) else panic("a distance is near the grid's size")
 }
 
-// Returns none if the preferred point fails.
-//
+// Returns none if the preferred point fails. A point passes if it meets every margin.
+pub fn grow(margins: [Margin], grid: Region, preferred: Point) -> Region? {
+  Study { margins, grid }.grow(preferred)
+}
+
 // Each step goes to the side that it would leave nearest to the preferred point, so no side takes
 // room that a tighter one could have had. That fixes the order of the steps until a side is
 // blocked, so they're tried in leaps, which grow while they succeed and shrink when they don't.
-pub fn grow(margins: [Margin], grid: Region, preferred: Point) -> Region? {
-  require grid.has(preferred)
-  tested claim (result is none) == not Study { margins, grid }.passes(preferred)
-  tested claim if result is some(box) { box.has(preferred) and grid.covers(box) }
-  tested claim if result is some(box) { Study { margins, grid }.passes_throughout(box) }
-  tested claim if result is some(box) {
-    every side: Side { Study { margins, grid }.is_blocked(box, side) }
+fn Study.grow(self, preferred: Point) -> Region? {
+  require @grid.has(preferred)
+  claim if result is some(box) { box.has(preferred) and @grid.covers(box) }
+  claim if @is_searched_right() { (result is none) == not @passes(preferred) }
+  claim if result is some(box) and @is_searched_right() { @passes_throughout(box) }
+  claim if result is some(box) and @is_searched_right() {
+    every side: Side { @is_blocked(box, side) }
   }
 
-  study = Study { margins, grid }
   start = Region { low: preferred, high: preferred }
-  if not study.all_pass(start) { return none }
+  if not @all_pass(start) { return none }
 
   var box = start, open_sides = all_sides, stride: Size = 0
   loop {
+    invariant box.has(preferred) and @grid.covers(box)
+    invariant if @is_searched_right() { @passes_throughout(box) }
+
+    // A blocked side stays blocked by the same point, since the box only takes in points that pass.
+    invariant if @is_searched_right() {
+      every side: Side { open_sides.has(side) or @is_blocked(box, side) }
+    }
+
     side = open_sides.min_by(each_side => {
-      share_of_span(each_side.steps_between(start, box) + 1, each_side.axis, grid)
+      share_of_span(each_side.steps_between(start, box) + 1, each_side.axis, @grid)
     }) else return box
 
     outcome = if stride == 0 {
-      study.step_out(box, side, 1)
+      @step_out(box, side, 1)
     } else {
-      study.leap(box, start, open_sides, side, stride)
+      @leap(box, start, open_sides, side, stride)
     }
 
     if outcome is some(wider) {
