@@ -8,8 +8,9 @@
 // The margin is negated if need be, so that the last piece rises. A piece's crossing is its first
 // point that has the sign that it's heading for, or else the point after its end. It's kept as a
 // number of steps along the line, or as a NaN if floats can't be sure of it.
-import ./cubic { Cubic, Profile, Scales, Segments, first_cube, first_square, line_about, place }
-import ./cubic { term_count }
+import ./cubic {
+  Cubic, Profile, Scales, Segments, first_cube, first_square, line_about, place, term_count,
+}
 import ./tile { Patch, Row, Tile, blank_row, lane_count }
 
 // Values are scaled so that the terms' sizes add up to 1. Each term is then rounded at most 8

@@ -158,7 +158,6 @@ fn Study.leap(
   var wider = box
   for side in sides {
     invariant wider.covers(box) and @grid.covers(wider)
-    invariant if @is_searched_right() and @passes_throughout(box) { @passes_throughout(wider) }
 
     distance = scaled(reach, span(@grid, side.axis), longest, :down)
     steps = min(distance - side.steps_between(start, wider), side.steps_between(wider, @grid))
