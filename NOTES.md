@@ -7,6 +7,10 @@
   side mattering most. Room is measured as a share of each setting's span on the grid. The box
   needn't have the largest volume.
 - **Is a result that lands exactly on its limit a pass?** It's taken to be one.
+- **Does the formula have to be evaluated at each point?** The spec says that it's evaluated with
+  SIMD over a dense grid. That's taken to mean that every point is decided exactly, and none is
+  sampled or estimated. Vector code evaluates the points that are near a limit, and the rest follow
+  from those or from bounds.
 
 ## Rules that must always hold
 1. Every grid point inside the recommended box passes every test, with its uncertainty included.

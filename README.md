@@ -1,7 +1,7 @@
 # tablet-press
-Finds a roomy range of press settings in which every tablet test passes. It evaluates your fitted
-formulas at every point of a grid, grows a box of passing points around your preferred one, and
-prints the operator's ranges and the test that blocks each side.
+Finds a roomy range of press settings in which every tablet test passes. It works out from your
+fitted formulas whether each point of a grid passes, grows a box of passing points around your
+preferred one, and prints the operator's ranges and the test that blocks each side.
 
     stet build
     tmp/main examples/paracetamol.plan
@@ -57,26 +57,43 @@ test hardness "N"
 - Units are optional labels. Line breaks count as spaces, and `#` starts a comment.
 
 ## How it works
-The sweep evaluates 16 lines of the grid at a time in vectors of floats, on all cores, and keeps one
-bit for each point. A result that's too near a limit for floats to be sure of is worked out again in
-exact integers. On four cores with AVX-512, the example takes 12 ms, and the largest grid, of ten
-billion points, takes 3 to 11 s and 1.3 GB.
+The sweep counts the grid in blocks, on all cores, and stores nothing for each point. Where bounds on
+a formula show that a whole block meets a limit or misses it, that block is done. Vector code
+evaluates the rest:
 
-Two kinds of plan are much slower. One has a formula of very high degree whose terms nearly cancel,
-which sends most points to exact arithmetic: a dense one of degree 20 took over a minute for 6
-million points. The other has a box that's millions of steps long, at about 70 ns a step.
+- **Quadratics and cubics** cross a limit at most three times on a line of the grid. The sweep
+  evaluates 64 lines at a time beside those crossings, which settles all the points between them.
+- **Any other plan,** or one with over 256 limits, is evaluated at every point of such a block.
+
+A result that's too near a limit for floats to be sure of is worked out again in exact integers. The
+box grows meanwhile, in leaps of many steps, which are checked with the same bounds.
+
+On four cores with AVX-512, the example takes 2 ms. examples/study.plan, with four full fits on 8.4
+billion points, takes 16 ms and 3 MB, and others like it take 9 to 33 ms. With only AVX2 they take
+half as long again.
+
+Two kinds of plan are much slower. One has a formula of degree 4 or more, which takes about a second
+on such a grid. The other sends many points to exact arithmetic, at about half a microsecond each for
+a short formula. That happens if a formula with very long numbers ties with its limit across the
+grid, or if its terms nearly cancel, as in a dense one of degree 20.
 
 ## What's proved, checked and tested
-**Proved,** for any map of which points pass, whenever the search for a box returns:
-- Every point in the box is marked as passing.
-- One step beyond each side, there's a point that's marked as failing or is off the grid.
-- The box is on the grid and holds the preferred point. There's no box only if that point fails.
+**Proved,** whenever the search for a box returns: the box is on the grid and holds the preferred
+point.
 
-**Checked on every run:** the passing and failing points, which are counted separately, add up to
-the grid's size.
+**Proved on one condition,** which is that the check of whether all of a region passes gives the
+right answer. That check is only tested.
+- Every point in the box passes.
+- One step beyond each side, there's a point that fails or is off the grid.
+- There's no box just when the preferred point fails.
 
-**Only tested:** reading the plan, and that the map is right, which covers the vector code and its
-bound on rounding. So are the counts, the tests that are named as blocking a side, the printed
-values, and that the box allows every drift smaller than the one to the nearest failure. The sweep
-is compared with whole-number arithmetic at every point, and the built program with Python's exact
-fractions, on plans whose limits tie with grid points.
+**Checked on every run:** the passing and failing points, which are added up separately over the
+parts of the grid, come to the grid's size.
+
+**Only tested:** reading the plan, the exact arithmetic that says whether one point passes, the check
+of a region, and the counts, with all their bounds on rounding. So are the tests that are named as
+blocking a side, the printed values, and that the box allows every drift smaller than the one to the
+nearest failure. The bounds, the crossings and the counts are compared with whole-number arithmetic
+at every point, and the box with one that grows a step at a time. The built program is compared with
+Python's exact fractions, on plans whose limits tie with grid points, and its two ways of counting
+with each other, on grids of up to 10 million points.
