@@ -57,8 +57,8 @@ test hardness "N"
 - Units are optional labels. Line breaks count as spaces, and `#` starts a comment.
 
 ## How it works
-The sweep counts the grid in blocks, on all cores, and stores nothing for each point. Where bounds on
-a formula show that a whole block meets a limit or misses it, that block is done. Vector code
+The sweep counts the grid in blocks, on all cores, and stores nothing for each point. Where bounds
+on a formula show that a whole block meets a limit or misses it, that block is done. Vector code
 evaluates the rest:
 
 - **Quadratics and cubics** cross a limit at most three times on a line of the grid. The sweep
@@ -69,12 +69,12 @@ A result that's too near a limit for floats to be sure of is worked out again in
 box grows meanwhile, in leaps of many steps, which are checked with the same bounds.
 
 On four cores with AVX-512, the example takes 2 ms. examples/study.plan, with four full fits on 8.4
-billion points, takes 16 ms and 3 MB, and others like it take 9 to 33 ms. With only AVX2 they take
-half as long again.
+billion points, takes 16 ms and 3 MB, and others like it take about 10 to 35 ms. With only AVX2 they
+take half as long again.
 
 Two kinds of plan are much slower. One has a formula of degree 4 or more, which takes about a second
-on such a grid. The other sends many points to exact arithmetic, at about half a microsecond each for
-a short formula. That happens if a formula with very long numbers ties with its limit across the
+on such a grid. The other sends many points to exact arithmetic, at about half a microsecond each
+for a short formula. That happens if a formula with very long numbers ties with its limit across the
 grid, or if its terms nearly cancel, as in a dense one of degree 20.
 
 ## What's proved, checked and tested
@@ -90,10 +90,10 @@ right answer. That check is only tested.
 **Checked on every run:** the passing and failing points, which are added up separately over the
 parts of the grid, come to the grid's size.
 
-**Only tested:** reading the plan, the exact arithmetic that says whether one point passes, the check
-of a region, and the counts, with all their bounds on rounding. So are the tests that are named as
-blocking a side, the printed values, and that the box allows every drift smaller than the one to the
-nearest failure. The bounds, the crossings and the counts are compared with whole-number arithmetic
-at every point, and the box with one that grows a step at a time. The built program is compared with
-Python's exact fractions, on plans whose limits tie with grid points, and its two ways of counting
-with each other, on grids of up to 10 million points.
+**Only tested:** reading the plan, the exact arithmetic that says whether one point passes, the
+check of a region, and the counts, with all their bounds on rounding. So are the tests that are
+named as blocking a side, the printed values, and that the box allows every drift smaller than the
+one to the nearest failure. The bounds, the crossings and the counts are compared with whole-number
+arithmetic at every point, and the box with one that grows a step at a time. The built program is
+compared with Python's exact fractions, on plans whose limits tie with grid points, and its two ways
+of counting with each other, on grids of up to 10 million points.
