@@ -3,12 +3,13 @@
 // Only the margin's sign matters, so it's scaled until its coefficients are whole. The sweep
 // evaluates it in floats, and trusts a result that's at least `tolerance` from zero. The few points
 // that are nearer are settled here, in exact integers.
+import arrays
 import big { Integer }
-import masks
 import ./bounds { Expansion }
 import ./fraction { quotient }
 import ./grid { Axis, Point, Region }
 import ./polynomial { Polynomial, Powers }
+import ./whole { Term, degree_of, times_monomial, value_of }
 
 // A float holds every whole number of up to this many bits.
 const exact_bits = 53
@@ -21,8 +22,6 @@ const max_bits = 900
 // At degree 20, a strip rounds a term once as a coefficient, 22 times by its powers, and at most
 // 231 times as it adds up the terms that differ only on two axes.
 const tolerance_exponent = -43
-
-pub data Term { powers: Powers, exact: Integer, rounded: F64 }
 
 // `noise` is what the tolerance would be if whole numbers weren't exact in floats.
 pub type Margin {
@@ -39,10 +38,9 @@ pub fn Margin.new(polynomial: Polynomial, region: Region) -> Margin {
 
   // No step of an evaluation can give a number that's larger than this.
   var bound = Integer.from_int(0)
+  farthest = arrays.map(region.high, high => max(high, 1))
   for (powers, coefficient) in coefficients {
-    var size = coefficient.abs()
-    for axis, power in powers { size = times_power(size, max(region.high[axis], 1), power) }
-    bound = bound.add(size)
+    bound = bound.add(times_monomial(coefficient.abs(), powers, farthest))
   }
 
   bits = bound.magnitude.bit_length()
@@ -77,43 +75,10 @@ fn whole_coefficients(polynomial: Polynomial) -> List<(Powers, Integer)> {
   })
 }
 
-fn times_power(take factor: Integer, base: Int, power: Size) -> Integer {
-  for _ in 0..power { factor = factor.mul_int(base) }
-  factor
-}
-
 fn scaled(number: Integer, shift: Size) -> F64 {
   number.shr(shift).to_float() else panic("a scaled number is far below the largest float")
 }
 
-pub fn Margin.degree(self, axis: Axis) -> Size {
-  @terms.map(term => term.powers[axis]).max() else 0
-}
+pub fn Margin.degree(self, axis: Axis) -> Size { degree_of(@terms, axis) }
 
-pub fn Margin.is_met(self, point: Point) -> Bool { @exactly_met(point, 0, 1) != 0 }
-
-// Bit k of `candidates` stands for the point that's k steps from `first` on `axis`. Returns the
-// candidates whose exact margin is zero or more.
-pub fn Margin.exactly_met(self, first: Point, axis: Axis, candidates: u64) -> u64 {
-  // On this line, the margin is a polynomial in one coordinate.
-  var line = List.filled(@degree(axis) + 1, Integer.from_int(0))
-  for term in @terms {
-    var value = term.exact
-    for other, power in term.powers {
-      if other != axis { value = times_power(value, first[other], power) }
-    }
-
-    line[term.powers[axis]] = line[term.powers[axis]].add(value)
-  }
-
-  var met: u64 = 0, left = candidates
-  while left != 0 {
-    bit = masks.first_set_bit(left)
-    var value = Integer.from_int(0)
-    for coefficient in reverse line { value = value.mul_int(first[axis] + bit).add(coefficient) }
-    if value.sign() >= 0 { met |= u64(1) << bit }
-    left = masks.clear_first_set_bit(left)
-  }
-
-  met
-}
+pub spec fn Margin.is_met(self, point: Point) -> Bool { value_of(@terms, point) >= 0 }

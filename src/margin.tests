@@ -19,9 +19,3 @@ test "a huge margin is scaled into the range of floats" {
   margin = margin_of("1e400 * a^20 - 1e-400")
   expect margin.tolerance.is_finite() and margin.terms.all(term => term.rounded.is_finite())
 }
-
-test "exact arithmetic tells a tie from the smallest miss" {
-  expect margin_of("0.1 * b * c - 0.6").exactly_met([0, 2, 1, 0], 2, 0b1111) == 0b1100
-  expect margin_of("0.1 * b * c - 0.6 - 1e-300").exactly_met([0, 2, 1, 0], 2, 0b1111) == 0b1000
-  expect margin_of("0").exactly_met([0, 0, 0, 0], 0, 0x8000_0000_0000_0005) == 0x8000_0000_0000_0005
-}

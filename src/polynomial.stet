@@ -11,6 +11,17 @@ const max_coefficient_bits = 16_384
 // The power of each coordinate in one term.
 pub type Powers = [Size; axis_count]
 
+// The product of the point's coordinates, each to its power.
+pub spec fn monomial(powers: Powers, point: Point) -> Int {
+  point[0].power(powers[0]) * point[1].power(powers[1]) * point[2].power(powers[2])
+    * point[3].power(powers[3])
+}
+
+pub proof fn monomial_along(powers: Powers, point: Point, axis: Axis, x: Int) {
+  claim monomial(powers, point.with_item_at(axis, x))
+    == monomial(powers.with_item_at(axis, 0), point) * x.power(powers[axis])
+}
+
 const no_powers: Powers = [0; axis_count]
 
 // No coefficient is zero, and no term's powers add up to more than `max_degree`.

@@ -6,6 +6,7 @@ import ./cubic { Cubic, Line, line_about }
 import ./grid { Axis, Point }
 import ./layout { Layout, bits_between, word_bits }
 import ./margin { Margin }
+import ./whole { exactly_met }
 
 // Returns the band's crossings on the line that begins at `start`. `cubic` is the margin's.
 pub simd fn exact_crossings(
@@ -56,7 +57,7 @@ inline fn points_met(margin: Margin, line: Line, first: Point, axis: Axis, width
   met = masks.bitmask_x64(k => values[k] >= margin.tolerance)
   missed = masks.bitmask_x64(k => values[k] < -margin.tolerance)
   doubtful = bits_between(0, width - 1) & ~(met | missed)
-  if doubtful == 0 { met } else { met | margin.exactly_met(first, axis, doubtful) }
+  if doubtful == 0 { met } else { met | exactly_met(margin.terms, first, axis, doubtful) }
 }
 
 const bit_offsets = offsets()

@@ -7,6 +7,7 @@ import ./counts { Counts }
 import ./grid { Region }
 import ./layout { Layout, bits_between }
 import ./margin { Margin }
+import ./whole { exactly_met }
 import ./polynomial { max_degree }
 
 pub const lane_count = 16
@@ -63,7 +64,7 @@ inline fn clear_misses<n>(
       if doubtful != 0 {
         var first = strip.low
         first[layout.lanes] = first_lane + lane
-        passing |= margin.exactly_met(first, layout.bits, doubtful)
+        passing |= exactly_met(margin.terms, first, layout.bits, doubtful)
       }
 
       words[start + lane] &= passing

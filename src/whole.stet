@@ -1,0 +1,130 @@
+// Polynomials with whole coefficients, and what they come to at a point, in exact integers.
+import big { Integer }
+import masks
+import ./grid { Axis, Point, axis_count }
+import ./polynomial { Powers, monomial }
+
+pub data Term { powers: Powers, exact: Integer, rounded: F64 }
+
+pub spec fn value_of(terms: [Term], point: Point) -> Int {
+  terms.sum(term => term.exact.value() * monomial(term.powers, point))
+}
+
+// The value at `x` of the polynomial with these coefficients, of which the constant is first.
+spec fn line_value(line: [Integer], x: Int) -> Int {
+  if line.is_empty() { 0 } else { line[0].value() + x * line_value(line[1..], x) }
+}
+
+proof fn changing_a_coefficient(line: [Integer], power: Int, coefficient: Integer, x: Int) {
+  require 0 <= power < line.size
+  claim line_value(line.with_item_at(power, coefficient), x)
+    == line_value(line, x) + (coefficient.value() - line[power].value()) * x.power(power)
+
+  if power > 0 { changing_a_coefficient(line[1..], power - 1, coefficient, x) }
+}
+
+proof fn zeros_are_zero(line: [Integer], x: Int) {
+  require every coefficient in line { coefficient.value() == 0 }
+  claim line_value(line, x) == 0
+}
+
+pub fn degree_of(terms: [Term], axis: Axis) -> Size {
+  terms.map(term => term.powers[axis]).max() else 0
+}
+
+// Returns `factor` times the point's coordinates, each to its power.
+pub fn times_monomial(take factor: Integer, powers: Powers, point: Point) -> Integer {
+  claim result.value() == factor.value() * monomial(powers, point)
+
+  for axis in 0..axis_count { factor = times_power(factor, point[axis], powers[axis]) }
+  factor
+}
+
+fn times_power(take factor: Integer, base: Int, power: Size) -> Integer {
+  claim result.value() == factor.value() * base.power(power)
+
+  for done in 0..power {
+    invariant factor.value() == (old factor).value() * base.power(done)
+
+    factor = factor.mul_int(base)
+  }
+
+  factor
+}
+
+// Returns the polynomial in one coordinate that the terms make, on a line along `axis`.
+fn line_through(terms: [Term], point: Point, axis: Axis) -> List<Integer> {
+  claim every x: Int {
+    line_value(result, x) == value_of(terms, point.with_item_at(axis, x))
+  }
+
+  var line = List.filled(degree_of(terms, axis) + 1, Integer.from_int(0))
+  prove every x: Int { line_value(line, x) == 0 } by { zeros_are_zero(line, x) }
+  for done, term in terms {
+    invariant every x: Int {
+      line_value(line, x) == value_of(terms[..done], point.with_item_at(axis, x))
+    }
+
+    var others = term.powers
+    others[axis] = 0
+    power = term.powers[axis]
+    sum = line[power].add(times_monomial(term.exact, others, point))
+    prove every x: Int {
+      line_value(line.with_item_at(power, sum), x)
+        == line_value(line, x)
+          + term.exact.value() * monomial(term.powers, point.with_item_at(axis, x))
+    } by {
+      changing_a_coefficient(line, power, sum, x)
+      polynomial.monomial_along(term.powers, point, axis, x)
+    }
+
+    line[power] = sum
+  }
+
+  line
+}
+
+fn is_met_at(line: [Integer], x: Int) -> Bool {
+  claim result == (line_value(line, x) >= 0)
+
+  var value = Integer.from_int(0)
+  for power, coefficient in reverse line {
+    invariant value.value() == line_value(line[power..], x)
+
+    value = value.mul_int(x).add(coefficient)
+  }
+
+  value.sign() >= 0
+}
+
+// Bit k of `candidates` stands for the point that's k steps from `first` on `axis`. Returns the
+// candidates where the terms add up to zero or more.
+pub fn exactly_met(terms: [Term], first: Point, axis: Axis, candidates: u64) -> u64 {
+  require 0 <= first[axis] < grid.max_points
+  claim every bit in 0..64 {
+    has_bit(result, bit)
+      == (has_bit(candidates, bit)
+        and value_of(terms, first.with_item_at(axis, first[axis] + bit)) >= 0)
+  }
+
+  line = line_through(terms, first, axis)
+  var met: u64 = 0, left = candidates
+  while left != 0 {
+    invariant every bit in 0..64 {
+      if has_bit(left, bit) { has_bit(candidates, bit) }
+    }
+
+    invariant every bit in 0..64 {
+      has_bit(met, bit)
+        == (has_bit(candidates, bit)
+          and not has_bit(left, bit)
+          and line_value(line, first[axis] + bit) >= 0)
+    }
+
+    bit = masks.first_set_bit(left)
+    if is_met_at(line, first[axis] + bit) { met |= u64(1) << bit }
+    left = masks.clear_first_set_bit(left)
+  }
+
+  met
+}
