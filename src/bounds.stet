@@ -1,135 +1,183 @@
 // Bounds a polynomial over a whole region at once, by expanding it about the region's center.
-import ./grid { Axis, Region, axis_count }
-import ./polynomial { Powers, max_degree }
+part proofs/bounds
 
-// Rounding moves a value or a slope here by less than 2^-34 of the sum of the terms' sizes. At
-// degree 20, that allows for 10,626 terms, each of which counts up to 20 times in a slope.
-const noise_exponent = -34
+import big { Integer }
+import ./fixed { Fixed, Share, error, is_share, one, product_error, share_of, times }
+import ./grid { Axis, Point, Region, axis_count }
+import ./polynomial { Powers, max_degree, monomial, total_power }
+import ./recenter { Schedule, Step, basis, is_legal, recentered, stepped, values }
+import ./whole { Term, is_met_in, is_missed_in, value_of }
 
-// Adds one coefficient, times the center's coordinate on `axis`, to another.
-data Step { from: u16, to: u16, axis: u8 }
+// The constant comes first, and then the term for each axis alone.
+const first_powers: [Powers; 5] = [
+  [0, 0, 0, 0],
+  [1, 0, 0, 0],
+  [0, 1, 0, 0],
+  [0, 0, 1, 0],
+  [0, 0, 0, 1],
+]
 
-// A polynomial whose values on the grid are whole. With each term it holds all the lower ones,
-// since moving the origin fills those in. `steps` is the work that such a move takes.
-pub type Expansion {
-  powers: List<Powers>,
-  coefficients: List<F64>,
-  steps: List<Step>,
-  is_constant_on: [Bool; axis_count],
-  noise: F64,
+// A polynomial with a term for each of its schedule's powers, some of which are zero.
+pub type Expansion { fixed: Fixed, schedule: Schedule, is_constant_on: [Bool; axis_count] }
+  claim @schedule.powers.size == @fixed.terms.size >= first_powers.size
+  claim every place, term in @fixed.terms { term.powers == @schedule.powers[place] }
+  claim every place in 0..first_powers.size { @schedule.powers[place] == first_powers[place] }
+  claim every axis in 0..axis_count {
+    if @is_constant_on[axis] { leaves_out(@fixed.terms, axis) }
+  }
+
+pub spec fn Expansion.terms(self) -> [Term] { @fixed.terms }
+
+// It can be asked about any part of `region`.
+pub fn Expansion.new(terms: [Term], region: Region) -> Expansion {
+  claim every point: Point { value_of(result.terms(), point) == value_of(terms, point) }
+
+  var dense = with_first_powers(terms)
+  schedule = Schedule.new(dense.map(term => term.powers))
+  for place in dense.size..schedule.powers.size {
+    invariant dense.size == place
+    invariant every at, term in dense { term.powers == schedule.powers[at] }
+    invariant every point: Point { value_of(dense, point) == value_of(terms, point) }
+
+    dense.push(zero_term(schedule.powers[place]))
+  }
+
+  var is_constant_on = [false; axis_count]
+  for axis in 0..axis_count {
+    is_constant_on[axis] = dense.all(term => term.powers[axis] == 0 or term.exact.is_zero())
+  }
+
+  Expansion { fixed: Fixed.new(dense, region), schedule, is_constant_on }
 }
 
-// `size` is at least the sum of the terms' sizes, at any point that will be asked about.
-pub fn Expansion.new(terms: [(Powers, F64)], size: F64) -> Expansion {
-  // The constant comes first, and then the term for each axis alone.
-  var powers: List<Powers> = [[0, 0, 0, 0], [1, 0, 0, 0], [0, 1, 0, 0], [0, 0, 1, 0], [0, 0, 0, 1]]
-  var places = Map<Powers, Size>(), is_constant_on = [true; axis_count]
-  for place, each_powers in powers { places[each_powers] = place }
+fn zero_term(powers: Powers) -> Term { Term { powers, exact: Integer.from_int(0) } }
 
-  var coefficients = List.filled(powers.size, 0.0)
-  for (term_powers, coefficient) in terms {
-    place = place_of(term_powers, edit powers, edit places)
-    coefficients.grow_to(powers.size, 0.0)
-    coefficients[place] = coefficient
-    for axis, power in term_powers {
-      if power > 0 { is_constant_on[axis] = false }
+fn with_first_powers(terms: [Term]) -> List<Term> {
+  claim result.size >= first_powers.size
+  claim every place in 0..first_powers.size { result[place].powers == first_powers[place] }
+  claim every point: Point { value_of(result, point) == value_of(terms, point) }
+
+  var dense = first_powers.map(zero_term)
+  for done, term in terms {
+    invariant dense.size >= first_powers.size
+    invariant every place in 0..first_powers.size { dense[place].powers == first_powers[place] }
+    invariant every point: Point { value_of(dense, point) == value_of(terms[..done], point) }
+
+    if first_powers.find(term.powers) is some(place) {
+      dense[place] = Term { powers: term.powers, exact: dense[place].exact.add(term.exact) }
+    } else {
+      dense.push(term)
     }
   }
 
-  steps = steps_to_move(edit powers, edit places)
-  coefficients.grow_to(powers.size, 0.0)
-  Expansion { powers, coefficients, steps, is_constant_on, noise: size.ldexp(noise_exponent) }
-}
-
-// Returns the term's position in `powers`, and adds it if it's new.
-fn place_of(term: Powers, edit powers: List<Powers>, edit places: Map<Powers, Size>) -> Size {
-  place = places.get_or_insert(term, powers.size)
-  if place == powers.size { powers.push(term) }
-  place
-}
-
-// Lists the steps of repeated synthetic division on each axis, and adds the terms that they need.
-fn steps_to_move(edit powers: List<Powers>, edit places: Map<Powers, Size>) -> List<Step> {
-  var by_power = List.filled(axis_count * (max_degree + 1), List<Step>()), from = 0
-  while from < powers.size {
-    term = powers[from]
-    for axis, power in term {
-      if power == 0 { continue }
-
-      var lower = copy term
-      lower[axis] -= 1
-      to = place_of(lower, edit powers, edit places)
-      step = Step { from: u16(from), to: u16(to), axis: u8(axis) }
-      by_power[axis * (max_degree + 1) + power].push(step)
-    }
-
-    from += 1
-  }
-
-  var steps = List<Step>()
-  for on_axis in by_power.chunks(max_degree + 1) {
-    for lowest in 1..on_axis.size {
-      for same_power in reverse on_axis[lowest..] { steps.extend(same_power) }
-    }
-  }
-
-  steps
+  dense
 }
 
 // Returns roughly how many multiplications an estimate takes.
-pub fn Expansion.cost(self) -> Size { @steps.size + @powers.size }
+pub fn Expansion.cost(self) -> Size { @schedule.steps.size + @schedule.powers.size }
+
+// Returns the most that rounding moves the terms about a center, all together.
+fn Expansion.noise(self) -> Int {
+  @schedule.powers.size + 2 * product_error * @schedule.steps.size
+}
 
 // What's known of the polynomial's sign on a region. If that's `unsure`, its least value is
 // somewhere in `lowest_part`, and it varies most along `steepest`.
 pub type Estimate = met | missed | unsure(lowest_part: Region, steepest: Axis)
 
 pub fn Expansion.estimate(self, region: Region) -> Estimate {
+  claim if result is :met { is_met_in(@terms(), region) }
+  claim if result is :missed { is_missed_in(@terms(), region) }
+  claim if result is :unsure(lowest_part, _) {
+    region.covers(lowest_part) and is_met_in(@terms(), lowest_part) == is_met_in(@terms(), region)
+  }
+
   terms = @terms_about(region)
 
   // Each coordinate now runs from -1 to 1, so no term is larger than its coefficient.
-  var spread = @noise, swings = [0.0; axis_count]
-  for place in 1..terms.size {
-    size = terms[place].abs()
-    spread += size
-    for axis in 0..axis_count { swings[axis] += size * F64(@powers[place][axis]) }
-  }
+  spread = total_size(terms) - terms[0].abs() + @noise()
+  proof @signs_follow(region, terms, spread)
 
-  // A whole number is zero or more just when it's above -0.5, which leaves room for a tie.
-  middle = terms[0] + 0.5
-  if middle > spread { return :met }
-  if middle < -spread { return :missed }
+  // A whole number is zero or more just when it's above -1, which leaves room for a tie.
+  if terms[0] + @fixed.unit > spread { return :met }
+  if terms[0] < -spread { return :missed }
 
-  var low = region.low, high = region.high, steepest: Axis = 0
+  swings = swings_of(terms, @schedule.powers)
+  var lowest_part = region, steepest: Axis = 0
   for axis in 0..axis_count {
+    invariant region.covers(lowest_part)
+      and is_met_in(@terms(), lowest_part) == is_met_in(@terms(), region)
+    invariant every later in axis..axis_count {
+      lowest_part.low[later] == region.low[later] and lowest_part.high[later] == region.high[later]
+    }
+
     slope = terms[1 + axis]
-    wobble = swings[axis] - slope.abs() + @noise
-    if slope > wobble or @is_constant_on[axis] { high[axis] = low[axis] }
-    if slope < -wobble { low[axis] = high[axis] }
+    wobble = swings[axis] - slope.abs() + max_degree * @noise()
+    if slope > wobble or @is_constant_on[axis] {
+      proof @is_least_at(region, terms, lowest_part, axis, region.low[axis])
+      lowest_part = lowest_part.slice(axis, region.low[axis], region.low[axis])
+    } else if slope < -wobble {
+      proof @is_least_at(region, terms, lowest_part, axis, region.high[axis])
+      lowest_part = lowest_part.slice(axis, region.high[axis], region.high[axis])
+    }
+
     if swings[axis] > swings[steepest] { steepest = axis }
   }
 
-  :unsure(Region { low, high }, steepest)
+  :unsure(lowest_part, steepest)
 }
 
-// Returns the coefficients for coordinates that run from -1 to 1 across the region.
-fn Expansion.terms_about(self, region: Region) -> List<F64> {
-  var center = [0.0; axis_count], radius = [0.0; axis_count]
+fn total_size(terms: [Int]) -> Int {
+  claim result == size_of(terms, terms.size)
+
+  var total = 0
+  for done, term in terms {
+    invariant total == size_of(terms, done)
+
+    total += term.abs()
+  }
+
+  total
+}
+
+// Returns the most that the terms can add to the slope on each axis.
+fn swings_of(terms: [Int], powers: [Powers]) -> [i128; axis_count] {
+  require terms.size == powers.size
+  claim every axis in 0..axis_count { result[axis] == swing(terms, powers, terms.size, axis) }
+
+  var swings = [i128(0); axis_count]
+  for done, term in terms {
+    invariant every axis in 0..axis_count { swings[axis] == swing(terms, powers, done, axis) }
+
+    for axis in 0..axis_count { swings[axis] += i128(term.abs()) * powers[done][axis] }
+  }
+
+  swings
+}
+
+// Returns the coefficients for coordinates that run from -1 to 1 across the region. A center can
+// be halfway between two points, so it and the radius count in half steps.
+fn Expansion.terms_about(self, region: Region) -> List<Int> {
+  require every axis in 0..axis_count { region.high[axis] <= @fixed.spans[axis] }
+  claim @are_terms_about(result, region)
+
+  var center = [Share(0); axis_count], radius = [Share(0); axis_count]
   for axis in 0..axis_count {
-    center[axis] = F64(region.low[axis] + region.high[axis]) / 2.0
-    radius[axis] = F64(region.high[axis] - region.low[axis]) / 2.0
+    center[axis] = share_of(region.low[axis] + region.high[axis], 2 * @fixed.spans[axis])
+    radius[axis] = share_of(region.high[axis] - region.low[axis], 2 * @fixed.spans[axis])
   }
 
-  var terms = copy @coefficients
-  for step in @steps { terms[step.to] += terms[step.from] * center[step.axis] }
+  var terms = copy @fixed.coefficients
+  proof @error_at_start(region)
+  for done, step in @schedule.steps {
+    invariant terms.size == @schedule.powers.size
+    invariant @error_after(@schedule.steps[..done], terms, region)
+      <= (terms.size + 2 * product_error * done) * @scale()
 
-  var scales = [[1.0; axis_count]; max_degree + 1]
-  for power in 1..scales.size {
-    for axis in 0..axis_count { scales[power][axis] = scales[power - 1][axis] * radius[axis] }
-  }
-
-  for place, powers in @powers {
-    [a, b, c, d] = powers
-    terms[place] *= scales[a][0] * scales[b][1] * (scales[c][2] * scales[d][3])
+    proof @error_of_step(region, done, terms, center[step.axis], radius[step.axis])
+    value = terms[step.from]
+    terms[step.to] += times(value, center[step.axis])
+    terms[step.from] = times(value, radius[step.axis])
   }
 
   terms

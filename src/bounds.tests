@@ -33,3 +33,19 @@ test "the least value is looked for at the low end of each slope" {
   expect estimate_of("a^2 - b * a / 2 + 9 * (c - 15)^2 - 200")
     == :unsure(Region { low: [10, 20, 10, 10], high: [10, 20, 20, 10] }, 2)
 }
+
+test "a plane is bounded exactly when the center is between two points" {
+  even = Region { low: [10, 10, 0, 0], high: [19, 11, 0, 0] }
+  expect Margin.new(polynomial_of("a - b + 1"), box).expansion.estimate(even) is :met
+  expect Margin.new(polynomial_of("a - b - 10"), box).expansion.estimate(even) is :missed
+}
+
+// The claims only cover calls that return.
+test "nothing overflows at the highest degree, on the longest axis" {
+  longest = Region { low: [0, 0, 0, 0], high: [9_999_999_999, 0, 0, 0] }
+  size = each("1e-400", "1", "1e400")
+  expansion = Margin.new(polynomial_of("{size} * (a^20 - 1e190)"), longest).expansion
+  expect expansion.estimate(longest) is :unsure(..)
+  expect expansion.estimate(longest.slice(0, 9_999_999_000, 9_999_999_999)) is :met
+  expect expansion.estimate(longest.slice(0, 0, 1)) is :missed
+}

@@ -51,9 +51,9 @@ pub fn Cubic.of(margin: Margin, layout: Layout) -> Cubic {
   require margin.total_degree <= 3
 
   var lines = [[0.0; 4]; term_count]
-  for term in margin.terms {
+  for index, term in margin.terms {
     at = place(term.powers[layout.outer], term.powers[layout.inner], term.powers[layout.lanes])
-    lines[at][term.powers[layout.bits]] = term.rounded
+    lines[at][term.powers[layout.bits]] = margin.rounded[index]
   }
 
   leads_down = margin.terms.any(term => term.powers[layout.bits] == 3 and term.exact.negative)

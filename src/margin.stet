@@ -8,7 +8,7 @@ import big { Integer }
 import ./bounds { Expansion }
 import ./fraction { quotient }
 import ./grid { Axis, Point, Region }
-import ./polynomial { Polynomial, Powers }
+import ./polynomial { Polynomial, total_power }
 import ./whole { Term, degree_of, times_monomial, value_of }
 
 // A float holds every whole number of up to this many bits.
@@ -23,46 +23,48 @@ const max_bits = 900
 // 231 times as it adds up the terms that differ only on two axes.
 const tolerance_exponent = -43
 
-// `noise` is what the tolerance would be if whole numbers weren't exact in floats.
+// `rounded` has a float for each of the terms' coefficients. `noise` is what the tolerance would be
+// if whole numbers weren't exact in floats.
 pub type Margin {
   pub readonly terms: List<Term>,
+  pub readonly rounded: List<F64>,
   pub readonly total_degree: Size,
   pub readonly tolerance: F64,
   pub readonly noise: F64,
   pub readonly expansion: Expansion,
 }
+  claim every point: Point {
+    value_of(@expansion.terms(), point) == value_of(@terms, point)
+  }
 
 // The tolerance holds for the points of `region`.
 pub fn Margin.new(polynomial: Polynomial, region: Region) -> Margin {
-  coefficients = whole_coefficients(polynomial)
+  terms = whole_terms(polynomial)
 
   // No step of an evaluation can give a number that's larger than this.
   var bound = Integer.from_int(0)
   farthest = arrays.map(region.high, high => max(high, 1))
-  for (powers, coefficient) in coefficients {
-    bound = bound.add(times_monomial(coefficient.abs(), powers, farthest))
+  for term in terms {
+    bound = bound.add(times_monomial(term.exact.abs(), term.powers, farthest))
   }
 
   bits = bound.magnitude.bit_length()
   shift = max(bits - max_bits, 0)
-  terms =
-    coefficients.map(((powers, exact)) => Term { powers, exact, rounded: scaled(exact, shift) })
-
-  size = scaled(bound, shift)
-  noise = size.ldexp(tolerance_exponent)
+  noise = scaled(bound, shift).ldexp(tolerance_exponent)
 
   // Simple formulas are the ones that tie with a limit at many points, and floats get them exactly.
   Margin {
-    total_degree: terms.map(term => term.powers.sum()).max() else 0,
+    rounded: terms.map(term => scaled(term.exact, shift)),
+    total_degree: terms.map(term => total_power(term.powers)).max() else 0,
     tolerance: if bits <= exact_bits { 0.0 } else { noise },
     noise,
-    expansion: Expansion.new(terms.map(term => (term.powers, term.rounded)), size),
+    expansion: Expansion.new(terms, region),
     terms,
   }
 }
 
 // Returns the coefficients times their least common denominator.
-fn whole_coefficients(polynomial: Polynomial) -> List<(Powers, Integer)> {
+fn whole_terms(polynomial: Polynomial) -> List<Term> {
   var scale = Integer.from_int(1)
   for _, coefficient in polynomial.terms {
     denominator = coefficient.denominator()
@@ -71,7 +73,10 @@ fn whole_coefficients(polynomial: Polynomial) -> List<(Powers, Integer)> {
   }
 
   polynomial.terms.map((powers, coefficient) => {
-    (powers, coefficient.numerator().mul(quotient(scale, coefficient.denominator(), :down)))
+    Term {
+      powers,
+      exact: coefficient.numerator().mul(quotient(scale, coefficient.denominator(), :down)),
+    }
   })
 }
 

@@ -5,7 +5,7 @@ fn margin_of(text: Str) -> Margin {
 }
 
 test "coefficients are scaled to whole numbers" {
-  expect margin_of("a / 6 - 0.25 * b + 1").terms.map(term => term.rounded) == [2.0, -3.0, 12.0]
+  expect margin_of("a / 6 - 0.25 * b + 1").rounded == [2.0, -3.0, 12.0]
   expect margin_of("a - a").terms.is_empty()
 }
 
@@ -17,5 +17,5 @@ test "there's a tolerance just when floats might round" {
 
 test "a huge margin is scaled into the range of floats" {
   margin = margin_of("1e400 * a^20 - 1e-400")
-  expect margin.tolerance.is_finite() and margin.terms.all(term => term.rounded.is_finite())
+  expect margin.tolerance.is_finite() and margin.rounded.all(value => value.is_finite())
 }

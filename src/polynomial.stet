@@ -11,6 +11,8 @@ const max_coefficient_bits = 16_384
 // The power of each coordinate in one term.
 pub type Powers = [Size; axis_count]
 
+pub fn total_power(powers: Powers) -> Int { powers[0] + powers[1] + powers[2] + powers[3] }
+
 // The product of the point's coordinates, each to its power.
 pub spec fn monomial(powers: Powers, point: Point) -> Int {
   point[0].power(powers[0]) * point[1].power(powers[1]) * point[2].power(powers[2])
@@ -70,7 +72,7 @@ pub fn Polynomial.mul(self, other: Polynomial) -> Polynomial {
     for right_powers, right in other.terms {
       var powers = left_powers
       for axis, power in right_powers { powers[axis] += power }
-      if powers.sum() > max_degree { fail TooLarge.degree }
+      if total_power(powers) > max_degree { fail TooLarge.degree }
 
       coefficient = left.mul(right)
       if coefficient.bit_length() > max_coefficient_bits { fail TooLarge.coefficient }

@@ -82,8 +82,8 @@ data Plane<n> { coefficients: [[F64; max_degree + 1]; n], lanes_degree: Size }
 inline fn Plane.of<n>(margin: Margin, layout: Layout, strip: Region) -> Plane<n> {
   var plane = Plane<n> { coefficients: [[0.0; max_degree + 1]; n], lanes_degree: 0 }
   (on_outer, on_inner) = (F64(strip.low[layout.outer]), F64(strip.low[layout.inner]))
-  for term in margin.terms {
-    var value = term.rounded
+  for index, term in margin.terms {
+    var value = margin.rounded[index]
     for _ in 0..term.powers[layout.outer] { value *= on_outer }
     for _ in 0..term.powers[layout.inner] { value *= on_inner }
     plane.coefficients[term.powers[layout.bits]][term.powers[layout.lanes]] += value

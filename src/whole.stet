@@ -1,13 +1,25 @@
 // Polynomials with whole coefficients, and what they come to at a point, in exact integers.
 import big { Integer }
 import masks
-import ./grid { Axis, Point, axis_count }
-import ./polynomial { Powers, monomial }
+import ./grid { Axis, Point, Region, axis_count }
+import ./polynomial { Powers, max_degree, monomial, total_power }
 
-pub data Term { powers: Powers, exact: Integer, rounded: F64 }
+pub data Term { powers: Powers, exact: Integer } where total_power(powers) <= max_degree
 
 pub spec fn value_of(terms: [Term], point: Point) -> Int {
   terms.sum(term => term.exact.value() * monomial(term.powers, point))
+}
+
+pub spec fn is_met_in(terms: [Term], region: Region) -> Bool {
+  every point: Point {
+    if region.has(point) { value_of(terms, point) >= 0 }
+  }
+}
+
+pub spec fn is_missed_in(terms: [Term], region: Region) -> Bool {
+  every point: Point {
+    if region.has(point) { value_of(terms, point) < 0 }
+  }
 }
 
 // The value at `x` of the polynomial with these coefficients, of which the constant is first.
