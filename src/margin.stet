@@ -6,6 +6,7 @@
 import arrays
 import big { Integer }
 import ./bounds { Expansion }
+import ./fixed { Fixed }
 import ./fraction { quotient }
 import ./grid { Axis, Point, Region }
 import ./polynomial { Polynomial, total_power }
@@ -31,8 +32,10 @@ pub type Margin {
   pub readonly total_degree: Size,
   pub readonly tolerance: F64,
   pub readonly noise: F64,
+  pub readonly fixed: Fixed,
   pub readonly expansion: Expansion,
 }
+  claim @fixed.terms == @terms
   claim every point: Point {
     value_of(@expansion.terms(), point) == value_of(@terms, point)
   }
@@ -58,6 +61,7 @@ pub fn Margin.new(polynomial: Polynomial, region: Region) -> Margin {
     total_degree: terms.map(term => total_power(term.powers)).max() else 0,
     tolerance: if bits <= exact_bits { 0.0 } else { noise },
     noise,
+    fixed: Fixed.new(terms, region),
     expansion: Expansion.new(terms, region),
     terms,
   }

@@ -41,6 +41,8 @@ proof fn zeros_are_zero(line: [Integer], x: Int) {
 }
 
 pub fn degree_of(terms: [Term], axis: Axis) -> Size {
+  claim result <= max_degree and every term in terms { term.powers[axis] <= result }
+
   terms.map(term => term.powers[axis]).max() else 0
 }
 
