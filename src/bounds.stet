@@ -2,20 +2,14 @@
 part proofs/bounds
 
 import big { Integer }
-import ./fixed { Fixed, Share, error, is_share, one, product_error, share_of, times }
+import ./fixed {
+  Fixed, Share, error, is_share, one, product_at_most, product_error, share_of, times,
+}
 import ./grid { Axis, Point, Region, axis_count }
 import ./polynomial { Powers, max_degree, monomial, total_power }
 import ./recenter { Schedule, Step, basis, is_legal, recentered, stepped, values }
+import ./valley { first_powers, has_floor_above, most_curved }
 import ./whole { Term, is_met_in, is_missed_in, value_of }
-
-// The constant comes first, and then the term for each axis alone.
-const first_powers: [Powers; 5] = [
-  [0, 0, 0, 0],
-  [1, 0, 0, 0],
-  [0, 1, 0, 0],
-  [0, 0, 1, 0],
-  [0, 0, 0, 1],
-]
 
 // A polynomial with a term for each of its schedule's powers, some of which are zero.
 pub type Expansion { fixed: Fixed, schedule: Schedule, is_constant_on: [Bool; axis_count] }
@@ -57,14 +51,23 @@ fn with_first_powers(terms: [Term]) -> List<Term> {
   claim every place in 0..first_powers.size { result[place].powers == first_powers[place] }
   claim every point: Point { value_of(result, point) == value_of(terms, point) }
 
-  var dense = first_powers.map(zero_term)
+  var dense = List<Term>()
+  for place, powers in first_powers {
+    invariant dense.size == place and every at, term in dense { term.powers == first_powers[at] }
+    invariant every point: Point { value_of(dense, point) == 0 }
+
+    dense.push(zero_term(powers))
+  }
+
   for done, term in terms {
     invariant dense.size >= first_powers.size
     invariant every place in 0..first_powers.size { dense[place].powers == first_powers[place] }
     invariant every point: Point { value_of(dense, point) == value_of(terms[..done], point) }
 
     if first_powers.find(term.powers) is some(place) {
-      dense[place] = Term { powers: term.powers, exact: dense[place].exact.add(term.exact) }
+      sum = Term { powers: term.powers, exact: dense[place].exact.add(term.exact) }
+      proof adding_to_a_term(dense, place, term, sum)
+      dense[place] = sum
     } else {
       dense.push(term)
     }
@@ -95,12 +98,13 @@ pub fn Expansion.estimate(self, region: Region) -> Estimate {
   terms = @terms_about(region)
 
   // Each coordinate now runs from -1 to 1, so no term is larger than its coefficient.
-  spread = total_size(terms) - terms[0].abs() + @noise()
+  spread = total_size(terms, terms.size) - terms[0].abs() + @noise()
   proof @signs_follow(region, terms, spread)
 
   // A whole number is zero or more just when it's above -1, which leaves room for a tie.
   if terms[0] + @fixed.unit > spread { return :met }
   if terms[0] < -spread { return :missed }
+  if @is_valley_met(terms, spread, proof_only(region)) { return :met }
 
   swings = swings_of(terms, @schedule.powers)
   var lowest_part = region, steepest: Axis = 0
@@ -127,11 +131,32 @@ pub fn Expansion.estimate(self, region: Region) -> Estimate {
   :unsure(lowest_part, steepest)
 }
 
-fn total_size(terms: [Int]) -> Int {
-  claim result == size_of(terms, terms.size)
+inline fn Expansion.is_valley_met(
+  self,
+  terms: [Int],
+  spread: Int,
+  region: ProofOnly<Region>,
+) -> Bool {
+  proved require @are_terms_about(terms, region)
+    and spread == size_of(terms, terms.size) - terms[0].abs() + @noise()
+  claim if result { is_met_in(@terms(), region) }
+
+  // The terms of degree 2 at most have to outweigh the others.
+  bar = spread - (total_size(terms, first_powers.size) - terms[0].abs()) - @fixed.unit
+  pivot = most_curved(terms)
+  if terms[0] <= bar or not has_floor_above(terms, pivot, bar) { return false }
+
+  proof @is_met_above_floor(region, terms, pivot)
+  true
+}
+
+// Adds up the sizes of the first `count` terms.
+inline fn total_size(terms: [Int], count: Size) -> Int {
+  require count <= terms.size
+  claim result == size_of(terms, count)
 
   var total = 0
-  for done, term in terms {
+  for done, term in terms[..count] {
     invariant total == size_of(terms, done)
 
     total += term.abs()

@@ -49,3 +49,10 @@ test "nothing overflows at the highest degree, on the longest axis" {
   expect expansion.estimate(longest.slice(0, 9_999_999_000, 9_999_999_999)) is :met
   expect expansion.estimate(longest.slice(0, 0, 1)) is :missed
 }
+
+test "a valley across the axes is bounded exactly, even where it ties" {
+  expect estimate_of("(a + 2 * b - 3 * c + d - 7)^2") is :met
+  expect estimate_of("(a + 2 * b - 3 * c + d - 7)^2 - 1") is :unsure(..)
+  expect estimate_of("(a - b)^2 + (c - 15)^3 + 125") is :met
+  expect estimate_of("(a - b)^2 + (c - 15)^3 + 124") is :unsure(..)
+}

@@ -33,6 +33,11 @@ pub inline fn times(value: Int, share: Share) -> Int { Int((i128(value) * share)
 // How far a number is from `exact / size`, times the size.
 pub spec fn error(number: Int, exact: Int, size: Int) -> Int { (number * size - exact).abs() }
 
+pub proof fn product_at_most(a: Int, b: Int, most_a: Int, most_b: Int) {
+  require a.abs() <= most_a, b.abs() <= most_b
+  claim (a * b).abs() <= most_a * most_b
+}
+
 // A product keeps its share of the value's error, and adds a little.
 pub proof fn error_of_product(value: Int, share: Share, x: Int, span: Int, factor: Int, size: Int) {
   require is_share(share, x, span), size > 0, Int.min_value() <= value <= Int.max_value()

@@ -91,3 +91,5 @@ fn scaled(number: Integer, shift: Size) -> F64 {
 pub fn Margin.degree(self, axis: Axis) -> Size { degree_of(@terms, axis) }
 
 pub spec fn Margin.is_met(self, point: Point) -> Bool { value_of(@terms, point) >= 0 }
+
+pub spec fn Margin.is_met_in(self, region: Region) -> Bool { whole.is_met_in(@terms, region) }

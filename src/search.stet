@@ -1,36 +1,78 @@
 // Looks for points of a region that miss a margin. That usually takes only a few estimates, however
 // large the region is.
+import parallel
 import ./grid { Axis, Point, Region }
 import ./layout { Layout, word_bits }
 import ./margin { Margin }
-import ./sweep { sweep }
+import ./scan { is_met_at_each_point }
 
-// Estimates get nowhere along a ridge that touches the limit. So after about this many
-// multiplications, which is some 200 estimates of a cubic, the region is swept instead.
-const max_work = 32_768
+// Estimates get nowhere along a ridge that touches the limit, so a part this small is scanned.
+const max_scanned_points = 256
+
+// The parts that are left are shared among the cores once they'd take this many multiplications to
+// estimate, which is some 200 parts for a cubic.
+const work_to_share = 32_768
+const min_parts_to_share = 8
 
 pub fn is_met_throughout(margin: Margin, region: Region) -> Bool {
-  var unsettled: List<Region> = [region]
-  for _ in 0..max_work / margin.expansion.cost() {
-    part = unsettled.pop() else break
-    match margin.expansion.estimate(part) {
-      :met => {}
-      :missed => return false
-      :unsure(lowest_part, steepest) => if lowest_part != part {
-        unsettled.push(lowest_part)
-      } else if part.length(steepest) > 1 {
-        (early, late) = part.halves(steepest, 1)
-        unsettled.extend([late, early])
-      } else if not is_swept_clean(margin, part) {
-        return false
-      }
+  claim result == margin.is_met_in(region)
+
+  // The largest parts go first, so that those that are shared are alike.
+  var parts: List<Region> = [region], done: Size = 0
+  enough = max(work_to_share / margin.expansion.cost(), min_parts_to_share)
+  while parts.size - done < enough {
+    invariant done <= parts.size and margin.is_met_in(region) == are_met(margin, parts[done..])
+
+    if done == parts.size { return true }
+    part = parts[done]
+    if not narrow(margin, part, edit parts) { return false }
+    done += 1
+  }
+
+  parallel.map(parts[done..], part => is_met_depth_first(margin, part)).all(is_met => is_met)
+}
+
+spec fn are_met(margin: Margin, parts: [Region]) -> Bool {
+  every part in parts { margin.is_met_in(part) }
+}
+
+fn is_met_depth_first(margin: Margin, region: Region) -> Bool {
+  claim result == margin.is_met_in(region)
+
+  var parts: List<Region> = [region]
+  loop {
+    invariant margin.is_met_in(region) == are_met(margin, parts)
+
+    part = parts.pop() else return true
+    if not narrow(margin, part, edit parts) { return false }
+  }
+}
+
+// Returns false if it finds a miss. Otherwise it adds the parts that are still in doubt.
+fn narrow(margin: Margin, region: Region, edit parts: List<Region>) -> Bool {
+  claim (old parts).is_prefix_of(parts)
+  claim margin.is_met_in(region) == (result and are_met(margin, parts[old parts.size..]))
+
+  match margin.expansion.estimate(region) {
+    :met => {}
+    :missed => return false
+    :unsure(lowest_part, steepest) => if lowest_part != region {
+      parts.push(lowest_part)
+    } else if is_small(region) {
+      return is_met_at_each_point(margin.fixed, region)
+    } else {
+      axis = if region.length(steepest) > 1 { steepest } else { region.longest_axis() }
+      (early, late) = region.halves(axis, 1)
+      parts.extend([late, early])
     }
   }
 
-  unsettled.is_empty() or is_swept_clean(margin, region)
+  true
 }
 
-fn is_swept_clean(margin: Margin, region: Region) -> Bool { sweep([margin], region).failing == 0 }
+fn is_small(region: Region) -> Bool {
+  region.point_count() <= max_scanned_points and region.length(region.longest_axis()) <= word_bits
+}
 
 // Returns the first point that misses the margin, in the order of the region's strips.
 pub fn first_miss(margin: Margin, region: Region) -> Point? {

@@ -35,3 +35,11 @@ test "a ridge that touches the limit is told from one that dips below it" {
   expect first_miss_of(ridge, [9, 9, 9, 9]) is none
   expect first_miss_of("{ridge} + 1e-30 * (35.5 - a - b - c - d)", [9, 9, 9, 9]) == [9, 9, 9, 9]
 }
+
+test "a ridge that estimates can't settle is shared out and scanned" {
+  ridge = "(a + b - c - d)^2 * (a + 1)^2"
+  expect first_miss_of(ridge, [29, 29, 29, 29]) is none
+
+  dip = "1e-30 * ((a - 3)^2 + (b - 24)^2 + (c - 20)^2 + (d - 7)^2 - 0.5)"
+  expect first_miss_of("{ridge} + {dip}", [29, 29, 29, 29]) == [3, 24, 20, 7]
+}

@@ -6,6 +6,14 @@ spec fn leaves_out(terms: [Term], axis: Axis) -> Bool {
   every term in terms { term.powers[axis] == 0 or term.exact.value() == 0 }
 }
 
+proof fn adding_to_a_term(terms: [Term], place: Int, term: Term, sum: Term) {
+  require 0 <= place < terms.size, terms[place].powers == term.powers, sum.powers == term.powers
+  require sum.exact.value() == terms[place].exact.value() + term.exact.value()
+  claim every point: Point {
+    value_of(terms.with_item_at(place, sum), point) == value_of(terms + [term], point)
+  }
+}
+
 spec fn doubled(point: Point) -> Point {
   require every axis in 0..axis_count { 0 <= point[axis] < grid.max_points }
 
@@ -297,11 +305,6 @@ proof fn Expansion.term_at(self, region: Region, point: Point, at: Int) {
   @schedule.basis_at_end(at, radius_of(region), doubled(@fixed.spans))
 }
 
-proof fn product_at_most(a: Int, b: Int, most_a: Int, most_b: Int) {
-  require a.abs() <= most_a, b.abs() <= most_b
-  claim (a * b).abs() <= most_a * most_b
-}
-
 proof fn power_at_most(x: Int, radius: Int, power: Int) {
   require x.abs() <= radius
   claim x.power(power).abs() <= radius.power(power)
@@ -360,13 +363,11 @@ proof fn sum_is_near_first(parts: [Int], sizes: [Int], terms: [Int], count: Int,
   }
 }
 
-proof fn Expansion.is_near_middle(self, region: Region, terms: [Int], point: Point) {
-  require region.has(point), @are_terms_about(terms, region)
-  claim error(terms[0], one * value_of(@terms(), point), @fixed.size.value())
-    <= (size_of(terms, terms.size) - terms[0].abs() + @noise()) * @fixed.size.value()
+proof fn Expansion.values_are_within_sizes(self, region: Region, point: Point) {
+  require region.has(point)
 
-  (parts, sizes) = (@values_at(region, point), @sizes_after(@schedule.steps, region))
-  prove every at in 0..terms.size { parts[at].abs() <= sizes[at].abs() } by {
+  spec (parts, sizes) = (@values_at(region, point), @sizes_after(@schedule.steps, region))
+  claim every at in 0..parts.size { parts[at].abs() <= sizes[at].abs() } by {
     @term_at(region, point, at)
     (powers, exact) = (@schedule.powers[at], @exact_after(@schedule.steps, region)[at])
     monomial_at_most(powers, offset_of(point, region), radius_of(region))
@@ -377,7 +378,15 @@ proof fn Expansion.is_near_middle(self, region: Region, terms: [Int], point: Poi
       monomial(powers, radius_of(region)),
     )
   }
+}
 
+proof fn Expansion.is_near_middle(self, region: Region, terms: [Int], point: Point) {
+  require region.has(point), @are_terms_about(terms, region)
+  claim error(terms[0], one * value_of(@terms(), point), @fixed.size.value())
+    <= (size_of(terms, terms.size) - terms[0].abs() + @noise()) * @fixed.size.value()
+
+  (parts, sizes) = (@values_at(region, point), @sizes_after(@schedule.steps, region))
+  @values_are_within_sizes(region, point)
   @term_at(region, point, 0)
   prove parts[0] == sizes[0]
   sum_is_near_first(parts, sizes, terms, terms.size, @scale())
@@ -397,6 +406,117 @@ proof fn Expansion.signs_follow(self, region: Region, terms: [Int], spread: Int)
   } by {
     @is_near_middle(region, terms, point)
     @fixed.sign_is_shown(terms[0], spread, value_of(@terms(), point))
+  }
+}
+
+proof fn sum_is_above_form(
+  parts: [Int],
+  sizes: [Int],
+  terms: [Int],
+  z: [Int],
+  count: Int,
+  scale: Int,
+) {
+  require 0 <= count <= terms.size,
+    first_powers.size <= terms.size,
+    parts.size == terms.size,
+    sizes.size == terms.size
+  require scale > 0, valley.are_factors(z)
+
+  spec (square, first) = (z[0] * z[0], min(count, first_powers.size))
+
+  require every at in 0..first_powers.size {
+    parts[at] * square == sizes[at] * valley.pair_product(z, at)
+      and valley.pair_product(z, at).abs() <= square
+  }
+
+  require every at in 0..terms.size { parts[at].abs() <= sizes[at].abs() }
+
+  claim parts[..count].sum() * square
+    >= valley.form(terms, z, first) * scale
+      - (
+        (size_of(terms, count) - size_of(terms, first)) * scale
+          + total_error(terms, sizes, count, scale)
+      ) * square
+
+  if count > 0 {
+    at = count - 1
+    off = error(terms[at], sizes[at], scale)
+    sum_is_above_form(parts, sizes, terms, z, at, scale)
+    prove parts[..count].sum() == parts[..at].sum() + parts[at]
+    if at < first_powers.size {
+      product_at_most(terms[at] * scale - sizes[at], valley.pair_product(z, at), off, square)
+    } else {
+      prove sizes[at].abs() <= terms[at].abs() * scale + off
+      product_at_most(parts[at], square, terms[at].abs() * scale + off, square)
+    }
+  }
+}
+
+proof fn is_above_minus_one(
+  value: Int,
+  form: Int,
+  square: Int,
+  size: Int,
+  unit: Int,
+  higher: Int,
+  noise: Int,
+  off: Int,
+) {
+  require square > 0,
+    size > 0,
+    unit * size <= one,
+    off <= noise * (growth * size),
+    form > (higher + noise - unit) * square
+  require growth * one * value * square
+    >= form * (growth * size) - (higher * (growth * size) + off) * square
+  claim value >= 0
+
+  prove form * size > (higher + noise - unit) * square * size
+  prove off * square <= noise * (growth * size) * square
+  prove (one * value + unit * size) * square > 0
+}
+
+// What the first terms have to add up to more than, whatever the others do.
+spec fn Expansion.bar(self, terms: [Int]) -> Int {
+  require terms.size >= first_powers.size
+
+  size_of(terms, terms.size) - size_of(terms, first_powers.size) + @noise() - @fixed.unit
+}
+
+proof fn Expansion.is_met_above_floor(self, region: Region, terms: [Int], pivot: valley.Factor) {
+  require @are_terms_about(terms, region), valley.is_floor_above(terms, pivot, @bar(terms))
+  claim is_met_in(@terms(), region)
+
+  prove every point: Point {
+    if region.has(point) { value_of(@terms(), point) >= 0 }
+  } by {
+    (parts, sizes) = (@values_at(region, point), @sizes_after(@schedule.steps, region))
+    (offset, radius) = (offset_of(point, region), radius_of(region))
+    z = valley.shares_of(offset, radius)
+    valley.shares_are_factors(offset, radius)
+    valley.floor_holds(terms, pivot, @bar(terms), z)
+    prove every at in 0..first_powers.size {
+      parts[at] * (z[0] * z[0]) == sizes[at] * valley.pair_product(z, at)
+        and valley.pair_product(z, at).abs() <= z[0] * z[0]
+    } by {
+      @term_at(region, point, at)
+      valley.first_term_by_shares(at, offset, radius)
+    }
+
+    @values_are_within_sizes(region, point)
+    @values_add_up(region, point)
+    sum_is_above_form(parts, sizes, terms, z, terms.size, @scale())
+    is_above_minus_one(
+      value_of(@terms(), point),
+      valley.form(terms, z, first_powers.size),
+      z[0] * z[0],
+      @fixed.size.value(),
+      @fixed.unit,
+      size_of(terms, terms.size) - size_of(terms, first_powers.size),
+      @noise(),
+      total_error(terms, sizes, terms.size, @scale()),
+    )
   }
 }
 
