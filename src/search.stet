@@ -1,7 +1,7 @@
 // Looks for points of a region that miss a margin. That usually takes only a few estimates, however
 // large the region is.
 import parallel
-import ./grid { Axis, Point, Region }
+import ./grid { Axis, Point, Region, axis_count }
 import ./layout { Layout, word_bits }
 import ./margin { Margin }
 import ./scan { is_met_at_each_point }
@@ -76,21 +76,33 @@ fn is_small(region: Region) -> Bool {
 
 // Returns the first point that misses the margin, in the order of the region's strips.
 pub fn first_miss(margin: Margin, region: Region) -> Point? {
+  claim (result is none) == margin.is_met_in(region)
+  claim if result is some(point) { region.has(point) and not margin.is_met(point) }
+
   if is_met_throughout(margin, region) { return none }
 
   Layout { outer, inner, lanes, bits, .. } = Layout.of(region)
-  var part = region
-  for (axis, width) in [(outer, 1), (inner, 1), (bits, word_bits), (lanes, 1), (bits, 1)] {
-    part = first_slice_with_miss(margin, part, axis, width)
+  plane = first_slice_with_miss(margin, first_slice_with_miss(margin, region, outer, 1), inner, 1)
+  strip = first_slice_with_miss(margin, plane, bits, word_bits)
+  word = first_slice_with_miss(margin, strip, lanes, 1)
+  point = first_slice_with_miss(margin, word, bits, 1)
+  prove every axis in 0..axis_count { point.low[axis] == point.high[axis] }
+  prove every other: Point {
+    if point.has(other) { other == point.low }
   }
 
-  part.low
+  point.low
 }
 
-// The region has a miss, and is cut along `axis` into slices that are `width` thick.
+// The region is cut along `axis` into slices that are `width` thick.
 fn first_slice_with_miss(margin: Margin, region: Region, axis: Axis, width: Size) -> Region {
+  proved require not margin.is_met_in(region)
+  claim region.covers(result) and result.length(axis) <= width and not margin.is_met_in(result)
+
   var rest = region
   while rest.length(axis) > width {
+    invariant region.covers(rest) and not margin.is_met_in(rest)
+
     (early, late) = rest.halves(axis, width)
     rest = if is_met_throughout(margin, early) { late } else { early }
   }

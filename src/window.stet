@@ -86,12 +86,21 @@ spec fn Side.corner_beyond(self, box: Region) -> Point {
 data Study { margins: [Margin], grid: Region }
 
 fn Study.all_pass(self, region: Region) -> Bool {
-  @margins.all(margin => is_met_throughout(margin, region))
+  proved require @grid.covers(region)
+  claim result == @passes_throughout(region)
+
+  for done, margin in @margins {
+    invariant every earlier in @margins[..done] { earlier.is_met_in(region) }
+
+    if not is_met_throughout(margin, region) { return false }
+  }
+
+  true
 }
 
 // A point that's off the grid doesn't pass.
 spec fn Study.passes(self, point: Point) -> Bool {
-  @grid.has(point) and @margins.all(margin => margin.is_met(point))
+  @grid.has(point) and every margin in @margins { margin.is_met(point) }
 }
 
 spec fn Study.passes_throughout(self, part: Region) -> Bool {
@@ -109,22 +118,13 @@ proof fn Study.blocked_by(self, point: Point, box: Region, side: Side) {
   claim @is_blocked(box, side)
 }
 
-// The claims below that speak of passing points rest on this, which is only tested.
-spec fn Study.is_searched_right(self) -> Bool {
-  every part: Region {
-    if @grid.covers(part) { @all_pass(part) == @passes_throughout(part) }
-  }
-}
-
 // Returns the box after some more steps on this side, or none if one of them is blocked.
 fn Study.step_out(self, box: Region, side: Side, steps: Int) -> Region? {
   proved require @grid.covers(box) and steps > 0
   claim if result is some(wider) { wider.covers(box) and @grid.covers(wider) }
-  claim if result is some(wider) and @is_searched_right() and @passes_throughout(box) {
-    @passes_throughout(wider)
-  }
+  claim if result is some(wider) and @passes_throughout(box) { @passes_throughout(wider) }
 
-  claim if result is none and steps == 1 and @is_searched_right() { @is_blocked(box, side) }
+  claim if result is none and steps == 1 { @is_blocked(box, side) }
 
   if steps > side.steps_between(box, @grid) {
     proof if steps == 1 { @blocked_by(side.corner_beyond(box), box, side) }
@@ -147,9 +147,7 @@ fn Study.leap(
 ) -> Region? {
   proved require @grid.covers(box)
   claim if result is some(wider) { wider.covers(box) and @grid.covers(wider) }
-  claim if result is some(wider) and @is_searched_right() and @passes_throughout(box) {
-    @passes_throughout(wider)
-  }
+  claim if result is some(wider) and @passes_throughout(box) { @passes_throughout(wider) }
 
   if next.edge(box) == next.edge(@grid) { return none }
 
@@ -182,9 +180,9 @@ pub fn grow(margins: [Margin], grid: Region, preferred: Point) -> Region? {
 fn Study.grow(self, preferred: Point) -> Region? {
   require @grid.has(preferred)
   claim if result is some(box) { box.has(preferred) and @grid.covers(box) }
-  claim if @is_searched_right() { (result is none) == not @passes(preferred) }
-  claim if result is some(box) and @is_searched_right() { @passes_throughout(box) }
-  claim if result is some(box) and @is_searched_right() {
+  claim (result is none) == not @passes(preferred)
+  claim if result is some(box) { @passes_throughout(box) }
+  claim if result is some(box) {
     every side: Side { @is_blocked(box, side) }
   }
 
@@ -194,12 +192,10 @@ fn Study.grow(self, preferred: Point) -> Region? {
   var box = start, open_sides = all_sides, stride: Size = 0
   loop {
     invariant box.has(preferred) and @grid.covers(box)
-    invariant if @is_searched_right() { @passes_throughout(box) }
+    invariant @passes_throughout(box)
 
     // A blocked side stays blocked by the same point, since the box only takes in points that pass.
-    invariant if @is_searched_right() {
-      every side: Side { open_sides.has(side) or @is_blocked(box, side) }
-    }
+    invariant every side: Side { open_sides.has(side) or @is_blocked(box, side) }
 
     side = open_sides.min_by(each_side => {
       share_of_span(each_side.steps_between(start, box) + 1, each_side.axis, @grid)
