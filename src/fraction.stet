@@ -1,9 +1,21 @@
 // Exact numbers. A file's decimals are read into these, so 0.1 is exactly a tenth.
 import big { Integer }
+import ./ratio { Ratio }
 
 // A fraction is kept in its lowest terms, with a positive denominator, and is `small` whenever both
 // parts fit. So `==` compares values. A plan's numbers are nearly all small, and need no memory.
 pub type Fraction { parts: Parts }
+  claim match @parts {
+    :small(_, denominator) => denominator > 0
+    :large(_, denominator) => denominator.value() > 0
+  }
+
+pub spec fn Fraction.value(self) -> Ratio {
+  match @parts {
+    :small(top, bottom) => Ratio { top, bottom }
+    :large(top, bottom) => Ratio { top: top.value(), bottom: bottom.value() }
+  }
+}
 
 type Parts =
   | small(numerator: Word, denominator: Word)
@@ -16,12 +28,19 @@ type Word = Int where it > Int.min_value()
 const max_small_exponent = 18
 
 pub fn Fraction.of(whole: Int) -> Fraction {
+  claim result.value().is_same(Ratio.whole(whole))
+
   small(whole, 1) else reduced(Integer.from_int(whole), Integer.from_int(1))
 }
 
 // The parts have to be in their lowest terms. Returns none if one of them is missing or doesn't
 // fit.
 inline fn small(numerator: Int?, denominator: Int?) -> Fraction? {
+  proved require if denominator is some(bottom) { bottom > 0 }
+  claim if result is some(fraction) {
+    numerator == fraction.value().top and denominator == fraction.value().bottom
+  }
+
   Fraction { parts: :small(try Word.of(try numerator), try Word.of(try denominator)) }
 }
 
@@ -38,18 +57,30 @@ fn power_of_ten(exponent: Size) -> Integer { Integer.from_int(10).pow(exponent) 
 
 fn reduced(numerator: Integer, denominator: Integer) -> Fraction {
   require not denominator.is_zero()
+  claim result.value().top * denominator.value() == numerator.value() * result.value().bottom
 
   common = numerator.magnitude.gcd(denominator.magnitude)
   divisor = Integer.from_sign_and_magnitude(denominator.negative, common)
-  (top, bottom) = (quotient(numerator, divisor, :down), quotient(denominator, divisor, :down))
+  (top, bottom) = (exact_quotient(numerator, divisor), exact_quotient(denominator, divisor))
   small(top.to_int(), bottom.to_int()) else Fraction { parts: :large(top, bottom) }
 }
 
-pub fn quotient(dividend: Integer, divisor: Integer, rounding: Round) -> Integer {
+// The library doesn't prove its greatest common divisors, so this checks what's left over.
+pub fn exact_quotient(dividend: Integer, divisor: Integer) -> Integer {
+  claim result.value() * divisor.value() == dividend.value() and divisor.value() != 0
+
+  division = dividend.div_rem_floor(divisor) else panic("a denominator is never zero")
+  if not division.remainder.is_zero() { panic("a common divisor leaves nothing over") }
+  take division.quotient
+}
+
+fn quotient(dividend: Integer, divisor: Integer, rounding: Round) -> Integer {
   dividend.div_rounded(divisor, rounding) else panic("a denominator is never zero")
 }
 
 pub fn Fraction.numerator(self) -> Integer {
+  claim result.value() == @value().top
+
   match @parts {
     :small(numerator, _) => Integer.from_int(numerator)
     :large(numerator, _) => numerator
@@ -57,6 +88,8 @@ pub fn Fraction.numerator(self) -> Integer {
 }
 
 pub fn Fraction.denominator(self) -> Integer {
+  claim result.value() == @value().bottom
+
   match @parts {
     :small(_, denominator) => Integer.from_int(denominator)
     :large(_, denominator) => denominator
@@ -64,6 +97,8 @@ pub fn Fraction.denominator(self) -> Integer {
 }
 
 pub fn Fraction.sign(self) -> Int {
+  claim result == @value().top.sign()
+
   match @parts {
     :small(numerator, _) => numerator.sign()
     :large(numerator, _) => numerator.sign()
@@ -84,6 +119,8 @@ pub fn Fraction.bit_length(self) -> Int {
 }
 
 pub fn Fraction.neg(self) -> Fraction {
+  claim result.value() == @value().negated()
+
   match @parts {
     :small(numerator, denominator) => Fraction { parts: :small(-numerator, denominator) }
     :large(numerator, denominator) => Fraction { parts: :large(numerator.neg(), denominator) }
@@ -91,6 +128,8 @@ pub fn Fraction.neg(self) -> Fraction {
 }
 
 pub fn Fraction.add(self, other: Fraction) -> Fraction {
+  claim result.value().is_same(@value().plus(other.value()))
+
   if @parts is :small(a, b) and other.parts is :small(c, d) and small_sum(a, b, c, d) is some(sum) {
     return sum
   }
@@ -101,16 +140,50 @@ pub fn Fraction.add(self, other: Fraction) -> Fraction {
 
 // Returns a/b + c/d, or none if a step overflows. Only a factor that b and d share can cancel.
 fn small_sum(a: Word, b: Word, c: Word, d: Word) -> Fraction? {
+  proved require b > 0 and d > 0
+  claim if result is some(sum) {
+    sum.value().top * (b * d) == (a * d + c * b) * sum.value().bottom
+  }
+
   shared_factor = b.gcd(d)
   (left, right) = (try a.checked_mul(d / shared_factor), try c.checked_mul(b / shared_factor))
   numerator = try Word.of(try left.checked_add(right))
   common = numerator.gcd(shared_factor)
+  proof sum_is_kept(a, b, c, d, shared_factor, common)
   small(numerator / common, (b / shared_factor).checked_mul(d / common))
+}
+
+proof fn sum_is_kept(a: Int, b: Int, c: Int, d: Int, factor: Int, common: Int) {
+  require b > 0,
+    d > 0,
+    factor > 0,
+    common > 0,
+    b % factor == 0,
+    d % factor == 0,
+    factor % common == 0
+
+  spec numerator = a * (d / factor) + c * (b / factor)
+
+  require numerator % common == 0
+
+  claim b / factor * (d / common) > 0
+  claim numerator / common * (b * d) == (a * d + c * b) * (b / factor * (d / common))
+
+  (short_b, short_d, rest, top) = (b / factor, d / factor, factor / common, numerator / common)
+  prove b == short_b * factor
+    and d == short_d * factor
+    and factor == rest * common
+    and numerator == top * common
+  prove d == short_d * rest * common
+  prove d / common == short_d * rest
+  prove a * d + c * b == top * common * factor
 }
 
 pub fn Fraction.sub(self, other: Fraction) -> Fraction { @add(other.neg()) }
 
 pub fn Fraction.mul(self, other: Fraction) -> Fraction {
+  claim result.value().is_same(@value().times(other.value()))
+
   if @parts is :small(a, b)
       and other.parts is :small(c, d)
       and small_product(a, b, c, d) is some(product) {
@@ -122,12 +195,22 @@ pub fn Fraction.mul(self, other: Fraction) -> Fraction {
 
 // Returns a/b times c/d, or none if that doesn't fit.
 fn small_product(a: Word, b: Word, c: Word, d: Word) -> Fraction? {
+  proved require b > 0 and d > 0
+  claim if result is some(product) {
+    product.value().top * (b * d) == a * c * product.value().bottom
+  }
+
   (first, second) = (a.gcd(d), c.gcd(b))
+  prove a == a / first * first and d == d / first * first
+  prove c == c / second * second and b == b / second * second
   small((a / first).checked_mul(c / second), (b / second).checked_mul(d / first))
 }
 
 // Returns one divided by this number, or none if it's zero.
 pub fn Fraction.inverse(self) -> Fraction? {
+  claim (result is none) == (@value().top == 0)
+  claim if result is some(inverse) { inverse.value().times(@value()).is_same(Ratio.whole(1)) }
+
   match @parts {
     :small(0, _) => none
     :small(numerator, denominator) => small(numerator.sign() * denominator, numerator.abs())

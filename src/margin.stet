@@ -7,7 +7,7 @@ import arrays
 import big { Integer }
 import ./bounds { Expansion }
 import ./fixed { Fixed }
-import ./fraction { quotient }
+import ./fraction { exact_quotient }
 import ./grid { Axis, Point, Region }
 import ./polynomial { Polynomial, total_power }
 import ./whole { Term, degree_of, times_monomial, value_of }
@@ -73,13 +73,13 @@ fn whole_terms(polynomial: Polynomial) -> List<Term> {
   for _, coefficient in polynomial.terms {
     denominator = coefficient.denominator()
     common = scale.magnitude.gcd(denominator.magnitude).to_integer()
-    scale = scale.mul(quotient(denominator, common, :down))
+    scale = scale.mul(exact_quotient(denominator, common))
   }
 
   polynomial.terms.map((powers, coefficient) => {
     Term {
       powers,
-      exact: coefficient.numerator().mul(quotient(scale, coefficient.denominator(), :down)),
+      exact: coefficient.numerator().mul(exact_quotient(scale, coefficient.denominator())),
     }
   })
 }

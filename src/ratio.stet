@@ -1,0 +1,50 @@
+// Fractions as they're taught, for claims. These have no limits, and are never reduced.
+
+pub spec data Ratio { top: Int, bottom: Int } where bottom > 0
+
+pub spec fn Ratio.whole(top: Int) -> Ratio { Ratio { top, bottom: 1 } }
+
+pub spec fn Ratio.is_same(self, other: Ratio) -> Bool { @top * other.bottom == other.top * @bottom }
+
+pub spec fn Ratio.is_at_most(self, other: Ratio) -> Bool {
+  @top * other.bottom <= other.top * @bottom
+}
+
+pub spec fn Ratio.negated(self) -> Ratio { Ratio { top: -@top, bottom: @bottom } }
+
+pub spec fn Ratio.plus(self, other: Ratio) -> Ratio {
+  Ratio { top: @top * other.bottom + other.top * @bottom, bottom: @bottom * other.bottom }
+}
+
+pub spec fn Ratio.minus(self, other: Ratio) -> Ratio { @plus(other.negated()) }
+
+pub spec fn Ratio.times(self, other: Ratio) -> Ratio {
+  Ratio { top: @top * other.top, bottom: @bottom * other.bottom }
+}
+
+pub proof fn same_through(a: Ratio, b: Ratio, c: Ratio) {
+  require a.is_same(b), b.is_same(c)
+  claim a.is_same(c)
+
+  prove a.top * c.bottom * b.bottom == c.top * a.bottom * b.bottom
+}
+
+pub proof fn same_sums(a: Ratio, b: Ratio, c: Ratio, d: Ratio) {
+  require a.is_same(c), b.is_same(d)
+  claim a.plus(b).is_same(c.plus(d))
+
+  prove a.top * c.bottom * (b.bottom * d.bottom) == c.top * a.bottom * (b.bottom * d.bottom)
+  prove b.top * d.bottom * (a.bottom * c.bottom) == d.top * b.bottom * (a.bottom * c.bottom)
+}
+
+pub proof fn same_products(a: Ratio, b: Ratio, c: Ratio, d: Ratio) {
+  require a.is_same(c), b.is_same(d)
+  claim a.times(b).is_same(c.times(d))
+
+  prove (a.top * c.bottom) * (b.top * d.bottom) == (c.top * a.bottom) * (d.top * b.bottom)
+}
+
+pub proof fn same_signs(a: Ratio, b: Ratio) {
+  require a.is_same(b)
+  claim (a.top < 0) == (b.top < 0) and (a.top == 0) == (b.top == 0)
+}
