@@ -7,10 +7,9 @@ import arrays
 import big { Integer }
 import ./bounds { Expansion }
 import ./fixed { Fixed }
-import ./fraction { exact_quotient }
 import ./grid { Axis, Point, Region }
 import ./polynomial { Polynomial, total_power }
-import ./whole { Term, degree_of, times_monomial, value_of }
+import ./whole { Term, degree_of, terms_of, times_monomial, value_of }
 
 // A float holds every whole number of up to this many bits.
 const exact_bits = 53
@@ -42,7 +41,9 @@ pub type Margin {
 
 // The tolerance holds for the points of `region`.
 pub fn Margin.new(polynomial: Polynomial, region: Region) -> Margin {
-  terms = whole_terms(polynomial)
+  claim every point: Point { result.is_met(point) == (polynomial.value(point).top >= 0) }
+
+  terms = terms_of(polynomial)
 
   // No step of an evaluation can give a number that's larger than this.
   var bound = Integer.from_int(0)
@@ -65,23 +66,6 @@ pub fn Margin.new(polynomial: Polynomial, region: Region) -> Margin {
     expansion: Expansion.new(terms, region),
     terms,
   }
-}
-
-// Returns the coefficients times their least common denominator.
-fn whole_terms(polynomial: Polynomial) -> List<Term> {
-  var scale = Integer.from_int(1)
-  for _, coefficient in polynomial.terms {
-    denominator = coefficient.denominator()
-    common = scale.magnitude.gcd(denominator.magnitude).to_integer()
-    scale = scale.mul(exact_quotient(denominator, common))
-  }
-
-  polynomial.terms.map((powers, coefficient) => {
-    Term {
-      powers,
-      exact: coefficient.numerator().mul(exact_quotient(scale, coefficient.denominator())),
-    }
-  })
 }
 
 fn scaled(number: Integer, shift: Size) -> F64 {

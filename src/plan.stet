@@ -5,6 +5,7 @@ import ./fraction { Fraction }
 import ./grid { Axis, Point, Region, axis_count }
 import ./margin { Margin }
 import ./polynomial { Polynomial }
+import ./ratio { Ratio, same_signs, same_sums, same_through }
 
 // A setting's values are `start` plus 0 to `steps` times `step`, which `places` digits after the
 // point show exactly. The unit may be empty.
@@ -36,16 +37,64 @@ pub fn Setting.polynomial(self, axis: Axis) -> Polynomial {
   if @steps == 0 { Polynomial.constant(@start) } else { Polynomial.linear(axis, @start, @step) }
 }
 
+// The plan's own words: the formula less its uncertainty is at least the minimum, or the formula
+// plus its uncertainty is at most the maximum.
+pub spec fn Limit.is_met(self, point: Point) -> Bool {
+  (prediction, uncertainty) = (@test.formula.value(point), @test.uncertainty.value.value())
+  match @bound {
+    :min => @value.value.value().is_at_most(prediction.minus(uncertainty))
+    :max => prediction.plus(uncertainty).is_at_most(@value.value.value())
+  }
+}
+
 // Returns what there is to spare when the whole uncertainty counts against the tablet. The limit
 // is met wherever that's zero or more.
 pub fn Limit.margin(self) -> Polynomial {
-  excess = @test.formula.add(Polynomial.constant(@value.value.neg()))
+  claim every point: Point { (result.value(point).top >= 0) == @is_met(point) }
+
+  less_limit = Polynomial.constant(@value.value.neg())
+  less_uncertainty = Polynomial.constant(@test.uncertainty.value.neg())
+  excess = @test.formula.add(less_limit)
+  spec above = excess
   spare = match @bound {
     :min => excess
     :max => excess.neg()
   }
 
-  spare.add(Polynomial.constant(@test.uncertainty.value.neg()))
+  spec inside = spare
+  margin = spare.add(less_uncertainty)
+  prove every point: Point { (margin.value(point).top >= 0) == @is_met(point) } by {
+    (prediction, limit) = (@test.formula.value(point), @value.value.value())
+    uncertainty = @test.uncertainty.value.value()
+    difference(prediction, prediction, less_limit.value(point), limit, above.value(point))
+    if @bound is :max {
+      same_through(
+        inside.value(point),
+        above.value(point).negated(),
+        prediction.minus(limit).negated(),
+      )
+    }
+
+    exact = if @bound is :min { prediction.minus(limit) } else { prediction.minus(limit).negated() }
+    difference(
+      inside.value(point),
+      exact,
+      less_uncertainty.value(point),
+      uncertainty,
+      margin.value(point),
+    )
+    same_signs(margin.value(point), exact.minus(uncertainty))
+  }
+
+  margin
+}
+
+proof fn difference(left: Ratio, a: Ratio, right: Ratio, b: Ratio, sum: Ratio) {
+  require left.is_same(a), right.is_same(b.negated()), sum.is_same(left.plus(right))
+  claim sum.is_same(a.minus(b))
+
+  same_sums(left, right, a, b.negated())
+  same_through(sum, left.plus(right), a.minus(b))
 }
 
 pub fn Plan.grid(self) -> Region {
@@ -53,8 +102,16 @@ pub fn Plan.grid(self) -> Region {
   Region { low: [0; axis_count], high: @point_from(setting => setting.steps) }
 }
 
-// Returns a margin for each limit, in the same order.
+// True if there's a margin for each limit, in the same order, that's met just where the limit is.
+pub spec fn Plan.has_margins(self, margins: [Margin]) -> Bool {
+  margins.size == @limits.size and every index, limit in @limits {
+    every point: Point { margins[index].is_met(point) == limit.is_met(point) }
+  }
+}
+
 pub fn Plan.margins(self) -> List<Margin> {
+  claim @has_margins(result)
+
   grid = @grid()
   parallel.map(@limits, limit => Margin.new(limit.margin(), grid))
 }

@@ -1,6 +1,9 @@
 // Exact polynomials in a grid point's four coordinates.
+part proofs/polynomial
+
 import ./fraction { Fraction }
 import ./grid { Axis, Point, axis_count }
+import ./ratio { Ratio, same_signs, same_sums, same_through }
 
 // The bound on rounding errors in the sweep depends on this limit.
 pub const max_degree = 20
@@ -29,9 +32,25 @@ const no_powers: Powers = [0; axis_count]
 // No coefficient is zero, and no term's powers add up to more than `max_degree`.
 pub type Polynomial { pub readonly terms: Map<Powers, Fraction> }
 
+pub type Entry = MapEntry<Powers, Fraction>
+
+spec fn term_value(powers: Powers, coefficient: Fraction, point: Point) -> Ratio {
+  coefficient.value().times(Ratio.whole(monomial(powers, point)))
+}
+
+spec fn sum_of(entries: [Entry], point: Point) -> Ratio {
+  last = entries.last() else return Ratio.whole(0)
+  sum_of(entries[..entries.size - 1], point).plus(term_value(last.key, last.value, point))
+}
+
+// What the polynomial comes to at a point, when it's worked out by hand.
+pub spec fn Polynomial.value(self, point: Point) -> Ratio { sum_of(@terms.entry_list(), point) }
+
 pub type TooLarge = degree | coefficient
 
 pub fn Polynomial.constant(value: Fraction) -> Polynomial {
+  claim every point: Point { result.value(point).is_same(value.value()) }
+
   var polynomial = Polynomial { terms: Map() }
   polynomial.add_term(no_powers, value)
   polynomial
@@ -46,8 +65,18 @@ pub fn Polynomial.linear(axis: Axis, start: Fraction, step: Fraction) -> Polynom
 }
 
 fn Polynomial.add_term(edit self, powers: Powers, coefficient: Fraction) {
+  claim every point: Point {
+    @value(point).is_same((old self).value(point).plus(term_value(powers, coefficient, point)))
+  }
+
+  spec before = @terms.entry_list()
   sum = if @terms.get(powers) is some(earlier) { earlier.add(coefficient) } else { coefficient }
   if sum.sign() == 0 { _ = @terms.swap_remove(powers) } else { @terms[powers] = sum }
+  prove every point: Point {
+    @value(point).is_same(sum_of(before, point).plus(term_value(powers, coefficient, point)))
+  } by {
+    adding_a_term(before, @terms.entry_list(), powers, coefficient, sum, point)
+  }
 }
 
 // Returns the polynomial's one value, or none if that depends on the point.
@@ -56,13 +85,56 @@ pub fn Polynomial.as_constant(self) -> Fraction? {
 }
 
 pub fn Polynomial.neg(self) -> Polynomial {
-  var terms = Map<Powers, Fraction>()
-  for powers, coefficient in @terms { terms[powers] = coefficient.neg() }
-  Polynomial { terms }
+  claim every point: Point { result.value(point).is_same(@value(point).negated()) }
+
+  var negative = Polynomial { terms: Map() }
+  entries = @terms.entry_list()
+  for done, entry in entries {
+    invariant every point: Point {
+      negative.value(point).is_same(sum_of(entries[..done], point).negated())
+    }
+
+    spec before = negative
+    negative.add_term(entry.key, entry.value.neg())
+    prove every point: Point {
+      negative.value(point).is_same(sum_of(entries[..done + 1], point).negated())
+    } by {
+      term = term_value(entry.key, entry.value, point).negated()
+      one_more(
+        before.value(point),
+        sum_of(entries[..done], point).negated(),
+        term,
+        negative.value(point),
+      )
+    }
+  }
+
+  negative
 }
 
 pub fn Polynomial.add(take self, other: Polynomial) -> Polynomial {
-  for powers, coefficient in other.terms { @add_term(powers, coefficient) }
+  claim every point: Point {
+    result.value(point).is_same(@value(point).plus(other.value(point)))
+  }
+
+  spec start = self
+  entries = other.terms.entry_list()
+  for done, entry in entries {
+    invariant every point: Point {
+      @value(point).is_same(start.value(point).plus(sum_of(entries[..done], point)))
+    }
+
+    spec before = self
+    @add_term(entry.key, entry.value)
+    prove every point: Point {
+      @value(point).is_same(start.value(point).plus(sum_of(entries[..done + 1], point)))
+    } by {
+      (sum, term) = (sum_of(entries[..done], point), term_value(entry.key, entry.value, point))
+      one_more(before.value(point), start.value(point).plus(sum), term, @value(point))
+      prove start.value(point).plus(sum).plus(term) == start.value(point).plus(sum.plus(term))
+    }
+  }
+
   self
 }
 

@@ -1,8 +1,12 @@
 // Polynomials with whole coefficients, and what they come to at a point, in exact integers.
 import big { Integer }
 import masks
+import ./fraction { exact_quotient }
 import ./grid { Axis, Point, Region, axis_count }
-import ./polynomial { Powers, max_degree, monomial, total_power }
+import ./polynomial {
+  Entry, Polynomial, Powers, divides, divides_product, max_degree, monomial, scaled_sum,
+  total_power,
+}
 
 pub data Term { powers: Powers, exact: Integer } where total_power(powers) <= max_degree
 
@@ -20,6 +24,53 @@ pub spec fn is_missed_in(terms: [Term], region: Region) -> Bool {
   every point: Point {
     if region.has(point) { value_of(terms, point) < 0 }
   }
+}
+
+// Returns the polynomial's terms, times their least common denominator.
+pub fn terms_of(formula: Polynomial) -> List<Term> {
+  claim every point: Point {
+    (value_of(result, point) >= 0) == (formula.value(point).top >= 0)
+  }
+
+  entries = formula.terms.entry_list()
+  scale = common_denominator(entries)
+  var terms = List<Term>()
+  for done, entry in entries {
+    invariant every earlier in entries[..done] {
+      divides(earlier.value.value().bottom, scale.value())
+    }
+
+    invariant every point: Point {
+      value_of(terms, point) == scaled_sum(entries[..done], scale.value(), point)
+    }
+
+    factor = exact_quotient(scale, entry.value.denominator())
+    proof divides_product(entry.value.value().bottom, factor.value())
+    terms.push(Term { powers: entry.key, exact: entry.value.numerator().mul(factor) })
+  }
+
+  prove every point: Point {
+    (value_of(terms, point) >= 0) == (formula.value(point).top >= 0)
+  } by {
+    formula.sign_is_kept(scale.value(), point)
+  }
+
+  terms
+}
+
+fn common_denominator(entries: [Entry]) -> Integer {
+  claim result.value() > 0
+
+  var scale = Integer.from_int(1)
+  for entry in entries {
+    invariant scale.value() > 0
+
+    denominator = entry.value.denominator()
+    common = scale.magnitude.gcd(denominator.magnitude).to_integer()
+    scale = scale.mul(exact_quotient(denominator, common))
+  }
+
+  scale
 }
 
 // The value at `x` of the polynomial with these coefficients, of which the constant is first.

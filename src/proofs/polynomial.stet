@@ -1,0 +1,221 @@
+// A sum of fractions is easiest to follow over a common denominator.
+part of polynomial
+
+pub spec fn divides(bottom: Int, scale: Int) -> Bool {
+  bottom > 0 and scale / bottom * bottom == scale
+}
+
+pub proof fn divides_product(bottom: Int, factor: Int) {
+  require bottom > 0
+  claim factor * bottom / bottom == factor
+}
+
+pub spec fn is_common_denominator(entries: [Entry], scale: Int) -> Bool {
+  scale > 0 and every entry in entries { divides(entry.value.value().bottom, scale) }
+}
+
+pub spec fn scaled(fraction: Fraction, scale: Int) -> Int {
+  fraction.value().top * (scale / fraction.value().bottom)
+}
+
+pub spec fn scaled_sum(entries: [Entry], scale: Int, point: Point) -> Int {
+  entries.sum(entry => scaled(entry.value, scale) * monomial(entry.key, point))
+}
+
+spec fn over(top: Int, scale: Int) -> Ratio {
+  require scale > 0
+
+  Ratio { top, bottom: scale }
+}
+
+proof fn fraction_over(fraction: Fraction, scale: Int) {
+  require scale > 0, divides(fraction.value().bottom, scale)
+  claim fraction.value().is_same(over(scaled(fraction, scale), scale))
+}
+
+proof fn term_over(powers: Powers, fraction: Fraction, scale: Int, point: Point) {
+  require scale > 0, divides(fraction.value().bottom, scale)
+  claim term_value(powers, fraction, point)
+    .is_same(over(scaled(fraction, scale) * monomial(powers, point), scale))
+
+  fraction_over(fraction, scale)
+}
+
+proof fn tops_add(a: Ratio, b: Ratio, top_a: Int, top_b: Int, scale: Int) {
+  require scale > 0, a.is_same(over(top_a, scale)), b.is_same(over(top_b, scale))
+  claim a.plus(b).is_same(over(top_a + top_b, scale))
+
+  prove a.top * scale * b.bottom == top_a * a.bottom * b.bottom
+  prove b.top * scale * a.bottom == top_b * b.bottom * a.bottom
+}
+
+proof fn sum_over(entries: [Entry], scale: Int, point: Point) {
+  require is_common_denominator(entries, scale)
+  claim sum_of(entries, point).is_same(over(scaled_sum(entries, scale, point), scale))
+
+  if entries.last() is some(last) {
+    rest = entries[..entries.size - 1]
+    sum_over(rest, scale, point)
+    term_over(last.key, last.value, scale, point)
+    top = scaled(last.value, scale) * monomial(last.key, point)
+    prove scaled_sum(entries, scale, point) == scaled_sum(rest, scale, point) + top
+    tops_add(
+      sum_of(rest, point),
+      term_value(last.key, last.value, point),
+      scaled_sum(rest, scale, point),
+      top,
+      scale,
+    )
+  }
+}
+
+// Scaling a polynomial until its coefficients are whole leaves its sign alone.
+pub proof fn Polynomial.sign_is_kept(self, scale: Int, point: Point) {
+  require is_common_denominator(@terms.entry_list(), scale)
+  claim (scaled_sum(@terms.entry_list(), scale, point) >= 0) == (@value(point).top >= 0)
+
+  sum_over(@terms.entry_list(), scale, point)
+  same_signs(@value(point), over(scaled_sum(@terms.entry_list(), scale, point), scale))
+}
+
+proof fn bottom_is_common(entries: [Entry], point: Point, factor: Int) {
+  require factor > 0
+  claim is_common_denominator(entries, sum_of(entries, point).bottom * factor)
+
+  if entries.last() is some(last) {
+    rest = entries[..entries.size - 1]
+    bottom_is_common(rest, point, last.value.value().bottom * factor)
+    divides_product(last.value.value().bottom, sum_of(rest, point).bottom * factor)
+    prove sum_of(entries, point).bottom * factor
+      == sum_of(rest, point).bottom * (last.value.value().bottom * factor)
+    prove divides(last.value.value().bottom, sum_of(entries, point).bottom * factor)
+  }
+}
+
+proof fn same_tops(ratio: Ratio, other: Ratio, top: Int, other_top: Int, scale: Int) {
+  require scale > 0, ratio.is_same(over(top, scale)), other.is_same(over(other_top, scale))
+  claim ratio.is_same(other) == (top == other_top)
+
+  if top == other_top { same_through(ratio, over(top, scale), other) }
+  if ratio.is_same(other) {
+    same_through(over(top, scale), ratio, other)
+    same_through(over(top, scale), other, over(other_top, scale))
+  }
+}
+
+// True if `sum` is the coefficient plus any that's there, and `after` has it in that one's place.
+spec fn is_term_added(
+  before: [Entry],
+  after: [Entry],
+  powers: Powers,
+  coefficient: Fraction,
+  sum: Fraction,
+) -> Bool {
+  (if map_get(before, powers) is some(earlier) {
+    sum.value().is_same(earlier.value().plus(coefficient.value()))
+  } else {
+    sum.value().is_same(coefficient.value())
+  })
+    and identical(
+      after,
+      if sum.value().top == 0 {
+        map_without_key(before, powers)
+      } else {
+        map_with_entry(before, powers, sum)
+      },
+    )
+}
+
+proof fn adding_a_scaled_term(
+  before: [Entry],
+  after: [Entry],
+  powers: Powers,
+  coefficient: Fraction,
+  sum: Fraction,
+  scale: Int,
+  point: Point,
+) {
+  require is_term_added(before, after, powers, coefficient, sum),
+    is_common_denominator(before, scale)
+  require divides(coefficient.value().bottom, scale), divides(sum.value().bottom, scale)
+  claim scaled_sum(after, scale, point)
+    == scaled_sum(before, scale, point) + scaled(coefficient, scale) * monomial(powers, point)
+
+  map_sum_with(
+    before,
+    powers,
+    sum,
+    entry => scaled(entry.value, scale) * monomial(entry.key, point),
+  )
+  map_sum_without(before, powers, entry => scaled(entry.value, scale) * monomial(entry.key, point))
+  fraction_over(coefficient, scale)
+  fraction_over(sum, scale)
+  if map_get(before, powers) is some(earlier) {
+    fraction_over(earlier, scale)
+    tops_add(
+      earlier.value(),
+      coefficient.value(),
+      scaled(earlier, scale),
+      scaled(coefficient, scale),
+      scale,
+    )
+    same_tops(
+      sum.value(),
+      earlier.value().plus(coefficient.value()),
+      scaled(sum, scale),
+      scaled(earlier, scale) + scaled(coefficient, scale),
+      scale,
+    )
+  } else {
+    same_tops(
+      sum.value(),
+      coefficient.value(),
+      scaled(sum, scale),
+      scaled(coefficient, scale),
+      scale,
+    )
+  }
+}
+
+proof fn adding_a_term(
+  before: [Entry],
+  after: [Entry],
+  powers: Powers,
+  coefficient: Fraction,
+  sum: Fraction,
+  point: Point,
+) {
+  require is_term_added(before, after, powers, coefficient, sum)
+  claim sum_of(after, point)
+    .is_same(sum_of(before, point).plus(term_value(powers, coefficient, point)))
+
+  (was, now, term) =
+    (sum_of(before, point), sum_of(after, point), term_value(powers, coefficient, point))
+  (a, b, c, d) = (was.bottom, now.bottom, coefficient.value().bottom, sum.value().bottom)
+  scale = a * b * c * d
+  bottom_is_common(before, point, b * c * d)
+  bottom_is_common(after, point, a * c * d)
+  divides_product(c, a * b * d)
+  divides_product(d, a * b * c)
+  prove scale == a * (b * c * d) and scale == b * (a * c * d) and scale == a * b * d * c
+  adding_a_scaled_term(before, after, powers, coefficient, sum, scale, point)
+  sum_over(before, scale, point)
+  sum_over(after, scale, point)
+  term_over(powers, coefficient, scale, point)
+  tops_add(
+    was,
+    term,
+    scaled_sum(before, scale, point),
+    scaled(coefficient, scale) * monomial(powers, point),
+    scale,
+  )
+  same_through(now, over(scaled_sum(after, scale, point), scale), was.plus(term))
+}
+
+proof fn one_more(before: Ratio, sum: Ratio, term: Ratio, after: Ratio) {
+  require before.is_same(sum), after.is_same(before.plus(term))
+  claim after.is_same(sum.plus(term))
+
+  same_sums(before, term, sum, term)
+  same_through(after, before.plus(term), sum.plus(term))
+}
