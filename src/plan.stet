@@ -98,8 +98,22 @@ proof fn difference(left: Ratio, a: Ratio, right: Ratio, b: Ratio, sum: Ratio) {
 }
 
 pub fn Plan.grid(self) -> Region {
+  claim every point: Point { result.has(point) == @has(point) }
+
+  [a, b, c, d] = @settings else never
+
   // allow(slow-guard): it only loops over four axes.
-  Region { low: [0; axis_count], high: @point_from(setting => setting.steps) }
+  Region { low: [0; axis_count], high: [a.steps, b.steps, c.steps, d.steps] }
+}
+
+// True if the point is on the grid.
+pub spec fn Plan.has(self, point: Point) -> Bool {
+  every axis in 0..axis_count { 0 <= point[axis] <= @settings[axis].steps }
+}
+
+// A point that's off the grid doesn't pass.
+pub spec fn Plan.passes(self, point: Point) -> Bool {
+  @has(point) and every limit in @limits { limit.is_met(point) }
 }
 
 // True if there's a margin for each limit, in the same order, that's met just where the limit is.
@@ -116,10 +130,7 @@ pub fn Plan.margins(self) -> List<Margin> {
   parallel.map(@limits, limit => Margin.new(limit.margin(), grid))
 }
 
-pub fn Plan.preferred(self) -> Point { @point_from(setting => setting.preferred_step) }
-
-fn Plan.point_from(self, coordinate: fn(Setting) -> Int) -> Point {
-  var point = [0; axis_count]
-  for axis, setting in @settings { point[axis] = coordinate(setting) }
-  point
+pub fn Plan.preferred(self) -> Point {
+  [a, b, c, d] = @settings else never
+  [a.preferred_step, b.preferred_step, c.preferred_step, d.preferred_step]
 }

@@ -6,7 +6,7 @@ import ./fraction { Fraction }
 import ./grid { Point, Region }
 import ./margin { Margin }
 import ./plan { Limit, Plan }
-import ./window { Side, all_sides }
+import ./window { Side, all_sides, is_operating_range }
 
 pub fn counts_text(plan: Plan, counts: Counts) -> Text {
   grid = plan.grid()
@@ -30,6 +30,8 @@ fn count_row(label: Str, count: Size, total: Size) -> List<Text> {
 }
 
 pub fn window_text(plan: Plan, margins: [Margin], box: Region) -> Text {
+  proved require plan.has_margins(margins) and is_operating_range(box, plan)
+
   var rows: List<List<Text>> = [["setting", "from", "preferred", "to", "unit"]]
   for axis, setting in plan.settings {
     values =
@@ -45,6 +47,8 @@ pub fn window_text(plan: Plan, margins: [Margin], box: Region) -> Text {
 }
 
 fn side_text(plan: Plan, margins: [Margin], box: Region, side: Side) -> Text {
+  proved require plan.has_margins(margins)
+
   setting = plan.settings[side.axis]
   direction = match side.direction {
     :down => "below"
@@ -69,6 +73,8 @@ fn miss_details(plan: Plan, miss: Miss, layer: Region) -> Text {
 }
 
 pub fn no_window_text(plan: Plan, margins: [Margin]) -> Text {
+  proved require plan.has_margins(margins) and not plan.passes(plan.preferred())
+
   preferred = plan.preferred()
   var text = "No operating range: the preferred point fails\n  {point_text(plan, preferred)}\n"
   for miss in misses_in(plan, margins, Region { low: preferred, high: preferred }) {

@@ -1,6 +1,7 @@
 // Grows the operating window: a box of passing points around the preferred one.
 import ./grid { Axis, Point, Region, axis_count }
 import ./margin { Margin }
+import ./plan { Plan }
 import ./search { is_met_throughout }
 
 pub type Direction = down | up
@@ -45,6 +46,14 @@ fn Side.gain(self, box: Region, steps: Int) -> Region {
 // grid.
 pub fn Side.next_layer(self, box: Region, grid: Region) -> Region? {
   require grid.covers(box)
+  claim every point: Point {
+    (result is some(layer) and layer.has(point))
+      == (is_just_beyond(point, box, self) and grid.has(point))
+  }
+
+  claim if result is some(layer) {
+    every point: Point { layer.has(point) == is_just_beyond(point, box, self) }
+  }
 
   if @edge(box) == @edge(grid) { none } else { @gain(box, 1) }
 }
@@ -64,7 +73,7 @@ fn span(grid: Region, axis: Axis) -> Size { max(grid.length(axis) - 1, 1) }
 fn share_of_span(steps: Int, axis: Axis, grid: Region) -> F64 { F64(steps) / F64(span(grid, axis)) }
 
 // True if `point` is one step outside the box on this side, and within it on the other axes.
-spec fn is_just_beyond(point: Point, box: Region, side: Side) -> Bool {
+pub spec fn is_just_beyond(point: Point, box: Region, side: Side) -> Bool {
   every axis in 0..axis_count {
     if axis != side.axis {
       box.low[axis] <= point[axis] <= box.high[axis]
@@ -76,7 +85,7 @@ spec fn is_just_beyond(point: Point, box: Region, side: Side) -> Bool {
   }
 }
 
-spec fn Side.corner_beyond(self, box: Region) -> Point {
+pub spec fn Side.corner_beyond(self, box: Region) -> Point {
   box.low.with_item_at(
     @axis,
     if @direction is :down { box.low[@axis] - 1 } else { box.high[@axis] + 1 },
@@ -169,9 +178,25 @@ fn scaled(steps: Int, to_span: Size, from_span: Size, rounding: Round) -> Int {
   steps.mul_div(to_span, from_span, rounding) else panic("a distance is near the grid's size")
 }
 
-// Returns none if the preferred point fails. A point passes if it meets every margin.
-pub fn grow(margins: [Margin], grid: Region, preferred: Point) -> Region? {
-  Study { margins, grid }.grow(preferred)
+// The spec's rules for the recommended box, in the plan's own words.
+pub spec fn is_operating_range(box: Region, plan: Plan) -> Bool {
+  box.has(plan.preferred())
+    and (every point: Point {
+      if box.has(point) { plan.passes(point) }
+    })
+    and every side: Side {
+      any point: Point { is_just_beyond(point, box, side) and not plan.passes(point) }
+    }
+}
+
+pub fn operating_range(plan: Plan, margins: [Margin]) -> Region? {
+  proved require plan.has_margins(margins)
+  claim (result is none) == not plan.passes(plan.preferred())
+  claim if result is some(box) { is_operating_range(box, plan) }
+
+  study = Study { margins, grid: plan.grid() }
+  prove every point: Point { study.passes(point) == plan.passes(point) }
+  study.grow(plan.preferred())
 }
 
 // Each step goes to the side that it would leave nearest to the preferred point, so no side takes

@@ -5,6 +5,10 @@ type FailureCount = Int where 0 <= it <= 12
 
 fn box_of(low: Point, high: Point) -> Region { Region { low, high } }
 
+fn grow(margins: [Margin], grid: Region, preferred: Point) -> Region? {
+  Study { margins, grid }.grow(preferred)
+}
+
 // Grows a box on a grid where all points pass but these.
 fn grow_without(grid: Region, failures: [Point], preferred: Point) -> Region? {
   margins = failures.map(([a, b, c, d]) => {
