@@ -6,8 +6,9 @@ import ./search { first_miss }
 import ./sweep { sweep }
 import ./window { Side, is_just_beyond }
 
-// A limit that `count` points of a region miss, of which `example` is one.
-pub data Miss { limit: Limit, count: Size, example: Point }
+// A limit that `count` points of a region miss, of which `example` is one. The search finds the
+// example, so the rule here checks the sweep's count against it.
+pub data Miss { limit: Limit, count: Size, example: Point } where count > 0
 
 // `misses` are those in `layer`, which is the points that the side's next step would add.
 pub type Blocker = grid_edge | tests(layer: Region, misses: List<Miss>)

@@ -1,7 +1,7 @@
 // Counts a block's points by where each margin crosses zero on each line. The margins have to be of
 // degree 3 at most.
 import ./band { Band }
-import ./counts { Counts }
+import ./counts { Counts, add_up }
 import ./crossings { Crossings, CubicMargin }
 import ./cubic { Cubic, Segments, min_segment_length, scales_on }
 import ./layout { Layout }
@@ -22,8 +22,9 @@ pub fn can_count(margins: [Margin], layout: Layout) -> Bool {
     and margins.all(margin => margin.total_degree <= 3)
 }
 
-// Adds the layout's points to the counts, going by the margins whose indexes are in `open`.
-pub simd fn count(margins: [Margin], open: [Size], layout: Layout, edit counts: Counts) {
+// Counts the layout's points, going by the margins whose indexes are in `open`. The misses are in
+// the same order as those.
+pub simd fn count(margins: [Margin], open: [Size], layout: Layout) -> Counts {
   require layout.region.length(layout.bits) <= max_length
 
   Layout { region, outer, inner, lanes, .. } = layout
@@ -33,21 +34,27 @@ pub simd fn count(margins: [Margin], open: [Size], layout: Layout, edit counts: 
   })
 
   var outline = Outline {}, passing = Passing.new(), found = Crossings.new()
-  var misses = List.filled(open.size, 0)
+  var counts = Counts.none_yet(open.size), misses = List.filled(open.size, 0)
   for on_y in region.slices(outer, tile_width) {
     for on_z in on_y.slices(inner, tile_width) {
       for part in on_z.slices(lanes, tile_width) {
         tile = Tile.of(layout.for_part(part))
+        misses.fill(0)
         outline.draw(open_margins, tile, segments, edit misses)
-        passing_count =
+        (passing_count, failing_count) =
           count_tile(open_margins, tile, outline, edit passing, edit found, edit misses)
+        if not add_up(passing_count, failing_count, misses, part.point_count()) {
+          panic("a tile's counts add up")
+        }
+
         counts.passing += passing_count
-        counts.failing += part.point_count() - passing_count
+        counts.failing += failing_count
+        for position, count in misses { counts.misses[position] += count }
       }
     }
   }
 
-  for position, index in open { counts.misses[index] += misses[position] }
+  counts
 }
 
 // A place where a margin changes between met and missed, on each of a tile's lines. `margin` is its
@@ -117,8 +124,8 @@ inline fn Outline.add(edit self, margin: Size, place: Place, is_met_after: Bool)
   @crossings.push(Crossing { margin, place, change })
 }
 
-// Adds each crossing to the misses, and returns the number of passing points. `passing` and
-// `found` are scratch space.
+// Adds each crossing to the misses, and returns the numbers of passing and failing points.
+// `passing` and `found` are scratch space.
 simd fn count_tile(
   margins: [CubicMargin],
   tile: Tile,
@@ -126,12 +133,13 @@ simd fn count_tile(
   edit passing: Passing,
   edit found: Crossings,
   edit misses: [Int],
-) -> Size {
+) -> (Size, Size) {
+  point_count = tile.layout.region.point_count()
   if outline.crossings.is_empty() {
-    return if outline.all_fail { 0 } else { tile.layout.region.point_count() }
+    return if outline.all_fail { (0, point_count) } else { (point_count, 0) }
   }
 
-  var passing_count = 0
+  var passing_count = 0, failing_count = if outline.all_fail { point_count } else { 0 }
   tile.each_patch(patch => {
     if not outline.all_fail { passing.reset(patch.row_count, tile.line_length()) }
 
@@ -155,8 +163,12 @@ simd fn count_tile(
       if not outline.all_fail { passing.add(change, found.sheets[piece]) }
     }
 
-    if not outline.all_fail { passing_count += patch.total(passing.lengths()) }
+    if not outline.all_fail {
+      (passing_lengths, failing_lengths) = passing.lengths()
+      passing_count += patch.total(passing_lengths)
+      failing_count += patch.total(failing_lengths)
+    }
   })
 
-  passing_count
+  (passing_count, failing_count)
 }

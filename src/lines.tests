@@ -4,9 +4,7 @@ import ./tile { lane_count }
 import ./helpers { any_cubic_margin, any_tile, plain_counts, polynomial_of }
 
 fn counts_of(margins: [Margin], layout: Layout) -> Counts {
-  var counts = Counts.none_yet(margins.size)
-  count(margins, List<Size>.filled_by(margins.size, index => index), layout, edit counts)
-  counts
+  count(margins, List<Size>.filled_by(margins.size, index => index), layout)
 }
 
 test "a tile's counts agree with whole-number arithmetic at every point" (_seed: u8) {

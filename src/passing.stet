@@ -1,12 +1,13 @@
 // Works out how much of each of a patch's lines meets every margin, from where each one crosses
 // zero.
-import ./tile { Row, Sheet, blank_sheet, greater, lane_count, lesser }
+import ./tile { Row, Sheet, blank_row, blank_sheet, greater, lane_count, lesser }
 
 // A line passes from `start` up to `end`, apart from its gaps. Each gap opens at an item of `falls`
 // and closes at one of `rises`. Those are sorted separately, lane by lane. That may pair them up
 // differently, but it leaves the same points covered.
 pub type Passing {
   row_count: Size = 0,
+  line_length: F32 = 0.0,
   start: Sheet,
   end: Sheet,
   falls: List<Sheet> = [],
@@ -17,9 +18,9 @@ pub fn Passing.new() -> Passing { Passing { start: blank_sheet, end: blank_sheet
 
 // Starts on a patch whose lines all pass.
 pub inline fn Passing.reset(edit self, row_count: Size, line_length: Size) {
-  @row_count = row_count
+  (@row_count, @line_length) = (row_count, F32(line_length))
   @start[..row_count].fill([0.0; lane_count])
-  @end[..row_count].fill([F32(line_length); lane_count])
+  @end[..row_count].fill([@line_length; lane_count])
   @falls.clear()
   @rises.clear()
 }
@@ -62,22 +63,29 @@ inline fn order(edit early: Sheet, edit late: Sheet, row_count: Size) {
   }
 }
 
-// Returns the number of passing points on each lane, in all of its rows.
-pub simd fn Passing.lengths(self) -> Row {
+// Returns the numbers of passing and of failing points on each lane, in all of its rows. Neither is
+// worked out from the other.
+pub simd fn Passing.lengths(self) -> (Row, Row) {
   require @falls.size == @rises.size
 
-  var lengths = [F32(0); lane_count]
+  var passing = blank_row, failing = blank_row
   for row in 0..@row_count {
     var start = @start[row]
+    for k in 0..lane_count {
+      failing[k] += lesser(start[k], @end[row][k]) + (@line_length - @end[row][k])
+    }
+
     for gap, falls in @falls {
       for k in 0..lane_count {
-        lengths[k] += greater(lesser(falls[row][k], @end[row][k]) - start[k], 0.0)
-        start[k] = greater(@rises[gap][row][k], start[k])
+        (fall, rise, end) = (falls[row][k], @rises[gap][row][k], @end[row][k])
+        passing[k] += greater(lesser(fall, end) - start[k], 0.0)
+        failing[k] += greater(lesser(rise, end) - greater(fall, start[k]), 0.0)
+        start[k] = greater(rise, start[k])
       }
     }
 
-    for k in 0..lane_count { lengths[k] += greater(@end[row][k] - start[k], 0.0) }
+    for k in 0..lane_count { passing[k] += greater(@end[row][k] - start[k], 0.0) }
   }
 
-  lengths
+  (passing, failing)
 }

@@ -17,10 +17,11 @@ type Words = [u64; lane_count]
 
 const lane_offsets: Floats = [0, 1, 2, 3, 4, 5, 6, 7, 8, 9, 10, 11, 12, 13, 14, 15]
 
-// Adds the layout's points to the counts, going by the margins whose indexes are in `open`.
-pub simd fn count(margins: [Margin], open: [Size], layout: Layout, edit counts: Counts) {
+// Counts the layout's points, going by the margins whose indexes are in `open`. The misses are in
+// the same order as those.
+pub simd fn count(margins: [Margin], open: [Size], layout: Layout) -> Counts {
   degrees = open.map(index => margins[index].degree(layout.bits))
-  var words = List.filled(layout.strip_size(), u64(0))
+  var counts = Counts.none_yet(open.size), words = List.filled(layout.strip_size(), u64(0))
   for strip_index in 0..layout.strip_count() {
     strip = layout.strip(strip_index)
     in_use = bits_between(0, strip.length(layout.bits) - 1)
@@ -28,7 +29,7 @@ pub simd fn count(margins: [Margin], open: [Size], layout: Layout, edit counts: 
 
     for at, index in open {
       // The kernel is unrolled for its number of coefficients, of which the highest may be zero.
-      counts.misses[index] += match degrees[at] {
+      counts.misses[at] += match degrees[at] {
         0..=2 => clear_misses<3>(margins[index], layout, strip, edit words)
         3..=5 => clear_misses<6>(margins[index], layout, strip, edit words)
         else => clear_misses<max_degree + 1>(margins[index], layout, strip, edit words)
@@ -40,6 +41,8 @@ pub simd fn count(margins: [Margin], open: [Size], layout: Layout, edit counts: 
       counts.failing += (in_use & ~word).count_ones()
     }
   }
+
+  counts
 }
 
 // Clears the bits of the strip's points that miss the margin, and returns how many miss it.

@@ -3,7 +3,7 @@
 // The region is halved until it's in blocks. On the way, a margin is dropped from any part where
 // bounds show its sign, and vector code evaluates the margins that are left in each block.
 import parallel
-import ./counts { Counts }
+import ./counts { Counts, add_up }
 import ./grid { Axis, Point, Region, axis_count }
 import ./layout { Layout, word_bits }
 import ./lines
@@ -14,10 +14,9 @@ import ./tile { tile_width }
 // A large region is shared among the cores in about this many jobs.
 const job_count = 512
 
-// Passing and failing points are added up separately, so the rule here catches a part that was
-// skipped or swept twice.
+// The rule here is checked for each block, and again for the whole region.
 data Survey { region: Region, counts: Counts }
-  where counts.passing + counts.failing == region.point_count()
+  where add_up(counts.passing, counts.failing, counts.misses, region.point_count())
 
 // `lines` is much faster, but only takes margins up to cubics.
 type Kernel = lines | strips
@@ -66,6 +65,17 @@ fn Blocks.add_jobs(self, region: Region, max_points: Size, edit jobs: List<Regio
   }
 }
 
+// Counts one block with vector code. Its misses are in the order of `open`.
+fn Blocks.count(self, margins: [Margin], open: [Size], region: Region) -> Counts {
+  layout = @layout.for_part(region)
+  counts = match @kernel {
+    :lines => lines.count(margins, open, layout)
+    :strips => strips.count(margins, open, layout)
+  }
+
+  Survey { region, counts }.counts
+}
+
 // A point passes if each of the margins is zero or more there.
 pub fn sweep(margins: [Margin], region: Region) -> Counts {
   sweep_in_blocks(margins, region, Blocks.of(margins, region))
@@ -108,11 +118,10 @@ fn count_part(margins: [Margin], open: [Size], part: Region, blocks: Blocks, edi
     count_part(margins, unsure, early, blocks, edit counts)
     count_part(margins, unsure, late, blocks, edit counts)
   } else {
-    layout = blocks.layout.for_part(part)
-    match blocks.kernel {
-      :lines => lines.count(margins, unsure, layout, edit counts)
-      :strips => strips.count(margins, unsure, layout, edit counts)
-    }
+    block = blocks.count(margins, unsure, part)
+    counts.passing += block.passing
+    counts.failing += block.failing
+    for position, index in unsure { counts.misses[index] += block.misses[position] }
   }
 
   if all_fail {
