@@ -7,6 +7,11 @@ pub fn Counts.none_yet(margin_count: Size) -> Counts {
 }
 
 pub fn Counts.add(edit self, other: Counts) {
+  require other.misses.size == @misses.size
+  claim @passing == old @passing + other.passing and @failing == old @failing + other.failing
+  claim @misses.size == other.misses.size
+  claim every index, count in other.misses { @misses[index] == (old @misses)[index] + count }
+
   @passing += other.passing
   @failing += other.failing
   for index, count in other.misses { @misses[index] += count }
