@@ -11,19 +11,30 @@
 import ./cubic {
   Cubic, Profile, Scales, Segments, first_cube, first_square, line_about, place, term_count,
 }
+import ./grid { axis_count }
 import ./tile { Patch, Row, Tile, blank_row, lane_count }
+
+// The most that one rounding to 32 bits changes a number by, as a share of its size.
+const one_rounding: F32 = 1.0 / 16_777_216.0
 
 // Values are scaled so that the terms' sizes add up to 1. Each term is then rounded at most 8
 // times: once to 32 bits, and by Horner's rule once for each of four axes and each of three powers.
-const rounding: F32 = 10.0 / 16_777_216.0
+const rounding: F32 = 10.0 * one_rounding
+
+claim rounding > F32(1 + axis_count + 3) * F32.epsilon() / 2.0
 
 // The turns that cut a line in three are just those of a slightly different cubic, which this
 // allows for.
-const rounding_with_two_turns: F32 = 32.0 / 16_777_216.0
+const rounding_with_two_turns: F32 = 32.0 * one_rounding
 
-// A curvature of this share of the slope's terms puts a lone turn within a tenth of a step. Half a
-// step would do, since the step from one piece to the next may go either way.
+claim rounding_with_two_turns >= 3.0 * rounding
+
+// A line is only cut in two if its curvature is over this share of the slope's terms.
 const clear_curvature = 1.0 / 65_536.0
+
+// Rounding then moves its turn by less than a tenth of a step. Half a step would do, since the step
+// from one piece to the next may go either way.
+claim F64(rounding) < 0.1 * clear_curvature
 
 pub type PieceCount = Int where 1 <= it <= 3
 

@@ -7,10 +7,12 @@ import ./cubic { Cubic, Segments, min_segment_length, scales_on }
 import ./layout { Layout }
 import ./margin { Margin }
 import ./passing { Change, Passing }
-import ./tile { Tile, tile_width }
+import ./tile { Tile, exact_limit, lane_count, tile_width }
 
-// With lines no longer than this, a patch's sums are exact in 32-bit floats.
 pub const max_length = 1024
+
+// A patch's sums are exact in 32-bit floats.
+claim tile_width * lane_count * max_length < exact_limit
 
 // Sorting the gaps on a line takes time by the square of their number, so with more margins than
 // this, it's quicker to evaluate every point.

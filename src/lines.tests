@@ -1,6 +1,5 @@
 import sim
 import ./grid { Point, Region }
-import ./tile { lane_count }
 import ./helpers { any_cubic_margin, any_tile, plain_counts, polynomial_of }
 
 fn counts_of(margins: [Margin], layout: Layout) -> Counts {
@@ -65,4 +64,13 @@ test "a cubic term that's too small for a double still decides" {
   sign = each("", "-")
   expect counts_in([99, 1, 0, 0], ["b + {sign}1e-400 * (a - 10) * (a - 20) * (a - 40)"]).failing
     == if sign == "" { 29 } else { 68 }
+}
+
+// These crossings are odd numbers near the end of every line, so their sums need the most bits.
+test "a full tile of the longest lines is counted exactly" {
+  last = max_length - 1
+  lines = tile_width * tile_width * tile_width
+  one_line = "a + {last} * b + {last} * c + {last} * d - {last}"
+  expect counts_in([last, 15, 15, 15], ["{last - 1} - a", one_line])
+    == Counts { passing: (lines - 1) * last, failing: lines + last, misses: [lines, last] }
 }

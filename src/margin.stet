@@ -7,21 +7,32 @@ import arrays
 import big { Integer }
 import ./bounds { Expansion }
 import ./fixed { Fixed }
-import ./grid { Axis, Point, Region }
-import ./polynomial { Polynomial, total_power }
+import ./grid { Axis, Point, Region, axis_count, max_points }
+import ./polynomial { Polynomial, max_degree, total_power }
 import ./whole { Term, degree_of, terms_of, times_monomial, value_of }
 
 // A float holds every whole number of up to this many bits.
 const exact_bits = 53
 
-// A larger margin is scaled down to this size, so that no float overflows. That loses less than 1
-// of each coefficient, and so less than 2^680 in all, which is nothing beside the tolerance.
+claim F64(1 << exact_bits) * F64.epsilon() <= 2.0
+
+// The tolerance is this power of two, times the sum of the terms' sizes.
+const tolerance_exponent = -43
+
+// A strip rounds a term once as a coefficient, then by its powers and twice more, and then as it
+// adds up the terms that differ only on two axes. The tolerance covers twice that.
+const max_roundings = 1 + (max_degree + 2) + (max_degree + 1) * (max_degree + 2) / 2
+
+claim 2 * max_roundings <= 1 << (exact_bits + tolerance_exponent)
+
+// A larger margin is scaled down to this size.
 const max_bits = 900
 
-// The tolerance is 2^-43 of the sum of the terms' sizes, which covers 1,000 roundings of 2^-53.
-// At degree 20, a strip rounds a term once as a coefficient, 22 times by its powers, and at most
-// 231 times as it adds up the terms that differ only on two axes.
-const tolerance_exponent = -43
+// Then no float overflows, with room for the multiples that bounds take. Scaling loses less than 1
+// of each coefficient, which is nothing beside the tolerance, even for every term at its largest.
+claim max_bits + 64 < 1024
+claim max_points <= 1 << 34 and (max_degree + 1).power(axis_count) <= 1 << 18
+claim 34 * max_degree + 18 + 64 < max_bits + tolerance_exponent
 
 // `rounded` has a float for each of the terms' coefficients. `noise` is what the tolerance would be
 // if whole numbers weren't exact in floats.

@@ -11,6 +11,9 @@ pub const tile_width = 16
 pub const lane_count = 64
 const patch_width = 8
 
+// A 32-bit float holds every whole number up to this one.
+pub const exact_limit = 1 << 24
+
 // A number for each line of a row, and for each line of a patch.
 pub type Row = [F32; lane_count]
 pub type Sheet = [Row; tile_width]
@@ -89,7 +92,8 @@ pub fn Patch.line_start(self, tile: Tile, row: Size, lane: Size) -> Point? {
   if region.has(point) { point } else { none }
 }
 
-// Adds up the lanes that are in the tile. They hold whole numbers, whose sum is below 2^24.
+// Adds up the lanes that are in the tile. They hold whole numbers that aren't negative, so if the
+// sum is below the limit, nothing was rounded on the way.
 pub inline fn Patch.total(self, row: Row) -> Int {
   var sums = [F32(0); 16]
   for quarter in 0..4 {
@@ -100,7 +104,7 @@ pub inline fn Patch.total(self, row: Row) -> Int {
 
   var sum: F32 = 0.0
   for k in 0..4 { sum += sums[k] + sums[k + 4] + (sums[k + 8] + sums[k + 12]) }
-  sum.to_int() else panic("every crossing has been settled")
+  sum.to_int(0, exact_limit - 1) else panic("every crossing is settled, and their sum is exact")
 }
 
 // Adds up each lane, over all of its rows.

@@ -13,6 +13,8 @@ import sys
 
 NAMES = ["force", "speed", "moisture", "lubricant"]
 SHAPES = [[800, 24, 20, 18], [150, 50, 40, 33], [2500, 70, 9, 5], [40000, 37, 3, 2]]
+# On these, a sum along a whole line is too large for a 32-bit float.
+LONG_SHAPES = [[1_600_000, 3, 2, 2], [200_000, 9, 4, 3]]
 ALWAYS_MET = "test quartic formula (force + speed + moisture + lubricant)^4 uncertainty 0 min -1e30\n"
 
 
@@ -44,8 +46,8 @@ def any_test(rng, name, counts):
     return f"test {name} formula {formula} uncertainty 0 min {low:.{digits}g} max {high:.{digits}g}\n"
 
 
-def any_plan(rng):
-    counts = rng.sample(rng.choice(SHAPES), 4)
+def any_plan(rng, shapes):
+    counts = rng.sample(rng.choice(shapes), 4)
     text = ""
     for name, count in zip(NAMES, counts):
         text += f"setting {name} from 0 to {count - 1} step 1 prefer {count // 2}\n"
@@ -60,8 +62,9 @@ def report(plan):
 
 def main():
     for seed in range(int(sys.argv[1]) if sys.argv[1:] else 24):
-        plan = any_plan(random.Random(seed))
-        assert report(plan) == report(plan + ALWAYS_MET), f"seed {seed} differs:\n{plan}"
+        for shapes in [SHAPES, LONG_SHAPES]:
+            plan = any_plan(random.Random(seed), shapes)
+            assert report(plan) == report(plan + ALWAYS_MET), f"seed {seed} differs:\n{plan}"
 
 
 main()
