@@ -4,8 +4,8 @@
 // terms' sizes add up to `one`. So nothing overflows, whatever the degree.
 import big { Integer }
 import ./grid { Point, Region, axis_count }
-import ./polynomial { monomial }
-import ./whole { Term, times_monomial }
+import ./polynomial { monomial, times_monomial }
+import ./whole { Term }
 
 pub const one = 1 << 61
 

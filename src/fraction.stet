@@ -46,6 +46,11 @@ inline fn small(numerator: Int?, denominator: Int?) -> Fraction? {
 
 // Returns `digits` times ten to the power `exponent`.
 pub fn Fraction.from_decimal(digits: Integer, exponent: Int) -> Fraction {
+  claim result.value().is_same(Ratio {
+    top: digits.value() * Int(10).power(exponent),
+    bottom: Int(10).power(-exponent),
+  })
+
   if digits.to_int() is some(whole) and -max_small_exponent <= exponent <= 0 {
     return Fraction.of(whole).mul(Fraction { parts: :small(1, Int(10).pow(-exponent)) })
   }
@@ -53,7 +58,18 @@ pub fn Fraction.from_decimal(digits: Integer, exponent: Int) -> Fraction {
   reduced(digits.mul(power_of_ten(max(exponent, 0))), power_of_ten(max(-exponent, 0)))
 }
 
-fn power_of_ten(exponent: Size) -> Integer { Integer.from_int(10).pow(exponent) }
+fn power_of_ten(exponent: Size) -> Integer {
+  claim result.value() == Int(10).power(exponent)
+
+  proof powers_agree(exponent)
+  Integer.from_int(10).pow(exponent)
+}
+
+proof fn powers_agree(exponent: Int) {
+  claim big.power(10, exponent) == Int(10).power(exponent)
+
+  if exponent > 0 { powers_agree(exponent - 1) }
+}
 
 fn reduced(numerator: Integer, denominator: Integer) -> Fraction {
   require not denominator.is_zero()

@@ -8,8 +8,8 @@ import big { Integer }
 import ./bounds { Expansion }
 import ./fixed { Fixed }
 import ./grid { Axis, Point, Region, axis_count, max_points }
-import ./polynomial { Polynomial, max_degree, total_power }
-import ./whole { Term, degree_of, terms_of, times_monomial, value_of }
+import ./polynomial { Polynomial, max_degree, total_power, times_monomial }
+import ./whole { Term, degree_of, terms_of, value_of }
 
 // A float holds every whole number of up to this many bits.
 const exact_bits = 53

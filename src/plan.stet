@@ -34,6 +34,13 @@ pub fn Setting.value_text(self, coordinate: Int) -> Text {
 
 // Returns the setting's value, in terms of the coordinate on its axis.
 pub fn Setting.polynomial(self, axis: Axis) -> Polynomial {
+  claim every point: Point {
+    if 0 <= point[axis] <= @steps {
+      result.value(point)
+        .is_same(@start.value().plus(@step.value().times(Ratio.whole(point[axis]))))
+    }
+  }
+
   if @steps == 0 { Polynomial.constant(@start) } else { Polynomial.linear(axis, @start, @step) }
 }
 

@@ -1,9 +1,10 @@
 // Exact polynomials in a grid point's four coordinates.
 part proofs/polynomial
 
+import big { Integer }
 import ./fraction { Fraction }
 import ./grid { Axis, Point, axis_count }
-import ./ratio { Ratio, same_signs, same_sums, same_through }
+import ./ratio { Ratio, same_products, same_signs, same_sums, same_through }
 
 // The bound on rounding errors in the sweep depends on this limit.
 pub const max_degree = 20
@@ -58,9 +59,27 @@ pub fn Polynomial.constant(value: Fraction) -> Polynomial {
 
 // Returns `start` plus `step` times the coordinate on `axis`.
 pub fn Polynomial.linear(axis: Axis, start: Fraction, step: Fraction) -> Polynomial {
+  claim every point: Point {
+    result.value(point).is_same(start.value().plus(step.value().times(Ratio.whole(point[axis]))))
+  }
+
   var polynomial = Polynomial.constant(start), powers = no_powers
   powers[axis] = 1
+  spec before = polynomial
   polynomial.add_term(powers, step)
+  prove every point: Point {
+    polynomial.value(point)
+      .is_same(start.value().plus(step.value().times(Ratio.whole(point[axis]))))
+  } by {
+    prove monomial(powers, point) == point[axis] by { cases axis }
+    one_more(
+      before.value(point),
+      start.value(),
+      term_value(powers, step, point),
+      polynomial.value(point),
+    )
+  }
+
   polynomial
 }
 
@@ -139,40 +158,177 @@ pub fn Polynomial.add(take self, other: Polynomial) -> Polynomial {
 }
 
 pub fn Polynomial.mul(self, other: Polynomial) -> Polynomial {
-  var product = Polynomial { terms: Map() }
-  for left_powers, left in @terms {
-    for right_powers, right in other.terms {
-      var powers = left_powers
-      for axis, power in right_powers { powers[axis] += power }
-      if total_power(powers) > max_degree { fail TooLarge.degree }
+  claim if succeeds {
+    every point: Point {
+      result.value(point).is_same(@value(point).times(other.value(point)))
+    }
+  }
 
-      coefficient = left.mul(right)
-      if coefficient.bit_length() > max_coefficient_bits { fail TooLarge.coefficient }
-      product.add_term(powers, coefficient)
+  var product = Polynomial { terms: Map() }
+  (lefts, rights) = (@terms.entry_list(), other.terms.entry_list())
+  for done, left in lefts {
+    invariant every point: Point {
+      product.value(point).is_same(sum_of(lefts[..done], point).times(sum_of(rights, point)))
+    }
+
+    spec before = product
+    product.add_multiples(left, rights)
+    prove every point: Point {
+      product.value(point).is_same(sum_of(lefts[..done + 1], point).times(sum_of(rights, point)))
+    } by {
+      (sum, term, factor) = (
+        sum_of(lefts[..done], point),
+        term_value(left.key, left.value, point),
+        sum_of(rights, point),
+      )
+      one_more(before.value(point), sum.times(factor), term.times(factor), product.value(point))
+      same_through(
+        product.value(point),
+        sum.times(factor).plus(term.times(factor)),
+        sum.plus(term).times(factor),
+      )
     }
   }
 
   product
 }
 
+// Adds one term times each of some others.
+fn Polynomial.add_multiples(edit self, left: Entry, rights: [Entry]) {
+  claim if succeeds {
+    every point: Point {
+      @value(point).is_same(
+        (old self).value(point)
+          .plus(term_value(left.key, left.value, point).times(sum_of(rights, point)))
+      )
+    }
+  }
+
+  for done, right in rights {
+    invariant every point: Point {
+      @value(point).is_same(
+        (old self).value(point)
+          .plus(term_value(left.key, left.value, point).times(sum_of(rights[..done], point)))
+      )
+    }
+
+    var powers = left.key
+    for axis in 0..axis_count { powers[axis] += right.key[axis] }
+    if total_power(powers) > max_degree { fail TooLarge.degree }
+
+    coefficient = left.value.mul(right.value)
+    if coefficient.bit_length() > max_coefficient_bits { fail TooLarge.coefficient }
+    spec before = self
+    @add_term(powers, coefficient)
+    prove every point: Point {
+      @value(point).is_same(
+        (old self).value(point)
+          .plus(term_value(left.key, left.value, point).times(sum_of(rights[..done + 1], point)))
+      )
+    } by {
+      product_of_terms(left, right, powers, coefficient, point)
+      one_more_multiple(
+        (old self).value(point),
+        before.value(point),
+        @value(point),
+        term_value(left.key, left.value, point),
+        sum_of(rights[..done], point),
+        term_value(right.key, right.value, point),
+        term_value(powers, coefficient, point),
+      )
+    }
+  }
+}
+
 pub fn Polynomial.pow(self, exponent: Size) -> Polynomial {
+  claim if succeeds {
+    every point: Point { result.value(point).is_same(@value(point).power(exponent)) }
+  }
+
   if exponent > max_degree { fail TooLarge.degree }
 
   var power = Polynomial.constant(Fraction.of(1))
-  for _ in 0..exponent { power = power.mul(self) }
+  for done in 0..exponent {
+    invariant every point: Point { power.value(point).is_same(@value(point).power(done)) }
+
+    spec before = power
+    power = power.mul(self)
+    prove every point: Point { power.value(point).is_same(@value(point).power(done + 1)) } by {
+      same_products(before.value(point), @value(point), @value(point).power(done), @value(point))
+      same_through(
+        power.value(point),
+        before.value(point).times(@value(point)),
+        @value(point).power(done + 1),
+      )
+    }
+  }
+
   power
 }
 
 pub fn Polynomial.at(self, point: Point) -> Fraction {
-  var sum = Fraction.of(0)
-  for powers, coefficient in @terms {
-    var term = coefficient
-    for axis, power in powers {
-      for _ in 0..power { term = term.mul(Fraction.of(point[axis])) }
-    }
+  claim result.value().is_same(@value(point))
 
+  var sum = Fraction.of(0)
+  entries = @terms.entry_list()
+  for done, entry in entries {
+    invariant sum.value().is_same(sum_of(entries[..done], point))
+
+    term = term_at(entry, point)
+    spec before = sum
     sum = sum.add(term)
+    proof {
+      exact = term_value(entry.key, entry.value, point)
+      same_sums(before.value(), term.value(), sum_of(entries[..done], point), exact)
+      same_through(
+        sum.value(),
+        before.value().plus(term.value()),
+        sum_of(entries[..done + 1], point),
+      )
+    }
   }
 
   sum
+}
+
+fn term_at(entry: Entry, point: Point) -> Fraction {
+  claim result.value().is_same(term_value(entry.key, entry.value, point))
+
+  factor = Fraction.from_decimal(times_monomial(Integer.from_int(1), entry.key, point), 0)
+  term = entry.value.mul(factor)
+  proof {
+    same_products(
+      entry.value.value(),
+      factor.value(),
+      entry.value.value(),
+      Ratio.whole(monomial(entry.key, point)),
+    )
+    same_through(
+      term.value(),
+      entry.value.value().times(factor.value()),
+      term_value(entry.key, entry.value, point),
+    )
+  }
+
+  term
+}
+
+// Returns `factor` times the point's coordinates, each to its power.
+pub fn times_monomial(take factor: Integer, powers: Powers, point: Point) -> Integer {
+  claim result.value() == factor.value() * monomial(powers, point)
+
+  for axis in 0..axis_count { factor = times_power(factor, point[axis], powers[axis]) }
+  factor
+}
+
+fn times_power(take factor: Integer, base: Int, power: Size) -> Integer {
+  claim result.value() == factor.value() * base.power(power)
+
+  for done in 0..power {
+    invariant factor.value() == (old factor).value() * base.power(done)
+
+    factor = factor.mul_int(base)
+  }
+
+  factor
 }

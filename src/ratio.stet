@@ -22,6 +22,10 @@ pub spec fn Ratio.times(self, other: Ratio) -> Ratio {
   Ratio { top: @top * other.top, bottom: @bottom * other.bottom }
 }
 
+pub spec fn Ratio.power(self, exponent: Int) -> Ratio {
+  if exponent <= 0 { Ratio.whole(1) } else { @power(exponent - 1).times(self) }
+}
+
 pub proof fn same_through(a: Ratio, b: Ratio, c: Ratio) {
   require a.is_same(b), b.is_same(c)
   claim a.is_same(c)

@@ -2,10 +2,10 @@
 import big { Integer }
 import masks
 import ./fraction { exact_quotient }
-import ./grid { Axis, Point, Region, axis_count }
+import ./grid { Axis, Point, Region }
 import ./polynomial {
   Entry, Polynomial, Powers, divides, divides_product, max_degree, monomial, scaled_sum,
-  total_power,
+  times_monomial, total_power,
 }
 
 pub data Term { powers: Powers, exact: Integer } where total_power(powers) <= max_degree
@@ -95,26 +95,6 @@ pub fn degree_of(terms: [Term], axis: Axis) -> Size {
   claim result <= max_degree and every term in terms { term.powers[axis] <= result }
 
   terms.map(term => term.powers[axis]).max() else 0
-}
-
-// Returns `factor` times the point's coordinates, each to its power.
-pub fn times_monomial(take factor: Integer, powers: Powers, point: Point) -> Integer {
-  claim result.value() == factor.value() * monomial(powers, point)
-
-  for axis in 0..axis_count { factor = times_power(factor, point[axis], powers[axis]) }
-  factor
-}
-
-fn times_power(take factor: Integer, base: Int, power: Size) -> Integer {
-  claim result.value() == factor.value() * base.power(power)
-
-  for done in 0..power {
-    invariant factor.value() == (old factor).value() * base.power(done)
-
-    factor = factor.mul_int(base)
-  }
-
-  factor
 }
 
 // Returns the polynomial in one coordinate that the terms make, on a line along `axis`.

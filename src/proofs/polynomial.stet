@@ -219,3 +219,44 @@ proof fn one_more(before: Ratio, sum: Ratio, term: Ratio, after: Ratio) {
   same_sums(before, term, sum, term)
   same_through(after, before.plus(term), sum.plus(term))
 }
+
+proof fn product_of_terms(
+  left: Entry,
+  right: Entry,
+  powers: Powers,
+  coefficient: Fraction,
+  point: Point,
+) {
+  require every axis in 0..axis_count { powers[axis] == left.key[axis] + right.key[axis] }
+  require coefficient.value().is_same(left.value.value().times(right.value.value()))
+  claim term_value(powers, coefficient, point).is_same(
+    term_value(left.key, left.value, point).times(term_value(right.key, right.value, point))
+  )
+
+  power_of_sum(point[0], left.key[0], right.key[0])
+  power_of_sum(point[1], left.key[1], right.key[1])
+  power_of_sum(point[2], left.key[2], right.key[2])
+  power_of_sum(point[3], left.key[3], right.key[3])
+  prove monomial(powers, point) == monomial(left.key, point) * monomial(right.key, point)
+  whole = Ratio.whole(monomial(powers, point))
+  same_products(coefficient.value(), whole, left.value.value().times(right.value.value()), whole)
+}
+
+proof fn one_more_multiple(
+  start: Ratio,
+  before: Ratio,
+  after: Ratio,
+  factor: Ratio,
+  sum: Ratio,
+  term: Ratio,
+  added: Ratio,
+) {
+  require before.is_same(start.plus(factor.times(sum))), added.is_same(factor.times(term))
+  require after.is_same(before.plus(added))
+  claim after.is_same(start.plus(factor.times(sum.plus(term))))
+
+  spread_out = start.plus(factor.times(sum)).plus(factor.times(term))
+  same_sums(before, added, start.plus(factor.times(sum)), factor.times(term))
+  same_through(after, before.plus(added), spread_out)
+  same_through(after, spread_out, start.plus(factor.times(sum.plus(term))))
+}
