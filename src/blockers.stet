@@ -25,7 +25,6 @@ pub fn blocker(plan: Plan, margins: [Margin], box: Region, side: Side) -> Blocke
   }
 
   layer = side.next_layer(box, plan.grid()) else return :grid_edge
-  prove layer.has(layer.low) and plan.has(layer.low)
   :tests(layer, misses_in(plan, margins, layer))
 }
 

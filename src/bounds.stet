@@ -111,9 +111,6 @@ pub fn Expansion.estimate(self, region: Region) -> Estimate {
   for axis in 0..axis_count {
     invariant region.covers(lowest_part)
       and is_met_in(@terms(), lowest_part) == is_met_in(@terms(), region)
-    invariant every later in axis..axis_count {
-      lowest_part.low[later] == region.low[later] and lowest_part.high[later] == region.high[later]
-    }
 
     slope = terms[1 + axis]
     wobble = swings[axis] - slope.abs() + max_degree * @noise()
@@ -156,12 +153,7 @@ inline fn total_size(terms: [Int], count: Size) -> Int {
   claim result == size_of(terms, count)
 
   var total = 0
-  for done, term in terms[..count] {
-    invariant total == size_of(terms, done)
-
-    total += term.abs()
-  }
-
+  for term in terms[..count] { total += term.abs() }
   total
 }
 
@@ -172,8 +164,6 @@ fn swings_of(terms: [Int], powers: [Powers]) -> [i128; axis_count] {
 
   var swings = [i128(0); axis_count]
   for done, term in terms {
-    invariant every axis in 0..axis_count { swings[axis] == swing(terms, powers, done, axis) }
-
     for axis in 0..axis_count { swings[axis] += i128(term.abs()) * powers[done][axis] }
   }
 

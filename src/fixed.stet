@@ -47,11 +47,7 @@ pub proof fn error_of_product(value: Int, share: Share, x: Int, span: Int, facto
   product = times(value, share)
   lost = (x << share_bits) - share * span
   prove (value * lost).abs() <= (1 << 63) * span
-  prove ((product << share_bits) * span - value * share * span).abs() <= span << share_bits
   prove (product * span - value * x).abs() <= product_error * span
-  prove ((product * span - value * x) * size).abs() <= product_error * span * size
-  prove (product * size - factor * x) * span
-    == (product * span - value * x) * size + (value * size - factor * span) * x
 }
 
 // `unit` is what a value of 1 comes to, rounded down.
@@ -82,11 +78,7 @@ pub fn Fixed.new(take terms: List<Term>, region: Region) -> Fixed {
 
   largest = terms.map(term => times_monomial(term.exact, term.powers, spans))
   var size = Integer.from_int(1)
-  for value in largest {
-    invariant size.value() > 0
-
-    size = size.add(value.abs())
-  }
+  for value in largest { size = size.add(value.abs()) }
 
   coefficients = largest.map(value => rescaled(value, size))
   Fixed { terms, spans, coefficients, unit: rescaled(Integer.from_int(1), size), size }
@@ -100,9 +92,6 @@ pub spec fn Fixed.shows_sign(self, number: Int, noise: Int, value: Int) -> Bool 
 pub proof fn Fixed.sign_is_shown(self, number: Int, noise: Int, value: Int) {
   require error(number, one * value, @size.value()) <= noise * @size.value()
   claim @shows_sign(number, noise, value)
-
-  prove if number + @unit > noise { (number + @unit - noise) * @size.value() > 0 }
-  prove if number < -noise { (number + noise) * @size.value() < 0 }
 }
 
 fn rescaled(value: Integer, size: Integer) -> Int {

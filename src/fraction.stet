@@ -186,13 +186,7 @@ proof fn sum_is_kept(a: Int, b: Int, c: Int, d: Int, factor: Int, common: Int) {
   claim numerator / common * (b * d) == (a * d + c * b) * (b / factor * (d / common))
 
   (short_b, short_d, rest, top) = (b / factor, d / factor, factor / common, numerator / common)
-  prove b == short_b * factor
-    and d == short_d * factor
-    and factor == rest * common
-    and numerator == top * common
-  prove d == short_d * rest * common
   prove d / common == short_d * rest
-  prove a * d + c * b == top * common * factor
 }
 
 pub fn Fraction.sub(self, other: Fraction) -> Fraction { @add(other.neg()) }
@@ -217,8 +211,6 @@ fn small_product(a: Word, b: Word, c: Word, d: Word) -> Fraction? {
   }
 
   (first, second) = (a.gcd(d), c.gcd(b))
-  prove a == a / first * first and d == d / first * first
-  prove c == c / second * second and b == b / second * second
   small((a / first).checked_mul(c / second), (b / second).checked_mul(d / first))
 }
 

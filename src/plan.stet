@@ -83,13 +83,6 @@ pub fn Limit.margin(self) -> Polynomial {
     }
 
     exact = if @bound is :min { prediction.minus(limit) } else { prediction.minus(limit).negated() }
-    difference(
-      inside.value(point),
-      exact,
-      less_uncertainty.value(point),
-      uncertainty,
-      margin.value(point),
-    )
     same_signs(margin.value(point), exact.minus(uncertainty))
   }
 
@@ -99,9 +92,6 @@ pub fn Limit.margin(self) -> Polynomial {
 proof fn difference(left: Ratio, a: Ratio, right: Ratio, b: Ratio, sum: Ratio) {
   require left.is_same(a), right.is_same(b.negated()), sum.is_same(left.plus(right))
   claim sum.is_same(a.minus(b))
-
-  same_sums(left, right, a, b.negated())
-  same_through(sum, left.plus(right), a.minus(b))
 }
 
 pub fn Plan.grid(self) -> Region {

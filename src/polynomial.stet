@@ -71,7 +71,7 @@ pub fn Polynomial.linear(axis: Axis, start: Fraction, step: Fraction) -> Polynom
     polynomial.value(point)
       .is_same(start.value().plus(step.value().times(Ratio.whole(point[axis]))))
   } by {
-    prove monomial(powers, point) == point[axis] by { cases axis }
+    prove monomial(powers, point) == point[axis]
     one_more(
       before.value(point),
       start.value(),
@@ -249,8 +249,6 @@ pub fn Polynomial.pow(self, exponent: Size) -> Polynomial {
 
   var power = Polynomial.constant(Fraction.of(1))
   for done in 0..exponent {
-    invariant every point: Point { power.value(point).is_same(@value(point).power(done)) }
-
     spec before = power
     power = power.mul(self)
     prove every point: Point { power.value(point).is_same(@value(point).power(done + 1)) } by {
@@ -272,8 +270,6 @@ pub fn Polynomial.at(self, point: Point) -> Fraction {
   var sum = Fraction.of(0)
   entries = @terms.entry_list()
   for done, entry in entries {
-    invariant sum.value().is_same(sum_of(entries[..done], point))
-
     term = term_at(entry, point)
     spec before = sum
     sum = sum.add(term)
@@ -302,11 +298,6 @@ fn term_at(entry: Entry, point: Point) -> Fraction {
       factor.value(),
       entry.value.value(),
       Ratio.whole(monomial(entry.key, point)),
-    )
-    same_through(
-      term.value(),
-      entry.value.value().times(factor.value()),
-      term_value(entry.key, entry.value, point),
     )
   }
 

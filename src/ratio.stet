@@ -29,23 +29,16 @@ pub spec fn Ratio.power(self, exponent: Int) -> Ratio {
 pub proof fn same_through(a: Ratio, b: Ratio, c: Ratio) {
   require a.is_same(b), b.is_same(c)
   claim a.is_same(c)
-
-  prove a.top * c.bottom * b.bottom == c.top * a.bottom * b.bottom
 }
 
 pub proof fn same_sums(a: Ratio, b: Ratio, c: Ratio, d: Ratio) {
   require a.is_same(c), b.is_same(d)
   claim a.plus(b).is_same(c.plus(d))
-
-  prove a.top * c.bottom * (b.bottom * d.bottom) == c.top * a.bottom * (b.bottom * d.bottom)
-  prove b.top * d.bottom * (a.bottom * c.bottom) == d.top * b.bottom * (a.bottom * c.bottom)
 }
 
 pub proof fn same_products(a: Ratio, b: Ratio, c: Ratio, d: Ratio) {
   require a.is_same(c), b.is_same(d)
   claim a.times(b).is_same(c.times(d))
-
-  prove (a.top * c.bottom) * (b.top * d.bottom) == (c.top * a.bottom) * (d.top * b.bottom)
 }
 
 pub proof fn same_signs(a: Ratio, b: Ratio) {

@@ -124,15 +124,11 @@ pub spec fn basis(powers: Powers, steps: [Step], place: Int, offset: Point, x: P
 
 pub proof fn basis_at_start(powers: Powers, place: Int, offset: Point, x: Point) {
   claim basis(powers, [], place, offset, x) == monomial(powers, x)
-
-  unfold basis(powers, [], place, offset, x)
 }
 
 pub proof fn Schedule.basis_at_end(self, place: Int, offset: Point, x: Point) {
   require 0 <= place < @powers.size
   claim basis(@powers[place], @steps, place, offset, x) == monomial(@powers[place], offset)
-
-  unfold basis(@powers[place], @steps, place, offset, x)
 }
 
 proof fn basis_of_another(
@@ -145,9 +141,6 @@ proof fn basis_of_another(
 ) {
   require place != step.from
   claim basis(powers, done + [step], place, offset, x) == basis(powers, done, place, offset, x)
-
-  unfold basis(powers, done + [step], place, offset, x)
-  unfold basis(powers, done, place, offset, x)
 }
 
 proof fn basis_of_from(powers: [Powers], done: [Step], step: Step, offset: Point, x: Point) {
@@ -158,8 +151,6 @@ proof fn basis_of_from(powers: [Powers], done: [Step], step: Step, offset: Point
   claim basis(powers[step.from], done + [step], step.from, offset, x) == lower * offset[step.axis]
 
   unfold basis(powers[step.to], done, step.to, offset, x)
-  unfold basis(powers[step.from], done, step.from, offset, x)
-  unfold basis(powers[step.from], done + [step], step.from, offset, x)
   (axis, power) = (step.axis, powers[step.to][step.axis])
   turned = turns(done, step.to, axis)
   prove every other in 0..axis_count {
@@ -229,11 +220,8 @@ pub proof fn step_splits(
       .with_item_at(step.from, share * offset[step.axis])
 
   basis_of_from(powers, done, step, offset, x)
-  prove powers[step.from][step.axis] == powers[step.to][step.axis] + 1
   now = values(powers, done + [step], stepped(coefficients, step, center), offset, x)
   basis_of_another(powers[step.to], done, step, step.to, offset, x)
-  prove now[step.from] == share * offset[step.axis]
-  prove now[step.to] == was[step.to] + share * center[step.axis]
   prove every place in 0..powers.size {
     place == step.from or place == step.to or now[place] == was[place]
   } by {
@@ -258,7 +246,6 @@ pub proof fn value_is_kept(
     done = steps[..steps.size - 1]
     value_is_kept(powers, done, coefficients, center, offset, x)
     step_splits(powers, done, last, recentered(coefficients, done, center), center, offset, x)
-    prove steps == done + [last]
   }
 }
 

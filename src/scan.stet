@@ -41,27 +41,16 @@ fn Scan.is_met(self, region: Region, next: Size, values: [Int], corner: ProofOnl
   claim result == is_met_in(@fixed.terms, region)
 
   if next == axis_count { return @is_line_met(region, values, corner) }
-  if next == @axis {
-    proof are_still_near(
-      @fixed,
-      values,
-      corner,
-      1 + next * error_per_axis,
-      1 + (next + 1) * error_per_axis,
-    )
-    return @is_met(region, next + 1, values, corner)
-  }
+  if next == @axis { return @is_met(region, next + 1, values, corner) }
 
   var scaled = copy values
   for x in region.low[next]..region.high[next] + 1 {
-    invariant scaled.size == values.size
     invariant every point: Point {
       if region.has(point) and point[next] < x { value_of(@fixed.terms, point) >= 0 }
     }
 
     multiply_in(@fixed, values, next, x, edit scaled, corner, proof_only(1 + next * error_per_axis))
     part = region.slice(next, x, x)
-    prove every point: Point { part.has(point) == (region.has(point) and point[next] == x) }
     if not @is_met(part, next + 1, scaled, proof_only(corner.with_item_at(next, x))) {
       return false
     }
@@ -99,6 +88,7 @@ inline fn multiply_in(
     var value = values[done]
     proof before_multiplying(fixed, term, value, corner, axis, x, slack)
     for count in 0..term.powers[axis] {
+      // Each product adds a little to the term's error.
       invariant is_partly_multiplied(fixed, term, value, corner, axis, x, slack, count)
 
       proof multiplying_once(fixed, term, value, corner, axis, x, slack, count, share)
@@ -144,6 +134,7 @@ inline fn Scan.line_of(self, values: [Int], corner: ProofOnly<Point>) -> Line {
 
   var line = [0; max_degree + 1]
   for done, term in @fixed.terms {
+    // A coefficient's error is at most the sum of its terms' errors.
     invariant @is_line_of(@fixed.terms[..done], line, corner)
 
     proof @adding_a_term(done, line, values[done], corner)
@@ -167,6 +158,7 @@ inline fn Scan.evaluate(
   var value = line[@degree]
   proof @horner_starts(line, x, corner)
   for power in reverse 0..@degree {
+    // The value stands for the terms of this power or more.
     invariant @is_horner_sum(value, power, x, corner)
 
     proof @horner_steps(line, value, power, share, x, corner)

@@ -85,13 +85,7 @@ pub fn first_miss(margin: Margin, region: Region) -> Point? {
   plane = first_slice_with_miss(margin, first_slice_with_miss(margin, region, outer, 1), inner, 1)
   strip = first_slice_with_miss(margin, plane, bits, word_bits)
   word = first_slice_with_miss(margin, strip, lanes, 1)
-  point = first_slice_with_miss(margin, word, bits, 1)
-  prove every axis in 0..axis_count { point.low[axis] == point.high[axis] }
-  prove every other: Point {
-    if point.has(other) { other == point.low }
-  }
-
-  point.low
+  first_slice_with_miss(margin, word, bits, 1).low
 }
 
 // The region is cut along `axis` into slices that are `width` thick.

@@ -63,8 +63,6 @@ fn Blocks.halves(self, region: Region) -> (Region, Region)? {
 
   (early, late) = region.halves(worst, @units[worst])
   proof halves_make_it(region, worst, late.low[worst])
-  prove early == before_cut(region, worst, late.low[worst])
-    and late == from_cut(region, worst, late.low[worst])
   (early, late)
 }
 

@@ -63,8 +63,6 @@ fn common_denominator(entries: [Entry]) -> Integer {
 
   var scale = Integer.from_int(1)
   for entry in entries {
-    invariant scale.value() > 0
-
     denominator = entry.value.denominator()
     common = scale.magnitude.gcd(denominator.magnitude).to_integer()
     scale = scale.mul(exact_quotient(denominator, common))

@@ -98,9 +98,7 @@ fn Study.all_pass(self, region: Region) -> Bool {
   proved require @grid.covers(region)
   claim result == @passes_throughout(region)
 
-  for done, margin in @margins {
-    invariant every earlier in @margins[..done] { earlier.is_met_in(region) }
-
+  for margin in @margins {
     if not is_met_throughout(margin, region) { return false }
   }
 
@@ -216,7 +214,6 @@ fn Study.grow(self, preferred: Point) -> Region? {
 
   var box = start, open_sides = all_sides, stride: Size = 0
   loop {
-    invariant box.has(preferred) and @grid.covers(box)
     invariant @passes_throughout(box)
 
     // A blocked side stays blocked by the same point, since the box only takes in points that pass.

@@ -171,7 +171,6 @@ proof fn error_of_split(
 
   fixed.error_of_product(value, center, c, span, factor, scale)
   fixed.error_of_product(value, radius, r, span, factor, scale)
-  prove error(value, factor * span, scale) * (c + r) <= error(value, factor * span, scale) * span
 }
 
 proof fn Expansion.error_of_step(
@@ -212,8 +211,6 @@ proof fn Expansion.error_of_step(
   exact = @exact_after(before, region)
   recenter.each_step_may_follow(@schedule.powers, @schedule.steps, done)
   recenter.step_splits(@schedule.powers, before, step, exact, center_of(region), near, far)
-  prove @schedule.steps[..done + 1] == before + [step]
-  prove @exact_after(before + [step], region) == stepped(exact, step, center_of(region))
 
   was = @sizes_after(before, region)
   factor = exact[step.from] * basis(@schedule.powers[step.to], before, step.to, near, far)
@@ -237,9 +234,6 @@ proof fn Expansion.error_of_step(
     times(terms[step.from], radius),
     factor * r,
   )
-  prove error(added[step.to], was[step.to] + factor * c, @scale())
-    <= error(terms[step.to], was[step.to], @scale())
-      + error(times(terms[step.from], center), factor * c, @scale())
 }
 
 // Each term's exact value at a point of the region.
@@ -302,17 +296,13 @@ proof fn Expansion.term_at(self, region: Region, point: Point, at: Int) {
     == exact * monomial(@schedule.powers[at], radius_of(region))
 
   @schedule.basis_at_end(at, offset_of(point, region), doubled(point))
-  @schedule.basis_at_end(at, radius_of(region), doubled(@fixed.spans))
 }
 
 proof fn power_at_most(x: Int, radius: Int, power: Int) {
   require x.abs() <= radius
   claim x.power(power).abs() <= radius.power(power)
 
-  if power > 0 {
-    power_at_most(x, radius, power - 1)
-    product_at_most(x, x.power(power - 1), radius, radius.power(power - 1))
-  }
+  if power > 0 { power_at_most(x, radius, power - 1) }
 }
 
 spec fn is_within(offset: Point, radius: Point) -> Bool {
@@ -339,7 +329,6 @@ proof fn monomial_at_most(powers: Powers, offset: Point, radius: Point) {
     radius[2].power(powers[2]),
     radius[3].power(powers[3]),
   )
-  product_at_most(a, b, e, f)
   product_at_most(a * b, c, e * f, g)
   product_at_most(a * b * c, d, e * f * g, h)
 }
@@ -356,11 +345,7 @@ proof fn sum_is_near_first(parts: [Int], sizes: [Int], terms: [Int], count: Int,
   claim error(terms[0], parts[..count].sum(), scale)
     <= (size_of(terms, count) - terms[0].abs()) * scale + total_error(terms, sizes, count, scale)
 
-  if count > 1 {
-    sum_is_near_first(parts, sizes, terms, count - 1, scale)
-    prove sizes[count - 1].abs()
-      <= terms[count - 1].abs() * scale + error(terms[count - 1], sizes[count - 1], scale)
-  }
+  if count > 1 { sum_is_near_first(parts, sizes, terms, count - 1, scale) }
 }
 
 proof fn Expansion.values_are_within_sizes(self, region: Region, point: Point) {
@@ -371,12 +356,6 @@ proof fn Expansion.values_are_within_sizes(self, region: Region, point: Point) {
     @term_at(region, point, at)
     (powers, exact) = (@schedule.powers[at], @exact_after(@schedule.steps, region)[at])
     monomial_at_most(powers, offset_of(point, region), radius_of(region))
-    product_at_most(
-      exact,
-      monomial(powers, offset_of(point, region)),
-      exact.abs(),
-      monomial(powers, radius_of(region)),
-    )
   }
 }
 
@@ -447,7 +426,6 @@ proof fn sum_is_above_form(
     if at < first_powers.size {
       product_at_most(terms[at] * scale - sizes[at], valley.pair_product(z, at), off, square)
     } else {
-      prove sizes[at].abs() <= terms[at].abs() * scale + off
       product_at_most(parts[at], square, terms[at].abs() * scale + off, square)
     }
   }
@@ -473,8 +451,6 @@ proof fn is_above_minus_one(
   claim value >= 0
 
   prove form * size > (higher + noise - unit) * square * size
-  prove off * square <= noise * (growth * size) * square
-  prove (one * value + unit * size) * square > 0
 }
 
 // What the first terms have to add up to more than, whatever the others do.
@@ -541,8 +517,6 @@ proof fn power_changes_slowly(x: Int, y: Int, radius: Int, power: Int) {
     change = (x.power(power - 1) - y.power(power - 1)) * radius
     product_at_most(x, change, radius, (power - 1) * radius.power(power - 1) * (x - y))
     product_at_most((x - y) * radius, y.power(power - 1), (x - y) * radius, radius.power(power - 1))
-    prove (x.power(power) - y.power(power)) * radius
-      == x * change + (x - y) * radius * y.power(power - 1)
   }
 }
 
@@ -564,8 +538,6 @@ proof fn term_changes_slowly(
   polynomial.monomial_along(powers, offset, axis, x)
   polynomial.monomial_along(powers, offset, axis, y)
   polynomial.monomial_along(powers, radius, axis, r)
-  prove offset.with_item_at(axis, x) == offset and radius.with_item_at(axis, r) == radius
-  monomial_at_most(others, offset, radius)
   monomial_at_most(powers, offset, radius)
   power_changes_slowly(x, y, r, power)
   product_at_most(exact, monomial(others, offset), exact.abs(), monomial(others, radius))
@@ -593,9 +565,6 @@ proof fn one_change_at_most(
     change.abs() <= power * size.abs() * distance
   claim change.abs()
     <= (term.abs() * power * scale + max_degree * error(term, size, scale)) * distance
-
-  prove size.abs() <= term.abs() * scale + error(term, size, scale)
-  prove power * size.abs() <= term.abs() * power * scale + max_degree * error(term, size, scale)
 }
 
 proof fn change_is_near_slope(
@@ -673,10 +642,6 @@ proof fn sign_of_change(
   require (change * radius - slope * scale * distance).abs() <= bound * distance
   claim if slope > wobble { change > 0 }
   claim if slope < -wobble { change < 0 }
-
-  prove bound * distance <= wobble * scale * distance
-  prove if slope > wobble { slope * scale * distance > wobble * scale * distance }
-  prove if slope < -wobble { slope * scale * distance < -wobble * scale * distance }
 }
 
 // `y` is a lower coordinate than the point has on this axis.
@@ -695,7 +660,6 @@ proof fn Expansion.follows_slope(
   claim if terms[1 + axis] < -@wobble(terms, axis) { change < 0 }
 
   other: Point = point.with_item_at(axis, y)
-  prove region.has(other)
   (upper, lower, sizes) =
     (@values_at(region, point), @values_at(region, other), @sizes_after(@schedule.steps, region))
   (offset, radius, distance) = (offset_of(point, region), radius_of(region), 2 * (point[axis] - y))
@@ -708,7 +672,6 @@ proof fn Expansion.follows_slope(
   } by {
     @term_at(region, point, at)
     @term_at(region, other, at)
-    prove @fixed.terms[at].powers[axis] <= max_degree
     term_changes_slowly(
       @exact_after(@schedule.steps, region)[at],
       @schedule.powers[at],
@@ -721,7 +684,6 @@ proof fn Expansion.follows_slope(
 
   @term_at(region, point, 1 + axis)
   @term_at(region, other, 1 + axis)
-  linear_monomial(axis, offset)
   linear_monomial(axis, offset_of(other, region))
   linear_monomial(axis, radius)
   prove (upper[1 + axis] - lower[1 + axis]) * radius[axis] == sizes[1 + axis] * distance
@@ -738,7 +700,6 @@ proof fn Expansion.follows_slope(
     @scale(),
   )
   @values_add_up(region, point)
-  @values_add_up(region, other)
   bound = (swing(terms, @schedule.powers, terms.size, axis) - terms[1 + axis].abs()) * @scale()
     + max_degree * total_error(terms, sizes, terms.size, @scale())
   sign_of_change(
@@ -754,8 +715,6 @@ proof fn Expansion.follows_slope(
 
 proof fn linear_monomial(axis: Axis, point: Point) {
   claim monomial(first_powers[1 + axis], point) == point[axis] and first_powers[1 + axis][axis] == 1
-
-  cases axis
 }
 
 proof fn value_ignores(terms: [Term], point: Point, axis: Axis, y: Int) {
@@ -766,7 +725,6 @@ proof fn value_ignores(terms: [Term], point: Point, axis: Axis, y: Int) {
     value_ignores(terms[..terms.size - 1], point, axis, y)
     polynomial.monomial_along(last.powers, point, axis, y)
     polynomial.monomial_along(last.powers, point, axis, point[axis])
-    prove point.with_item_at(axis, point[axis]) == point
   }
 }
 
@@ -794,11 +752,5 @@ proof fn Expansion.is_least_at(
     if @is_constant_on[axis] { value_ignores(@terms(), point, axis, end) }
     if end < point[axis] { @follows_slope(region, terms, point, axis, end) }
     if end > point[axis] { @follows_slope(region, terms, other, axis, point[axis]) }
-    prove other.with_item_at(axis, point[axis]) == point
-    prove value_of(@terms(), other) <= value_of(@terms(), point)
-  }
-
-  prove every point: Point {
-    if face.has(point) { part.has(point) }
   }
 }

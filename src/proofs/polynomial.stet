@@ -33,20 +33,9 @@ proof fn fraction_over(fraction: Fraction, scale: Int) {
   claim fraction.value().is_same(over(scaled(fraction, scale), scale))
 }
 
-proof fn term_over(powers: Powers, fraction: Fraction, scale: Int, point: Point) {
-  require scale > 0, divides(fraction.value().bottom, scale)
-  claim term_value(powers, fraction, point)
-    .is_same(over(scaled(fraction, scale) * monomial(powers, point), scale))
-
-  fraction_over(fraction, scale)
-}
-
 proof fn tops_add(a: Ratio, b: Ratio, top_a: Int, top_b: Int, scale: Int) {
   require scale > 0, a.is_same(over(top_a, scale)), b.is_same(over(top_b, scale))
   claim a.plus(b).is_same(over(top_a + top_b, scale))
-
-  prove a.top * scale * b.bottom == top_a * a.bottom * b.bottom
-  prove b.top * scale * a.bottom == top_b * b.bottom * a.bottom
 }
 
 proof fn sum_over(entries: [Entry], scale: Int, point: Point) {
@@ -56,9 +45,7 @@ proof fn sum_over(entries: [Entry], scale: Int, point: Point) {
   if entries.last() is some(last) {
     rest = entries[..entries.size - 1]
     sum_over(rest, scale, point)
-    term_over(last.key, last.value, scale, point)
     top = scaled(last.value, scale) * monomial(last.key, point)
-    prove scaled_sum(entries, scale, point) == scaled_sum(rest, scale, point) + top
     tops_add(
       sum_of(rest, point),
       term_value(last.key, last.value, point),
@@ -75,7 +62,6 @@ pub proof fn Polynomial.sign_is_kept(self, scale: Int, point: Point) {
   claim (scaled_sum(@terms.entry_list(), scale, point) >= 0) == (@value(point).top >= 0)
 
   sum_over(@terms.entry_list(), scale, point)
-  same_signs(@value(point), over(scaled_sum(@terms.entry_list(), scale, point), scale))
 }
 
 proof fn bottom_is_common(entries: [Entry], point: Point, factor: Int) {
@@ -86,21 +72,12 @@ proof fn bottom_is_common(entries: [Entry], point: Point, factor: Int) {
     rest = entries[..entries.size - 1]
     bottom_is_common(rest, point, last.value.value().bottom * factor)
     divides_product(last.value.value().bottom, sum_of(rest, point).bottom * factor)
-    prove sum_of(entries, point).bottom * factor
-      == sum_of(rest, point).bottom * (last.value.value().bottom * factor)
-    prove divides(last.value.value().bottom, sum_of(entries, point).bottom * factor)
   }
 }
 
 proof fn same_tops(ratio: Ratio, other: Ratio, top: Int, other_top: Int, scale: Int) {
   require scale > 0, ratio.is_same(over(top, scale)), other.is_same(over(other_top, scale))
   claim ratio.is_same(other) == (top == other_top)
-
-  if top == other_top { same_through(ratio, over(top, scale), other) }
-  if ratio.is_same(other) {
-    same_through(over(top, scale), ratio, other)
-    same_through(over(top, scale), other, over(other_top, scale))
-  }
 }
 
 // True if `sum` is the coefficient plus any that's there, and `after` has it in that one's place.
@@ -149,9 +126,7 @@ proof fn adding_a_scaled_term(
   )
   map_sum_without(before, powers, entry => scaled(entry.value, scale) * monomial(entry.key, point))
   fraction_over(coefficient, scale)
-  fraction_over(sum, scale)
   if map_get(before, powers) is some(earlier) {
-    fraction_over(earlier, scale)
     tops_add(
       earlier.value(),
       coefficient.value(),
@@ -194,14 +169,9 @@ proof fn adding_a_term(
   (a, b, c, d) = (was.bottom, now.bottom, coefficient.value().bottom, sum.value().bottom)
   scale = a * b * c * d
   bottom_is_common(before, point, b * c * d)
-  bottom_is_common(after, point, a * c * d)
   divides_product(c, a * b * d)
-  divides_product(d, a * b * c)
-  prove scale == a * (b * c * d) and scale == b * (a * c * d) and scale == a * b * d * c
   adding_a_scaled_term(before, after, powers, coefficient, sum, scale, point)
-  sum_over(before, scale, point)
   sum_over(after, scale, point)
-  term_over(powers, coefficient, scale, point)
   tops_add(
     was,
     term,
@@ -209,15 +179,11 @@ proof fn adding_a_term(
     scaled(coefficient, scale) * monomial(powers, point),
     scale,
   )
-  same_through(now, over(scaled_sum(after, scale, point), scale), was.plus(term))
 }
 
 proof fn one_more(before: Ratio, sum: Ratio, term: Ratio, after: Ratio) {
   require before.is_same(sum), after.is_same(before.plus(term))
   claim after.is_same(sum.plus(term))
-
-  same_sums(before, term, sum, term)
-  same_through(after, before.plus(term), sum.plus(term))
 }
 
 proof fn product_of_terms(
@@ -237,9 +203,6 @@ proof fn product_of_terms(
   power_of_sum(point[1], left.key[1], right.key[1])
   power_of_sum(point[2], left.key[2], right.key[2])
   power_of_sum(point[3], left.key[3], right.key[3])
-  prove monomial(powers, point) == monomial(left.key, point) * monomial(right.key, point)
-  whole = Ratio.whole(monomial(powers, point))
-  same_products(coefficient.value(), whole, left.value.value().times(right.value.value()), whole)
 }
 
 proof fn one_more_multiple(
@@ -254,9 +217,4 @@ proof fn one_more_multiple(
   require before.is_same(start.plus(factor.times(sum))), added.is_same(factor.times(term))
   require after.is_same(before.plus(added))
   claim after.is_same(start.plus(factor.times(sum.plus(term))))
-
-  spread_out = start.plus(factor.times(sum)).plus(factor.times(term))
-  same_sums(before, added, start.plus(factor.times(sum)), factor.times(term))
-  same_through(after, before.plus(added), spread_out)
-  same_through(after, spread_out, start.plus(factor.times(sum.plus(term))))
 }

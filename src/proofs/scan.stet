@@ -24,13 +24,6 @@ spec fn are_near(fixed: Fixed, values: [Int], corner: Point, slack: Int) -> Bool
     and every at, term in fixed.terms { is_near(fixed, term, values[at], corner, slack) }
 }
 
-proof fn are_still_near(fixed: Fixed, values: [Int], corner: Point, slack: Int, more: Int) {
-  require are_near(fixed, values, corner, slack), slack <= more
-  claim are_near(fixed, values, corner, more)
-
-  prove slack * fixed.size.value() <= more * fixed.size.value()
-}
-
 // The term without its power on one axis.
 spec fn rest_of(term: Term, corner: Point, axis: Axis) -> Int {
   one * term.exact.value() * monomial(term.powers.with_item_at(axis, 0), corner)
@@ -89,7 +82,6 @@ proof fn before_multiplying(
   claim is_partly_multiplied(fixed, term, value, corner, axis, x, slack, 0)
 
   term_along(term, corner, axis, corner[axis])
-  prove corner.with_item_at(axis, corner[axis]) == corner
 }
 
 proof fn multiplying_once(
@@ -112,8 +104,6 @@ proof fn multiplying_once(
   factor = rest_of(term, corner, axis) * x.power(count) * span.power(term.powers[axis] - count - 1)
   prove factor * span
     == rest_of(term, corner, axis) * x.power(count) * span.power(term.powers[axis] - count)
-  prove factor * x
-    == rest_of(term, corner, axis) * x.power(count + 1) * span.power(term.powers[axis] - count - 1)
   product_is_near(value, share, x, span, factor, slack + product_error * count, fixed.size.value())
 }
 
@@ -167,10 +157,7 @@ proof fn Scan.adding_a_term(self, done: Int, line: [Int], value: Int, corner: Po
 
   (term, before, after) = (@fixed.terms[done], @fixed.terms[..done], @fixed.terms[..done + 1])
   term_along(term, corner, @axis, corner[@axis])
-  prove corner.with_item_at(@axis, corner[@axis]) == corner
   prove after == before + [term]
-  prove coefficient(after, corner, @axis, power)
-    == coefficient(before, corner, @axis, power) + rest_of(term, corner, @axis)
   prove count_at(after, @axis, power) == count_at(before, @axis, power) + 1
   prove @is_coefficient(before, line[power], corner, power)
   prove @is_coefficient(after, line[power] + value, corner, power)
@@ -229,8 +216,6 @@ proof fn Scan.horner_starts(self, line: Line, x: Int, corner: Point) {
 
   upper_part_splits(@fixed.terms, corner, @axis, x, @degree)
   prove upper_part(@fixed.terms, corner, @axis, x, @degree + 1) == 0
-  prove count_from(@fixed.terms, @axis, @degree + 1) == 0
-  prove @is_coefficient(@fixed.terms, line[@degree], corner, @degree)
 }
 
 proof fn Scan.horner_steps(
@@ -256,9 +241,6 @@ proof fn Scan.horner_steps(
   prove factor * span
     == upper_part(@fixed.terms, corner, @axis, x, power + 1) * span.power(power + 1)
   product_is_near(value, share, x, span, factor, slack, size)
-  prove @is_coefficient(@fixed.terms, line[power], corner, power)
-  prove upper_part(@fixed.terms, corner, @axis, x, power) * span.power(power)
-    == factor * x + coefficient(@fixed.terms, corner, @axis, power) * span.power(power)
 }
 
 spec fn Scan.value_at(self, region: Region, k: Int) -> Int {
@@ -287,15 +269,9 @@ proof fn Scan.line_is_region(self, region: Region, corner: Point) {
   require @has_reached(region, axis_count, corner)
   claim is_met_in(@fixed.terms, region) == every k in 0..@shares.size { @value_at(region, k) >= 0 }
 
-  prove every k in 0..@shares.size {
-    region.has(region.low.with_item_at(@axis, region.low[@axis] + k))
-  }
-
   prove every point: Point {
     if region.has(point) {
       value_of(@fixed.terms, point) == @value_at(region, point[@axis] - @first)
     }
-  } by {
-    prove point == region.low.with_item_at(@axis, point[@axis])
   }
 }

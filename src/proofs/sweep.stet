@@ -84,26 +84,20 @@ proof fn Question.count_splits(self, region: Region, axis: Axis, cut: Int) {
     == @count(before_cut(region, axis, cut)) + @count(from_cut(region, axis, cut))
 
   (early, late) = (before_cut(region, axis, cut), from_cut(region, axis, cut))
-  unfold @count(region)
   if first_long_axis(region) is some(first) {
     last = region.high[first]
     (rest, layer) = (before_cut(region, first, last), from_cut(region, first, last))
     if first < axis {
       @count_splits(rest, axis, cut)
       @count_splits(layer, axis, cut)
-      unfold @count(early)
-      unfold @count(late)
-      prove first_long_axis(early) == first and first_long_axis(late) == first
       prove before_cut(early, first, last) == before_cut(rest, axis, cut)
         and from_cut(early, first, last) == before_cut(layer, axis, cut)
       prove before_cut(late, first, last) == from_cut(rest, axis, cut)
         and from_cut(late, first, last) == from_cut(layer, axis, cut)
     } else if cut < last {
       @count_splits(rest, axis, cut)
-      unfold @count(late)
       prove first == axis and first_long_axis(late) == axis
       prove before_cut(rest, axis, cut) == early and from_cut(late, axis, last) == layer
-      prove before_cut(late, axis, last) == from_cut(rest, axis, cut)
     }
   }
 }
@@ -124,9 +118,6 @@ proof fn Question.counts_alike(self, other: Question, region: Region) {
     @count(region) == other.count(region)
   }
 
-  unfold @count(region)
-  unfold other.count(region)
-  prove region.has(region.low)
   if first_long_axis(region) is some(axis) {
     @counts_alike(other, before_cut(region, axis, region.high[axis]))
     @counts_alike(other, from_cut(region, axis, region.high[axis]))
@@ -147,8 +138,6 @@ proof fn Question.counts_all_or_none(self, region: Region) {
     @count(region) == 0
   }
 
-  unfold @count(region)
-  prove region.has(region.low)
   if first_long_axis(region) is some(axis) {
     volume_splits(region, axis, region.high[axis])
     @counts_all_or_none(before_cut(region, axis, region.high[axis]))
@@ -176,19 +165,6 @@ proof fn halves_make_it(region: Region, axis: Axis, cut: Int) {
   } by {
     question.count_splits(region, axis, cut)
   }
-
-  (early, late) = (before_cut(region, axis, cut), from_cut(region, axis, cut))
-  prove region.covers(early) and region.covers(late)
-  both_make_it(region, early, late)
-}
-
-proof fn both_make_it(region: Region, early: Region, late: Region) {
-  require region.covers(early), region.covers(late), volume(region) == volume(early) + volume(late)
-  require every question: Question {
-    question.count(region) == question.count(early) + question.count(late)
-  }
-
-  claim is_made_of(region, [early, late])
 }
 
 spec fn are_indexes(open: [Size], count: Int) -> Bool {

@@ -104,11 +104,6 @@ proof fn form_by_lines(terms: [Int], z: [Int]) {
       + z[4] * line(terms, 4, z)
 
   unfold form(terms, z, 15) 16
-  unfold line(terms, 0, z)
-  unfold line(terms, 1, z)
-  unfold line(terms, 2, z)
-  unfold line(terms, 3, z)
-  unfold line(terms, 4, z)
 }
 
 proof fn row_at_least(terms: [Int], pivot: Factor, row: Factor, z: [Int]) {
@@ -127,17 +122,8 @@ proof fn row_at_least(terms: [Int], pivot: Factor, row: Factor, z: [Int]) {
     exact_remainder(terms, pivot, row, 3),
     exact_remainder(terms, pivot, row, 4),
   )
-  prove left == first * z[0] + a * z[1] + b * z[2] + c * z[3] + d * z[4] by {
-    unfold line(terms, row, z)
-    unfold line(terms, pivot, z)
-    unfold exact_remainder(terms, pivot, row, 0)
-    unfold exact_remainder(terms, pivot, row, 1)
-    unfold exact_remainder(terms, pivot, row, 2)
-    unfold exact_remainder(terms, pivot, row, 3)
-    unfold exact_remainder(terms, pivot, row, 4)
-  }
+  prove left == first * z[0] + a * z[1] + b * z[2] + c * z[3] + d * z[4]
 
-  product_at_most(first, z[0], first.abs(), z[0])
   product_at_most(a, z[1], a.abs(), z[0])
   product_at_most(b, z[2], b.abs(), z[0])
   product_at_most(c, z[3], c.abs(), z[0])
@@ -168,15 +154,12 @@ pub proof fn floor_holds(terms: [Int], pivot: Factor, bar: Int, z: [Int]) {
       + row_size(terms, pivot, 3) + row_size(terms, pivot, 4)
   )
   prove square
-      == line(terms, pivot, z) * (
-        exact_entry(terms, pivot, 0) * z[0] + exact_entry(terms, pivot, 1) * z[1]
-          + exact_entry(terms, pivot, 2) * z[2] + exact_entry(terms, pivot, 3) * z[3]
-          + exact_entry(terms, pivot, 4) * z[4]
-      ) by {
-    unfold line(terms, pivot, z)
-  }
+    == line(terms, pivot, z) * (
+      exact_entry(terms, pivot, 0) * z[0] + exact_entry(terms, pivot, 1) * z[1]
+        + exact_entry(terms, pivot, 2) * z[2] + exact_entry(terms, pivot, 3) * z[3]
+        + exact_entry(terms, pivot, 4) * z[4]
+    )
 
-  prove curvature * 2 * form(terms, z, 15) - square >= floor * z[0] * z[0]
   above_the_floor(curvature, form(terms, z, 15), line(terms, pivot, z), floor, bar, z[0])
 }
 
@@ -184,10 +167,6 @@ proof fn above_the_floor(curvature: Int, value: Int, root: Int, floor: Int, bar:
   require curvature > 0, unit > 0, floor > 2 * curvature * bar
   require curvature * 2 * value - root * root >= floor * unit * unit
   claim value > bar * unit * unit
-
-  prove root * root >= 0 and unit * unit > 0
-  prove floor * (unit * unit) > 2 * curvature * bar * (unit * unit)
-  prove curvature * (value - bar * unit * unit) > 0
 }
 
 pub spec fn factors_of(point: Point) -> [Int] { [1, point[0], point[1], point[2], point[3]] }
@@ -230,7 +209,6 @@ pub proof fn shares_are_factors(offset: Point, radius: Point) {
     factors_of(offset)[factor] * z[0] == factors_of(radius)[factor] * z[factor]
   }
 
-  unfold shares_of(offset, radius)
   (a, b, c, d) = (max(radius[0], 1), max(radius[1], 1), max(radius[2], 1), max(radius[3], 1))
   one_share(offset[0], radius[0], b * c * d)
   one_share(offset[1], radius[1], a * c * d)
@@ -252,6 +230,5 @@ pub proof fn first_term_by_shares(place: Int, offset: Point, radius: Point) {
   (j, k) = pairs[place]
   (near, far) = (factors_of(offset), factors_of(radius))
   prove near[j] * z[0] == far[j] * z[j] and near[k] * z[0] == far[k] * z[k]
-  prove (near[j] * z[0]) * (near[k] * z[0]) == (far[j] * z[j]) * (far[k] * z[k])
   product_at_most(z[j], z[k], z[0], z[0])
 }
