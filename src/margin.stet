@@ -2,8 +2,8 @@
 //
 // Only the margin's sign matters, so it's scaled until its coefficients are whole. The sweep
 // evaluates it in floats, and trusts a result that's at least `tolerance` from zero. The few points
-// that are nearer are settled here, in exact integers.
-import arrays
+// that are nearer are settled in exact integers. The search for a box uses no floats, but `fixed`
+// and `expansion`, whose rounding is proved.
 import big { Integer }
 import ./bounds { Expansion }
 import ./fixed { Fixed }
@@ -55,12 +55,12 @@ pub fn Margin.new(polynomial: Polynomial, region: Region) -> Margin {
   claim every point: Point { result.is_met(point) == (polynomial.value(point).top >= 0) }
 
   terms = terms_of(polynomial)
+  fixed = Fixed.new(terms, region)
 
   // No step of an evaluation can give a number that's larger than this.
   var bound = Integer.from_int(0)
-  farthest = arrays.map(region.high, high => max(high, 1))
   for term in terms {
-    bound = bound.add(times_monomial(term.exact.abs(), term.powers, farthest))
+    bound = bound.add(times_monomial(term.exact.abs(), term.powers, fixed.spans))
   }
 
   bits = bound.magnitude.bit_length()
@@ -73,7 +73,7 @@ pub fn Margin.new(polynomial: Polynomial, region: Region) -> Margin {
     total_degree: terms.map(term => total_power(term.powers)).max() else 0,
     tolerance: if bits <= exact_bits { 0.0 } else { noise },
     noise,
-    fixed: Fixed.new(terms, region),
+    fixed,
     expansion: Expansion.new(terms, region),
     terms,
   }

@@ -128,6 +128,8 @@ pub fn Plan.margins(self) -> List<Margin> {
 }
 
 pub fn Plan.preferred(self) -> Point {
+  claim every axis in 0..axis_count { result[axis] == @settings[axis].preferred_step }
+
   [a, b, c, d] = @settings else never
   [a.preferred_step, b.preferred_step, c.preferred_step, d.preferred_step]
 }
