@@ -27,6 +27,7 @@
 - If the preferred point fails, the counts and the limits that it misses are printed. No other point
   is tried in its place.
 - A point that misses several limits counts once as failing, and once beside each of those limits.
+- If the counts fail the program's own checks, it stops, and prints no part of the report.
 - A prediction is printed with two more places than its limit or uncertainty has, and is rounded
   toward failing.
 - A step has to be above 0, an uncertainty can't be negative, and a minimum can't be above its

@@ -66,34 +66,61 @@ evaluates the rest:
 - **Any other plan,** or one with over 256 limits, is evaluated at every point of such a block.
 
 A result that's too near a limit for floats to be sure of is worked out again in exact integers. The
-box grows meanwhile, in leaps of many steps, which are checked with the same bounds.
+box grows meanwhile, in leaps of many steps. Each leap is checked with the same bounds, and a point
+at a time where those can't tell. The bounds and that check use whole numbers and no floats.
 
 On four cores with AVX-512, the example takes 2 ms. examples/study.plan, with four full fits on 8.4
 billion points, takes 16 ms and 3 MB, and others like it take about 10 to 35 ms. With only AVX2 they
 take half as long again.
 
-Two kinds of plan are much slower. One has a formula of degree 4 or more, which takes about a second
-on such a grid. The other sends many points to exact arithmetic, at about half a microsecond each
-for a short formula. That happens if a formula with very long numbers ties with its limit across the
-grid, or if its terms nearly cancel, as in a dense one of degree 20.
+Three kinds of plan are much slower. One has a formula of degree 4 or more, which takes about a
+second on such a grid. Another sends many points to exact arithmetic, at about half a microsecond
+each for a short formula. That happens if a formula with very long numbers ties with its limit
+across the grid, or if its terms nearly cancel, as in a dense one of degree 20. The third has a
+formula of degree 3 or more with a valley that just touches its limit right across the box, which
+takes about 3 seconds on the largest grid.
 
 ## What's proved, checked and tested
-**Proved,** whenever the search for a box returns: the box is on the grid and holds the preferred
-point.
+The proofs start from the plan as it's been read, with each formula multiplied out, and stop at the
+values that the report is given. They cover every run that finishes, and don't show that it does.
 
-**Proved on one condition,** which is that the check of whether all of a region passes gives the
-right answer. That check is only tested.
-- Every point in the box passes.
+**Proved,** with nothing assumed about rounding. Here a point passes if it's on the grid and, in
+exact fractions, each formula less its uncertainty is at least its minimum, and plus its uncertainty
+is at most its maximum.
+- The box holds the preferred point, and every point in it passes.
 - One step beyond each side, there's a point that fails or is off the grid.
 - There's no box just when the preferred point fails.
+- The limits that are named as blocking a side are just those that some point one step beyond it
+  misses, and each example is such a point. A side is put down to the grid's end just when that step
+  leaves the grid. The limits that are named for a failing preferred point are just those it misses.
+- Adding, negating, multiplying and raising formulas to a power keep their exact values, and a
+  prediction is the formula's exact value until it's rounded for printing.
 
-**Checked on every run:** the passing and failing points, which are added up separately over the
-parts of the grid, come to the grid's size.
+**Proved on one condition,** which is that the vector code counts each block rightly: the passing
+count, the failing count and the count beside each limit are those that you'd get a point at a time.
+So the proof covers the blocks that bounds settle, cutting up the grid and adding up its parts. The
+vector code is tested, and partly checked as below. Handing the sweep the plan's limits and grid,
+and its counts to the report, is only tested.
 
-**Only tested:** reading the plan, the exact arithmetic that says whether one point passes, the
-check of a region, and the counts, with all their bounds on rounding. So are the tests that are
-named as blocking a side, the printed values, and that the box allows every drift smaller than the
-one to the nearest failure. The bounds, the crossings and the counts are compared with whole-number
-arithmetic at every point, and the box with one that grows a step at a time. The built program is
-compared with Python's exact fractions, on plans whose limits tie with grid points, and its two ways
-of counting with each other, on grids of up to 10 million points.
+**Limits on floats.** Claims keep the vector code's constants in step with each other, such as the
+longest line with what a 32-bit float can add up, and each tolerance with the number of roundings
+that it has to cover. Those numbers of roundings were counted by hand.
+
+**Checked on every run.** If one of these fails, the program stops with code 101 and no report.
+- In each tile or block that vector code counts, and in the whole grid, the passing and the failing
+  points are added up separately and come to its size. No limit is missed by more points than fail,
+  and the limits' counts together cover all that do. That pins a limit's count where it's the only
+  one missed, and otherwise only bounds it. A crossing that's put in the wrong place can move all
+  the counts alike, and pass.
+- No sum of points is too large for its 32-bit float.
+- A limit that blocks a side is counted as missed at least once there.
+- Two things that the proofs use: the steps that move a formula's origin are in a valid order, and
+  a greatest common divisor leaves nothing over.
+
+**Only tested:** reading the plan's text, with its refusals; the vector code, with its bounds on
+rounding; the counts of failing points beyond a side; the report's words and digits; the order in
+which the box grows; and that the box allows every drift smaller than the one to the nearest
+failure. The crossings and the counts are compared with whole-number arithmetic at every point, and
+the box with one that grows a step at a time. The built program is compared with Python's exact
+fractions, on plans whose limits tie with grid points, and its two ways of counting with each other,
+on grids of up to 22 million points and axes of up to 1.6 million.
