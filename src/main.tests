@@ -62,6 +62,14 @@ test "a plan is read from a file or from standard input" with scenarios {
   })
 }
 
+test "a comment that ends in a carriage return doesn't hide the next test" with scenarios {
+  plan = small_plan.replace("max 112", "max 112  # From the dossier.").replace("\n", "\r")
+  with_tool(() => {
+    expect run_command("-", input: plan)
+      == CommandResult { stdout: "{small_counts}\n{small_window}" }
+  })
+}
+
 test "a preferred point that fails gets its reasons, and no range" with scenarios {
   plan = small_plan.replace("prefer 10", "prefer 8").replace("prefer 20", "prefer 50")
   verdict = """
