@@ -1,3 +1,5 @@
+import sim
+
 const sample = """
   setting force "kN" from 8 to 24 step 0.5 prefer 15  # A comment.
   setting speed from -20 to 80 step 10 prefer -20
@@ -30,6 +32,37 @@ test "the uncertainty counts against a minimum and against a maximum" {
 
 test "a file from Windows reads the same" {
   expect parse("\u{feff}" + sample.replace("\n", "\r\n")) == parse(sample)
+}
+
+// With LF and CR, these are all the characters at which Unicode ends a line.
+const rare_endings = ["\u{b}", "\u{c}", "\u{85}", "\u{2028}", "\u{2029}"]
+
+// Returns the sample with a word on each line, some with a comment, and the number of lines.
+fn any_layout(remark: Str) -> (Text, Size) {
+  var one_line = remark.replace("\n", "").replace("\r", "")
+  for ending in rare_endings { one_line = one_line.replace(ending, "") }
+
+  lines = sample.replace("# A comment.", "").words().map(word => {
+    comment = sim.one_of(["", "#", " # max 1", " # \"{one_line}"])
+    "{word}{comment}{sim.one_of(["\n", "\r\n", "\r"])}"
+  })
+
+  (lines.join(""), lines.size)
+}
+
+test "comments and line endings never change what a plan says" (remark: Text) {
+  expect parse(any_layout(remark).0) == parse(sample)
+}
+
+test "a mistake is on the line that an editor shows" (remark: Text) {
+  (text, line_count) = any_layout(remark)
+  expect parse("{text} ?") fails scan.ParseError { line, column: 2, .. } and line == line_count + 1
+}
+
+test "a line ending that only some editors show is refused, even in a comment" {
+  ending = each(rare_endings)
+  expect mistake("max 130", each("# note{ending}max 130", "      {ending}max 130"))
+    == "6:50: only some editors start a new line here, so use an ordinary line break"
 }
 
 test "a mistake in a setting is refused" {
