@@ -9,8 +9,8 @@ import ./grid { axis_count, max_points }
 import ./plan { Bound, Limit, Plan, Setting, Test }
 
 pub fn parse(text: Str) -> Plan {
-  // Editors on Windows may start a file with a byte-order mark.
-  var input = scan.new(text.trim_prefix("\u{feff}"), scan.Comments { line: "#" })
+  plain = with_plain_lines(text)
+  var input = scan.new(plain, scan.Comments { line: "#" })
   var settings = List<Setting>(), names: Names = Map(), point_count = 1
   for axis in 0..axis_count {
     if not input.eat_keyword("setting", name_chars) {
@@ -33,6 +33,23 @@ pub fn parse(text: Str) -> Plan {
   }
 
   Plan { settings, limits }
+}
+
+// Ends every line with LF, since that's the only place where a scanner ends a comment. It also
+// drops the byte-order mark that editors on Windows may start a file with.
+fn with_plain_lines(text: Str) -> Text {
+  plain = text.trim_prefix("\u{feff}").replace("\r\n", "\n").replace("\r", "\n")
+  var input = scan.new(plain)
+  _ = input.eat_chars_while(c => not is_rare_line_ending(c))
+  if not input.is_at_end() {
+    fail input.error("only some editors start a new line here, so use an ordinary line break")
+  }
+
+  plain
+}
+
+fn is_rare_line_ending(c: Char) -> Bool {
+  c is '\u{b}' | '\u{c}' | '\u{85}' | '\u{2028}' | '\u{2029}'
 }
 
 fn expect_keyword(edit input: Scanner, keyword: Str) {
