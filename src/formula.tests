@@ -58,3 +58,8 @@ test "a formula that would exhaust the machine is refused" {
   expect outcome("(".repeat(100_000)) == "1: this formula is nested too deeply"
   expect outcome("9".repeat(6000)) == "1: this number has too many digits"
 }
+
+test "a power that's too high is refused at the power, however long it is" {
+  expect outcome(each("x^100000000000000000", "x^9223372036854775807", "2^23"))
+    == "3: expected a whole power from 0 to 20"
+}
