@@ -4,6 +4,8 @@
 //     product = factor { ("*" | "/") factor }
 //     factor  = ("+" | "-") factor | operand [ "^" digits ]
 //     operand = number | name | "(" sum ")"
+must only panic explicitly
+
 import big { Integer }
 import scan { Scanner }
 import ./fraction { Fraction }

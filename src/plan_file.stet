@@ -2,6 +2,8 @@
 //
 //     setting NAME ["UNIT"] from NUMBER to NUMBER step NUMBER prefer NUMBER
 //     test NAME ["UNIT"] formula FORMULA uncertainty NUMBER [min NUMBER] [max NUMBER]
+must only panic explicitly
+
 import scan { Scanner }
 import ./formula { Names, Number, name_chars, read_formula, read_number, token_start }
 import ./fraction { Fraction }
@@ -86,6 +88,8 @@ fn read_field(edit input: Scanner, keyword: Str) -> Field {
 
 // The setting may have up to `max_values` values before the grid is too large.
 fn read_setting(edit input: Scanner, name: Str, max_values: Int) -> Setting {
+  claim if succeeds { result.steps < max_values }
+
   unit = read_unit(edit input)
   start = read_field(edit input, "from").number
   end = read_field(edit input, "to")
@@ -102,8 +106,7 @@ fn read_setting(edit input: Scanner, name: Str, max_values: Int) -> Setting {
     fail input.error_at(preferred.offset, "the preferred value is outside the range")
   }
 
-  steps = steps_to(input, end, start, step.number)
-  if not steps.is_below(Fraction.of(max_values)) {
+  steps = count_below(steps_to(input, end, start, step.number), max_values) else {
     message = "the grid would have over {max_points.with_commas()} points"
     fail input.error_at(step.offset, message)
   }
@@ -114,8 +117,9 @@ fn read_setting(edit input: Scanner, name: Str, max_values: Int) -> Setting {
     start: start.value,
     step: step.number.value,
     places: max(start.places, step.number.places),
-    steps: as_count(steps),
-    preferred_step: as_count(steps_to(input, preferred, start, step.number)),
+    steps,
+    preferred_step: count_below(steps_to(input, preferred, start, step.number), max_values)
+      else panic("the preferred value is inside the range"),
   }
 }
 
@@ -130,8 +134,9 @@ fn steps_to(input: Scanner, field: Field, start: Number, step: Number) -> Fracti
   fail input.error_at(field.offset, message)
 }
 
-fn as_count(steps: Fraction) -> Size {
-  steps.floor().to_int() else panic("a count of steps is within the grid's limit")
+fn count_below(steps: Fraction, limit: Int) -> Size? {
+  count = try steps.floor().to_int()
+  if count < limit { Size.of(count) } else { none }
 }
 
 // Returns the test's limits, with the minimum first.
