@@ -35,5 +35,5 @@
 - A line, and so a comment, ends at LF, CR LF or CR. A character that only some editors show as a
   new line, such as a form feed or U+2028, is refused, even in a comment.
 - The spec gives no limits. These keep a slip of the keyboard from exhausting the machine, and a plan
-  that's beyond one is refused: 10,000,000,000 grid points, a degree of 20, 200 levels of nesting,
-  5,000 digits in a number, an exponent of 400 either way, and 16,384 bits in a product.
+  that's beyond one is refused: 10,000,000,000 grid points, a degree or a power of 20, 200 levels of
+  nesting, 5,000 digits in a number, an exponent of 400 either way, and 16,384 bits in a product.

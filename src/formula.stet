@@ -119,7 +119,7 @@ fn read_factor(edit input: Scanner, names: Names) -> Polynomial {
   start = token_start(edit input)
   power = input.eat_while(digits).to_int()
   has_decimals = input.eat(".")
-  if power is some(n) and not has_decimals { return base.pow(n) }
+  if power is some(n) and 0 <= n <= max_degree and not has_decimals { return base.pow(n) }
   fail input.error_at(start, "expected a whole power from 0 to {max_degree}")
 }
 

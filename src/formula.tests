@@ -53,13 +53,14 @@ test "a mistake is refused with its place" {
 }
 
 test "a formula that would exhaust the machine is refused" {
-  expect outcome(each("x^21", "x^11 * y^10")) == "1: this formula's degree is above 20"
+  expect outcome(each("x^20 * x", "(x^3)^7", "x^11 * y^10"))
+    == "1: this formula's degree is above 20"
   expect outcome("((9^20)^20)^20") == "1: this formula's numbers grow too long"
   expect outcome("(".repeat(100_000)) == "1: this formula is nested too deeply"
   expect outcome("9".repeat(6000)) == "1: this number has too many digits"
 }
 
 test "a power that's too high is refused at the power, however long it is" {
-  expect outcome(each("x^100000000000000000", "x^9223372036854775807", "2^23"))
+  expect outcome(each("x^21", "x^100000000000000000", "x^9223372036854775807", "2^23"))
     == "3: expected a whole power from 0 to 20"
 }
