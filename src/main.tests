@@ -112,6 +112,15 @@ test "a plan that can't be read is refused" with scenarios {
   })
 }
 
+test "a byte that isn't UTF-8 is refused with its place" with scenarios {
+  // This is how an editor on Windows may save "±".
+  plan = small_plan.replace("\n", each("\n", "\r\n", "\r"))
+  with_tool(() => {
+    scenarios.write_file("latin.plan", concat([plan, "  # ", [u8(0xb1)], " 0.1"]))
+    expect run_command("latin.plan") == refusal("line 6, column 82: the plan isn't UTF-8 text")
+  })
+}
+
 test "a reader that goes away is reported" with scenarios {
   with_tool(() => {
     process = start_command("small.plan")
