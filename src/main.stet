@@ -43,8 +43,7 @@ fn main() -> u8 {
     return report_error(exit_bad_plan, "{e}")
   }
 
-  text = bytes.utf8() else return report_error(exit_bad_plan, "the plan isn't UTF-8 text")
-  plan = plan_file.parse(text) catch e {
+  plan = plan_file.parse(bytes) catch e {
     return report_error(exit_bad_plan, "line {e.line}, column {e.column}: {e.message}")
   }
 

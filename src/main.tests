@@ -106,7 +106,7 @@ test "a plan that can't be read is refused" with scenarios {
       == refusal(`line 6, column 37: no setting is named "sped"`)
 
     scenarios.write_file("latin.plan", [u8(0xb5)])
-    expect run_command("latin.plan") == refusal("the plan isn't UTF-8 text")
+    expect run_command("latin.plan") == refusal("line 1, column 1: the plan isn't UTF-8 text")
     expect run_command("").exit_code == 2
     expect run_command("--help").stdout.contains("usage")
   })

@@ -10,9 +10,9 @@ import ./fraction { Fraction }
 import ./grid { axis_count, max_points }
 import ./plan { Bound, Limit, Plan, Setting, Test }
 
-pub fn parse(text: Str) -> Plan {
-  plain = with_plain_lines(text)
-  var input = scan.new(plain, scan.Comments { line: "#" })
+pub fn parse(bytes: [u8]) -> Plan {
+  text = plain_text(bytes)
+  var input = scan.new(text, scan.Comments { line: "#" })
   var settings = List<Setting>(), names: Names = Map(), point_count = 1
   for axis in 0..axis_count {
     if not input.eat_keyword("setting", name_chars) {
@@ -39,7 +39,9 @@ pub fn parse(text: Str) -> Plan {
 
 // Ends every line with LF, since that's the only place where a scanner ends a comment. It also
 // drops the byte-order mark that editors on Windows may start a file with.
-fn with_plain_lines(text: Str) -> Text {
+fn plain_text(bytes: [u8]) -> Text {
+  valid_size = bytes.find_invalid_utf8() else bytes.size
+  text = bytes[..valid_size].utf8() else panic("the bytes before the first invalid one are valid")
   plain = text.trim_prefix("\u{feff}").replace("\r\n", "\n").replace("\r", "\n")
   var input = scan.new(plain)
   _ = input.eat_chars_while(c => not is_rare_line_ending(c))
@@ -47,6 +49,7 @@ fn with_plain_lines(text: Str) -> Text {
     fail input.error("only some editors start a new line here, so use an ordinary line break")
   }
 
+  if valid_size < bytes.size { fail input.error("the plan isn't UTF-8 text") }
   plain
 }
 

@@ -109,6 +109,6 @@ test "a damaged file is read or refused, without a panic" (position: u16, new_by
   var bytes = copy sample.bytes
   at = Int(position) % bytes.size
   if new_byte is some(byte) { bytes[at] = byte } else { bytes.truncate(at) }
-  plan = parse(bytes.utf8_lossy()) catch _ { return }
+  plan = parse(bytes) catch _ { return }
   expect plan.grid().has(plan.preferred())
 }
