@@ -64,3 +64,7 @@ test "a power that's too high is refused at the power, however long it is" {
   expect outcome(each("x^21", "x^100000000000000000", "x^9223372036854775807", "2^23"))
     == "3: expected a whole power from 0 to 20"
 }
+
+fn nested(levels: Size) -> Text { "(".repeat(levels) + "x" + ")".repeat(levels) }
+
+test "a formula may have 200 levels of nesting" { expect outcome(nested(200)) == "3.000" }
