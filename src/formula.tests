@@ -68,3 +68,20 @@ test "a power that's too high is refused at the power, however long it is" {
 fn nested(levels: Size) -> Text { "(".repeat(levels) + "x" + ")".repeat(levels) }
 
 test "a formula may have 200 levels of nesting" { expect outcome(nested(200)) == "3.000" }
+
+test "a formula is read at each of its limits, and refused just beyond" {
+  bits_16_381 = "(((2^20)^20)^20)^2 * (2^20)^19"
+  (at_limit, beyond, refusal) = each(
+    ("x^20", "x^20 * y", "1: this formula's degree is above 20"),
+    ("2^20", "2^21", "3: expected a whole power from 0 to 20"),
+    ("1e400", "1e401", "2: expected an exponent from -400 to 400"),
+    ("1e-400", "1e-401", "2: expected an exponent from -400 to 400"),
+    ("9".repeat(5000), "9".repeat(5001), "1: this number has too many digits"),
+    ("{bits_16_381} * 8", "{bits_16_381} * 16", "1: this formula's numbers grow too long"),
+    (nested(200), nested(201), "1: this formula is nested too deeply"),
+    ("-".repeat(200) + "x", "-".repeat(201) + "x", "1: this formula is nested too deeply"),
+  )
+
+  expect not outcome(at_limit).contains(":")
+  expect outcome(beyond) == refusal
+}
