@@ -108,7 +108,7 @@ fn read_product(edit input: Scanner, names: Names) -> Polynomial {
 }
 
 fn read_factor(edit input: Scanner, names: Names) -> Polynomial {
-  max_depth 200
+  max_depth 201  // The formula itself, and 200 levels of parentheses or signs inside it.
 
   if input.eat_token("+") { return read_factor(edit input, names) }
   if input.eat_token("-") { return read_factor(edit input, names).neg() }
