@@ -11,6 +11,13 @@
   SIMD over a dense grid. That's taken to mean that every point is decided exactly, and none is
   sampled or estimated. Vector code evaluates the points that are near a limit, and the rest follow
   from those or from bounds.
+- **Should a plan say where it ends?** It doesn't have to. So a file that's cut short after a limit,
+  or inside one's digits, is read as a smaller plan and may get a wider range. The only sign is the
+  report's list of limits. A closing word would catch that, but every plan would need it.
+- **Should a plan that takes minutes be refused?** It isn't: the program works on until it has the
+  exact answer. README.md says which plans are that slow.
+- **May a share be printed as 100.0% when some points fail?** It is, since shares are rounded to the
+  nearest tenth. The counts beside them are exact.
 
 ## Rules that must always hold
 1. Every grid point inside the recommended box passes every test, with its uncertainty included.
@@ -34,6 +41,7 @@
   maximum. Names are ASCII letters, digits and underscores, don't start with a digit, and all differ.
 - A line, and so a comment, ends at LF, CR LF or CR. A character that only some editors show as a
   new line, such as a form feed or U+2028, is refused, even in a comment.
-- The spec gives no limits. These keep a slip of the keyboard from exhausting the machine, and a plan
-  that's beyond one is refused: 10,000,000,000 grid points, a degree or a power of 20, 200 levels of
-  nesting, 5,000 digits in a number, an exponent of 400 either way, and 16,384 bits in a product.
+- The spec gives no limits. These keep a slip of the keyboard from exhausting the machine, and a
+  plan that's beyond one is refused: 10,000,000,000 grid points, a degree or a power of 20, 200
+  levels of nesting, 5,000 digits in a number, an exponent of 400 either way, and 16,384 bits in a
+  product.

@@ -73,12 +73,16 @@ On four cores with AVX-512, the example takes 2 ms. examples/study.plan, with fo
 billion points, takes 16 ms and 3 MB, and others like it take about 10 to 35 ms. With only AVX2 they
 take half as long again.
 
-Three kinds of plan are much slower. One has a formula of degree 4 or more, which takes about a
-second on such a grid. Another sends many points to exact arithmetic, at about half a microsecond
-each for a short formula. That happens if a formula with very long numbers ties with its limit
-across the grid, or if its terms nearly cancel, as in a dense one of degree 20. The third has a
-formula of degree 3 or more with a valley that just touches its limit right across the box, which
-takes about 3 seconds on the largest grid.
+Three kinds of plan are much slower. These times are for about ten billion points, and then for 24
+million.
+
+- **A formula of high degree.** A full fit of degree 4 takes half a second, or 10 ms. One of degree
+  10 takes 7 s, or 0.2 s, and one of degree 14 takes 23 s, or 1 s.
+- **A formula with very long numbers that ties with its limit** at much of the grid, since each tie
+  goes to exact arithmetic. With 17 digits and a third of the points tied, the larger grid takes 15 s.
+- **A valley that just touches its limit** right across the grid, such as `(a + b - c - d)^4` with
+  `min 0`. Up to degree 4 that takes as much as 10 s, or 0.1 s. It takes minutes or more at degree
+  6 on the larger grid, and at degree 20 on the smaller. Nothing is printed meanwhile.
 
 ## What's proved, checked and tested
 The proofs start from the plan as it's been read, with each formula multiplied out, and stop at the
@@ -123,4 +127,5 @@ which the box grows; and that the box allows every drift smaller than the one to
 failure. The crossings and the counts are compared with whole-number arithmetic at every point, and
 the box with one that grows a step at a time. The built program is compared with Python's exact
 fractions, on plans whose limits tie with grid points, and its two ways of counting with each other,
-on grids of up to 22 million points and axes of up to 1.6 million.
+on grids of up to 22 million points and axes of up to 1.6 million. On axes of up to ten billion, the
+counts for quadratics and cubics are compared with known answers.
