@@ -38,7 +38,8 @@
 - A prediction is printed with two more places than its limit or uncertainty has, and is rounded
   toward failing.
 - A step has to be above 0, an uncertainty can't be negative, and a minimum can't be above its
-  maximum. Names are ASCII letters, digits and underscores, don't start with a digit, and all differ.
+  maximum. Names are ASCII letters, digits and underscores, don't start with a digit, and all
+  differ.
 - A line, and so a comment, ends at LF, CR LF or CR. A character that only some editors show as a
   new line, such as a form feed or U+2028, is refused, even in a comment.
 - The spec gives no limits. These keep a slip of the keyboard from exhausting the machine, and a

@@ -79,7 +79,8 @@ million.
 - **A formula of high degree.** A full fit of degree 4 takes half a second, or 10 ms. One of degree
   10 takes 7 s, or 0.2 s, and one of degree 14 takes 23 s, or 1 s.
 - **A formula with very long numbers that ties with its limit** at much of the grid, since each tie
-  goes to exact arithmetic. With 17 digits and a third of the points tied, the larger grid takes 15 s.
+  goes to exact arithmetic. With 17 digits and a third of the points tied, the larger grid takes 15
+  s.
 - **A valley that just touches its limit** right across the grid, such as `(a + b - c - d)^4` with
   `min 0`. Up to degree 4 that takes as much as 10 s, or 0.1 s. It takes minutes or more at degree
   6 on the larger grid, and at degree 20 on the smaller. Nothing is printed meanwhile.
