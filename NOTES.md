@@ -1,23 +1,7 @@
 # Notes
 
 ## Open questions
-- **What is an uncertainty?** It's taken to be one fixed amount for each test, plus or minus, in the
-  test's own unit. A percentage, or one that grows toward the grid's edges, can't be written.
-- **What is "roomy"?** It's taken to be room to drift from the preferred point, with the tightest
-  side mattering most. Room is measured as a share of each setting's span on the grid. The box
-  needn't have the largest volume.
-- **Is a result that lands exactly on its limit a pass?** It's taken to be one.
-- **Does the formula have to be evaluated at each point?** The spec says that it's evaluated with
-  SIMD over a dense grid. That's taken to mean that every point is decided exactly, and none is
-  sampled or estimated. Vector code evaluates the points that are near a limit, and the rest follow
-  from those or from bounds.
-- **Should a plan say where it ends?** It doesn't have to. So a file that's cut short after a limit,
-  or inside one's digits, is read as a smaller plan and may get a wider range. The only sign is the
-  report's list of limits. A closing word would catch that, but every plan would need it.
-- **Should a plan that takes minutes be refused?** It isn't: the program works on until it has the
-  exact answer. README.md says which plans are that slow.
-- **May a share be printed as 100.0% when some points fail?** It is, since shares are rounded to the
-  nearest tenth. The counts beside them are exact.
+None.
 
 ## Rules that must always hold
 1. Every grid point inside the recommended box passes every test, with its uncertainty included.
@@ -27,19 +11,38 @@
 5. The box holds my preferred point. If that point fails, I'm told so, and get no box.
 6. The tests that are said to block a side are just those that fail one step beyond it.
 7. A mistake in my file is refused with its place, and is never guessed at.
+8. From any set point that's called safe, in the table or as the nearest, my stated drifts never
+   reach a grid point that fails, and never leave the grid.
+9. I get a range just when my preferred point is safe, and it holds every point within drift of it.
+10. No safe set point is nearer than the one I'm given, and I'm told that none is safe only when
+    that's so.
 
 ## Other rules
-- The box grows a step at a time, on the side that the step would leave nearest to the preferred
-  point. Of sides that tie, the earlier setting goes first, and down before up.
-- If the preferred point fails, the counts and the limits that it misses are printed. No other point
-  is tried in its place.
+- An uncertainty is one fixed amount for each test, plus or minus, in the test's own unit. A result
+  that lands exactly on its limit passes.
+- A drift is rounded up to whole steps. It may be larger than its setting's span, or be given for a
+  setting that's held fixed, and then no set point is safe.
+- The box starts as the points within drift of the preferred one. It grows a step at a time, on the
+  side that the step would leave nearest to the drift's edge, as a share of the setting's span on
+  the grid. Of sides that tie, the earlier setting goes first, and down before up. So it favors the
+  tightest side, and needn't have the largest volume.
+- If the preferred point fails, the counts and the limits that it misses are printed, and nothing
+  about its drift. If it passes but isn't safe, they're followed by each side where the drift leaves
+  the grid, and then each limit that's missed within drift, counting only points on the grid.
+- Every report without a range ends with the nearest safe set point, or says that none is safe.
+  Nearest means the smallest sum of the four moves, each as an exact share of its setting's span.
+  Ties go to the lowest first setting, then the lowest second, and so on. No range is grown from it.
+- The counts don't depend on drift. Their shares are rounded to the nearest tenth, so one may print
+  as 100.0% when some points fail.
 - A point that misses several limits counts once as failing, and once beside each of those limits.
 - If the counts fail the program's own checks, it stops, and prints no part of the report.
 - A prediction is printed with two more places than its limit or uncertainty has, and is rounded
   toward failing.
-- A step has to be above 0, an uncertainty can't be negative, and a minimum can't be above its
-  maximum. Names are ASCII letters, digits and underscores, don't start with a digit, and all
-  differ.
+- A step has to be above 0, a drift or an uncertainty can't be negative, and a minimum can't be
+  above its maximum. Names are ASCII letters, digits and underscores, don't start with a digit, and
+  all differ.
+- A plan has no closing word, so a file that's cut short after a limit is read as a smaller plan.
+- A slow plan isn't refused. The program works on until it has the exact answer.
 - A line, and so a comment, ends at LF, CR LF or CR. A character that only some editors show as a
   new line, such as a form feed or U+2028, is refused, even in a comment.
 - The spec gives no limits. These keep a slip of the keyboard from exhausting the machine, and a
