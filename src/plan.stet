@@ -8,7 +8,7 @@ import ./polynomial { Polynomial }
 import ./ratio { Ratio, same_signs, same_sums, same_through }
 
 // A setting's values are `start` plus 0 to `steps` times `step`, which `places` digits after the
-// point show exactly. The unit may be empty.
+// point show exactly. It wanders up to `drift_steps` either way. The unit may be empty.
 pub data Setting {
   name: Text,
   unit: Text,
@@ -17,6 +17,7 @@ pub data Setting {
   places: Size,
   steps: Size,
   preferred_step: Size,
+  drift_steps: Size,
 }
 
 pub data Test { name: Text, unit: Text, formula: Polynomial, uncertainty: Number }
@@ -132,4 +133,12 @@ pub fn Plan.preferred(self) -> Point {
 
   [a, b, c, d] = @settings else never
   [a.preferred_step, b.preferred_step, c.preferred_step, d.preferred_step]
+}
+
+// Returns how many steps each setting wanders, either way.
+pub fn Plan.drift(self) -> Point {
+  claim every axis in 0..axis_count { result[axis] == @settings[axis].drift_steps }
+
+  [a, b, c, d] = @settings else never
+  [a.drift_steps, b.drift_steps, c.drift_steps, d.drift_steps]
 }

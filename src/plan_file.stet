@@ -1,6 +1,6 @@
 // Reads a plan's file: four settings, and then one or more tests. Line breaks count as spaces.
 //
-//     setting NAME ["UNIT"] from NUMBER to NUMBER step NUMBER prefer NUMBER
+//     setting NAME ["UNIT"] from NUMBER to NUMBER step NUMBER prefer NUMBER [drift NUMBER]
 //     test NAME ["UNIT"] formula FORMULA uncertainty NUMBER [min NUMBER] [max NUMBER]
 must only panic explicitly
 
@@ -123,13 +123,33 @@ fn read_setting(edit input: Scanner, name: Str, max_values: Int) -> Setting {
     steps,
     preferred_step: count_below(steps_to(input, preferred, start, step.number), max_values)
       else panic("the preferred value is inside the range"),
+    drift_steps: read_drift(edit input, step.number, steps),
   }
+}
+
+// Returns the drift in whole steps, rounded up. From anywhere, a drift of `steps + 1` reaches all
+// of the setting's values and passes both ends, so it stands for any larger one too.
+fn read_drift(edit input: Scanner, step: Number, steps: Size) -> Size {
+  require steps < max_points
+
+  if not input.eat_keyword("drift", name_chars) { return 0 }
+
+  start = token_start(edit input)
+  drift = read_number(edit input).value
+  if drift.sign() < 0 { fail input.error_at(start, "a drift can't be negative") }
+
+  exact = in_steps(drift, step)
+  whole = count_below(exact, steps + 1) else return steps + 1
+  if exact.is_whole() { whole } else { whole + 1 }
+}
+
+fn in_steps(amount: Fraction, step: Number) -> Fraction {
+  amount.mul(step.value.inverse() else panic("a step is above 0"))
 }
 
 // Returns how many steps the field's value is from the start, and fails unless that's whole.
 fn steps_to(input: Scanner, field: Field, start: Number, step: Number) -> Fraction {
-  per_unit = step.value.inverse() else panic("a step is above 0")
-  steps = field.number.value.sub(start.value).mul(per_unit)
+  steps = in_steps(field.number.value.sub(start.value), step)
   if steps.is_whole() { return steps }
 
   message =

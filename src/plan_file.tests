@@ -2,7 +2,7 @@ import sim
 
 const sample = """
   setting force "kN" from 8 to 24 step 0.5 prefer 15  # A comment.
-  setting speed from -20 to 80 step 10 prefer -20
+  setting speed from -20 to 80 step 10 prefer -20 drift 15
   setting moisture "%" from 1.25 to 4.25 step 1 prefer 4.25
   setting lubricant "%" from 1 to 1 step 1 prefer 1
   test hardness "N" formula 10 * force
@@ -22,6 +22,30 @@ test "settings become a grid" {
   expect plan.preferred() == [14, 0, 3, 0]
   expect plan.settings.map(setting => setting.value_text(0)) == ["8.0", "-20", "1.25", "1"]
   expect plan.settings.map(setting => setting.unit) == ["kN", "", "%", "%"]
+}
+
+// Force has 32 steps of 0.5.
+fn force_drift(text: Str) -> Int {
+  parse(sample.replace("prefer 15", "prefer 15 drift {text}")).drift()[0]
+}
+
+test "a drift is rounded up to whole steps, and is 0 if it's left out" {
+  expect parse(sample).drift() == [0, 2, 0, 0]
+  expect force_drift(each("0", "-0.0")) == 0
+  expect force_drift(each("1e-400", "0.5")) == 1
+  expect force_drift(each("1.500000000000000000000001", "1.7", "2")) == 4
+  expect force_drift("16") == 32
+}
+
+test "all drifts beyond a setting's span are alike" {
+  expect force_drift(each("16.1", "16.5", "17", "1e400")) == 33
+}
+
+test "a mistake in a drift is refused" {
+  expect mistake("drift 15", each("drift -5", "drift -1e-400")) == "2:55: a drift can't be negative"
+  expect mistake("drift 15", "drift") == "3:1: expected a number"
+  expect mistake("drift 15", "drift 15 drift 5").starts_with(`2:58: expected "setting"`)
+  expect mistake("prefer -20 drift 15", "drift 15 prefer -20") == `2:38: expected "prefer"`
 }
 
 test "the uncertainty counts against a minimum and against a maximum" {
