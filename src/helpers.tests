@@ -6,6 +6,7 @@ import ./formula
 import ./fraction { Fraction }
 import ./grid { Point, Region, axis_count }
 import ./layout { Layout }
+import ./margin { Margin }
 import ./polynomial { Polynomial }
 import ./tile { Tile }
 
@@ -51,6 +52,13 @@ pub fn polynomial_of(text: Str) -> Polynomial {
   polynomial = formula.read_formula(edit input, names)
   input.expect_end()
   polynomial
+}
+
+// Returns margins that all points meet but these.
+pub fn margins_without(grid: Region, failures: [Point]) -> List<Margin> {
+  failures.map(([a, b, c, d]) => {
+    Margin.new(polynomial_of("(a - {a})^2 + (b - {b})^2 + (c - {c})^2 + (d - {d})^2 - 1"), grid)
+  })
 }
 
 // A coefficient times some coordinates, whose axes may repeat.

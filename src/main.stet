@@ -29,7 +29,7 @@ fn report_error(exit_code: u8, message: Str) -> u8 {
 // Returns the exit code, and the part of the report that follows the counts.
 fn find_range(plan: Plan, margins: [Margin]) -> (u8, Text) {
   proved require plan.has_margins(margins)
-  claim result.0 == if plan.passes(plan.preferred()) { 0 } else { exit_no_window }
+  claim result.0 == if plan.is_safe(plan.preferred()) { 0 } else { exit_no_window }
 
   match window.operating_range(plan, margins) {
     some(box) => (0, report.window_text(plan, margins, box))

@@ -128,3 +128,152 @@ test "a reader that goes away is reported" with scenarios {
     expect process.wait_for_exit(1m) == 3
   })
 }
+
+// `force` and `speed` are each a preferred value, which a drift may follow.
+fn press_plan(force: Str, speed: Str, test: Str) -> Text {
+  """
+    setting force "kN" from 10 to 20 step 0.5 prefer {force}
+    setting speed "rpm" from 20 to 60 step 5 prefer {speed}
+    setting moisture "%" from 2.5 to 2.5 step 0.5 prefer 2.5
+    setting lubricant "%" from 1 to 1 step 0.25 prefer 1
+    test {test}
+    """
+}
+
+const hardness = `hardness "N" formula 30 + 6*force - 0.5*speed uncertainty 2 min 80 max 120`
+
+const hardness_counts = """
+  Grid: 21 x 9 x 1 x 1 = 189 points
+    passing                109  57.7%
+    failing                 80  42.3%
+      hardness under 80 N   40  21.2%
+      hardness over 120 N   40  21.2%
+  """
+
+fn expect_report(plan: Str, exit_code: u8, report: Str) {
+  with_tool(() => {
+    expect run_command("-", input: plan) == CommandResult { exit_code, stdout: "{report}\n" }
+  })
+}
+
+test "a range holds the drift, and grows from its edge" with scenarios {
+  plan =
+    press_plan("15.5 drift 1.7", "40 drift 5", hardness).replace("prefer 2.5", "prefer 2.5 drift 0")
+  report = """
+    {hardness_counts}
+
+    Operating range: 33 points, all passing
+      setting    from  preferred    to  unit
+      force      12.5       15.5  17.5  kN
+      speed        35         40    45  rpm
+      moisture    2.5        2.5   2.5  %
+      lubricant  1.00       1.00  1.00  %
+
+    What blocks each side:
+      force below 12.5 kN: hardness under 80 N
+        hardness fails at 1 of the next 3 points
+          such as force 12.0, speed 45, moisture 2.5, lubricant 1.00: 79.50 +/- 2 N
+      force above 17.5 kN: hardness over 120 N
+        hardness fails at 1 of the next 3 points
+          such as force 18.0, speed 35, moisture 2.5, lubricant 1.00: 120.50 +/- 2 N
+      speed below 35 rpm: hardness over 120 N
+        hardness fails at 1 of the next 11 points
+          such as force 17.5, speed 30, moisture 2.5, lubricant 1.00: 120.00 +/- 2 N
+      speed above 45 rpm: hardness under 80 N
+        hardness fails at 1 of the next 11 points
+          such as force 12.5, speed 50, moisture 2.5, lubricant 1.00: 80.00 +/- 2 N
+      moisture below 2.5 %: the grid ends
+      moisture above 2.5 %: the grid ends
+      lubricant below 1.00 %: the grid ends
+      lubricant above 1.00 %: the grid ends
+    """
+
+  expect_report(plan, 0, report)
+}
+
+test "a point that passes gets no range if its drift reaches one that fails" with scenarios {
+  report = """
+    {hardness_counts}
+
+    No operating range: the preferred point isn't safe from drift
+      force 13.0, speed 40, moisture 2.5, lubricant 1.00
+      hardness under 80 N: 1 of 15 points within drift
+        such as force 12.0, speed 45, moisture 2.5, lubricant 1.00: 79.50 +/- 2 N
+    """
+
+  expect_report(press_plan("13 drift 1", "40 drift 5", hardness), 1, report)
+}
+
+test "drift that leaves the grid is named first, and only grid points are counted" with scenarios {
+  plan = press_plan("19.5 drift 1", "20 drift 5", hardness.replace("120", "140"))
+  report = """
+    Grid: 21 x 9 x 1 x 1 = 189 points
+      passing                148  78.3%
+      failing                 41  21.7%
+        hardness under 80 N   40  21.2%
+        hardness over 140 N    1   0.5%
+
+    No operating range: the preferred point isn't safe from drift
+      force 19.5, speed 20, moisture 2.5, lubricant 1.00
+      force above 20.0 kN: the grid ends
+      speed below 20 rpm: the grid ends
+      hardness over 140 N: 1 of 8 points within drift
+        such as force 20.0, speed 20, moisture 2.5, lubricant 1.00: 140.00 +/- 2 N
+    """
+
+  expect_report(plan, 1, report)
+}
+
+test "a failure within drift is found though all the corners pass" with scenarios {
+  capping = `capping "%" formula 3 - 8*(force - 15.5)^2 - 0.1*(speed - 40)^2 uncertainty 0.5 max 2`
+  report = """
+    Grid: 21 x 9 x 1 x 1 = 189 points
+      passing             188  99.5%
+      failing               1   0.5%
+        capping over 2 %    1   0.5%
+
+    No operating range: the preferred point isn't safe from drift
+      force 15.0, speed 40, moisture 2.5, lubricant 1.00
+      capping over 2 %: 1 of 15 points within drift
+        such as force 15.5, speed 40, moisture 2.5, lubricant 1.00: 3.000 +/- 0.5 %
+    """
+
+  expect_report(press_plan("15 drift 1", "40 drift 5", capping), 1, report)
+}
+
+test "drift may be too wide for both of a test's limits" with scenarios {
+  report = """
+    {hardness_counts}
+
+    No operating range: the preferred point isn't safe from drift
+      force 15.0, speed 40, moisture 2.5, lubricant 1.00
+      hardness under 80 N: 1 of 55 points within drift
+        such as force 12.5, speed 50, moisture 2.5, lubricant 1.00: 80.00 +/- 2 N
+      hardness over 120 N: 1 of 55 points within drift
+        such as force 17.5, speed 30, moisture 2.5, lubricant 1.00: 120.00 +/- 2 N
+    """
+
+  expect_report(press_plan("15 drift 2.5", "40 drift 10", hardness), 1, report)
+}
+
+test "any drift in a setting that's held fixed leaves the grid on both sides" with scenarios {
+  plan = press_plan("15", "40", hardness)
+    .replace("prefer 2.5", "prefer 2.5 drift {each("1e-9", "1e400")}")
+  report = """
+    {hardness_counts}
+
+    No operating range: the preferred point isn't safe from drift
+      force 15.0, speed 40, moisture 2.5, lubricant 1.00
+      moisture below 2.5 %: the grid ends
+      moisture above 2.5 %: the grid ends
+    """
+
+  expect_report(plan, 1, report)
+}
+
+test "a negative drift is refused at the number" with scenarios {
+  with_tool(() => {
+    expect run_command("-", input: press_plan("15 drift 1", "40 drift -5", hardness))
+      == refusal("line 2, column 58: a drift can't be negative")
+  })
+}

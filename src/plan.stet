@@ -1,5 +1,6 @@
 // What the engineers supply: the settings to try, and the limits that a tablet has to meet.
 import parallel
+import ./drift { is_within_drift, reach_of }
 import ./formula { Number }
 import ./fraction { Fraction }
 import ./grid { Axis, Point, Region, axis_count }
@@ -114,6 +115,14 @@ pub spec fn Plan.passes(self, point: Point) -> Bool {
   @has(point) and every limit in @limits { limit.is_met(point) }
 }
 
+// A set point is safe if every point within drift, on all the settings at once, is on the grid and
+// passes.
+pub spec fn Plan.is_safe(self, set_point: Point) -> Bool {
+  every point: Point {
+    if is_within_drift(point, set_point, @drift()) { @passes(point) }
+  }
+}
+
 // True if there's a margin for each limit, in the same order, that's met just where the limit is.
 pub spec fn Plan.has_margins(self, margins: [Margin]) -> Bool {
   margins.size == @limits.size and every index, limit in @limits {
@@ -141,4 +150,13 @@ pub fn Plan.drift(self) -> Point {
 
   [a, b, c, d] = @settings else never
   [a.drift_steps, b.drift_steps, c.drift_steps, d.drift_steps]
+}
+
+// Returns the points of the grid that are within drift of the preferred one.
+pub fn Plan.reach(self) -> Region {
+  claim every point: Point {
+    result.has(point) == (@has(point) and is_within_drift(point, @preferred(), @drift()))
+  }
+
+  reach_of(@preferred(), @drift(), @grid())
 }

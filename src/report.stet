@@ -49,36 +49,69 @@ pub fn window_text(plan: Plan, margins: [Margin], box: Region) -> Text {
 fn side_text(plan: Plan, margins: [Margin], box: Region, side: Side) -> Text {
   proved require plan.has_margins(margins)
 
+  match blocker(plan, margins, box, side) {
+    :grid_edge => grid_end_text(plan, side)
+    :tests(layer, misses) => {
+      limits = misses.map(miss => miss_text(miss.limit)).join(", ")
+      details = misses.map(miss => miss_details(plan, miss, layer))
+      "  {beyond_text(plan, box, side)}: {limits}\n{details.join("")}"
+    }
+  }
+}
+
+// Names what's beyond a side, as in "force below 13.0 kN".
+fn beyond_text(plan: Plan, box: Region, side: Side) -> Text {
   setting = plan.settings[side.axis]
   direction = match side.direction {
     :down => "below"
     :up => "above"
   }
 
-  title = with_unit("{setting.name} {direction} {setting.value_text(side.edge(box))}", setting.unit)
-  match blocker(plan, margins, box, side) {
-    :grid_edge => "  {title}: the grid ends\n"
-    :tests(layer, misses) => {
-      details = misses.map(miss => miss_details(plan, miss, layer))
-      "  {title}: {misses.map(miss => miss_text(miss.limit)).join(", ")}\n{details.join("")}"
-    }
-  }
+  with_unit("{setting.name} {direction} {setting.value_text(side.edge(box))}", setting.unit)
+}
+
+fn grid_end_text(plan: Plan, side: Side) -> Text {
+  "  {beyond_text(plan, plan.grid(), side)}: the grid ends\n"
 }
 
 fn miss_details(plan: Plan, miss: Miss, layer: Region) -> Text {
   share = "{miss.count.with_commas()} of the next {points_text(layer.point_count())}"
-  prediction = prediction_text(miss.limit, miss.example)
-  "    {miss.limit.test.name} fails at {share}\n"
-    + "      such as {point_text(plan, miss.example)}: {prediction}\n"
+  "    {miss.limit.test.name} fails at {share}\n      {example_text(plan, miss)}\n"
+}
+
+fn example_text(plan: Plan, miss: Miss) -> Text {
+  "such as {point_text(plan, miss.example)}: {prediction_text(miss.limit, miss.example)}"
 }
 
 pub fn no_window_text(plan: Plan, margins: [Margin]) -> Text {
-  proved require plan.has_margins(margins) and not plan.passes(plan.preferred())
+  proved require plan.has_margins(margins) and not plan.is_safe(plan.preferred())
 
   preferred = plan.preferred()
+  misses = misses_in(plan, margins, Region { low: preferred, high: preferred })
+  if misses.is_empty() { return unsafe_text(plan, margins) }
+
   var text = "No operating range: the preferred point fails\n  {point_text(plan, preferred)}\n"
-  for miss in misses_in(plan, margins, Region { low: preferred, high: preferred }) {
+  for miss in misses {
     text += "  {miss_text(miss.limit)}: {prediction_text(miss.limit, preferred)}\n"
+  }
+
+  text
+}
+
+fn unsafe_text(plan: Plan, margins: [Margin]) -> Text {
+  proved require plan.has_margins(margins)
+  proved require plan.passes(plan.preferred()) and not plan.is_safe(plan.preferred())
+
+  var text = "No operating range: the preferred point isn't safe from drift\n"
+  text += "  {point_text(plan, plan.preferred())}\n"
+  for side in all_sides {
+    if side.is_overrun(plan) { text += grid_end_text(plan, side) }
+  }
+
+  reach = plan.reach()
+  for miss in misses_in(plan, margins, reach) {
+    share = "{miss.count.with_commas()} of {points_text(reach.point_count())}"
+    text += "  {miss_text(miss.limit)}: {share} within drift\n    {example_text(plan, miss)}\n"
   }
 
   text

@@ -1,4 +1,5 @@
-// Grows the operating window: a box of passing points around the preferred one.
+// Grows the operating window: a box of passing points around the preferred one and its drift.
+import ./drift { is_within_drift }
 import ./grid { Axis, Point, Region, axis_count }
 import ./margin { Margin }
 import ./plan { Plan }
@@ -56,6 +57,15 @@ pub fn Side.next_layer(self, box: Region, grid: Region) -> Region? {
   }
 
   if @edge(box) == @edge(grid) { none } else { @gain(box, 1) }
+}
+
+// True if drift from the preferred point leaves the grid on this side.
+pub fn Side.is_overrun(self, plan: Plan) -> Bool {
+  setting = plan.settings[@axis]
+  match @direction {
+    :down => setting.preferred_step - setting.drift_steps < 0
+    :up => setting.preferred_step + setting.drift_steps > setting.steps
+  }
 }
 
 fn Side.moved_out(self, box: Region, steps: Int) -> Region {
@@ -180,6 +190,9 @@ fn scaled(steps: Int, to_span: Size, from_span: Size, rounding: Round) -> Int {
 pub spec fn is_operating_range(box: Region, plan: Plan) -> Bool {
   box.has(plan.preferred())
     and (every point: Point {
+      if is_within_drift(point, plan.preferred(), plan.drift()) { box.has(point) }
+    })
+    and (every point: Point {
       if box.has(point) { plan.passes(point) }
     })
     and every side: Side {
@@ -189,27 +202,28 @@ pub spec fn is_operating_range(box: Region, plan: Plan) -> Bool {
 
 pub fn operating_range(plan: Plan, margins: [Margin]) -> Region? {
   proved require plan.has_margins(margins)
-  claim (result is none) == not plan.passes(plan.preferred())
+  claim (result is none) == not plan.is_safe(plan.preferred())
   claim if result is some(box) { is_operating_range(box, plan) }
+
+  if all_sides.any(side => side.is_overrun(plan)) { return none }
 
   study = Study { margins, grid: plan.grid() }
   prove every point: Point { study.passes(point) == plan.passes(point) }
-  study.grow(plan.preferred())
+  study.grow(plan.reach())
 }
 
-// Each step goes to the side that it would leave nearest to the preferred point, so no side takes
-// room that a tighter one could have had. That fixes the order of the steps until a side is
-// blocked, so they're tried in leaps, which grow while they succeed and shrink when they don't.
-fn Study.grow(self, preferred: Point) -> Region? {
-  require @grid.has(preferred)
-  claim if result is some(box) { box.has(preferred) and @grid.covers(box) }
-  claim (result is none) == not @passes(preferred)
+// Each step goes to the side that it would leave nearest to `start`, so no side takes room that a
+// tighter one could have had. That fixes the order of the steps until a side is blocked, so they're
+// tried in leaps, which grow while they succeed and shrink when they don't.
+fn Study.grow(self, start: Region) -> Region? {
+  require @grid.covers(start)
+  claim if result is some(box) { box.covers(start) and @grid.covers(box) }
+  claim (result is none) == not @passes_throughout(start)
   claim if result is some(box) { @passes_throughout(box) }
   claim if result is some(box) {
     every side: Side { @is_blocked(box, side) }
   }
 
-  start = Region { low: preferred, high: preferred }
   if not @all_pass(start) { return none }
 
   var box = start, open_sides = all_sides, stride: Size = 0

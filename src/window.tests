@@ -1,31 +1,30 @@
 import sim
-import ./helpers { any_plain_margin, any_point_in, any_region, points_of, polynomial_of }
+import ./helpers {
+  any_part_of, any_plain_margin, any_point_in, any_region, margins_without, points_of,
+  polynomial_of,
+}
 
 type FailureCount = Int where 0 <= it <= 12
 
 fn box_of(low: Point, high: Point) -> Region { Region { low, high } }
 
 fn grow(margins: [Margin], grid: Region, preferred: Point) -> Region? {
-  Study { margins, grid }.grow(preferred)
+  Study { margins, grid }.grow(box_of(preferred, preferred))
 }
 
 // Grows a box on a grid where all points pass but these.
 fn grow_without(grid: Region, failures: [Point], preferred: Point) -> Region? {
-  margins = failures.map(([a, b, c, d]) => {
-    Margin.new(polynomial_of("(a - {a})^2 + (b - {b})^2 + (c - {c})^2 + (d - {d})^2 - 1"), grid)
-  })
-
-  grow(margins, grid, preferred)
+  grow(margins_without(grid, failures), grid, preferred)
 }
 
 // The plain version takes one step at a time, and looks at each point that the step adds.
-fn plain_grow(grid: Region, preferred: Point, passes: fn(Point) -> Bool) -> Region? {
-  if not passes(preferred) { return none }
+fn plain_grow(grid: Region, start: Region, passes: fn(Point) -> Bool) -> Region? {
+  if not points_of(start).all(passes) { return none }
 
-  var box = box_of(preferred, preferred), open_sides = all_sides
+  var box = start, open_sides = all_sides
   loop {
     side = open_sides.min_by(each_side => {
-      steps = (each_side.edge(box) - preferred[each_side.axis]).abs() + 1
+      steps = (each_side.edge(box) - each_side.edge(start)).abs() + 1
       F64(steps) / F64(max(grid.length(each_side.axis) - 1, 1))
     }) else return box
 
@@ -42,7 +41,7 @@ test "leaps give the box that single steps do, among lone failures" (count: Fail
   failures = List.filled_by(count, _ => any_point_in(grid))
   preferred = any_point_in(grid)
   expect grow_without(grid, failures, preferred)
-    == plain_grow(grid, preferred, point => not failures.has(point))
+    == plain_grow(grid, box_of(preferred, preferred), point => not failures.has(point))
 }
 
 test "leaps give the box that single steps do, between curved limits" (_seed: u8) {
@@ -50,8 +49,22 @@ test "leaps give the box that single steps do, between curved limits" (_seed: u8
   preferred = any_point_in(grid)
   plain = List.filled_by(6, _ => any_plain_margin(grid)).filter(margin => margin.is_met(preferred))
   margins = plain.map(margin => Margin.new(margin.polynomial(), grid))
-  expect grow(margins, grid, preferred)
-    == plain_grow(grid, preferred, point => plain.all(margin => margin.is_met(point)))
+  expect grow(margins, grid, preferred) == plain_grow(
+    grid,
+    box_of(preferred, preferred),
+    point => plain.all(margin => margin.is_met(point)),
+  )
+}
+
+test "leaps give the box that single steps do, from the drift's edge" (count: FailureCount) {
+  grid = any_region()
+  start = any_part_of(grid)
+  may_fail_inside = Sim.below(4) == 0
+  failures = List
+    .filled_by(count, _ => any_point_in(grid))
+    .filter(point => may_fail_inside or not start.has(point))
+  expect Study { margins: margins_without(grid, failures), grid }.grow(start)
+    == plain_grow(grid, start, point => not failures.has(point))
 }
 
 test "a box can be billions of steps long" {

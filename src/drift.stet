@@ -1,0 +1,31 @@
+// Where a press can wander to from its set point. `drift` has a number of steps for each axis.
+import ./grid { Point, Region, axis_count }
+
+pub spec fn is_within_drift(point: Point, set_point: Point, drift: Point) -> Bool {
+  (point[0] - set_point[0]).abs() <= drift[0]
+    and (point[1] - set_point[1]).abs() <= drift[1]
+    and (point[2] - set_point[2]).abs() <= drift[2]
+    and (point[3] - set_point[3]).abs() <= drift[3]
+}
+
+// Returns the points of the grid that are within drift of the set point.
+pub fn reach_of(set_point: Point, drift: Point, grid: Region) -> Region {
+  claim every point: Point {
+    result.has(point) == (grid.has(point) and is_within_drift(point, set_point, drift))
+  }
+
+  var low = grid.low, high = grid.high
+  for axis in 0..axis_count {
+    low[axis] = max(low[axis], set_point[axis] - drift[axis])
+    high[axis] = min(high[axis], set_point[axis] + drift[axis])
+  }
+
+  Region { low, high }  // allow(slow-guard): it only loops over four axes.
+}
+
+const sample = Region { low: [0, 2, 0, 0], high: [9, 8, 4, 0] }
+
+test "drift reaches both ways, as far as the grid goes" {
+  expect reach_of([5, 3, 4, 0], [2, 2, 0, 1], sample)
+    == Region { low: [3, 2, 4, 0], high: [7, 5, 4, 0] }
+}
