@@ -8,6 +8,12 @@ pub spec fn is_within_drift(point: Point, set_point: Point, drift: Point) -> Boo
     and (point[3] - set_point[3]).abs() <= drift[3]
 }
 
+pub spec fn stays_in(region: Region, set_point: Point, drift: Point) -> Bool {
+  every point: Point {
+    if is_within_drift(point, set_point, drift) { region.has(point) }
+  }
+}
+
 // Returns the points of the grid that are within drift of the set point.
 pub fn reach_of(set_point: Point, drift: Point, grid: Region) -> Region {
   claim every point: Point {
@@ -23,9 +29,31 @@ pub fn reach_of(set_point: Point, drift: Point, grid: Region) -> Region {
   Region { low, high }  // allow(slow-guard): it only loops over four axes.
 }
 
+// Returns the set points from which drift stays inside the region, or none if it's too narrow.
+pub fn set_points_in(region: Region, drift: Point) -> Region? {
+  require every axis in 0..axis_count { drift[axis] >= 0 }
+  claim every set_point: Point {
+    (result is some(inner) and inner.has(set_point)) == stays_in(region, set_point, drift)
+  }
+
+  var low = region.low, high = region.high
+  for axis in 0..axis_count {
+    low[axis] += drift[axis]
+    high[axis] -= drift[axis]
+    if low[axis] > high[axis] { return none }
+  }
+
+  Region { low, high }  // allow(slow-guard): it only loops over four axes.
+}
+
 const sample = Region { low: [0, 2, 0, 0], high: [9, 8, 4, 0] }
 
 test "drift reaches both ways, as far as the grid goes" {
   expect reach_of([5, 3, 4, 0], [2, 2, 0, 1], sample)
     == Region { low: [3, 2, 4, 0], high: [7, 5, 4, 0] }
+}
+
+test "set points keep the drift away from each side" {
+  expect set_points_in(sample, [4, 3, 0, 0]) == Region { low: [4, 5, 0, 0], high: [5, 5, 4, 0] }
+  expect set_points_in(sample, each([5, 0, 0, 0], [0, 0, 0, 1])) is none
 }

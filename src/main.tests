@@ -62,6 +62,13 @@ test "a plan is read from a file or from standard input" with scenarios {
   })
 }
 
+test "a drift of 0 changes nothing" with scenarios {
+  with_tool(() => {
+    expect run_command("-", input: small_plan.replace("prefer 10", "prefer 10 drift 0"))
+      == run_command("small.plan")
+  })
+}
+
 test "a comment that ends in a carriage return doesn't hide the next test" with scenarios {
   plan = small_plan.replace("max 112", "max 112  # From the dossier.").replace("\n", "\r")
   with_tool(() => {
@@ -168,6 +175,13 @@ test "a range holds the drift, and grows from its edge" with scenarios {
       speed        35         40    45  rpm
       moisture    2.5        2.5   2.5  %
       lubricant  1.00       1.00  1.00  %
+
+    Safe set points:
+      setting    from    to  drift  unit
+      force      14.5  15.5    2.0  kN
+      speed        40    40      5  rpm
+      moisture    2.5   2.5    0.0  %
+      lubricant  1.00  1.00   0.00  %
 
     What blocks each side:
       force below 12.5 kN: hardness under 80 N

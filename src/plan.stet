@@ -34,6 +34,10 @@ pub fn Setting.value_text(self, coordinate: Int) -> Text {
   @start.add(@step.mul(Fraction.of(coordinate))).to_fixed(@places, :half_even)
 }
 
+pub fn Setting.drift_text(self) -> Text {
+  @step.mul(Fraction.of(@drift_steps)).to_fixed(@places, :half_even)
+}
+
 // Returns the setting's value, in terms of the coordinate on its axis.
 pub fn Setting.polynomial(self, axis: Axis) -> Polynomial {
   claim every point: Point {

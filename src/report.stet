@@ -6,7 +6,7 @@ import ./fraction { Fraction }
 import ./grid { Point, Region }
 import ./margin { Margin }
 import ./plan { Limit, Plan }
-import ./window { Side, all_sides, is_operating_range }
+import ./window { Side, all_sides, is_operating_range, safe_set_points }
 
 pub fn counts_text(plan: Plan, counts: Counts) -> Text {
   grid = plan.grid()
@@ -41,9 +41,27 @@ pub fn window_text(plan: Plan, margins: [Margin], box: Region) -> Text {
 
   var text = "Operating range: {points_text(box.point_count())}, all passing\n"
   text += indented_table(rows, [:left, :right, :right, :right])
+  if plan.settings.any(setting => setting.drift_steps > 0) {
+    text += "\n{set_points_text(plan, safe_set_points(plan, box))}"
+  }
+
   text += "\nWhat blocks each side:\n"
   for side in all_sides { text += side_text(plan, margins, box, side) }
   text
+}
+
+fn set_points_text(plan: Plan, set_points: Region) -> Text {
+  proved require every point: Point {
+    if set_points.has(point) { plan.is_safe(point) }
+  }
+
+  var rows: List<List<Text>> = [["setting", "from", "to", "drift", "unit"]]
+  for axis, setting in plan.settings {
+    values = [set_points.low[axis], set_points.high[axis]].map(at => setting.value_text(at))
+    rows.push([setting.name] + values + [setting.drift_text(), setting.unit])
+  }
+
+  "Safe set points:\n" + indented_table(rows, [:left, :right, :right, :right])
 }
 
 fn side_text(plan: Plan, margins: [Margin], box: Region, side: Side) -> Text {

@@ -1,5 +1,5 @@
 // Grows the operating window: a box of passing points around the preferred one and its drift.
-import ./drift { is_within_drift }
+import ./drift { is_within_drift, set_points_in, stays_in }
 import ./grid { Axis, Point, Region, axis_count }
 import ./margin { Margin }
 import ./plan { Plan }
@@ -210,6 +210,17 @@ pub fn operating_range(plan: Plan, margins: [Margin]) -> Region? {
   study = Study { margins, grid: plan.grid() }
   prove every point: Point { study.passes(point) == plan.passes(point) }
   study.grow(plan.reach())
+}
+
+// Returns the range less the drift on each side.
+pub fn safe_set_points(plan: Plan, box: Region) -> Region {
+  proved require is_operating_range(box, plan)
+  claim every point: Point { result.has(point) == stays_in(box, point, plan.drift()) }
+  claim every point: Point {
+    if result.has(point) { plan.is_safe(point) }
+  }
+
+  set_points_in(box, plan.drift()) else never
 }
 
 // Each step goes to the side that it would leave nearest to `start`, so no side takes room that a
