@@ -46,6 +46,18 @@ pub fn set_points_in(region: Region, drift: Point) -> Region? {
   Region { low, high }  // allow(slow-guard): it only loops over four axes.
 }
 
+// Returns the points that are within drift of all these set points, if there are any.
+pub fn core_of(set_points: Region, drift: Point) -> Region? {
+  var low = set_points.high, high = set_points.low
+  for axis in 0..axis_count {
+    low[axis] -= drift[axis]
+    high[axis] += drift[axis]
+    if low[axis] > high[axis] { return none }
+  }
+
+  Region { low, high }  // allow(slow-guard): it only loops over four axes.
+}
+
 const sample = Region { low: [0, 2, 0, 0], high: [9, 8, 4, 0] }
 
 test "drift reaches both ways, as far as the grid goes" {
@@ -56,4 +68,10 @@ test "drift reaches both ways, as far as the grid goes" {
 test "set points keep the drift away from each side" {
   expect set_points_in(sample, [4, 3, 0, 0]) == Region { low: [4, 5, 0, 0], high: [5, 5, 4, 0] }
   expect set_points_in(sample, each([5, 0, 0, 0], [0, 0, 0, 1])) is none
+}
+
+test "set points that are close enough share some of their drift" {
+  set_points = Region { low: [4, 5, 0, 1], high: [6, 5, 0, 1] }
+  expect core_of(set_points, [1, 2, 0, 0]) == Region { low: [5, 3, 0, 1], high: [5, 7, 0, 1] }
+  expect core_of(set_points, [0, 2, 0, 0]) is none
 }

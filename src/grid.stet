@@ -25,6 +25,9 @@ pub fn Region.covers(self, inner: Region) -> Bool { @has(inner.low) and @has(inn
 
 pub fn Region.length(self, axis: Axis) -> Size { @high[axis] - @low[axis] + 1 }
 
+// Returns the number of steps across an axis, or 1 if it has none, so that it can be divided by.
+pub fn Region.span(self, axis: Axis) -> Size { max(@length(axis) - 1, 1) }
+
 pub fn Region.longest_axis(self) -> Axis {
   var longest: Axis = 0
   for axis in 1..axis_count {

@@ -4,6 +4,7 @@ import io
 import parallel
 import system
 import ./margin { Margin }
+import ./nearest { nearest_safe_point }
 import ./plan { Plan }
 import ./plan_file
 import ./report
@@ -33,7 +34,10 @@ fn find_range(plan: Plan, margins: [Margin]) -> (u8, Text) {
 
   match window.operating_range(plan, margins) {
     some(box) => (0, report.window_text(plan, margins, box))
-    none => (exit_no_window, report.no_window_text(plan, margins))
+    none => {
+      advice = report.nearest_text(plan, nearest_safe_point(plan, margins))
+      (exit_no_window, "{report.no_window_text(plan, margins)}\n{advice}")
+    }
   }
 }
 

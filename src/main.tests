@@ -85,6 +85,8 @@ test "a preferred point that fails gets its reasons, and no range" with scenario
       hardness under 88 N: 80.00 +/- 2 N
       dissolving over 4.1 min: 6.000 +/- 0.1 min
 
+    Nearest safe set point: force 9.0, speed 30, moisture 2, lubricant 1.0
+
     """
 
   with_tool(() => {
@@ -213,6 +215,8 @@ test "a point that passes gets no range if its drift reaches one that fails" wit
       force 13.0, speed 40, moisture 2.5, lubricant 1.00
       hardness under 80 N: 1 of 15 points within drift
         such as force 12.0, speed 45, moisture 2.5, lubricant 1.00: 79.50 +/- 2 N
+
+    Nearest safe set point: force 13.5, speed 40, moisture 2.5, lubricant 1.00
     """
 
   expect_report(press_plan("13 drift 1", "40 drift 5", hardness), 1, report)
@@ -233,6 +237,8 @@ test "drift that leaves the grid is named first, and only grid points are counte
       speed below 20 rpm: the grid ends
       hardness over 140 N: 1 of 8 points within drift
         such as force 20.0, speed 20, moisture 2.5, lubricant 1.00: 140.00 +/- 2 N
+
+    Nearest safe set point: force 18.5, speed 25, moisture 2.5, lubricant 1.00
     """
 
   expect_report(plan, 1, report)
@@ -250,6 +256,8 @@ test "a failure within drift is found though all the corners pass" with scenario
       force 15.0, speed 40, moisture 2.5, lubricant 1.00
       capping over 2 %: 1 of 15 points within drift
         such as force 15.5, speed 40, moisture 2.5, lubricant 1.00: 3.000 +/- 0.5 %
+
+    Nearest safe set point: force 14.0, speed 40, moisture 2.5, lubricant 1.00
     """
 
   expect_report(press_plan("15 drift 1", "40 drift 5", capping), 1, report)
@@ -265,6 +273,8 @@ test "drift may be too wide for both of a test's limits" with scenarios {
         such as force 12.5, speed 50, moisture 2.5, lubricant 1.00: 80.00 +/- 2 N
       hardness over 120 N: 1 of 55 points within drift
         such as force 17.5, speed 30, moisture 2.5, lubricant 1.00: 120.00 +/- 2 N
+
+    No set point is safe
     """
 
   expect_report(press_plan("15 drift 2.5", "40 drift 10", hardness), 1, report)
@@ -280,6 +290,28 @@ test "any drift in a setting that's held fixed leaves the grid on both sides" wi
       force 15.0, speed 40, moisture 2.5, lubricant 1.00
       moisture below 2.5 %: the grid ends
       moisture above 2.5 %: the grid ends
+
+    No set point is safe
+    """
+
+  expect_report(plan, 1, report)
+}
+
+test "the nearest point goes by shares of the spans, even with no drift" with scenarios {
+  plan = press_plan("12", "44", `hardness "N" formula 70 + 4*force - speed uncertainty 2 min 80`)
+    .replace("20 step 0.5", "20 step 1")
+    .replace("step 5", "step 4")
+  report = """
+    Grid: 11 x 11 x 1 x 1 = 121 points
+      passing                85  70.2%
+      failing                36  29.8%
+        hardness under 80 N  36  29.8%
+
+    No operating range: the preferred point fails
+      force 12, speed 44, moisture 2.5, lubricant 1.00
+      hardness under 80 N: 74.00 +/- 2 N
+
+    Nearest safe set point: force 12, speed 36, moisture 2.5, lubricant 1.00
     """
 
   expect_report(plan, 1, report)

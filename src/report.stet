@@ -135,6 +135,13 @@ fn unsafe_text(plan: Plan, margins: [Margin]) -> Text {
   text
 }
 
+pub fn nearest_text(plan: Plan, nearest: Point?) -> Text {
+  match nearest {
+    some(point) => "Nearest safe set point: {point_text(plan, point)}\n"
+    none => "No set point is safe\n"
+  }
+}
+
 fn point_text(plan: Plan, point: Point) -> Text {
   var parts = List<Text>()
   for axis, setting in plan.settings {

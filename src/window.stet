@@ -75,12 +75,10 @@ fn Side.moved_out(self, box: Region, steps: Int) -> Region {
   }
 }
 
-fn span(grid: Region, axis: Axis) -> Size { max(grid.length(axis) - 1, 1) }
-
 // Returns a distance on an axis as a share of the grid's span there, so that settings with
 // different units and steps can be compared. On a grid of the allowed size, rounding can't reorder
 // two shares.
-fn share_of_span(steps: Int, axis: Axis, grid: Region) -> F64 { F64(steps) / F64(span(grid, axis)) }
+fn share_of_span(steps: Int, axis: Axis, grid: Region) -> F64 { F64(steps) / F64(grid.span(axis)) }
 
 // True if `point` is one step outside the box on this side, and within it on the other axes.
 pub spec fn is_just_beyond(point: Point, box: Region, side: Side) -> Bool {
@@ -168,13 +166,13 @@ fn Study.leap(
 
   if next.edge(box) == next.edge(@grid) { return none }
 
-  longest = span(@grid, @grid.longest_axis())
-  reach = stride + scaled(next.steps_between(start, box) + 1, longest, span(@grid, next.axis), :up)
+  longest = @grid.span(@grid.longest_axis())
+  reach = stride + scaled(next.steps_between(start, box) + 1, longest, @grid.span(next.axis), :up)
   var wider = box
   for side in sides {
     invariant wider.covers(box) and @grid.covers(wider)
 
-    distance = scaled(reach, span(@grid, side.axis), longest, :down)
+    distance = scaled(reach, @grid.span(side.axis), longest, :down)
     steps = min(distance - side.steps_between(start, wider), side.steps_between(wider, @grid))
     if steps > 0 { wider = try @step_out(wider, side, steps) }
   }

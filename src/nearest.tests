@@ -1,0 +1,78 @@
+import sim
+import ./grid { axis_count }
+import ./helpers { any_cubic_margin, any_plain_margin, any_point_in, margins_without, points_of }
+
+type FailureCount = Int where 0 <= it <= 12
+
+// Its axes often have equal spans, so that distances tie.
+fn any_grid() -> Region {
+  var high =
+    sim.one_of([[6, 6, 6, 6], [12, 4, 6, 3], [20, 20, 4, 0], [70, 7, 0, 2], [300, 0, 0, 0]])
+  for axis in 1..axis_count { high.swap(axis, Sim.below(axis + 1)) }
+  Region { low: [0; axis_count], high }
+}
+
+fn any_drift(grid: Region) -> Point {
+  var drift = [0; axis_count]
+  for axis in 0..axis_count { drift[axis] = Sim.below(1 + min(grid.length(axis) / 3, 6)) }
+  drift
+}
+
+fn nearest(margins: [Margin], grid: Region, preferred: Point, drift: Point) -> Point? {
+  search = Search { margins, drift, ruler: Ruler.new(preferred, grid) }
+  search.nearest_in(try set_points_in(grid, drift))
+}
+
+// The plain version tries each point of the grid, and each point within drift of it.
+fn plain_nearest(
+  grid: Region,
+  preferred: Point,
+  drift: Point,
+  passes: fn(Point) -> Bool,
+) -> Point? {
+  passing = Set.of(points_of(grid).filter(passes))
+  offsets = points_of(Region {
+    low: [0; axis_count],
+    high: [2 * drift[0], 2 * drift[1], 2 * drift[2], 2 * drift[3]],
+  })
+
+  safe = points_of(grid).filter(point => offsets.all(offset => {
+    var reached = point
+    for axis in 0..axis_count { reached[axis] += offset[axis] - drift[axis] }
+    passing.has(reached)
+  }))
+
+  // The points are in order, and the first of those that tie is taken.
+  spans = grid.high.map(steps => max(steps, 1))
+  denominator = spans[0] * spans[1] * spans[2] * spans[3]
+  safe.min_by(point => {
+    [0, 1, 2, 3].sum(axis => (point[axis] - preferred[axis]).abs() * denominator / spans[axis])
+  })
+}
+
+test "the nearest safe point is the plain version's, among lone failures" (count: FailureCount) {
+  grid = any_grid()
+  (preferred, drift) = (any_point_in(grid), any_drift(grid))
+  failures = List.filled_by(count, _ => any_point_in(grid)) + [preferred]
+  expect nearest(margins_without(grid, failures), grid, preferred, drift)
+    == plain_nearest(grid, preferred, drift, point => not failures.has(point))
+}
+
+test "the nearest safe point is the plain version's, between curved limits" (_seed: u8) {
+  grid = any_grid()
+  (preferred, drift) = (any_point_in(grid), sim.one_of([any_drift(grid), [0; axis_count]]))
+  plain = List.filled_by(1 + Sim.below(3), _ => {
+    if Sim.below(2) == 0 { any_plain_margin(grid) } else { any_cubic_margin(grid) }
+  })
+
+  margins = plain.map(margin => Margin.new(margin.polynomial(), grid))
+  expect nearest(margins, grid, preferred, drift)
+    == plain_nearest(grid, preferred, drift, point => plain.all(margin => margin.is_met(point)))
+}
+
+test "of points that tie, the lowest first setting wins, and then the lowest second" {
+  grid = Region { low: [0, 0, 0, 0], high: [4, 4, 4, 4] }
+  (middle, still) = ([2, 2, 2, 2], [0, 0, 0, 0])
+  expect nearest(margins_without(grid, [middle]), grid, middle, still) == [1, 2, 2, 2]
+  expect nearest(margins_without(grid, [middle, [1, 2, 2, 2]]), grid, middle, still) == [2, 1, 2, 2]
+}
