@@ -6,6 +6,7 @@ import ./fixed {
   Fixed, Share, error, is_share, one, product_at_most, product_error, share_of, times,
 }
 import ./grid { Axis, Point, Region, axis_count }
+import ./plane { Plane }
 import ./polynomial { Powers, max_degree, monomial, total_power }
 import ./recenter { Schedule, Step, basis, is_legal, recentered, stepped, values }
 import ./valley { first_powers, has_floor_above, most_curved }
@@ -126,6 +127,41 @@ pub fn Expansion.estimate(self, region: Region) -> Estimate {
   }
 
   :unsure(lowest_part, steepest)
+}
+
+// The polynomial's shape on a region, at the scale of `fixed`. While each coordinate runs from -1
+// to 1, it's within `bend` of `middle` plus each coordinate times its tilt. A swing is the most
+// that its slope on an axis can be.
+pub data Shape { middle: Int, tilts: [Int; axis_count], bend: Int, swings: [i128; axis_count] }
+
+pub fn Expansion.shape_on(self, region: Region) -> Shape {
+  terms = @terms_about(region)
+  Shape {
+    middle: terms[0],
+    tilts: [terms[1], terms[2], terms[3], terms[4]],
+    bend: total_size(terms, terms.size) - total_size(terms, 1 + axis_count) + @noise(),
+    swings: swings_of(terms, @schedule.powers),
+  }
+}
+
+// The polynomial is at least this all over the region.
+pub fn Shape.floor(self) -> Int { @middle - @tilts.sum(tilt => tilt.abs()) - @bend }
+
+// Returns a plane that the polynomial is nowhere above. Halving the region leaves about a quarter
+// of the gap between them.
+pub fn Shape.ceiling(self, region: Region) -> Plane {
+  var height = i128(@middle) + @bend, slopes = [i128(0); axis_count]
+  for axis in 0..axis_count {
+    steps = region.high[axis] - region.low[axis]
+    if steps == 0 {
+      height += @tilts[axis].abs()
+    } else {
+      height -= @tilts[axis]
+      slopes[axis] = (2 * @tilts[axis]).ceil_div(steps)
+    }
+  }
+
+  Plane { origin: region.low, height, slopes }
 }
 
 inline fn Expansion.is_valley_met(

@@ -16,6 +16,16 @@ test "an estimate is never wrong" (_seed: u8) {
   }
 }
 
+test "a ceiling is never below zero where the margin is met" (_seed: u8) {
+  grid = any_region()
+  plain = any_plain_margin(grid)
+  region = any_part_of(grid)
+  ceiling = Margin.new(plain.polynomial(), grid).expansion.shape_on(region).ceiling(region)
+  for point in points_of(region).filter(point => plain.is_met(point)) {
+    expect ceiling.highest_in(Region { low: point, high: point }) >= 0
+  }
+}
+
 const box = Region { low: [10, 10, 10, 10], high: [20, 20, 20, 20] }
 
 fn estimate_of(text: Str) -> Estimate {
@@ -55,4 +65,12 @@ test "a valley across the axes is bounded exactly, even where it ties" {
   expect estimate_of("(a + 2 * b - 3 * c + d - 7)^2 - 1") is :unsure(..)
   expect estimate_of("(a - b)^2 + (c - 15)^3 + 125") is :met
   expect estimate_of("(a - b)^2 + (c - 15)^3 + 124") is :unsure(..)
+}
+
+test "a linear margin's ceiling is below zero just where it's missed" {
+  ceiling = Margin.new(polynomial_of("a - 2 * b + 15"), box).expansion.shape_on(box).ceiling(box)
+  for point in points_of(box) {
+    expect (ceiling.highest_in(Region { low: point, high: point }) < 0)
+      == (point[0] - 2 * point[1] + 15 < 0)
+  }
 }
