@@ -46,6 +46,17 @@ pub fn set_points_in(region: Region, drift: Point) -> Region? {
   Region { low, high }  // allow(slow-guard): it only loops over four axes.
 }
 
+// Returns the points that are within drift of any of these set points.
+pub fn widened(set_points: Region, drift: Point) -> Region {
+  var low = set_points.low, high = set_points.high
+  for axis in 0..axis_count {
+    low[axis] -= drift[axis]
+    high[axis] += drift[axis]
+  }
+
+  Region { low, high }  // allow(slow-guard): it only loops over four axes.
+}
+
 // Returns the points that are within drift of all these set points, if there are any.
 pub fn core_of(set_points: Region, drift: Point) -> Region? {
   var low = set_points.high, high = set_points.low

@@ -37,6 +37,23 @@ pub fn Region.longest_axis(self) -> Axis {
   longest
 }
 
+// Returns the axis with the largest swing, of those that can be halved. If there's no swing on any
+// of those, it returns the longest.
+pub fn Region.steepest_axis(self, swings: [i128; axis_count]) -> Axis {
+  var steepest = @longest_axis()
+  for axis in 0..axis_count {
+    if @length(axis) > 1 and swings[axis] > swings[steepest] { steepest = axis }
+  }
+
+  steepest
+}
+
+pub fn Region.middle(self) -> Point {
+  var middle = @low
+  for axis in 0..axis_count { middle[axis] += (@high[axis] - @low[axis]) / 2 }
+  middle
+}
+
 pub fn Region.point_count(self) -> Size { @length(0) * @length(1) * @length(2) * @length(3) }
 
 // Returns the part of the region from `first` to `last` on one axis.

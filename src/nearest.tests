@@ -1,6 +1,7 @@
 import sim
-import ./grid { axis_count }
-import ./helpers { any_cubic_margin, any_plain_margin, any_point_in, margins_without, points_of }
+import ./helpers {
+  any_cubic_margin, any_plain_margin, any_point_in, margins_without, points_of, polynomial_of,
+}
 
 type FailureCount = Int where 0 <= it <= 12
 
@@ -75,4 +76,27 @@ test "of points that tie, the lowest first setting wins, and then the lowest sec
   (middle, still) = ([2, 2, 2, 2], [0, 0, 0, 0])
   expect nearest(margins_without(grid, [middle]), grid, middle, still) == [1, 2, 2, 2]
   expect nearest(margins_without(grid, [middle, [1, 2, 2, 2]]), grid, middle, still) == [2, 1, 2, 2]
+}
+
+const largest = Region { low: [0, 0, 0, 0], high: [315, 315, 315, 315] }
+
+fn nearest_in_largest(formulas: [Text], preferred: Point, drift: Point) -> Point? {
+  nearest(formulas.map(text => Margin.new(polynomial_of(text), largest)), largest, preferred, drift)
+}
+
+test "millions of points that tie aren't looked at one by one" {
+  expect nearest_in_largest(["a + b + c + d - 630"], [0; 4], [0; 4]) == [0, 0, 315, 315]
+  expect nearest_in_largest(["630.5 - a - b - c - d"], [315; 4], [3; 4]) == [3, 3, 300, 312]
+}
+
+test "a band that's just wide enough for the drift is told from one that's a step narrower" {
+  (low, drift) = ("a + b + c + d - 600", [2, 2, 2, 2])
+  expect nearest_in_largest([low, "616 - a - b - c - d"], [157; 4], drift) == [137, 157, 157, 157]
+  expect nearest_in_largest([low, "615 - a - b - c - d"], [157; 4], drift) is none
+}
+
+test "one failing point can rule out every set point of the largest grid" {
+  hole = "(a - 157)^2 + (b - 150)^2 + (c - 160)^2 + (d - 155)^2 + (a - 157) * (b - 150) - 0.5"
+  expect nearest_in_largest([hole], [157; 4], [100; 4]) is none
+  expect nearest_in_largest([hole], [157; 4], [70; 4]) == [157, 221, 157, 157]
 }

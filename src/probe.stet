@@ -1,0 +1,73 @@
+// Chooses the points within drift at which a margin is most likely to be missed.
+//
+// A safe set point meets the margin at any point within its drift, so a poor choice costs time but
+// can't change an answer.
+import ./bounds { Expansion, Shape }
+import ./drift { widened }
+import ./grid { Point, Region, axis_count }
+
+// That's enough to halve the largest grid down to a point, and then to try some other places.
+const max_tries = 128
+
+// A probe has a point within drift of each set point. On each axis, it either moves with the set
+// point, or stays at one coordinate that they all reach. The first goes through the lowest point
+// that the middle one reaches. The second is opposite, since a margin that peaks falls both ways.
+pub fn probes_for(expansion: Expansion, set_points: Region, drift: Point) -> List<Region> {
+  middle = set_points.middle()
+  lowest = lowest_point(expansion, widened(Region { low: middle, high: middle }, drift))
+  var opposite = middle
+  for axis in 0..axis_count { opposite[axis] -= lowest[axis] - middle[axis] }
+
+  points: List<Point> = if opposite == lowest { [lowest] } else { [lowest, opposite] }
+  points.map(point => probe_through(point, set_points, drift))
+}
+
+// The point is within drift of the middle set point.
+fn probe_through(point: Point, set_points: Region, drift: Point) -> Region {
+  var low = point, high = point
+  for axis, middle in set_points.middle() {
+    (first, last) = (set_points.low[axis], set_points.high[axis])
+    if last - drift[axis] < point[axis] < first + drift[axis] { continue }
+
+    offset = point[axis] - middle
+    (low[axis], high[axis]) = (first + offset, last + offset)
+  }
+
+  Region { low, high }  // allow(slow-guard): it only loops over four axes.
+}
+
+// Returns the lowest point of the region that it finds in a limited number of tries.
+fn lowest_point(expansion: Expansion, region: Region) -> Point {
+  var parts: List<Region> = [region], lowest = region.low, least = Int.max_value()
+  for _ in 0..max_tries {
+    part = parts.pop() else break
+    shape = expansion.shape_on(part)
+    if shape.floor() >= least { continue }
+
+    rest = downhill(shape, part)
+    if part.low == part.high {
+      (lowest, least) = (part.low, shape.floor())
+    } else if rest != part {
+      parts.push(rest)
+    } else {
+      axis = part.steepest_axis(shape.swings)
+      (early, late) = part.halves(axis, 1)
+      parts.extend(if shape.tilts[axis] > 0 { [late, early] } else { [early, late] })
+    }
+  }
+
+  lowest
+}
+
+// Moves to the low end of each axis on which the slope keeps its sign.
+fn downhill(shape: Shape, region: Region) -> Region {
+  var rest = region
+  for axis, tilt in shape.tilts {
+    if 2 * i128(tilt.abs()) < shape.swings[axis] { continue }
+
+    end = if tilt < 0 { region.high[axis] } else { region.low[axis] }
+    rest = rest.slice(axis, end, end)
+  }
+
+  rest
+}
