@@ -3,6 +3,7 @@ import cli
 import io
 import parallel
 import system
+import ./counts { Counts }
 import ./margin { Margin }
 import ./nearest { nearest_safe_point }
 import ./plan { Plan }
@@ -34,11 +35,17 @@ fn find_range(plan: Plan, margins: [Margin]) -> (u8, Text) {
 
   match window.operating_range(plan, margins) {
     some(box) => (0, report.window_text(plan, margins, box))
-    none => {
-      advice = report.nearest_text(plan, nearest_safe_point(plan, margins))
-      (exit_no_window, "{report.no_window_text(plan, margins)}\n{advice}")
-    }
+    none => (exit_no_window, report.no_window_text(plan, margins))
   }
+}
+
+// Returns the end of a report that has no range. Where no point passes, the counts show that far
+// sooner than a search can.
+fn find_advice(plan: Plan, margins: [Margin], counts: Counts) -> Text {
+  proved require plan.has_margins(margins)
+
+  nearest = if counts.passing == 0 { none } else { nearest_safe_point(plan, margins) }
+  "\n{report.nearest_text(plan, nearest)}"
 }
 
 fn main() -> u8 {
@@ -55,7 +62,8 @@ fn main() -> u8 {
   (counts, (exit_code, verdict)) =
     parallel.both_complete(() => sweep.sweep(margins, plan.grid()), () => find_range(plan, margins))
 
-  io.write_stdout("{report.counts_text(plan, counts)}\n{verdict}") catch e {
+  advice = if exit_code == exit_no_window { find_advice(plan, margins, counts) } else { "" }
+  io.write_stdout("{report.counts_text(plan, counts)}\n{verdict}{advice}") catch e {
     return report_error(exit_output_lost, "the output is incomplete: {e.text()}")
   }
 

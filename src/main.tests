@@ -317,6 +317,15 @@ test "the nearest point goes by shares of the spans, even with no drift" with sc
   expect_report(plan, 1, report)
 }
 
+test "no set point is safe if the limits fall between the grid's points" with scenarios {
+  settings = ["a", "b", "c", "d"].map(name => "setting {name} from 0 to 99 step 1 prefer 0\n")
+  plan = "{settings.join("")}test sum formula a + b + c + d uncertainty 0 min 200.2 max 200.7"
+  with_tool(() => {
+    outcome = run_command("-", input: plan)
+    expect outcome.exit_code == 1 and outcome.stdout.ends_with("+/- 0\n\nNo set point is safe\n")
+  })
+}
+
 test "a negative drift is refused at the number" with scenarios {
   with_tool(() => {
     expect run_command("-", input: press_plan("15 drift 1", "40 drift -5", hardness))
