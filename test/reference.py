@@ -2,7 +2,7 @@
 """Checks the built program, $PROGRAM, against Python's exact fractions, on generated plans.
 
 Python evaluates each formula's own text at each grid point, so this shares nothing with the
-program: not its parser, its algebra or its way of growing a box.
+program: not its parser, its algebra, its way of growing a box or its search for a safe point.
 """
 import itertools
 import math
@@ -10,8 +10,10 @@ import os
 import random
 import re
 import subprocess
+from collections import Counter
 from decimal import Decimal, getcontext
 from fractions import Fraction
+from functools import cache
 
 NAMES = ["force", "speed", "moisture", "lubricant"]
 getcontext().prec = 200
@@ -21,6 +23,11 @@ def any_values(rng, count):
     start = Decimal(rng.randint(-50, 200)).scaleb(-1)
     step = Decimal(rng.choice(["0.1", "0.05", "0.25", "1", "3"]))
     return [start + index * step for index in range(count)], step
+
+
+def any_drift(rng, count):
+    """Returns a number of steps, which needn't be whole."""
+    return Decimal(rng.choice([0, rng.randint(0, min(2 * count - 1, 60))])) / 10
 
 
 def any_formula(rng):
@@ -36,7 +43,7 @@ def any_formula(rng):
 
 def predict(formula, grid):
     source = re.sub(r"[\d.]+(E[-+]?\d+)?", r"number('\g<0>')", formula).replace("^", "**")
-    function = eval(f"lambda {', '.join(NAMES)}: ({source})", {"number": Fraction})
+    function = eval(f"lambda {', '.join(NAMES)}: ({source})", {"number": cache(Fraction)})
     return {point: function(*map(Fraction, point)) for point in grid}
 
 
@@ -44,16 +51,19 @@ def as_decimal(fraction):
     return Decimal(fraction.numerator) / fraction.denominator
 
 
-def any_plan(rng):
-    """Returns a plan's text, its axes, its preferred point and the points that miss each limit."""
+def any_plan(rng, has_drift):
+    """Returns a plan's text, axes, preferred point, drift in steps and the misses of each limit."""
     counts = rng.choice([[5, 6, 7, 4], [1, 2, 17, 66], [1, 1, 1, 200], [3, 3, 9, 20]])
     rng.shuffle(counts)
-    text, axes, preferred, misses = "", [], (), {}
+    text, axes, preferred, drift, misses = "", [], (), [], {}
     for name, count in zip(NAMES, counts):
         values, step = any_values(rng, count)
         axes.append(values)
         preferred += (rng.choice(values),)
         text += f"setting {name} from {values[0]} to {values[-1]} step {step} prefer {preferred[-1]}\n"
+        steps = any_drift(rng, count) if has_drift else 0
+        drift.append(math.ceil(steps))
+        text += f"  drift {steps * step}\n" if has_drift else ""
 
     for test in ["hardness", "crumbling", "dissolving"]:
         formula, uncertainty = any_formula(rng), Fraction(rng.randint(0, 30), 10)
@@ -71,11 +81,70 @@ def any_plan(rng):
         misses[test, "under"] = {p for p, value in predicted.items() if value - uncertainty < low}
         misses[test, "over"] = {p for p, value in predicted.items() if value + uncertainty > high}
 
-    return text, axes, preferred, misses
+    return text, axes, preferred, drift, misses
 
 
 def count_after(label, report):
     return int(re.search(rf"^ +{label} +([\d,]+) ", report, re.M)[1].replace(",", ""))
+
+
+def point_of(text):
+    return tuple(Decimal(part.split()[1]) for part in text.split(", "))
+
+
+def reach_of(point, axes, drift):
+    """Returns the grid points within drift, and each side and edge where it leaves the grid."""
+    ranges, overruns = [], []
+    for name, values, value, steps in zip(NAMES, axes, point, drift):
+        at = values.index(value)
+        ranges.append(values[max(at - steps, 0):at + steps + 1])
+        overruns += [(name, "below", values[0])] * (at - steps < 0)
+        overruns += [(name, "above", values[-1])] * (at + steps >= len(values))
+    return set(itertools.product(*ranges)), overruns
+
+
+def check_set_points(report, axes, drift, safe):
+    assert ("Safe set points:" in report) == any(drift)
+    if not any(drift):
+        return
+
+    rows = re.findall(r"^  \w+ +(-?[\d.]+) +(\S+) +(\S+)$", report, re.M)
+    rows = [list(map(Decimal, row)) for row in rows]
+    assert len(rows) == 8
+    ranges = []
+    for values, steps, (first, _, last), (low, high, amount) in zip(axes, drift, rows, rows[4:]):
+        assert amount == values[steps] - values[0] and (low, high) == (first + amount, last - amount)
+        ranges.append([value for value in values if low <= value <= high])
+    assert all(ranges) and safe.issuperset(itertools.product(*ranges))
+
+
+def check_unsafe(report, axes, preferred, drift, misses):
+    reach, overruns = reach_of(preferred, axes, drift)
+    sides = re.findall(r"^  (\w+) (below|above) (\S+): the grid ends$", report, re.M)
+    assert [(name, word, Decimal(edge)) for name, word, edge in sides] == overruns
+
+    missed = {limit: reach & points for limit, points in misses.items() if reach & points}
+    pattern = r"^  (\w+) (under|over) \S+: (\S+) of (\S+) points within drift\n +such as (.*):"
+    details = re.findall(pattern, report, re.M)
+    assert [detail[:2] for detail in details] == list(missed)
+    for (_, _, count, total, example), points in zip(details, missed.values()):
+        assert (count, total) == (f"{len(points):,}", f"{len(reach):,}")
+        assert point_of(example) in points
+
+
+def check_nearest(report, axes, preferred, safe):
+    def distance(point):
+        moves = zip(point, preferred, axes)
+        return sum(Fraction(abs(a - b)) / Fraction(v[-1] - v[0]) for a, b, v in moves if a != b)
+
+    blank, last = report.splitlines()[-2:]
+    assert blank == ""
+    if safe:
+        label, point = last.split(": ")
+        assert label == "Nearest safe set point"
+        assert point_of(point) == min(safe, key=lambda point: (distance(point), point))
+    else:
+        assert last == "No set point is safe"
 
 
 def check_box(report, axes, preferred, misses):
@@ -106,40 +175,56 @@ def check_box(report, axes, preferred, misses):
             assert len(details) == len(blocking)
             for (count, example), points in zip(details, blocking.values()):
                 assert int(count.replace(",", "")) == len(points)
-                assert tuple(Decimal(part.split()[1]) for part in example.split(", ")) in points
+                assert point_of(example) in points
 
 
-def check(text, axes, preferred, misses):
-    """Returns whether the plan has a box."""
+def check(text, axes, preferred, drift, misses):
+    """Returns which kind of report the plan gets."""
     run = subprocess.run([os.environ["PROGRAM"], "-"], input=text, capture_output=True, text=True)
     failing = set().union(*misses.values())
-    assert run.returncode == int(preferred in failing), run.stderr
+    reaches = {point: reach_of(point, axes, drift) for point in itertools.product(*axes)}
+    safe = {p for p, (reach, overruns) in reaches.items() if not overruns and failing.isdisjoint(reach)}
+    assert run.returncode == int(preferred not in safe), run.stderr
     assert count_after("failing", run.stdout) == len(failing)
     assert count_after("passing", run.stdout) == math.prod(map(len, axes)) - len(failing)
     for (test, word), points in misses.items():
         assert count_after(rf"{test} {word} \S+", run.stdout) == len(points)
 
+    if preferred in safe:
+        check_box(run.stdout, axes, preferred, misses)
+        check_set_points(run.stdout, axes, drift, safe)
+        assert "Nearest" not in run.stdout
+        return "range"
+
+    assert "Operating range" not in run.stdout
+    check_nearest(run.stdout, axes, preferred, safe)
     if preferred in failing:
         reasons = re.findall(r"^  (\w+) (under|over) \S+:", run.stdout, re.M)
         assert reasons == [limit for limit, points in misses.items() if preferred in points]
-        assert "Operating range" not in run.stdout
-        return False
+        assert "drift" not in run.stdout
+        return "fails"
 
-    check_box(run.stdout, axes, preferred, misses)
-    return True
+    check_unsafe(run.stdout, axes, preferred, drift, misses)
+    return "unsafe" if safe else "none safe"
 
 
-def main():
+def outcomes_of(seeds, has_drift):
     outcomes = []
-    for seed in range(60):
-        plan = any_plan(random.Random(seed))
+    for seed in seeds:
+        plan = any_plan(random.Random(seed), has_drift)
         try:
             outcomes.append(check(*plan))
         except Exception:
             print(f"seed {seed} failed, with this plan:\n{plan[0]}")
             raise
+    return Counter(outcomes)
 
-    assert outcomes.count(True) >= 20 and outcomes.count(False) >= 5, "the plans lack variety"
+
+def main():
+    still = outcomes_of(range(60), has_drift=False)
+    assert still["range"] >= 20 and still["fails"] >= 5, "the plans lack variety"
+    drifting = outcomes_of(range(60, 140), has_drift=True)
+    assert len(drifting) == 4 and min(drifting.values()) >= 3, f"the plans lack variety: {drifting}"
 
 
 main()
