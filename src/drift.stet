@@ -14,6 +14,33 @@ pub spec fn stays_in(region: Region, set_point: Point, drift: Point) -> Bool {
   }
 }
 
+spec fn has_room(region: Region, set_point: Point, drift: Point) -> Bool {
+  every axis in 0..axis_count {
+    region.low[axis] + drift[axis] <= set_point[axis] <= region.high[axis] - drift[axis]
+  }
+}
+
+proof fn stays_in_if_it_has_room(region: Region, set_point: Point, drift: Point) {
+  require every axis in 0..axis_count { drift[axis] >= 0 }
+  claim stays_in(region, set_point, drift) == has_room(region, set_point, drift)
+
+  // If there's no room on a side, drift reaches the point just beyond it.
+  prove is_within_drift(set_point, set_point, drift)
+
+  if stays_in(region, set_point, drift) {
+    prove region.has(set_point)
+    prove every axis in 0..axis_count {
+      region.low[axis] + drift[axis] <= set_point[axis] <= region.high[axis] - drift[axis]
+    } by {
+      below: Point = set_point.with_item_at(axis, region.low[axis] - 1)
+      above: Point = set_point.with_item_at(axis, region.high[axis] + 1)
+      prove not region.has(below) and not region.has(above)
+      prove not is_within_drift(below, set_point, drift)
+      prove not is_within_drift(above, set_point, drift)
+    }
+  }
+}
+
 // Returns the points of the grid that are within drift of the set point.
 pub fn reach_of(set_point: Point, drift: Point, grid: Region) -> Region {
   claim every point: Point {
@@ -34,6 +61,12 @@ pub fn set_points_in(region: Region, drift: Point) -> Region? {
   require every axis in 0..axis_count { drift[axis] >= 0 }
   claim every set_point: Point {
     (result is some(inner) and inner.has(set_point)) == stays_in(region, set_point, drift)
+  }
+
+  prove every set_point: Point {
+    stays_in(region, set_point, drift) == has_room(region, set_point, drift)
+  } by {
+    stays_in_if_it_has_room(region, set_point, drift)
   }
 
   var low = region.low, high = region.high

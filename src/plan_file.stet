@@ -91,6 +91,7 @@ fn read_field(edit input: Scanner, keyword: Str) -> Field {
 
 // The setting may have up to `max_values` values before the grid is too large.
 fn read_setting(edit input: Scanner, name: Str, max_values: Int) -> Setting {
+  require max_values <= max_points
   claim if succeeds { result.steps < max_values }
 
   unit = read_unit(edit input)

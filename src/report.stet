@@ -117,8 +117,8 @@ pub fn no_window_text(plan: Plan, margins: [Margin]) -> Text {
 }
 
 fn unsafe_text(plan: Plan, margins: [Margin]) -> Text {
-  proved require plan.has_margins(margins)
-  proved require plan.passes(plan.preferred()) and not plan.is_safe(plan.preferred())
+  proved require plan.has_margins(margins) and not plan.is_safe(plan.preferred())
+  proved require every limit in plan.limits { limit.is_met(plan.preferred()) }
 
   var text = "No operating range: the preferred point isn't safe from drift\n"
   text += "  {point_text(plan, plan.preferred())}\n"

@@ -61,7 +61,12 @@ pub fn Side.next_layer(self, box: Region, grid: Region) -> Region? {
 
 // True if drift from the preferred point leaves the grid on this side.
 pub fn Side.is_overrun(self, plan: Plan) -> Bool {
+  claim if result { not plan.is_safe(plan.preferred()) }
+
   setting = plan.settings[@axis]
+  spec move = if @direction is :down { -setting.drift_steps } else { setting.drift_steps }
+  spec furthest: Point = plan.preferred().with_item_at(@axis, setting.preferred_step + move)
+  prove is_within_drift(furthest, plan.preferred(), plan.drift())
   match @direction {
     :down => setting.preferred_step - setting.drift_steps < 0
     :up => setting.preferred_step + setting.drift_steps > setting.steps
