@@ -135,13 +135,27 @@ pub fn Expansion.estimate(self, region: Region) -> Estimate {
 pub data Shape { middle: Int, tilts: [Int; axis_count], bend: Int, swings: [i128; axis_count] }
 
 pub fn Expansion.shape_on(self, region: Region) -> Shape {
+  claim every point: Point {
+    if region.has(point) and value_of(@terms(), point) >= 0 {
+      result.ceiling_at(region, point) >= 0
+    }
+  }
+
   terms = @terms_about(region)
-  Shape {
+  shape = Shape {
     middle: terms[0],
     tilts: [terms[1], terms[2], terms[3], terms[4]],
     bend: total_size(terms, terms.size) - total_size(terms, 1 + axis_count) + @noise(),
     swings: swings_of(terms, @schedule.powers),
   }
+
+  prove every point: Point {
+    if region.has(point) and value_of(@terms(), point) >= 0 { shape.ceiling_at(region, point) >= 0 }
+  } by {
+    @is_under_ceiling(region, terms, shape, point)
+  }
+
+  shape
 }
 
 // The polynomial is at least this all over the region.
@@ -150,18 +164,33 @@ pub fn Shape.floor(self) -> Int { @middle - @tilts.sum(tilt => tilt.abs()) - @be
 // Returns a plane that the polynomial is nowhere above. Halving the region leaves about a quarter
 // of the gap between them.
 pub fn Shape.ceiling(self, region: Region) -> Plane {
-  var height = i128(@middle) + @bend, slopes = [i128(0); axis_count]
-  for axis in 0..axis_count {
-    steps = region.high[axis] - region.low[axis]
-    if steps == 0 {
-      height += @tilts[axis].abs()
-    } else {
-      height -= @tilts[axis]
-      slopes[axis] = (2 * @tilts[axis]).ceil_div(steps)
-    }
+  claim result.origin == region.low
+  claim every axis in 0..axis_count {
+    if region.length(axis) == 1 { result.slopes[axis] == 0 }
   }
 
-  Plane { origin: region.low, height, slopes }
+  claim every point: Point { result.at(point) == @ceiling_at(region, point) }
+
+  (a, b, c, d) = (@line(region, 0), @line(region, 1), @line(region, 2), @line(region, 3))
+  Plane {
+    origin: region.low,
+    height: i128(@middle) + @bend + a.start + b.start + c.start + d.start,
+    slopes: [a.slope, b.slope, c.slope, d.slope],
+  }
+}
+
+data Line { start: Int, slope: Int }
+
+// Returns what the tilt on an axis adds at the region's low end, and with each step, rounded up.
+fn Shape.line(self, region: Region, axis: Axis) -> Line {
+  claim every point: Point {
+    result.start + result.slope * (point[axis] - region.low[axis]) == @rise_at(region, point, axis)
+  }
+
+  (tilt, steps) = (@tilts[axis], region.length(axis) - 1)
+  if steps == 0 { return Line { start: tilt.abs(), slope: 0 } }
+
+  Line { start: -tilt, slope: (2 * tilt).ceil_div(steps) }
 }
 
 inline fn Expansion.is_valley_met(

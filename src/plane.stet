@@ -13,6 +13,10 @@ pub spec fn Plane.at(self, point: Point) -> Int {
 }
 
 pub fn Plane.highest_in(self, region: Region) -> i128 {
+  claim every point: Point {
+    if region.has(point) { @at(point) <= result }
+  }
+
   var highest = @height
   for axis in 0..axis_count {
     end = if @slopes[axis] > 0 { region.high[axis] } else { region.low[axis] }
@@ -25,6 +29,9 @@ pub fn Plane.highest_in(self, region: Region) -> i128 {
 // Returns this plane times `weight`, plus the other times `other_weight`.
 pub fn Plane.mixed(self, weight: i128, other: Plane, other_weight: i128) -> Plane {
   require @origin == other.origin
+  claim every point: Point {
+    result.at(point) == weight * @at(point) + other_weight * other.at(point)
+  }
 
   var slopes = @slopes
   for axis in 0..axis_count {
@@ -37,6 +44,10 @@ pub fn Plane.mixed(self, weight: i128, other: Plane, other_weight: i128) -> Plan
 // True if it's shown that no point of the region has both planes at zero or more. A mix of them
 // would be too, and the best mix to try is one that's level along some axis.
 pub fn Plane.excludes(self, other: Plane, region: Region) -> Bool {
+  claim every point: Point {
+    if result and region.has(point) { @at(point) < 0 or other.at(point) < 0 }
+  }
+
   for axis in 0..axis_count {
     (slope, other_slope) = (@slopes[axis], other.slopes[axis])
     if slope.sign() * other_slope.sign() >= 0 { continue }

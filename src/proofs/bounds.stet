@@ -754,3 +754,108 @@ proof fn Expansion.is_least_at(
     if end > point[axis] { @follows_slope(region, terms, other, axis, point[axis]) }
   }
 }
+
+// The most that a tilt adds at `x` steps along an axis that's `steps` long.
+spec fn rise(tilt: Int, steps: Int, x: Int) -> Int {
+  if steps <= 0 { tilt.abs() } else { (2 * tilt).ceil_div(steps) * x - tilt }
+}
+
+spec fn Shape.rise_at(self, region: Region, point: Point, axis: Axis) -> Int {
+  rise(@tilts[axis], region.high[axis] - region.low[axis], point[axis] - region.low[axis])
+}
+
+pub spec fn Shape.ceiling_at(self, region: Region, point: Point) -> Int {
+  @middle
+    + @bend
+    + @rise_at(region, point, 0)
+    + @rise_at(region, point, 1)
+    + @rise_at(region, point, 2)
+    + @rise_at(region, point, 3)
+}
+
+proof fn term_is_under_rise(exact: Int, tilt: Int, steps: Int, x: Int, scale: Int) {
+  require 0 <= x <= steps, scale > 0
+  claim exact * (2 * x - steps) <= rise(tilt, steps, x) * scale + error(tilt, exact * steps, scale)
+
+  if steps > 0 {
+    (offset, off) = (2 * x - steps, error(tilt, exact * steps, scale))
+    product_at_most(exact * steps - tilt * scale, offset, off, steps)
+    prove tilt * offset <= rise(tilt, steps, x) * steps
+    prove tilt * offset * scale <= rise(tilt, steps, x) * steps * scale
+    prove exact * offset * steps <= (rise(tilt, steps, x) * scale + off) * steps
+  }
+}
+
+// The terms from `first` on add no more than their sizes.
+proof fn rest_is_within_sizes(
+  parts: [Int],
+  sizes: [Int],
+  terms: [Int],
+  first: Int,
+  count: Int,
+  scale: Int,
+) {
+  require 0 <= first <= count <= parts.size, parts.size == sizes.size, parts.size == terms.size
+  require scale > 0, every at in 0..count { parts[at].abs() <= sizes[at].abs() }
+  claim parts[..count].sum() - parts[..first].sum()
+    <= (size_of(terms, count) - size_of(terms, first)) * scale
+      + total_error(terms, sizes, count, scale)
+      - total_error(terms, sizes, first, scale)
+
+  if count > first {
+    rest_is_within_sizes(parts, sizes, terms, first, count - 1, scale)
+  }
+}
+
+proof fn Expansion.tilt_is_under_rise(self, region: Region, tilt: Int, point: Point, axis: Axis) {
+  require region.has(point)
+
+  spec (steps, x) = (region.high[axis] - region.low[axis], point[axis] - region.low[axis])
+  claim @values_at(region, point)[1 + axis]
+    <= rise(tilt, steps, x) * @scale()
+      + error(tilt, @sizes_after(@schedule.steps, region)[1 + axis], @scale())
+
+  @term_at(region, point, 1 + axis)
+  linear_monomial(axis, offset_of(point, region))
+  linear_monomial(axis, radius_of(region))
+  term_is_under_rise(@exact_after(@schedule.steps, region)[1 + axis], tilt, steps, x, @scale())
+}
+
+proof fn Expansion.is_under_ceiling(
+  self,
+  region: Region,
+  terms: [Int],
+  shape: Shape,
+  point: Point,
+) {
+  require region.has(point), @are_terms_about(terms, region), value_of(@terms(), point) >= 0
+  require shape.middle == terms[0], shape.tilts == [terms[1], terms[2], terms[3], terms[4]]
+  require shape.bend == size_of(terms, terms.size) - size_of(terms, 1 + axis_count) + @noise()
+  claim shape.ceiling_at(region, point) >= 0
+
+  (parts, sizes) = (@values_at(region, point), @sizes_after(@schedule.steps, region))
+  @values_are_within_sizes(region, point)
+  @values_add_up(region, point)
+  @term_at(region, point, 0)
+  prove parts[0] == sizes[0]
+  @tilt_is_under_rise(region, terms[1], point, 0)
+  @tilt_is_under_rise(region, terms[2], point, 1)
+  @tilt_is_under_rise(region, terms[3], point, 2)
+  @tilt_is_under_rise(region, terms[4], point, 3)
+  rest_is_within_sizes(parts, sizes, terms, 1 + axis_count, terms.size, @scale())
+  first_five_add_up(parts, sizes, terms, @scale())
+  prove shape.ceiling_at(region, point) * @scale() >= 0
+}
+
+proof fn first_five_add_up(parts: [Int], sizes: [Int], terms: [Int], scale: Int) {
+  require parts.size >= 5, sizes.size >= 5, terms.size >= 5
+  claim parts[..5].sum() == parts[0] + parts[1] + parts[2] + parts[3] + parts[4]
+  claim total_error(terms, sizes, 5, scale)
+      == error(terms[0], sizes[0], scale)
+        + error(terms[1], sizes[1], scale)
+        + error(terms[2], sizes[2], scale)
+        + error(terms[3], sizes[3], scale)
+        + error(terms[4], sizes[4], scale) by {
+    unfold total_error(terms, sizes, 5, scale) 6
+  }
+}
