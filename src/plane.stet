@@ -1,5 +1,5 @@
 // Linear functions of a point, which stand in for margins over a part of the grid.
-import ./grid { Point, Region, axis_count }
+import ./grid { Axis, Point, Region, axis_count }
 
 // It's `height` at `origin`, and rises by a slope with each step on an axis.
 pub data Plane { origin: Point, height: i128, slopes: [i128; axis_count] }
@@ -27,7 +27,7 @@ pub fn Plane.highest_in(self, region: Region) -> i128 {
 }
 
 // Returns this plane times `weight`, plus the other times `other_weight`.
-pub fn Plane.mixed(self, weight: i128, other: Plane, other_weight: i128) -> Plane {
+fn Plane.mixed(self, weight: i128, other: Plane, other_weight: i128) -> Plane {
   require @origin == other.origin
   claim every point: Point {
     result.at(point) == weight * @at(point) + other_weight * other.at(point)
@@ -41,17 +41,31 @@ pub fn Plane.mixed(self, weight: i128, other: Plane, other_weight: i128) -> Plan
   Plane { origin: @origin, height: weight * @height + other_weight * other.height, slopes }
 }
 
-// True if it's shown that no point of the region has both planes at zero or more. A mix of them
-// would be too, and the best mix to try is one that's level along some axis.
+// Bounds this plane on the points of the region where the ceiling is zero or more. Adding some of
+// the ceiling can only raise it there, and the best amount leaves the sum level along some axis.
+// Returns none if no amount does so along this one.
+pub fn Plane.highest_under(self, ceiling: Plane, axis: Axis, region: Region) -> i128? {
+  claim every point: Point {
+    if result is some(highest) and region.has(point) and ceiling.at(point) >= 0 {
+      @at(point) <= highest
+    }
+  }
+
+  (slope, other_slope) = (@slopes[axis], ceiling.slopes[axis])
+  if slope.sign() * other_slope.sign() >= 0 { return none }
+
+  weight = other_slope.abs()
+  @mixed(weight, ceiling, slope.abs()).highest_in(region).floor_div(weight)
+}
+
+// True if it's shown that no point of the region has both planes at zero or more.
 pub fn Plane.excludes(self, other: Plane, region: Region) -> Bool {
   claim every point: Point {
     if result and region.has(point) { @at(point) < 0 or other.at(point) < 0 }
   }
 
   for axis in 0..axis_count {
-    (slope, other_slope) = (@slopes[axis], other.slopes[axis])
-    if slope.sign() * other_slope.sign() >= 0 { continue }
-    if @mixed(other_slope.abs(), other, slope.abs()).highest_in(region) < 0 { return true }
+    if @highest_under(other, axis, region) is some(highest) and highest < 0 { return true }
   }
 
   false

@@ -1,29 +1,69 @@
 // Measures how far a point is from the preferred one: the sum of the four moves, each as a share of
 // its setting's span on the grid.
-import ./grid { Point, Region, axis_count }
+import ./grid { Axis, Point, Region, axis_count }
 import ./plane { Plane }
 
 // A step on an axis counts as its weight. The weights are whole, so that ties are exact, and as
 // small as they can be, so that rounding a bound up to a whole number gains the most.
 pub data Ruler { origin: Point, weights: Point }
+  where every axis in 0..axis_count { weights[axis] > 0 }
 
 pub fn Ruler.new(origin: Point, grid: Region) -> Ruler {
-  var multiple = 1
-  for axis in 0..axis_count { multiple *= grid.span(axis) / multiple.gcd(grid.span(axis)) }
+  claim result.origin == origin
+  claim every axis in 0..axis_count {
+    result.weights[axis] * grid.span(axis) == result.weights[0] * grid.span(0)
+  }
 
-  var weights = [0; axis_count]
-  for axis in 0..axis_count { weights[axis] = multiple / grid.span(axis) }
-  Ruler { origin, weights }
+  (a, b, c, d) = (grid.span(0), grid.span(1), grid.span(2), grid.span(3))
+  (first, second) = (common_multiple(a, b), common_multiple(c, d))
+  whole = common_multiple(first, second)
+  proof {
+    divides_through(a, first, whole)
+    divides_through(b, first, whole)
+    divides_through(c, second, whole)
+    divides_through(d, second, whole)
+  }
+
+  Ruler { origin, weights: [whole / a, whole / b, whole / c, whole / d] }
 }
 
-pub fn Ruler.distance(self, point: Point) -> Int {
+fn common_multiple(a: Int, b: Int) -> Int {
+  require a > 0, b > 0
+  claim result > 0 and result % a == 0 and result % b == 0
+
+  a / a.gcd(b) * b
+}
+
+proof fn divides_through(small: Int, middle: Int, large: Int) {
+  require small > 0, middle > 0, middle % small == 0, large % middle == 0
+  claim large / small * small == large
+
+  prove large == small * (middle / small * (large / middle))
+}
+
+spec fn Ruler.move(self, point: Point, axis: Axis) -> Int {
+  @weights[axis] * (point[axis] - @origin[axis]).abs()
+}
+
+pub spec fn Ruler.measure(self, point: Point) -> Int {
+  @move(point, 0) + @move(point, 1) + @move(point, 2) + @move(point, 3)
+}
+
+fn Ruler.distance(self, point: Point) -> Int {
+  claim result == @measure(point)
+
   @weights[0] * (point[0] - @origin[0]).abs()
     + @weights[1] * (point[1] - @origin[1]).abs()
     + @weights[2] * (point[2] - @origin[2]).abs()
     + @weights[3] * (point[3] - @origin[3]).abs()
 }
 
-pub fn Ruler.nearest_in(self, region: Region) -> Point {
+fn Ruler.nearest_in(self, region: Region) -> Point {
+  claim region.has(result)
+  claim every point: Point {
+    if region.has(point) { @measure(result) <= @measure(point) }
+  }
+
   var point = @origin
   for axis in 0..axis_count {
     point[axis] = point[axis].clamp(region.low[axis], region.high[axis])
@@ -32,22 +72,38 @@ pub fn Ruler.nearest_in(self, region: Region) -> Point {
   point
 }
 
+pub spec fn is_allowed_by(ceilings: [Plane], point: Point) -> Bool {
+  every ceiling in ceilings { ceiling.at(point) >= 0 }
+}
+
 // No point of the region is nearer than this, if all the ceilings are zero or more there. Returns
 // none if one of them is below zero throughout.
 pub fn Ruler.least_distance(self, region: Region, ceilings: [Plane]) -> Int? {
+  claim every point: Point {
+    if region.has(point) and is_allowed_by(ceilings, point) {
+      result is some(least) and least <= @measure(point)
+    }
+  }
+
+  claim if result is some(least) and region.low == region.high { least >= @measure(region.low) }
+
   var least = @distance(@nearest_in(region))
   for ceiling in ceilings {
+    invariant every point: Point {
+      if region.has(point) and is_allowed_by(ceilings, point) { least <= @measure(point) }
+    }
+
     if ceiling.highest_in(region) < 0 { return none }
 
-    // Adding some of the ceiling to the nearness can only raise it at those points. The best amount
-    // is one that leaves the sum level along some axis.
     nearness = @nearness(region, ceiling.origin)
     for axis in 0..axis_count {
-      (slope, cost) = (ceiling.slopes[axis], nearness.slopes[axis])
-      if slope.sign() * cost.sign() >= 0 { continue }
+      invariant every point: Point {
+        if region.has(point) and is_allowed_by(ceilings, point) { least <= @measure(point) }
+      }
 
-      highest = nearness.mixed(slope.abs(), ceiling, cost.abs()).highest_in(region)
-      if -highest > least * slope.abs() { least = Int((-highest - 1) / slope.abs() + 1) }
+      if nearness.highest_under(ceiling, axis, region) is some(highest) and -highest > least {
+        least = Int(-highest)
+      }
     }
   }
 
@@ -56,6 +112,10 @@ pub fn Ruler.least_distance(self, region: Region, ceilings: [Plane]) -> Int? {
 
 // Returns a plane that's at least minus the distance, all over the region.
 fn Ruler.nearness(self, region: Region, origin: Point) -> Plane {
+  claim every point: Point {
+    if region.has(point) { result.at(point) >= -@measure(point) }
+  }
+
   var height: i128 = 0, slopes = [i128(0); axis_count]
   for axis in 0..axis_count {
     if region.low[axis] >= @origin[axis] {
