@@ -81,6 +81,12 @@ pub fn set_points_in(region: Region, drift: Point) -> Region? {
 
 // Returns the points that are within drift of any of these set points.
 pub fn widened(set_points: Region, drift: Point) -> Region {
+  claim every point: Point {
+    if set_points.low == set_points.high {
+      result.has(point) == is_within_drift(point, set_points.low, drift)
+    }
+  }
+
   var low = set_points.low, high = set_points.high
   for axis in 0..axis_count {
     low[axis] -= drift[axis]
@@ -92,6 +98,14 @@ pub fn widened(set_points: Region, drift: Point) -> Region {
 
 // Returns the points that are within drift of all these set points, if there are any.
 pub fn core_of(set_points: Region, drift: Point) -> Region? {
+  claim every point: Point {
+    every set_point: Point {
+      if result is some(core) and core.has(point) and set_points.has(set_point) {
+        is_within_drift(point, set_point, drift)
+      }
+    }
+  }
+
   var low = set_points.high, high = set_points.low
   for axis in 0..axis_count {
     low[axis] -= drift[axis]

@@ -4,8 +4,9 @@ import io
 import parallel
 import system
 import ./counts { Counts }
+import ./grid { Point }
 import ./margin { Margin }
-import ./nearest { nearest_safe_point }
+import ./nearest { is_nearest_safe_point, nearest_safe_point }
 import ./plan { Plan }
 import ./plan_file
 import ./report
@@ -39,13 +40,15 @@ fn find_range(plan: Plan, margins: [Margin]) -> (u8, Text) {
   }
 }
 
-// Returns the end of a report that has no range. Where no point passes, the counts show that far
-// sooner than a search can.
-fn find_advice(plan: Plan, margins: [Margin], counts: Counts) -> Text {
+// Where no point passes, the counts show that far sooner than a search can.
+fn find_set_point(plan: Plan, margins: [Margin], counts: Counts) -> Point? {
   proved require plan.has_margins(margins)
+  claim if result is some(point) { is_nearest_safe_point(point, plan) }
+  claim if result is none and counts.passing > 0 {
+    every point: Point { not plan.is_safe(point) }
+  }
 
-  nearest = if counts.passing == 0 { none } else { nearest_safe_point(plan, margins) }
-  "\n{report.nearest_text(plan, nearest)}"
+  if counts.passing == 0 { none } else { nearest_safe_point(plan, margins) }
 }
 
 fn main() -> u8 {
@@ -62,8 +65,12 @@ fn main() -> u8 {
   (counts, (exit_code, verdict)) =
     parallel.both_complete(() => sweep.sweep(margins, plan.grid()), () => find_range(plan, margins))
 
-  advice = if exit_code == exit_no_window { find_advice(plan, margins, counts) } else { "" }
-  io.write_stdout("{report.counts_text(plan, counts)}\n{verdict}{advice}") catch e {
+  var text = "{report.counts_text(plan, counts)}\n{verdict}"
+  if exit_code == exit_no_window {
+    text += "\n{report.nearest_text(plan, find_set_point(plan, margins, counts))}"
+  }
+
+  io.write_stdout(text) catch e {
     return report_error(exit_output_lost, "the output is incomplete: {e.text()}")
   }
 

@@ -7,20 +7,61 @@
 // Some 30 million set points can lie along a limit. Parts are dropped while they're still large by
 // bounding each margin with a plane, a ceiling, which can be weighed against the others and against
 // the distance.
-import ./drift { core_of, set_points_in, widened }
+part proofs/nearest
+
+import ./drift { is_within_drift, core_of, set_points_in, stays_in, widened }
 import ./grid { Point, Region, axis_count }
 import ./margin { Margin }
 import ./plan { Plan }
 import ./plane { Plane }
-import ./probe { probes_for }
-import ./ruler { Ruler }
+import ./probe { is_probe, probes_for }
+import ./ratio { Ratio }
+import ./ruler { Ruler, is_allowed_by }
 import ./search { is_met_throughout }
+
+// True if no safe set point is nearer, and none that's as near is lower.
+pub spec fn is_nearest_safe_point(point: Point, plan: Plan) -> Bool {
+  plan.is_safe(point) and every other: Point {
+    if plan.is_safe(other) {
+      plan.distance(point).is_at_most(plan.distance(other))
+        and if plan.distance(other).is_at_most(plan.distance(point)) { not is_lower(other, point) }
+    }
+  }
+}
+
+// Goes by the first setting, then the second, and so on.
+spec fn is_lower(point: Point, other: Point) -> Bool {
+  if point[0] != other[0] { return point[0] < other[0] }
+  if point[1] != other[1] { return point[1] < other[1] }
+  if point[2] != other[2] { return point[2] < other[2] }
+  point[3] < other[3]
+}
 
 pub fn nearest_safe_point(plan: Plan, margins: [Margin]) -> Point? {
   proved require plan.has_margins(margins)
+  claim (result is none) == every point: Point { not plan.is_safe(point) }
+  claim if result is some(point) { is_nearest_safe_point(point, plan) }
 
-  search = Search { margins, drift: plan.drift(), ruler: Ruler.new(plan.preferred(), plan.grid()) }
-  search.nearest_in(try set_points_in(plan.grid(), plan.drift()))
+  (grid, drift) = (plan.grid(), plan.drift())
+  search = Search { margins, drift, ruler: Ruler.new(plan.preferred(), grid) }
+  prove every point: Point {
+    plan.is_safe(point) == (stays_in(grid, point, drift) and search.is_safe(point))
+  } by {
+    search.is_safe_as_planned(plan, grid, point)
+  }
+
+  nearest = try search.nearest_in(try set_points_in(grid, drift))
+  prove every other: Point {
+    plan.distance(nearest).is_at_most(plan.distance(other))
+        == (search.ruler.measure(nearest) <= search.ruler.measure(other))
+      and plan.distance(other).is_at_most(plan.distance(nearest))
+        == (search.ruler.measure(other) <= search.ruler.measure(nearest))
+  } by {
+    measures_compare_as_planned(search.ruler, plan, nearest, other)
+    measures_compare_as_planned(search.ruler, plan, other, nearest)
+  }
+
+  nearest
 }
 
 data Search { margins: [Margin], drift: Point, ruler: Ruler }
@@ -36,20 +77,45 @@ fn comes_before(part: Part, other: Part) -> Bool {
 }
 
 fn Search.nearest_in(self, set_points: Region) -> Point? {
+  claim if result is none { @has_no_safe_point(set_points) }
+  claim if result is some(point) { set_points.has(point) and @is_safe(point) }
+  claim every other: Point {
+    if result is some(point) and set_points.has(other) and @is_safe(other) {
+      not @is_nearer(other, point)
+    }
+  }
+
   var parts = Heap<Part>()
   doubts = List<Size>.filled_by(@margins.size, index => index)
   parts.push(try @part_for(set_points, [], doubts), comes_before)
   loop {
+    invariant is_heap(parts.items(), comes_before) and @are_parts_of(parts.items(), set_points)
+
     part = try parts.pop(comes_before)
     if part.region.low != part.region.high {
-      for half in @split(part) { parts.push(half, comes_before) }
+      push_all(edit parts, @split(part))
     } else if @all_are_met(widened(part.region, @drift)) {
       return part.region.low
     }
   }
 }
 
+fn push_all(edit heap: Heap<Part>, parts: [Part]) {
+  proved require is_heap(heap.items(), comes_before)
+  claim is_heap(heap.items(), comes_before)
+  claim is_permutation(heap.items(), old heap.items() + parts)
+
+  for done, part in parts {
+    invariant is_heap(heap.items(), comes_before)
+    invariant is_permutation(heap.items(), old heap.items() + parts[..done])
+
+    heap.push(part, comes_before)
+  }
+}
+
 fn Search.all_are_met(self, region: Region) -> Bool {
+  claim result == every margin in @margins { margin.is_met_in(region) }
+
   for margin in @margins {
     if not is_met_throughout(margin, region) { return false }
   }
@@ -58,18 +124,30 @@ fn Search.all_are_met(self, region: Region) -> Bool {
 }
 
 fn Search.part_for(self, region: Region, ceilings: [Plane], doubts: [Size]) -> Part? {
+  proved require @are_ceilings(ceilings, region)
+  claim if result is some(part) {
+    @are_parts_of([part], region)
+  } else {
+    @has_no_safe_point(region)
+  }
+
   Part { region, least_distance: try @ruler.least_distance(region, ceilings), doubts }
 }
 
 // Returns those halves of the part that may have a safe set point.
 fn Search.split(self, part: Part) -> List<Part> {
+  claim @are_parts_of(result, part.region)
+
   (region, reach) = (part.region, widened(part.region, @drift))
   doubts = part.doubts.filter(index => @margins[index].expansion.estimate(reach) is not :met)
   outlook = @outlook(region, doubts) else return []
   if @share_a_failure(region, doubts) { return [] }
 
   (early, late) = region.halves(region.steepest_axis(outlook.swings), 1)
-  [early, late].filter_map(half => @part_for(half, outlook.ceilings, doubts))
+  var halves = List<Part>()
+  if @part_for(early, outlook.ceilings, doubts) is some(half) { halves.push(half) }
+  if @part_for(late, outlook.ceilings, doubts) is some(half) { halves.push(half) }
+  halves
 }
 
 // Each ceiling is zero or more at every safe set point of a region. `swings` says how much their
@@ -81,14 +159,23 @@ const swing_total = 1 << 20
 
 // Returns none if the probes show that no set point of the region is safe.
 fn Search.outlook(self, region: Region, doubts: [Size]) -> Outlook? {
+  claim if result is some(outlook) { @are_ceilings(outlook.ceilings, region) }
+  claim if result is none { @has_no_safe_point(region) }
+
   var outlook = Outlook {}
   for index in doubts {
+    invariant @are_ceilings(outlook.ceilings, region)
+
     expansion = @margins[index].expansion
     for probe in probes_for(expansion, region, @drift) {
+      invariant @are_ceilings(outlook.ceilings, region)
+
       shape = expansion.shape_on(probe)
       if shape.floor() >= 0 { continue }
 
-      ceiling = Plane { ..shape.ceiling(probe), origin: region.low }
+      on_probe = shape.ceiling(probe)
+      ceiling = Plane { ..on_probe, origin: region.low }
+      proof @ceiling_carries_over(index, on_probe, probe, ceiling, region)
       if ceiling.highest_in(region) < 0 { return none }
       if outlook.ceilings.any(other => ceiling.excludes(other, region)) { return none }
 
@@ -104,6 +191,8 @@ fn Search.outlook(self, region: Region, doubts: [Size]) -> Outlook? {
 // True if one failing point is within drift of all the region's set points. This finds a small
 // patch of failures that the probes would miss.
 fn Search.share_a_failure(self, region: Region, doubts: [Size]) -> Bool {
+  claim if result { @has_no_safe_point(region) }
+
   core = core_of(region, @drift) else return false
   for index in doubts {
     if not is_met_throughout(@margins[index], core) { return true }

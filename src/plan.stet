@@ -127,6 +127,16 @@ pub spec fn Plan.is_safe(self, set_point: Point) -> Bool {
   }
 }
 
+// The size of the move from the preferred point on one axis, as a share of the setting's span.
+pub spec fn Plan.move(self, point: Point, axis: Axis) -> Ratio {
+  setting = @settings[axis]
+  Ratio { top: (point[axis] - setting.preferred_step).abs(), bottom: max(setting.steps, 1) }
+}
+
+pub spec fn Plan.distance(self, point: Point) -> Ratio {
+  @move(point, 0).plus(@move(point, 1)).plus(@move(point, 2)).plus(@move(point, 3))
+}
+
 // True if there's a margin for each limit, in the same order, that's met just where the limit is.
 pub spec fn Plan.has_margins(self, margins: [Margin]) -> Bool {
   margins.size == @limits.size and every index, limit in @limits {

@@ -3,16 +3,29 @@
 // A safe set point meets the margin at any point within its drift, so a poor choice costs time but
 // can't change an answer.
 import ./bounds { Expansion, Shape }
-import ./drift { widened }
+import ./drift { is_within_drift, widened }
 import ./grid { Point, Region, axis_count }
 
 // That's enough to halve the largest grid down to a point, and then to try some other places.
 const max_tries = 128
 
 // A probe has a point within drift of each set point. On each axis, it either moves with the set
-// point, or stays at one coordinate that they all reach. The first goes through the lowest point
-// that the middle one reaches. The second is opposite, since a margin that peaks falls both ways.
+// point, or stays at one coordinate that they all reach.
+pub spec fn is_probe(probe: Region, set_points: Region, drift: Point) -> Bool {
+  every axis in 0..axis_count {
+    (probe.high[axis] - probe.low[axis] == set_points.high[axis] - set_points.low[axis]
+        and (probe.low[axis] - set_points.low[axis]).abs() <= drift[axis])
+      or (probe.low[axis] == probe.high[axis]
+        and set_points.high[axis] - drift[axis] <= probe.low[axis]
+        and probe.low[axis] <= set_points.low[axis] + drift[axis])
+  }
+}
+
+// The first probe goes through the lowest point that the middle set point reaches. The second is
+// opposite, since a margin that peaks falls both ways.
 pub fn probes_for(expansion: Expansion, set_points: Region, drift: Point) -> List<Region> {
+  claim every probe in result { is_probe(probe, set_points, drift) }
+
   middle = set_points.middle()
   lowest = lowest_point(expansion, widened(Region { low: middle, high: middle }, drift))
   var opposite = middle
@@ -22,8 +35,10 @@ pub fn probes_for(expansion: Expansion, set_points: Region, drift: Point) -> Lis
   points.map(point => probe_through(point, set_points, drift))
 }
 
-// The point is within drift of the middle set point.
 fn probe_through(point: Point, set_points: Region, drift: Point) -> Region {
+  proved require is_within_drift(point, set_points.middle(), drift)
+  claim is_probe(result, set_points, drift)
+
   var low = point, high = point
   for axis, middle in set_points.middle() {
     (first, last) = (set_points.low[axis], set_points.high[axis])
@@ -38,8 +53,12 @@ fn probe_through(point: Point, set_points: Region, drift: Point) -> Region {
 
 // Returns the lowest point of the region that it finds in a limited number of tries.
 fn lowest_point(expansion: Expansion, region: Region) -> Point {
+  claim region.has(result)
+
   var parts: List<Region> = [region], lowest = region.low, least = Int.max_value()
   for _ in 0..max_tries {
+    invariant region.has(lowest) and every part in parts { region.covers(part) }
+
     part = parts.pop() else break
     shape = expansion.shape_on(part)
     if shape.floor() >= least { continue }
@@ -61,6 +80,8 @@ fn lowest_point(expansion: Expansion, region: Region) -> Point {
 
 // Moves to the low end of each axis on which the slope keeps its sign.
 fn downhill(shape: Shape, region: Region) -> Region {
+  claim region.covers(result)
+
   var rest = region
   for axis, tilt in shape.tilts {
     if 2 * i128(tilt.abs()) < shape.swings[axis] { continue }

@@ -41,7 +41,7 @@ proof fn divides_through(small: Int, middle: Int, large: Int) {
   prove large == small * (middle / small * (large / middle))
 }
 
-spec fn Ruler.move(self, point: Point, axis: Axis) -> Int {
+pub spec fn Ruler.move(self, point: Point, axis: Axis) -> Int {
   @weights[axis] * (point[axis] - @origin[axis]).abs()
 }
 
