@@ -46,8 +46,6 @@ pub fn nearest_safe_point(plan: Plan, margins: [Margin]) -> Point? {
   search = Search { margins, drift, ruler: Ruler.new(plan.preferred(), grid) }
   prove every point: Point {
     plan.is_safe(point) == (stays_in(grid, point, drift) and search.is_safe(point))
-  } by {
-    search.is_safe_as_planned(plan, grid, point)
   }
 
   nearest = try search.nearest_in(try set_points_in(grid, drift))
@@ -106,7 +104,6 @@ fn push_all(edit heap: Heap<Part>, parts: [Part]) {
   claim is_permutation(heap.items(), old heap.items() + parts)
 
   for done, part in parts {
-    invariant is_heap(heap.items(), comes_before)
     invariant is_permutation(heap.items(), old heap.items() + parts[..done])
 
     heap.push(part, comes_before)
@@ -168,8 +165,6 @@ fn Search.outlook(self, region: Region, doubts: [Size]) -> Outlook? {
 
     expansion = @margins[index].expansion
     for probe in probes_for(expansion, region, @drift) {
-      invariant @are_ceilings(outlook.ceilings, region)
-
       shape = expansion.shape_on(probe)
       if shape.floor() >= 0 { continue }
 

@@ -89,18 +89,10 @@ pub fn Ruler.least_distance(self, region: Region, ceilings: [Plane]) -> Int? {
 
   var least = @distance(@nearest_in(region))
   for ceiling in ceilings {
-    invariant every point: Point {
-      if region.has(point) and is_allowed_by(ceilings, point) { least <= @measure(point) }
-    }
-
     if ceiling.highest_in(region) < 0 { return none }
 
     nearness = @nearness(region, ceiling.origin)
     for axis in 0..axis_count {
-      invariant every point: Point {
-        if region.has(point) and is_allowed_by(ceilings, point) { least <= @measure(point) }
-      }
-
       if nearness.highest_under(ceiling, axis, region) is some(highest) and -highest > least {
         least = Int(-highest)
       }

@@ -781,8 +781,6 @@ proof fn term_is_under_rise(exact: Int, tilt: Int, steps: Int, x: Int, scale: In
     (offset, off) = (2 * x - steps, error(tilt, exact * steps, scale))
     product_at_most(exact * steps - tilt * scale, offset, off, steps)
     prove tilt * offset <= rise(tilt, steps, x) * steps
-    prove tilt * offset * scale <= rise(tilt, steps, x) * steps * scale
-    prove exact * offset * steps <= (rise(tilt, steps, x) * scale + off) * steps
   }
 }
 
@@ -816,7 +814,6 @@ proof fn Expansion.tilt_is_under_rise(self, region: Region, tilt: Int, point: Po
       + error(tilt, @sizes_after(@schedule.steps, region)[1 + axis], @scale())
 
   @term_at(region, point, 1 + axis)
-  linear_monomial(axis, offset_of(point, region))
   linear_monomial(axis, radius_of(region))
   term_is_under_rise(@exact_after(@schedule.steps, region)[1 + axis], tilt, steps, x, @scale())
 }
@@ -851,11 +848,9 @@ proof fn first_five_add_up(parts: [Int], sizes: [Int], terms: [Int], scale: Int)
   require parts.size >= 5, sizes.size >= 5, terms.size >= 5
   claim parts[..5].sum() == parts[0] + parts[1] + parts[2] + parts[3] + parts[4]
   claim total_error(terms, sizes, 5, scale)
-      == error(terms[0], sizes[0], scale)
-        + error(terms[1], sizes[1], scale)
-        + error(terms[2], sizes[2], scale)
-        + error(terms[3], sizes[3], scale)
-        + error(terms[4], sizes[4], scale) by {
-    unfold total_error(terms, sizes, 5, scale) 6
-  }
+    == error(terms[0], sizes[0], scale)
+      + error(terms[1], sizes[1], scale)
+      + error(terms[2], sizes[2], scale)
+      + error(terms[3], sizes[3], scale)
+      + error(terms[4], sizes[4], scale)
 }

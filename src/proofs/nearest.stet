@@ -86,16 +86,6 @@ proof fn Search.ceiling_carries_over(
   }
 }
 
-proof fn Search.is_safe_as_planned(self, plan: Plan, grid: Region, set_point: Point) {
-  require plan.has_margins(@margins), @drift == plan.drift()
-  require every point: Point { grid.has(point) == plan.has(point) }
-  claim plan.is_safe(set_point) == (stays_in(grid, set_point, @drift) and @is_safe(set_point))
-
-  prove every point: Point {
-    plan.passes(point) == (grid.has(point) and every margin in @margins { margin.is_met(point) })
-  }
-}
-
 spec fn span_of(plan: Plan, axis: Int) -> Int {
   require 0 <= axis < axis_count
 
@@ -129,6 +119,8 @@ proof fn measure_is_distance(ruler: Ruler, plan: Plan, point: Point) {
     (plan.move(point, 0), plan.move(point, 1), plan.move(point, 2), plan.move(point, 3))
   (e, f, g, h) =
     (ruler.move(point, 0), ruler.move(point, 1), ruler.move(point, 2), ruler.move(point, 3))
+
+  // The four moves are added one at a time.
   shares_add(a, e, b, f, whole)
   shares_add(a.plus(b), e + f, c, g, whole)
   shares_add(a.plus(b).plus(c), e + f + g, d, h, whole)
@@ -137,9 +129,6 @@ proof fn measure_is_distance(ruler: Ruler, plan: Plan, point: Point) {
 proof fn shares_compare(left: Ratio, a: Int, right: Ratio, b: Int, whole: Int) {
   require whole > 0, left.top * whole == a * left.bottom, right.top * whole == b * right.bottom
   claim left.is_at_most(right) == (a <= b)
-
-  prove (right.top * left.bottom - left.top * right.bottom) * whole
-    == (b - a) * (left.bottom * right.bottom)
 }
 
 proof fn measures_compare_as_planned(ruler: Ruler, plan: Plan, point: Point, other: Point) {
@@ -147,6 +136,7 @@ proof fn measures_compare_as_planned(ruler: Ruler, plan: Plan, point: Point, oth
   claim plan.distance(point).is_at_most(plan.distance(other))
     == (ruler.measure(point) <= ruler.measure(other))
 
+  // Both measures are the same multiple of their distances.
   measure_is_distance(ruler, plan, point)
   measure_is_distance(ruler, plan, other)
   shares_compare(
