@@ -1,7 +1,8 @@
 # tablet-press
 Finds a roomy range of press settings in which every tablet test passes. It works out from your
 fitted formulas whether each point of a grid passes, grows a box of passing points around your
-preferred one, and prints the operator's ranges and the test that blocks each side.
+preferred one, and prints the operator's ranges and the test that blocks each side. It allows for a
+press that drifts, and if your point isn't safe, it names the nearest one that is.
 
     stet build
     tmp/main examples/paracetamol.plan
@@ -30,8 +31,8 @@ What blocks each side:
 ```
 
 The range speaks for grid points only, and says nothing of the values between them. The exit code
-is 0 if there's a range, 1 if the preferred point fails, 2 for a plan that can't be read, and 3 if
-output was lost. Give `-` to read the plan from standard input.
+is 0 if there's a range, 1 if the preferred point isn't safe, 2 for a plan that can't be read, and 3
+if output was lost. Give `-` to read the plan from standard input.
 
 ## Writing a plan
 A plan has four settings, with names of your choice, and then any number of tests.
@@ -56,6 +57,33 @@ test hardness "N"
 - `to` and `prefer` have to be a whole number of steps from `from`.
 - Units are optional labels. Line breaks count as spaces, and `#` starts a comment.
 
+## Drift
+A setting may end with `drift NUMBER`, which is how far it wanders either way, in its own unit. It's
+rounded up to whole steps, and is 0 if it's left out. A set point is *safe* if every point within
+drift of it, on all four settings at once, is on the grid and passes.
+
+If your preferred point is safe, the range holds all of its drift. With `prefer 15 drift 2.5` for
+the example's force, that runs from 12.0 to 19.4 kN, and a second table gives it less the drift:
+
+```
+Safe set points:
+  setting    from    to  drift  unit
+  force      14.5  16.9    2.5  kN
+  ...
+```
+
+If it isn't safe, there's no range. The report gives the limits that the point misses, or if it
+passes, where its drift leaves the grid and which limits that misses. It ends with one of these:
+
+```
+Nearest safe set point: force 17.8, speed 69, moisture 1.85, lubricant 1.15
+No set point is safe
+```
+
+Nearest means the smallest sum of the four moves, each as a share of its setting's span. Ties go to
+the lowest first setting, then the lowest second, and so on. To get a range there, prefer that
+point.
+
 ## How it works
 The sweep counts the grid in blocks, on all cores, and stores nothing for each point. Where bounds
 on a formula show that a whole block meets a limit or misses it, that block is done. Vector code
@@ -68,6 +96,9 @@ evaluates the rest:
 A result that's too near a limit for floats to be sure of is worked out again in exact integers. The
 box grows meanwhile, in leaps of many steps. Each leap is checked with the same bounds, and a point
 at a time where those can't tell. The bounds and that check use whole numbers and no floats.
+
+The search for a safe set point halves the grid, nearest part first, and drops a part once those
+bounds show that none of it is safe. It runs on one core, and is skipped if no point passes.
 
 On four cores with AVX-512, the example takes 2 ms. examples/study.plan, with four full fits on 8.4
 billion points, takes 16 ms and 3 MB, and others like it take about 10 to 35 ms. With only AVX2 they
@@ -85,19 +116,40 @@ million.
   `min 0`. Up to degree 4 that takes as much as 10 s, or 0.1 s. It takes minutes or more at degree
   6 on the larger grid, and at degree 20 on the smaller. Nothing is printed meanwhile.
 
+On ten billion points, that search usually adds under a quarter of a second for quadratic and cubic
+fits, and up to about 3 s where the limits are only just too tight for the drift. A higher degree
+adds about as much, beside its slower count. The search takes longer where millions of set points
+are all within a step or so of being the answer:
+
+- **A valley or a ridge right across the grid** that decides what's safe, as with
+  `(a + b - c - d)^2`, or two limits that run side by side a few steps apart. That takes several
+  seconds, or a minute or two if the drift only just fails to fit.
+- **A band that leaves the drift less than a step to spare,** and falls between the grid's points,
+  such as `a + b + c + d` in whole steps with drifts of 2, `min 600.2` and `max 616.7`. That was
+  stopped after four minutes.
+- **A flat limit that's equally far off all along,** because each setting's whole span moves the
+  formula by the same amount. With equal or round numbers of steps that takes up to 3 s. With 317,
+  313, 311 and 307, it takes over two minutes and 2 GB.
+
 ## What's proved, checked and tested
 The proofs start from the plan as it's been read, with each formula multiplied out, and stop at the
 values that the report is given. They cover every run that finishes, and don't show that it does.
 
 **Proved,** with nothing assumed about rounding. Here a point passes if it's on the grid and, in
 exact fractions, each formula less its uncertainty is at least its minimum, and plus its uncertainty
-is at most its maximum.
-- The box holds the preferred point, and every point in it passes.
+is at most its maximum. Drift is in whole steps, as it's been read.
+- The box holds the preferred point and every point within drift of it, and every point in the box
+  passes.
 - One step beyond each side, there's a point that fails or is off the grid.
-- There's no box just when the preferred point fails.
+- There's no box just when the preferred point isn't safe.
+- The table of safe set points has just the points whose drift stays in the box, and each is safe.
+- The nearest safe set point is safe. No safe one is nearer, in exact shares of the spans, and none
+  that's as near is lower. If any point is counted as passing, you're told that none is safe only
+  when that's so.
 - The limits that are named as blocking a side are just those that some point one step beyond it
   misses, and each example is such a point. A side is put down to the grid's end just when that step
-  leaves the grid. The limits that are named for a failing preferred point are just those it misses.
+  leaves the grid. The limits that are named for a failing preferred point are just those it misses,
+  and those for an unsafe one are just those that some grid point within its drift misses.
 - Adding, negating, multiplying and raising formulas to a power keep their exact values, and a
   prediction is the formula's exact value until it's rounded for printing.
 
@@ -105,7 +157,8 @@ is at most its maximum.
 count, the failing count and the count beside each limit are those that you'd get a point at a time.
 So the proof covers the blocks that bounds settle, cutting up the grid and adding up its parts. The
 vector code is tested, and partly checked as below. Handing the sweep the plan's limits and grid,
-and its counts to the report, is only tested.
+and its counts to the report, is only tested. When the passing count is 0, "No set point is safe"
+rests on that count.
 
 **Limits on floats.** Claims keep the vector code's constants in step with each other, such as the
 longest line with what a 32-bit float can add up, and each tolerance with the number of roundings
@@ -118,15 +171,17 @@ that it has to cover. Those numbers of roundings were counted by hand.
   one missed, and otherwise only bounds it. A crossing that's put in the wrong place can move all
   the counts alike, and pass.
 - No sum of points is too large for its 32-bit float.
-- A limit that blocks a side is counted as missed at least once there.
+- A limit that blocks a side, or is missed within drift, is counted as missed at least once there.
 - Two things that the proofs use: the steps that move a formula's origin are in a valid order, and
   a greatest common divisor leaves nothing over.
 
-**Only tested:** reading the plan's text, with its refusals; the vector code, with its bounds on
-rounding; the counts of failing points beyond a side; the report's words and digits; the order in
-which the box grows; and that the box allows every drift smaller than the one to the nearest
-failure. The crossings and the counts are compared with whole-number arithmetic at every point, and
-the box with one that grows a step at a time. The built program is compared with Python's exact
-fractions, on plans whose limits tie with grid points, and its two ways of counting with each other,
-on grids of up to 22 million points and axes of up to 1.6 million. On axes of up to ten billion, the
-counts for quadratics and cubics are compared with known answers.
+**Only tested:** reading the plan's text, with its refusals and the rounding of drift to steps; the
+vector code, with its bounds on rounding; the counts of failing points beyond a side or within
+drift; which sides are named where drift leaves the grid; the report's words and digits; the order
+in which the box grows; that without drift it allows every move smaller than the one to the nearest
+failure; and the speed of the search. The crossings and the counts are compared with whole-number
+arithmetic at every point, the box with one that grows a step at a time, and the nearest safe point
+with a look at every point. The built program is compared with Python's exact fractions, on plans
+whose limits tie with grid points, with drift and without, and its two ways of counting with each
+other, on grids of up to 22 million points and axes of up to 1.6 million. On axes of up to ten
+billion, the counts for quadratics and cubics are compared with known answers.
