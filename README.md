@@ -116,20 +116,19 @@ million.
   `min 0`. Up to degree 4 that takes as much as 10 s, or 0.1 s. It takes minutes or more at degree
   6 on the larger grid, and at degree 20 on the smaller. Nothing is printed meanwhile.
 
-On ten billion points, that search usually adds under a quarter of a second for quadratic and cubic
-fits, and up to about 3 s where the limits are only just too tight for the drift. A higher degree
-adds about as much, beside its slower count. The search takes longer where millions of set points
-are all within a step or so of being the answer:
+On ten billion points, the search for a safe set point usually adds under a quarter of a second for
+quadratic and cubic fits, and up to about 3 s where the limits are only just too tight for the
+drift. Fits of degree 4 and 6 added up to about a second to their slower counts. It takes longer
+where millions of set points are all within a step or so of being the answer:
 
 - **A valley or a ridge right across the grid** that decides what's safe, as with
   `(a + b - c - d)^2`, or two limits that run side by side a few steps apart. That takes several
   seconds, or a minute or two if the drift only just fails to fit.
-- **A band that leaves the drift less than a step to spare,** and falls between the grid's points,
-  such as `a + b + c + d` in whole steps with drifts of 2, `min 600.2` and `max 616.7`. That was
-  stopped after four minutes.
+- **A band with no room to spare, which hardly any grid point lands in.** A cubic with `min 600` and
+  `max 600`, which 6 points passed, took 80 s.
 - **A flat limit that's equally far off all along,** because each setting's whole span moves the
-  formula by the same amount. With equal or round numbers of steps that takes up to 3 s. With 317,
-  313, 311 and 307, it takes over two minutes and 2 GB.
+  formula by the same amount. With equal or round numbers of steps that takes under a second. With
+  317, 313, 311 and 307, it takes two minutes and 2 GB.
 
 ## What's proved, checked and tested
 The proofs start from the plan as it's been read, with each formula multiplied out, and stop at the
@@ -172,8 +171,8 @@ that it has to cover. Those numbers of roundings were counted by hand.
   the counts alike, and pass.
 - No sum of points is too large for its 32-bit float.
 - A limit that blocks a side, or is missed within drift, is counted as missed at least once there.
-- Two things that the proofs use: the steps that move a formula's origin are in a valid order, and
-  a greatest common divisor leaves nothing over.
+- Three things that the proofs use: the steps that move a formula's origin are in a valid order, a
+  greatest common divisor leaves nothing over, and a formula has one constant term at most.
 
 **Only tested:** reading the plan's text, with its refusals and the rounding of drift to steps; the
 vector code, with its bounds on rounding; the counts of failing points beyond a side or within

@@ -54,7 +54,20 @@ pub type Margin {
 pub fn Margin.new(polynomial: Polynomial, region: Region) -> Margin {
   claim every point: Point { result.is_met(point) == (polynomial.value(point).top >= 0) }
 
-  terms = terms_of(polynomial)
+  Margin.of_terms(terms_of(polynomial), region)
+}
+
+// Returns a margin that's met at the same points, but may leave less room between them for bounds
+// to be unsure of.
+pub fn Margin.tightened(self, region: Region) -> Margin {
+  claim every point: Point { result.is_met(point) == @is_met(point) }
+
+  Margin.of_terms(whole.tightened(@terms), region)
+}
+
+fn Margin.of_terms(take terms: List<Term>, region: Region) -> Margin {
+  claim result.terms == terms
+
   fixed = Fixed.new(terms, region)
 
   // No step of an evaluation can give a number that's larger than this.

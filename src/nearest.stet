@@ -9,7 +9,7 @@
 // the distance.
 part proofs/nearest
 
-import ./drift { is_within_drift, core_of, set_points_in, stays_in, widened }
+import ./drift { core_of, is_within_drift, set_points_in, stays_in, widened }
 import ./grid { Point, Region, axis_count }
 import ./margin { Margin }
 import ./plan { Plan }
@@ -43,7 +43,9 @@ pub fn nearest_safe_point(plan: Plan, margins: [Margin]) -> Point? {
   claim if result is some(point) { is_nearest_safe_point(point, plan) }
 
   (grid, drift) = (plan.grid(), plan.drift())
-  search = Search { margins, drift, ruler: Ruler.new(plan.preferred(), grid) }
+  tight = margins.map(margin => margin.tightened(grid))
+  prove plan.has_margins(tight)
+  search = Search { margins: tight, drift, ruler: Ruler.new(plan.preferred(), grid) }
   prove every point: Point {
     plan.is_safe(point) == (stays_in(grid, point, drift) and search.is_safe(point))
   }

@@ -20,7 +20,8 @@ fn any_drift(grid: Region) -> Point {
 }
 
 fn nearest(margins: [Margin], grid: Region, preferred: Point, drift: Point) -> Point? {
-  search = Search { margins, drift, ruler: Ruler.new(preferred, grid) }
+  tight = margins.map(margin => margin.tightened(grid))
+  search = Search { margins: tight, drift, ruler: Ruler.new(preferred, grid) }
   search.nearest_in(try set_points_in(grid, drift))
 }
 
@@ -93,6 +94,11 @@ test "a band that's just wide enough for the drift is told from one that's a ste
   (low, drift) = ("a + b + c + d - 600", [2, 2, 2, 2])
   expect nearest_in_largest([low, "616 - a - b - c - d"], [157; 4], drift) == [137, 157, 157, 157]
   expect nearest_in_largest([low, "615 - a - b - c - d"], [157; 4], drift) is none
+}
+
+test "a band that has room for the drift only between the grid's points has no safe one" {
+  band: List<Text> = ["a + b + c + d - 600.2", "616.7 - a - b - c - d"]
+  expect nearest_in_largest(band, [157; 4], [2; 4]) is none
 }
 
 test "one failing point can rule out every set point of the largest grid" {

@@ -58,6 +58,60 @@ pub fn terms_of(formula: Polynomial) -> List<Term> {
   terms
 }
 
+// Divides the terms by the factor that all but the constant share, and rounds the constant down.
+// That changes no sign at a whole point, but it moves a limit that falls between such points onto
+// them, so that 2a - 1 becomes a - 1.
+pub fn tightened(terms: [Term]) -> List<Term> {
+  claim every point: Point {
+    (value_of(result, point) >= 0) == (value_of(terms, point) >= 0)
+  }
+
+  factor = shared_factor(terms)
+  var quotients = List<Term>(), left_over = Integer.from_int(0)
+  for done, term in terms {
+    invariant left_over.value() >= 0
+    invariant every point: Point {
+      value_of(terms[..done], point)
+        == factor.value() * value_of(quotients, point) + left_over.value()
+    }
+
+    if total_power(term.powers) == 0 {
+      division = term.exact.div_rem_floor(factor) else panic("a factor is above 0")
+      left_over = left_over.add(division.remainder)
+      quotients.push(Term { powers: term.powers, exact: division.quotient })
+    } else {
+      quotients.push(Term { powers: term.powers, exact: exact_quotient(term.exact, factor) })
+    }
+  }
+
+  if left_over.compare(factor) >= 0 { panic("a polynomial has one constant term at most") }
+  prove every point: Point {
+    (value_of(quotients, point) >= 0) == (value_of(terms, point) >= 0)
+  } by {
+    quotient_has_same_sign(value_of(quotients, point), factor.value(), left_over.value())
+  }
+
+  quotients
+}
+
+proof fn quotient_has_same_sign(quotient: Int, factor: Int, left_over: Int) {
+  require 0 <= left_over < factor
+  claim (quotient >= 0) == (factor * quotient + left_over >= 0)
+}
+
+fn shared_factor(terms: [Term]) -> Integer {
+  claim result.value() > 0
+
+  var factor = Integer.from_int(0)
+  for term in terms {
+    if total_power(term.powers) > 0 {
+      factor = factor.magnitude.gcd(term.exact.magnitude).to_integer()
+    }
+  }
+
+  if factor.sign() > 0 { factor } else { Integer.from_int(1) }
+}
+
 fn common_denominator(entries: [Entry]) -> Integer {
   claim result.value() > 0
 

@@ -1,5 +1,5 @@
 #!/usr/bin/env python3
-"""Runs the built program, $PROGRAM, on the examples with drift, and on fits that are hard to search.
+"""Runs the built program, $PROGRAM, on the examples with drift, and on fits that are hard.
 
 A run is stopped after 20 seconds. A search that looked at each point along a limit would take
 minutes on these grids.
@@ -30,7 +30,7 @@ Nearest safe set point: force 17.8, speed 69, moisture 1.85, lubricant 1.15
 
 
 def report(plan, preferred, drift):
-    """Returns the report for the plan with these preferred values and drifts in place of its own."""
+    """Returns the report for the plan with these preferred values and drifts put in."""
     endings = (f"prefer {value} drift {amount}" for value, amount in zip(preferred, drift))
     plan = re.sub(r"prefer \S+", lambda _: next(endings), plan)
     command = [os.environ["PROGRAM"], "-"]
@@ -73,6 +73,6 @@ for corner in [[8, 20, 1, 0.2], [24, 80, 1, 2]]:
 
 # A cubic that's nearly flat, so that its band is nearly as narrow right across ten billion points.
 settings = "".join(f"setting {name} from 0 to 315 step 1 prefer 0\n" for name in "abcd")
-cubic = "1.007*a + 0.913*b + 1.212*c + 0.831*d + 3.1e-5*a*b - 4.2e-5*c^2 + 2.7e-5*a*d + 1.3e-8*a*b*c"
+cubic = "1.007*a + 0.913*b + 1.212*c + 0.831*d + 3.1e-5*a*b - 4.2e-5*c^2 + 3e-5*a*d + 1e-8*a*b*c"
 band = f"{settings}test t formula {cubic} uncertainty 0 min 600 max "
 close_in(lambda high: has_safe_point(f"{band}{high}", [0] * 4, [2] * 4), 630, 601)

@@ -113,7 +113,8 @@ def check_set_points(report, axes, drift, safe):
     assert len(rows) == 8
     ranges = []
     for values, steps, (first, _, last), (low, high, amount) in zip(axes, drift, rows, rows[4:]):
-        assert amount == values[steps] - values[0] and (low, high) == (first + amount, last - amount)
+        assert amount == values[steps] - values[0]
+        assert (low, high) == (first + amount, last - amount)
         ranges.append([value for value in values if low <= value <= high])
     assert all(ranges) and safe.issuperset(itertools.product(*ranges))
 
@@ -183,7 +184,7 @@ def check(text, axes, preferred, drift, misses):
     run = subprocess.run([os.environ["PROGRAM"], "-"], input=text, capture_output=True, text=True)
     failing = set().union(*misses.values())
     reaches = {point: reach_of(point, axes, drift) for point in itertools.product(*axes)}
-    safe = {p for p, (reach, overruns) in reaches.items() if not overruns and failing.isdisjoint(reach)}
+    safe = {p for p, (reach, ends) in reaches.items() if not ends and failing.isdisjoint(reach)}
     assert run.returncode == int(preferred not in safe), run.stderr
     assert count_after("failing", run.stdout) == len(failing)
     assert count_after("passing", run.stdout) == math.prod(map(len, axes)) - len(failing)
