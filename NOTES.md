@@ -1,7 +1,11 @@
 # Notes
 
 ## Open questions
-None.
+1. The ticket says that the card is "rounded", but not which way. Rounding 14.44 to the nearest
+   tenth would put 14.4 on the card, which isn't safe, so both ends are rounded inward (rule 8).
+   Is that what you want?
+2. What should the card say if the panel can't take any of a setting's safe values, as with 14.52 to
+   14.58 and `places 1`? For now that row says `none`, and the exit code is still 0.
 
 ## Rules that must always hold
 1. Every grid point inside the recommended box passes every test, with its uncertainty included.
@@ -11,11 +15,13 @@ None.
 5. The box holds my preferred point. If that point fails, I'm told so, and get no box.
 6. The tests that are said to block a side are just those that fail one step beyond it.
 7. A mistake in my file is refused with its place, and is never guessed at.
-8. From any set point that's called safe, in the table or as the nearest, my stated drifts never
-   reach a grid point that fails, and never leave the grid.
+8. From any set point that's called safe, in the table, on the card or as the nearest, my stated
+   drifts never reach a grid point that fails, and never leave the grid.
 9. I get a range just when my preferred point is safe, and it holds every point within drift of it.
 10. No safe set point is nearer than the one I'm given, and I'm told that none is safe only when
     that's so.
+11. The card never shows more decimal places for a setting than its panel takes.
+12. With or without `places`, the rest of my report is the same.
 
 ## Other rules
 - An uncertainty is one fixed amount for each test, plus or minus, in the test's own unit. A result
@@ -32,6 +38,10 @@ None.
 - Every report without a range ends with the nearest safe set point, or says that none is safe.
   Nearest means the smallest sum of the four moves, each as an exact share of its setting's span.
   Ties go to the lowest first setting, then the lowest second, and so on. No range is grown from it.
+- The card's `from` is rounded up and its `to` is rounded down, so it has just the values that the
+  panel takes from the first safe set point to the last. They needn't be grid points. If there are
+  none, both columns say `none`.
+- `places` goes by its number's value, so `places 2.0` is `places 2`.
 - The counts don't depend on drift. Their shares are rounded to the nearest tenth, so one may print
   as 100.0% when some points fail.
 - A point that misses several limits counts once as failing, and once beside each of those limits.
