@@ -332,3 +332,22 @@ test "a negative drift is refused at the number" with scenarios {
       == refusal("line 2, column 58: a drift can't be negative")
   })
 }
+
+// `force` and `speed` are each a preferred value, which a drift and places may follow.
+fn fine_plan(force: Str, speed: Str, limits: Str) -> Text {
+  """
+    setting force "kN" from 10 to 20 step 0.02 prefer {force}
+    setting speed "rpm" from 30 to 50 step 5 prefer {speed}
+    setting moisture "%" from 2.5 to 2.5 step 0.1 prefer 2.5
+    setting lubricant "%" from 0.9 to 0.9 step 0.05 prefer 0.9
+    test hardness "N" formula 6*force uncertainty 2 {limits}
+    """
+}
+
+test "places that aren't a whole number from 0 to 6 are refused at the number" with scenarios {
+  plan = fine_plan("15 drift 1 places 1", "40 places {each("1.5", "7")}", "min 78.88 max 107.12")
+  with_tool(() => {
+    expect run_command("-", input: plan)
+      == refusal("line 2, column 59: expected a whole number of places from 0 to 6")
+  })
+}

@@ -8,6 +8,11 @@ import ./margin { Margin }
 import ./polynomial { Polynomial }
 import ./ratio { Ratio, same_signs, same_sums, same_through }
 
+pub const max_panel_places = 6
+
+// How many digits after the point the press's panel takes for a setting.
+pub type PanelPlaces = Int where 0 <= it <= max_panel_places
+
 // A setting's values are `start` plus 0 to `steps` times `step`, which `places` digits after the
 // point show exactly. It wanders up to `drift_steps` either way. The unit may be empty.
 pub data Setting {
@@ -19,6 +24,7 @@ pub data Setting {
   steps: Size,
   preferred_step: Size,
   drift_steps: Size,
+  panel_places: PanelPlaces?,
 }
 
 pub data Test { name: Text, unit: Text, formula: Polynomial, uncertainty: Number }

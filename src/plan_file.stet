@@ -1,6 +1,7 @@
 // Reads a plan's file: four settings, and then one or more tests. Line breaks count as spaces.
 //
 //     setting NAME ["UNIT"] from NUMBER to NUMBER step NUMBER prefer NUMBER [drift NUMBER]
+//       [places NUMBER]
 //     test NAME ["UNIT"] formula FORMULA uncertainty NUMBER [min NUMBER] [max NUMBER]
 must only panic explicitly
 
@@ -8,7 +9,7 @@ import scan { Scanner }
 import ./formula { Names, Number, name_chars, read_formula, read_number, token_start }
 import ./fraction { Fraction }
 import ./grid { axis_count, max_points }
-import ./plan { Bound, Limit, Plan, Setting, Test }
+import ./plan { Bound, Limit, PanelPlaces, Plan, Setting, Test, max_panel_places }
 
 pub fn parse(bytes: [u8]) -> Plan {
   text = plain_text(bytes)
@@ -125,6 +126,7 @@ fn read_setting(edit input: Scanner, name: Str, max_values: Int) -> Setting {
     preferred_step: count_below(steps_to(input, preferred, start, step.number), max_values)
       else panic("the preferred value is inside the range"),
     drift_steps: read_drift(edit input, step.number, steps),
+    panel_places: read_panel_places(edit input),
   }
 }
 
@@ -142,6 +144,18 @@ fn read_drift(edit input: Scanner, step: Number, steps: Size) -> Size {
   exact = in_steps(drift, step)
   whole = count_below(exact, steps + 1) else return steps + 1
   if exact.is_whole() { whole } else { whole + 1 }
+}
+
+fn read_panel_places(edit input: Scanner) -> PanelPlaces? {
+  if not input.eat_keyword("places", name_chars) { return none }
+
+  start = token_start(edit input)
+  number = read_number(edit input).value
+  if number.is_whole() and number.floor().to_int() is some(n) and 0 <= n <= max_panel_places {
+    return n
+  }
+
+  fail input.error_at(start, "expected a whole number of places from 0 to {max_panel_places}")
 }
 
 fn in_steps(amount: Fraction, step: Number) -> Fraction {

@@ -48,6 +48,32 @@ test "a mistake in a drift is refused" {
   expect mistake("prefer -20 drift 15", "drift 15 prefer -20") == `2:38: expected "prefer"`
 }
 
+fn panel_places(plan: Str) -> List<PanelPlaces?> {
+  parse(plan).settings.map(setting => setting.panel_places)
+}
+
+test "a setting may end with its panel's places, after any drift" {
+  places = each(0..=6)
+  plan = sample
+    .replace("prefer 15", "prefer 15 places {places}")
+    .replace("drift 15", "drift 15 places 2")
+  expect panel_places(plan) == [places, 2, none, none]
+}
+
+test "places go by the number's value" {
+  plan = sample.replace("drift 15", "drift 15 places {each("2.0", "+2", "0.2e1")}")
+  expect panel_places(plan) == [none, 2, none, none]
+}
+
+test "a mistake in the places is refused" {
+  number = each("7", "-1", "1.5", "-0.5", "6.000000000000000000001", "1e-400", "1e400")
+  expect mistake("drift 15", "drift 15 places {number}")
+    == "2:65: expected a whole number of places from 0 to 6"
+  expect mistake("drift 15", "drift 15 places") == "3:1: expected a number"
+  expect mistake("drift 15", each("places 1 drift 15", "places 1 places 1"))
+    .starts_with(`2:58: expected "setting"`)
+}
+
 test "the uncertainty counts against a minimum and against a maximum" {
   // Force is 10, speed is 10 and moisture is 2.25, so hardness is 90 and crumbling is 0.75.
   margins = parse(sample).limits.map(limit => limit.margin().at([4, 3, 1, 0]).to_fixed(2, :floor))
