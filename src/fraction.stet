@@ -228,9 +228,14 @@ pub fn Fraction.inverse(self) -> Fraction? {
 
 pub fn Fraction.floor(self) -> Integer { quotient(@numerator(), @denominator(), :floor) }
 
+// Returns the digits as far as `places` after the point, so 1.25 to one place is 12 or 13.
+pub fn Fraction.digits(self, places: Size, rounding: Round) -> Integer {
+  quotient(@numerator().mul(power_of_ten(places)), @denominator(), rounding)
+}
+
 // Writes the number with exactly `places` digits after the point.
 pub fn Fraction.to_fixed(self, places: Size, rounding: Round) -> Text {
-  scaled = quotient(@numerator().mul(power_of_ten(places)), @denominator(), rounding)
+  scaled = @digits(places, rounding)
   sign = if scaled.negative { "-" } else { "" }
   digits = scaled.magnitude.decimal().pad_start(places + 1, '0')
   if places == 0 { return "{sign}{digits}" }

@@ -351,3 +351,207 @@ test "places that aren't a whole number from 0 to 6 are refused at the number" w
       == refusal("line 2, column 59: expected a whole number of places from 0 to 6")
   })
 }
+
+test "a report with a range ends with the operator's card" with scenarios {
+  report = """
+    Grid: 501 x 5 x 1 x 1 = 2,505 points
+      passing                   1,015  40.5%
+      failing                   1,490  59.5%
+        hardness under 78.88 N    870  34.7%
+        hardness over 107.12 N    620  24.8%
+
+    Operating range: 1,015 points, all passing
+      setting     from  preferred     to  unit
+      force      13.48      15.00  17.52  kN
+      speed         30         40     50  rpm
+      moisture     2.5        2.5    2.5  %
+      lubricant   0.90       0.90   0.90  %
+
+    Safe set points:
+      setting     from     to  drift  unit
+      force      14.48  16.52   1.00  kN
+      speed         30     50      0  rpm
+      moisture     2.5    2.5    0.0  %
+      lubricant   0.90   0.90   0.00  %
+
+    What blocks each side:
+      force below 13.48 kN: hardness under 78.88 N
+        hardness fails at 5 of the next 5 points
+          such as force 13.46, speed 30, moisture 2.5, lubricant 0.90: 80.7600 +/- 2 N
+      force above 17.52 kN: hardness over 107.12 N
+        hardness fails at 5 of the next 5 points
+          such as force 17.54, speed 30, moisture 2.5, lubricant 0.90: 105.2400 +/- 2 N
+      speed below 30 rpm: the grid ends
+      speed above 50 rpm: the grid ends
+      moisture below 2.5 %: the grid ends
+      moisture above 2.5 %: the grid ends
+      lubricant below 0.90 %: the grid ends
+      lubricant above 0.90 %: the grid ends
+
+    Operator's card:
+      setting    from    to  unit
+      force      14.5  16.5  kN
+      speed        30    50  rpm
+      moisture    2.5   2.5  %
+      lubricant  0.90  0.90  %
+    """
+
+  expect_report(fine_plan("15 drift 1 places 1", "40", "min 78.88 max 107.12"), 0, report)
+}
+
+fn without_places(plan: Str) -> Text {
+  var text = copy plan
+  for places in 0..=6 { text = text.replace(" places {places}", "") }
+  text
+}
+
+// Also checks that the card is all that `places` adds to the report.
+fn expect_card(plan: Str, card: Str) {
+  with_tool(() => {
+    rest = run_command("-", input: without_places(plan)).stdout
+    expect not rest.contains("card")
+    expect run_command("-", input: plan) == CommandResult { stdout: "{rest}\n{card}\n" }
+  })
+}
+
+test "with no drift, the card gives the range itself" with scenarios {
+  plan = """
+    setting force "kN" from 15 to 15 step 1 prefer 15
+    setting speed "rpm" from 20 to 80 step 0.25 prefer 45 places 0
+    setting moisture "%" from 2.5 to 2.5 step 0.1 prefer 2.5
+    setting lubricant "%" from 0.9 to 0.9 step 0.05 prefer 0.9 places 1
+    test weight "mg" formula 520 - 0.4*speed uncertainty 1 min 496.1 max 507.1
+    """
+
+  card = """
+    Operator's card:
+      setting    from   to  unit
+      force        15   15  kN
+      speed        35   57  rpm
+      moisture    2.5  2.5  %
+      lubricant   0.9  0.9  %
+    """
+
+  expect_card(plan, card)
+}
+
+test "the card has all of the panel's places, though the grid has fewer" with scenarios {
+  plan = """
+    setting force "kN" from 14 to 16 step 0.5 prefer 15 drift 0.5 places 6
+    setting speed "rpm" from 45 to 60 step 5 prefer 50 places 2
+    setting moisture "%" from 2 to 3 step 0.25 prefer 2.5
+    setting lubricant from 1 to 2 step 1 prefer 1 places 0
+    test hardness "N" formula 6*force uncertainty 2 min 80
+    """
+
+  card = """
+    Operator's card:
+      setting         from         to  unit
+      force      14.500000  15.500000  kN
+      speed          45.00      60.00  rpm
+      moisture        2.00       3.00  %
+      lubricant          1          2
+    """
+
+  expect_card(plan, card)
+}
+
+test "the card rounds negative values, and its zero has no sign" with scenarios {
+  plan = """
+    setting a from -3 to 3 step 0.02 prefer -2 places 1
+    setting b from -0.04 to 1.02 step 0.02 prefer 0.5 places 1
+    setting c from -1.25 to 0.25 step 0.25 prefer 0 places 0
+    setting d from 0 to 0 step 1 prefer 0
+    test t formula a uncertainty 0 min -2.54 max -0.96
+    """
+
+  card = """
+    Operator's card:
+      setting  from    to  unit
+      a        -2.5  -1.0
+      b         0.0   1.0
+      c          -1     0
+      d           0     0
+    """
+
+  expect_card(plan, card)
+}
+
+test "the card for three fits, on 39 million points" with scenarios {
+  plan = """
+    setting force "kN" from 10 to 20 step 0.02 prefer 14.5 drift 0.5 places 1
+    setting speed "rpm" from 30 to 60 step 0.25 prefer 45 drift 3 places 0
+    setting moisture "%" from 2 to 3.5 step 0.05 prefer 2.5 drift 0.1
+    setting lubricant "%" from 0.5 to 1.5 step 0.05 prefer 0.9 places 2
+    test hardness "N"
+      formula -22.4 + 11.3*force - 0.21*force^2 - 0.18*speed + 19.6*moisture - 3.7*moisture^2
+        - 9.5*lubricant - 0.42*force*lubricant - 0.006*force*speed
+      uncertainty 4 min 80 max 130
+    test crumbling "%"
+      formula 2.31 - 0.152*force + 0.0034*force^2 + 0.0021*speed + 3.1e-5*speed^2
+        - 0.44*moisture + 0.081*moisture^2 + 0.17*lubricant
+      uncertainty 0.06 max 0.8
+    test dissolving "min"
+      formula 11.2 + 2.9*((force - 16) / 8) + 0.8*((force - 16) / 8)^2 - 0.012*speed
+        + 0.55*(moisture - 2.5) + 2.4*(lubricant - 1) + 0.11*force*(lubricant - 1)^2
+      uncertainty 0.9 max 13
+    """
+
+  card = """
+    Operator's card:
+      setting    from    to  unit
+      force      13.2  17.9  kN
+      speed        35    49  rpm
+      moisture   2.30  3.00  %
+      lubricant  0.50  1.00  %
+    """
+
+  expect_card(plan, card)
+}
+
+test "the card doesn't round out to a set point whose drift would fail" with scenarios {
+  // The safe set points are 14.42 to 16.58, so the nearest tenths are both unsafe.
+  card = """
+    Operator's card:
+      setting    from    to  unit
+      force      14.5  16.5  kN
+      speed        30    50  rpm
+      moisture    2.5   2.5  %
+      lubricant  0.90  0.90  %
+    """
+
+  expect_card(fine_plan("15 drift 1 places 1", "40", "min 78.52 max 107.48"), card)
+}
+
+test "the card says none for a setting whose safe values can't be keyed in" with scenarios {
+  // Force's safe set points are 14.52 to 14.58, and lubricant is held at 0.90.
+  plan = fine_plan("14.54 drift 1 places 1", "40", "min 79.12 max 95.48")
+    .replace("prefer 0.9", "prefer 0.9 places 0")
+  card = """
+    Operator's card:
+      setting    from    to  unit
+      force      none  none  kN
+      speed        30    50  rpm
+      moisture    2.5   2.5  %
+      lubricant  none  none  %
+    """
+
+  expect_card(plan, card)
+}
+
+test "a report without a range has no card" with scenarios {
+  report = """
+    Grid: 501 x 5 x 1 x 1 = 2,505 points
+      passing                1,630  65.1%
+      failing                  875  34.9%
+        hardness under 79 N    875  34.9%
+
+    No operating range: the preferred point fails
+      force 13.00, speed 40, moisture 2.5, lubricant 0.90
+      hardness under 79 N: 78.00 +/- 2 N
+
+    Nearest safe set point: force 13.50, speed 40, moisture 2.5, lubricant 0.90
+    """
+
+  expect_report(fine_plan("13 places 1", "40 places 0", "min 79"), 1, report)
+}

@@ -36,8 +36,12 @@ pub data Limit { test: Test, bound: Bound, value: Number }
 
 pub data Plan { settings: List<Setting>, limits: List<Limit> } where settings.size == axis_count
 
+pub fn Setting.at(self, coordinate: Int) -> Fraction {
+  @start.add(@step.mul(Fraction.of(coordinate)))
+}
+
 pub fn Setting.value_text(self, coordinate: Int) -> Text {
-  @start.add(@step.mul(Fraction.of(coordinate))).to_fixed(@places, :half_even)
+  @at(coordinate).to_fixed(@places, :half_even)
 }
 
 pub fn Setting.drift_text(self) -> Text {

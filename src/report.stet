@@ -1,6 +1,7 @@
 // Puts the results into words and tables.
 import unicode
 import ./blockers { Miss, blocker, misses_in }
+import ./card { card_entry }
 import ./counts { Counts }
 import ./fraction { Fraction }
 import ./grid { Point, Region }
@@ -47,6 +48,10 @@ pub fn window_text(plan: Plan, margins: [Margin], box: Region) -> Text {
 
   text += "\nWhat blocks each side:\n"
   for side in all_sides { text += side_text(plan, margins, box, side) }
+  if plan.settings.any(setting => setting.panel_places is not none) {
+    text += "\n{card_text(plan, box)}"
+  }
+
   text
 }
 
@@ -62,6 +67,18 @@ fn set_points_text(plan: Plan, set_points: Region) -> Text {
   }
 
   "Safe set points:\n" + indented_table(rows, [:left, :right, :right, :right])
+}
+
+fn card_text(plan: Plan, box: Region) -> Text {
+  proved require is_operating_range(box, plan)
+
+  var rows: List<List<Text>> = [["setting", "from", "to", "unit"]]
+  for axis, setting in plan.settings {
+    values = card_entry(plan, box, axis)?.end_texts() else ["none", "none"]
+    rows.push([setting.name] + values + [setting.unit])
+  }
+
+  "Operator's card:\n" + indented_table(rows, [:left, :right, :right])
 }
 
 fn side_text(plan: Plan, margins: [Margin], box: Region, side: Side) -> Text {
