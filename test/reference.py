@@ -179,9 +179,42 @@ def check_box(report, axes, preferred, misses):
                 assert point_of(example) in points
 
 
+def run_plan(text):
+    return subprocess.run([os.environ["PROGRAM"], "-"], input=text, capture_output=True, text=True)
+
+
+def card_row(name, low, high, places):
+    """`low` and `high` are the setting's first and last safe values, as the report prints them."""
+    if places is None:
+        return [name, low, high]
+
+    first, last = math.ceil(Fraction(low) * 10**places), math.floor(Fraction(high) * 10**places)
+    if first > last:
+        return [name, "none", "none"]
+    return [name] + [f"{Decimal(digits).scaleb(-places):f}" for digits in (first, last)]
+
+
+def check_card(text, plain):
+    """Gives some settings `places`. `plain` is the run without them, which has been checked."""
+    rng = random.Random(text)
+    panel = [rng.choice([None, 0, 0, 1, 1, rng.randint(2, 6)]) for _ in NAMES]
+    endings = ("" if places is None else f"  places {places}\n" for places in panel)
+    run = run_plan(re.sub(r"prefer .*\n(  drift .*\n)?", lambda end: end[0] + next(endings), text))
+    rest, _, card = run.stdout.partition("\nOperator's card:\n")
+    assert (run.returncode, rest) == (plain.returncode, plain.stdout)
+    assert bool(card) == (run.returncode == 0 and panel != [None] * 4)
+    if not card:
+        return
+
+    rows = re.findall(r"^  \w+ +(-?[\d.]+) +(\S+) +(\S+)$", rest, re.M)
+    ends = [row[:2] for row in rows[4:]] or [row[::2] for row in rows]
+    expected = [card_row(name, *pair, places) for name, pair, places in zip(NAMES, ends, panel)]
+    assert [line.split() for line in card.splitlines()[1:]] == expected
+
+
 def check(text, axes, preferred, drift, misses):
     """Returns which kind of report the plan gets."""
-    run = subprocess.run([os.environ["PROGRAM"], "-"], input=text, capture_output=True, text=True)
+    run = run_plan(text)
     failing = set().union(*misses.values())
     reaches = {point: reach_of(point, axes, drift) for point in itertools.product(*axes)}
     safe = {p for p, (reach, ends) in reaches.items() if not ends and failing.isdisjoint(reach)}
@@ -191,6 +224,7 @@ def check(text, axes, preferred, drift, misses):
     for (test, word), points in misses.items():
         assert count_after(rf"{test} {word} \S+", run.stdout) == len(points)
 
+    check_card(text, run)
     if preferred in safe:
         check_box(run.stdout, axes, preferred, misses)
         check_set_points(run.stdout, axes, drift, safe)
