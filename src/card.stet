@@ -1,24 +1,105 @@
 // The operator's card: the safe set points, as values that can be keyed in at the press's panel.
+import arrays
 import big { Integer }
 import ./fraction { Fraction }
-import ./grid { Axis, Region }
-import ./plan { Plan }
+import ./grid { Axis, Point, Region, axis_count }
+import ./plan { Plan, Setting }
+import ./ratio { Ratio }
 import ./window { is_operating_range, safe_set_points }
 
 // The values from `first` to `last`, each given by its digits. With one place, 145 is 14.5.
 pub data Entry { first: Integer, last: Integer, places: Size }
 
-// Returns a setting's entry, or none if the panel can't take any of its safe values.
-pub fn card_entry(plan: Plan, box: Region, axis: Axis) -> Entry? {
-  proved require is_operating_range(box, plan)
+spec fn allows(entry: Entry?, digits: Int) -> Bool {
+  entry is some(ends) and ends.first.value() <= digits <= ends.last.value()
+}
 
-  (setting, set_points) = (plan.settings[axis], safe_set_points(plan, box))
+spec fn is_between(value: Ratio, low: Ratio, high: Ratio) -> Bool {
+  low.is_at_most(value) and value.is_at_most(high)
+}
+
+// True if the entry has the panel's places, and just the values that those can show from one
+// coordinate's value to another's. An entry is never empty.
+spec fn is_entry_for(entry: Entry?, setting: Setting, low: Int, high: Int) -> Bool {
   places = setting.panel_places else setting.places
-  rounded_inward(setting.at(set_points.low[axis]), setting.at(set_points.high[axis]), places)
+  (if entry is some(ends) { ends.places == places and allows(entry, ends.first.value()) })
+    and every digits: Int {
+      allows(entry, digits)
+        == is_between(Ratio.decimal(digits, places), setting.value(low), setting.value(high))
+    }
+}
+
+// True if the setting can drift from `value` to less than a step from this coordinate. So a value
+// between two grid points comes near both.
+spec fn comes_near(setting: Setting, value: Ratio, coordinate: Int) -> Bool {
+  not value.is_at_most(setting.value(coordinate - setting.drift_steps - 1))
+    and not setting.value(coordinate + setting.drift_steps + 1).is_at_most(value)
+}
+
+// True if that can happen from some value that the entry allows.
+spec fn leads_near(entry: Entry?, setting: Setting, coordinate: Int) -> Bool {
+  entry is some(ends) and any digits: Int {
+    allows(entry, digits) and comes_near(setting, Ratio.decimal(digits, ends.places), coordinate)
+  }
+}
+
+// Returns an entry for each setting, which is none if the panel can't take any of its safe values.
+pub fn card_entries(plan: Plan, box: Region) -> [Entry?; axis_count] {
+  proved require is_operating_range(box, plan)
+  claim every axis in 0..axis_count {
+    setting = plan.settings[axis]
+    (low, high) = (box.low[axis] + setting.drift_steps, box.high[axis] - setting.drift_steps)
+    is_entry_for(result[axis], setting, low, high)
+  }
+
+  // Whatever the operator keys in from the card, the press never drifts near a point that fails or
+  // is off the grid.
+  claim every point: Point {
+    if every axis in 0..axis_count { leads_near(result[axis], plan.settings[axis], point[axis]) } {
+      plan.passes(point)
+    }
+  }
+
+  safe = safe_set_points(plan, box)
+  axes: [Axis; axis_count] = [0, 1, 2, 3]
+  arrays.map(axes, axis => entry_for(plan.settings[axis], safe.low[axis], safe.high[axis]))
+}
+
+// `low` and `high` are coordinates.
+fn entry_for(setting: Setting, low: Int, high: Int) -> Entry? {
+  claim is_entry_for(result, setting, low, high)
+  claim every coordinate: Int {
+    if leads_near(result, setting, coordinate) {
+      low - setting.drift_steps <= coordinate <= high + setting.drift_steps
+    }
+  }
+
+  places = setting.panel_places else setting.places
+  prove every digits: Int {
+    every coordinate: Int {
+      value = Ratio.decimal(digits, places)
+      if is_between(value, setting.value(low), setting.value(high))
+          and comes_near(setting, value, coordinate) {
+        low - setting.drift_steps <= coordinate <= high + setting.drift_steps
+      }
+    }
+  } by {
+    stays_within_drift(setting, Ratio.decimal(digits, places), low, high, coordinate)
+  }
+
+  rounded_inward(setting.at(low), setting.at(high), places)
 }
 
 // Rounding to the nearest could move an end outward, to a value that isn't safe.
 fn rounded_inward(low: Fraction, high: Fraction, places: Size) -> Entry? {
+  claim if result is some(entry) {
+    entry.places == places and allows(result, entry.first.value())
+  }
+
+  claim every digits: Int {
+    allows(result, digits) == is_between(Ratio.decimal(digits, places), low.value(), high.value())
+  }
+
   (first, last) = (low.digits(places, :ceiling), high.digits(places, :floor))
   if first.compare(last) > 0 { none } else { Entry { first, last, places } }
 }
@@ -27,4 +108,27 @@ pub fn Entry.end_texts(self) -> List<Text> {
   [@first, @last].map(
     digits => Fraction.from_decimal(digits, -@places).to_fixed(@places, :half_even)
   )
+}
+
+proof fn stays_within_drift(setting: Setting, value: Ratio, low: Int, high: Int, coordinate: Int) {
+  claim if is_between(value, setting.value(low), setting.value(high))
+      and comes_near(setting, value, coordinate) {
+    low - setting.drift_steps <= coordinate <= high + setting.drift_steps
+  }
+
+  (below, above) = (coordinate - setting.drift_steps - 1, coordinate + setting.drift_steps + 1)
+  in_order(setting, above, below)
+  in_order(setting, above, low)
+  in_order(setting, high, below)
+  at_most_through(setting.value(above), setting.value(low), value)
+  at_most_through(value, setting.value(high), setting.value(below))
+  at_most_through(value, setting.value(above), setting.value(below))
+}
+
+proof fn in_order(setting: Setting, a: Int, b: Int) {
+  claim setting.value(a).is_at_most(setting.value(b)) == (setting.step.value().top * (b - a) >= 0)
+}
+
+proof fn at_most_through(a: Ratio, b: Ratio, c: Ratio) {
+  claim if a.is_at_most(b) and b.is_at_most(c) { a.is_at_most(c) }
 }

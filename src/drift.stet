@@ -63,6 +63,13 @@ pub fn set_points_in(region: Region, drift: Point) -> Region? {
     (result is some(inner) and inner.has(set_point)) == stays_in(region, set_point, drift)
   }
 
+  claim if result is some(inner) {
+    every axis in 0..axis_count {
+      inner.low[axis] == region.low[axis] + drift[axis]
+        and inner.high[axis] == region.high[axis] - drift[axis]
+    }
+  }
+
   prove every set_point: Point {
     stays_in(region, set_point, drift) == has_room(region, set_point, drift)
   } by {

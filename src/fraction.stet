@@ -230,6 +230,18 @@ pub fn Fraction.floor(self) -> Integer { quotient(@numerator(), @denominator(), 
 
 // Returns the digits as far as `places` after the point, so 1.25 to one place is 12 or 13.
 pub fn Fraction.digits(self, places: Size, rounding: Round) -> Integer {
+  claim if rounding is :ceiling {
+    every n: Int {
+      (result.value() <= n) == @value().is_at_most(Ratio.decimal(n, places))
+    }
+  }
+
+  claim if rounding is :floor {
+    every n: Int {
+      (n <= result.value()) == Ratio.decimal(n, places).is_at_most(@value())
+    }
+  }
+
   quotient(@numerator().mul(power_of_ten(places)), @denominator(), rounding)
 }
 

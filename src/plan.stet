@@ -36,7 +36,13 @@ pub data Limit { test: Test, bound: Bound, value: Number }
 
 pub data Plan { settings: List<Setting>, limits: List<Limit> } where settings.size == axis_count
 
+pub spec fn Setting.value(self, coordinate: Int) -> Ratio {
+  @start.value().plus(@step.value().times(Ratio.whole(coordinate)))
+}
+
 pub fn Setting.at(self, coordinate: Int) -> Fraction {
+  claim result.value().is_same(@value(coordinate))
+
   @start.add(@step.mul(Fraction.of(coordinate)))
 }
 

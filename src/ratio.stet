@@ -4,6 +4,11 @@ pub spec data Ratio { top: Int, bottom: Int } where bottom > 0
 
 pub spec fn Ratio.whole(top: Int) -> Ratio { Ratio { top, bottom: 1 } }
 
+// The number with these digits, of which the last `places` are after the point.
+pub spec fn Ratio.decimal(digits: Int, places: Int) -> Ratio {
+  Ratio { top: digits, bottom: Int(10).power(places) }
+}
+
 pub spec fn Ratio.is_same(self, other: Ratio) -> Bool { @top * other.bottom == other.top * @bottom }
 
 pub spec fn Ratio.is_at_most(self, other: Ratio) -> Bool {

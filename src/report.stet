@@ -1,7 +1,7 @@
 // Puts the results into words and tables.
 import unicode
 import ./blockers { Miss, blocker, misses_in }
-import ./card { card_entry }
+import ./card { card_entries }
 import ./counts { Counts }
 import ./fraction { Fraction }
 import ./grid { Point, Region }
@@ -72,9 +72,10 @@ fn set_points_text(plan: Plan, set_points: Region) -> Text {
 fn card_text(plan: Plan, box: Region) -> Text {
   proved require is_operating_range(box, plan)
 
+  entries = card_entries(plan, box)
   var rows: List<List<Text>> = [["setting", "from", "to", "unit"]]
   for axis, setting in plan.settings {
-    values = card_entry(plan, box, axis)?.end_texts() else ["none", "none"]
+    values = entries[axis]?.end_texts() else ["none", "none"]
     rows.push([setting.name] + values + [setting.unit])
   }
 

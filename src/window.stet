@@ -223,6 +223,11 @@ pub fn safe_set_points(plan: Plan, box: Region) -> Region {
     if result.has(point) { plan.is_safe(point) }
   }
 
+  claim every axis in 0..axis_count {
+    result.low[axis] == box.low[axis] + plan.drift()[axis]
+      and result.high[axis] == box.high[axis] - plan.drift()[axis]
+  }
+
   set_points_in(box, plan.drift()) else never
 }
 
