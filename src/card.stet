@@ -122,7 +122,6 @@ proof fn stays_within_drift(setting: Setting, value: Ratio, low: Int, high: Int,
   in_order(setting, high, below)
   at_most_through(setting.value(above), setting.value(low), value)
   at_most_through(value, setting.value(high), setting.value(below))
-  at_most_through(value, setting.value(above), setting.value(below))
 }
 
 proof fn in_order(setting: Setting, a: Int, b: Int) {
