@@ -2,7 +2,8 @@
 Finds a roomy range of press settings in which every tablet test passes. It works out from your
 fitted formulas whether each point of a grid passes, grows a box of passing points around your
 preferred one, and prints the operator's ranges and the test that blocks each side. It allows for a
-press that drifts, and if your point isn't safe, it names the nearest one that is.
+press that drifts, and if your point isn't safe, it names the nearest one that is. It can also
+print a card for the operator, with values that the press's panel takes.
 
     stet build
     tmp/main examples/paracetamol.plan
@@ -84,6 +85,32 @@ Nearest means the smallest sum of the four moves, each as a share of its setting
 the lowest first setting, then the lowest second, and so on. To get a range there, prefer that
 point.
 
+## The operator's card
+A setting may end with `places NUMBER`, after its drift if it has one. That's how many decimal
+places the press's panel takes for it, from 0 to 6.
+
+```
+setting force "kN" from 10 to 20 step 0.02 prefer 15 drift 1 places 1
+```
+
+If any setting has it, a report with a range ends with a card, and is otherwise the same. The card
+gives the safe set points, or the range itself if there's no drift. Here force's are 14.48 to 16.52:
+
+```
+Operator's card:
+  setting    from    to  unit
+  force      14.5  16.5  kN
+  speed        30    50  rpm
+  moisture    2.5   2.5  %
+  lubricant  0.90  0.90  %
+```
+
+- Both ends are rounded inward, so 14.42 to 16.58 also gives 14.5 to 16.5. The card's values may
+  fall between grid points, but never outside the safe set points.
+- If the panel takes no value between the ends, as with 14.52 to 14.58, that row says `none` in both
+  columns. The exit code is still 0, but there's nothing in this range to key in for that setting.
+- A setting without `places` keeps its usual places.
+
 ## How it works
 The sweep counts the grid in blocks, on all cores, and stores nothing for each point. Where bounds
 on a formula show that a whole block meets a limit or misses it, that block is done. Vector code
@@ -142,6 +169,9 @@ is at most its maximum. Drift is in whole steps, as it's been read.
 - One step beyond each side, there's a point that fails or is off the grid.
 - There's no box just when the preferred point isn't safe.
 - The table of safe set points has just the points whose drift stays in the box, and each is safe.
+- For each setting, the card has just the values with the panel's places from the first safe set
+  point to the last, and says `none` just when there are none. From any values on the card, drift
+  stays on the grid, and never reaches a grid point that fails. Writing them out is only tested.
 - The nearest safe set point is safe. No safe one is nearer, in exact shares of the spans, and none
   that's as near is lower. If any point is counted as passing, you're told that none is safe only
   when that's so.
@@ -176,11 +206,12 @@ that it has to cover. Those numbers of roundings were counted by hand.
 
 **Only tested:** reading the plan's text, with its refusals and the rounding of drift to steps; the
 vector code, with its bounds on rounding; the counts of failing points beyond a side or within
-drift; which sides are named where drift leaves the grid; the report's words and digits; the order
-in which the box grows; that without drift it allows every move smaller than the one to the nearest
-failure; and the speed of the search. The crossings and the counts are compared with whole-number
-arithmetic at every point, the box with one that grows a step at a time, and the nearest safe point
-with a look at every point. The built program is compared with Python's exact fractions, on plans
-whose limits tie with grid points, with drift and without, and its two ways of counting with each
-other, on grids of up to 22 million points and axes of up to 1.6 million. On axes of up to ten
-billion, the counts for quadratics and cubics are compared with known answers.
+drift; which sides are named where drift leaves the grid; the report's words and digits, including
+how many places the card shows; that `places` changes nothing else in the report; the order in which
+the box grows; that without drift it allows every move smaller than the one to the nearest failure;
+and the speed of the search. The crossings and the counts are compared with whole-number arithmetic
+at every point, the box with one that grows a step at a time, and the nearest safe point with a look
+at every point. The built program is compared with Python's exact fractions, on plans whose limits
+tie with grid points, with drift and without, and its two ways of counting with each other, on grids
+of up to 22 million points and axes of up to 1.6 million. On axes of up to ten billion, the counts
+for quadratics and cubics are compared with known answers.
