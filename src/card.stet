@@ -1,8 +1,7 @@
 // The operator's card: the safe set points, as values that can be keyed in at the press's panel.
-import arrays
 import big { Integer }
 import ./fraction { Fraction }
-import ./grid { Axis, Point, Region, axis_count }
+import ./grid { Point, Region, axis_count }
 import ./plan { Plan, Setting }
 import ./ratio { Ratio }
 import ./window { is_operating_range, safe_set_points }
@@ -44,8 +43,9 @@ spec fn leads_near(entry: Entry?, setting: Setting, coordinate: Int) -> Bool {
 }
 
 // Returns an entry for each setting, which is none if the panel can't take any of its safe values.
-pub fn card_entries(plan: Plan, box: Region) -> [Entry?; axis_count] {
+pub fn card_entries(plan: Plan, box: Region) -> List<Entry?> {
   proved require is_operating_range(box, plan)
+  claim result.size == axis_count
   claim every axis in 0..axis_count {
     setting = plan.settings[axis]
     (low, high) = (box.low[axis] + setting.drift_steps, box.high[axis] - setting.drift_steps)
@@ -61,8 +61,10 @@ pub fn card_entries(plan: Plan, box: Region) -> [Entry?; axis_count] {
   }
 
   safe = safe_set_points(plan, box)
-  axes: [Axis; axis_count] = [0, 1, 2, 3]
-  arrays.map(axes, axis => entry_for(plan.settings[axis], safe.low[axis], safe.high[axis]))
+  List.filled_by(
+    axis_count,
+    axis => entry_for(plan.settings[axis], safe.low[axis], safe.high[axis]),
+  )
 }
 
 // `low` and `high` are coordinates.
