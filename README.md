@@ -158,60 +158,66 @@ where millions of set points are all within a step or so of being the answer:
   317, 313, 311 and 307, it takes two minutes and 2 GB.
 
 ## What's proved, checked and tested
-The proofs start from the plan as it's been read, with each formula multiplied out, and stop at the
-values that the report is given. They cover every run that finishes, and don't show that it does.
+Three gaps apply to all the proofs:
+- **They speak of grid points only.** A value between two passing grid points may fail a test, even
+  if it's in the range or on the card. A finer step makes that less likely.
+- **Reading your plan and writing the report are only tested.** The proofs start from the plan as
+  it's been read, with each formula multiplied out and each drift in whole steps. They end with the
+  results, before those are put into words and digits.
+- **They don't show that a run finishes,** or how soon.
 
-**Proved,** with nothing assumed about rounding. Here a point passes if it's on the grid and, in
-exact fractions, each formula less its uncertainty is at least its minimum, and plus its uncertainty
-is at most its maximum. Drift is in whole steps, as it's been read.
-- The box holds the preferred point and every point within drift of it, and every point in the box
-  passes.
+**Proved,** in exact fractions. A point passes if it's on the grid and meets every limit with the
+whole uncertainty counted against it.
+- You get a range just when your preferred point is safe.
+- The range holds the preferred point and every point within drift of it, and every point in the
+  range passes.
 - One step beyond each side, there's a point that fails or is off the grid.
-- There's no box just when the preferred point isn't safe.
-- The table of safe set points has just the points whose drift stays in the box, and each is safe.
-- For each setting, the card has just the values with the panel's places from the first safe set
-  point to the last, and says `none` just when there are none. From any values on the card, drift
-  stays on the grid, and never reaches a grid point that fails. Writing them out is only tested.
-- The nearest safe set point is safe. No safe one is nearer, in exact shares of the spans, and none
-  that's as near is lower. If any point is counted as passing, you're told that none is safe only
-  when that's so.
-- The limits that are named as blocking a side are just those that some point one step beyond it
-  misses, and each example is such a point. A side is put down to the grid's end just when that step
-  leaves the grid. The limits that are named for a failing preferred point are just those it misses,
-  and those for an unsafe one are just those that some grid point within its drift misses.
-- Adding, negating, multiplying and raising formulas to a power keep their exact values, and a
-  prediction is the formula's exact value until it's rounded for printing.
+- The table of safe set points has just the points whose drift stays in the range, and each is safe.
+- Each row of the card has just the values that the panel takes from the first safe set point to the
+  last. It says `none` just when there are no such values.
+- From any values on the card, drift never leaves the grid or reaches a grid point that fails.
+- The nearest safe set point is safe, no safe one is nearer, and a tie goes to the lowest.
+- You're told that no set point is safe only when that's so. If the passing count is 0, this relies
+  on that count, which is only partly proved, as below.
+- The limits that are said to block a side are just those that are missed one step beyond it. The
+  grid's end is blamed just when that step leaves the grid.
+- The limits that are named for a failing preferred point are just those that it misses. For one
+  that passes but isn't safe, they're just those that some grid point within its drift misses.
+- Each "such as" point misses its limit, and each prediction is the formula's exact value until it's
+  rounded for printing.
+- Adding, negating, multiplying and raising formulas to a power keep their exact values.
 
-**Proved on one condition,** which is that the vector code counts each block rightly: the passing
-count, the failing count and the count beside each limit are those that you'd get a point at a time.
-So the proof covers the blocks that bounds settle, cutting up the grid and adding up its parts. The
-vector code is tested, and partly checked as below. Handing the sweep the plan's limits and grid,
-and its counts to the report, is only tested. When the passing count is 0, "No set point is safe"
-rests on that count.
-
-**Limits on floats.** Claims keep the vector code's constants in step with each other, such as the
-longest line with what a 32-bit float can add up, and each tolerance with the number of roundings
-that it has to cover. Those numbers of roundings were counted by hand.
+**Partly proved: the counts.** The passing count, the failing count and the count beside each limit
+are proved exact if the vector code counts each of its blocks rightly. That code is tested, and
+partly checked on every run. Its allowances for rounding are proved to cover a certain number of
+roundings, but that number was counted by hand. Giving the sweep your plan's limits and grid is only
+tested too.
 
 **Checked on every run.** If one of these fails, the program stops with code 101 and no report.
-- In each tile or block that vector code counts, and in the whole grid, the passing and the failing
-  points are added up separately and come to its size. No limit is missed by more points than fail,
-  and the limits' counts together cover all that do. That pins a limit's count where it's the only
-  one missed, and otherwise only bounds it. A crossing that's put in the wrong place can move all
-  the counts alike, and pass.
-- No sum of points is too large for its 32-bit float.
+- The passing and the failing points are counted separately, and add up to the size of each block
+  and of the whole grid.
+- No limit is missed by more points than fail, and the limits' counts add up to at least that many.
 - A limit that blocks a side, or is missed within drift, is counted as missed at least once there.
+- No sum of points is too large for its 32-bit float.
 - Three things that the proofs use: the steps that move a formula's origin are in a valid order, a
   greatest common divisor leaves nothing over, and a formula has one constant term at most.
 
-**Only tested:** reading the plan's text, with its refusals and the rounding of drift to steps; the
-vector code, with its bounds on rounding; the counts of failing points beyond a side or within
-drift; which sides are named where drift leaves the grid; the report's words and digits, including
-how many places the card shows; that `places` changes nothing else in the report; the order in which
-the box grows; that without drift it allows every move smaller than the one to the nearest failure;
-and the speed of the search. The crossings and the counts are compared with whole-number arithmetic
-at every point, the box with one that grows a step at a time, and the nearest safe point with a look
-at every point. The built program is compared with Python's exact fractions, on plans whose limits
-tie with grid points, with drift and without, and its two ways of counting with each other, on grids
-of up to 22 million points and axes of up to 1.6 million. On axes of up to ten billion, the counts
-for quadratics and cubics are compared with known answers.
+These checks can't catch every wrong count. A point that's counted on the wrong side of a limit can
+leave all the totals in agreement.
+
+**Only tested:**
+- Reading the plan, with its refusals and the rounding of drift to steps.
+- The report's words and digits, including how many places the card shows, and that `places` changes
+  nothing else.
+- The counts of failing points beyond a side or within drift, and which sides are named where drift
+  leaves the grid.
+- The order in which the range grows, and that without drift it allows every move smaller than the
+  one to the nearest failure.
+- The speed of the search.
+
+The tests compare the crossings and the counts with whole-number arithmetic at every point, the
+range with one that grows a step at a time, and the nearest safe point with a look at every point.
+They compare the built program with Python's exact fractions, on plans whose limits tie with grid
+points, with drift and without. Its two ways of counting are compared with each other, on grids of
+up to 22 million points and axes of up to 1.6 million. On axes of up to ten billion, the counts for
+quadratics and cubics are compared with known answers.
