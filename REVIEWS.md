@@ -1,5 +1,79 @@
 # Reviews
 
+## 2027-01-07, a second look
+I found one more slow search, and no wrong answer or panic. The search runs on one core.
+
+### What I tried
+- About 104,000 plans, mostly of under half a million points, built to be hard for floats: double
+  and triple roots, ties, ties broken by a term as small as 1e-400, and degrees up to 6. The counts,
+  the range and the counts beyond each side matched a separate program in whole numbers. So did 880
+  more under valgrind, which hides AVX-512.
+- About 2,500 such plans of billions of points, each against its mirror image. The counts and the
+  nearest point's distance agreed. I stopped 380 more after 2 s, and didn't explain them all. Nine
+  that I timed in full had long numbers that tie, which README.md lists. Another led to gap 2.
+- For time: 9,500 fits with their limits bisected to where the last safe set point goes, many with a
+  setting at only a few levels. None took over 8 s. Then 25,000 fits with a peak just over their
+  `max`, which led to the bug.
+- Fits in units of a 15-digit mean and deviation, degrees up to 20, and 20,000 tests in one plan.
+  The same study 600 times, with `STET_CORES` from 1 to 64, gave the same report.
+- Units in other scripts and with hidden characters, slips in numbers and powers, the limit on
+  digits from both sides, odd arguments and file names, a pipe, and a closed input.
+
+### Bug: one quadratic with a peak over its `max` takes 7 minutes to get its nearest safe set point
+```
+setting force from 8 to 24 step 0.01 prefer 16 drift 5.82
+setting speed from 20 to 80 step 0.1 prefer 50
+setting moisture from 1 to 4 step 0.5 prefer 2.5 drift 0.5
+setting lubricant from 0.2 to 2 step 0.002 prefer 1.1 drift 0.642
+test hardness formula 100 + 3*(lubricant-1.1)/0.9 - 8*((force-16)/8)^2
+  - 16*((moisture-2.5)/1.5)^2 - 7*((lubricant-1.1)/0.9)^2 - (force-16)/8*(moisture-2.5)/1.5
+  - 9*(force-16)/8*(lubricant-1.1)/0.9 - 6*(moisture-2.5)/1.5*(lubricant-1.1)/0.9
+  uncertainty 0.5 max 100.96
+```
+**Right:** the report within seconds, as the drift ticket asks of "ordinary quadratic and cubic fits
+on billions of points". The formula doesn't use speed, so the nearest point is the same as with
+speed held at 50, and that run takes 0.01 s.
+
+**What it did:** it printed nothing for 437 s. The report then ended with the right point,
+`force 16.00, speed 50.0, moisture 1.5, lubricant 1.100`. With a step of 1 for speed it takes 39 s,
+and with `drift 0.1` for speed, 30 s.
+
+It also happens when the formula uses all four settings. This took 124 s to give force 16.00, speed
+24.25, moisture 2.5, lubricant 1.100. Holding speed at each of its 241 values in turn gives the same
+point, in 0.3 s for all of those runs.
+```
+setting force from 8 to 24 step 0.02 prefer 16 drift 4.28
+setting speed from 20 to 80 step 0.25 prefer 50
+setting moisture from 1 to 4 step 0.5 prefer 2.5 drift 1
+setting lubricant from 0.2 to 2 step 0.001 prefer 1.1 drift 0.569
+test hardness formula 100 - (force-16)/8 + 0.79*(speed-50)/30 - 5*(moisture-2.5)/1.5
+  - 8*((force-16)/8)^2 - 19*((moisture-2.5)/1.5)^2 - 17*((lubricant-1.1)/0.9)^2
+  + 7*(force-16)/8*(lubricant-1.1)/0.9 - 0.29*(speed-50)/30*(moisture-2.5)/1.5
+  - 0.76*(speed-50)/30*(lubricant-1.1)/0.9
+  uncertainty 0.5 max 99.86
+```
+Of 15,000 single quadratics with such a peak, and a drift of up to 38% of the span on two or more
+settings, 49 took over 10 s. One of those took 33 s on only 218 million points, to say that no set
+point is safe. One cubic was still running when I stopped it after 280 s.
+
+The peak could be called a ridge along speed, but README.md gives a ridge "a minute or two" at
+worst, and these are ordinary fits. Unlike the last review's bug, they take little memory, so try
+any cure on both.
+
+### Gaps for the owner to decide
+1. **The nearest safe set point ignores `places`, and preferring it can give a card with `none`.**
+   In examples/study.plan, give the settings drifts of 1, 2, 0.1 and 0.05, places of 1, 0, 1 and 2,
+   and prefer 15, 68, 1.2 and 1.9. The nearest is force 15.02, speed 65.25, moisture 2.1750,
+   lubricant 1.59, which the panel can't take. Prefer it, as README.md says, and moisture's row on
+   the card is `none`. Of 379 nearest points from that study, 310 couldn't be keyed in, and 30 led
+   to `none`. The ticket says that only the card is new. Should the report also name the nearest
+   safe point that the panel takes?
+2. **On a very fine axis, the search can go from instant to over 9 minutes.** Take force `from 8 to
+   24 step 1e-7 prefer 15 drift 5`, speed `from 40 to 50 step 10 prefer 40`, two held settings, and
+   `formula (force-11)^2 uncertainty 0 min 1e-14`. I stopped it after 560 s. With `step 1e-6` and
+   `min 1e-12`, it takes under 0.01 s. The limits allow it, but no press needs such a step, so I
+   don't count it as a bug.
+
 ## 2027-01-07, after the operator's card
 I found one bug, which is a slow search, and no wrong answer or panic. Times are on four cores.
 
