@@ -555,3 +555,93 @@ test "a report without a range has no card" with scenarios {
 
   expect_report(fine_plan("13 places 1", "40 places 0", "min 79"), 1, report)
 }
+
+test "the card warns of values between grid points, which may fail" with scenarios {
+  plan = """
+    setting force "kN" from 10 to 20 step 2.5 prefer 15 places 0
+    setting speed "rpm" from 40 to 40 step 1 prefer 40
+    setting moisture "%" from 2.5 to 2.5 step 0.1 prefer 2.5
+    setting lubricant "%" from 0.9 to 0.9 step 0.1 prefer 0.9
+    test dissolving "min" formula 14 - 0.8*(force - 13.75)^2 uncertainty 0 max 13
+    """
+
+  report = """
+    Grid: 5 x 1 x 1 x 1 = 5 points
+      passing                   5  100.0%
+      failing                   0    0.0%
+        dissolving over 13 min  0    0.0%
+
+    Operating range: 5 points, all passing
+      setting    from  preferred    to  unit
+      force      10.0       15.0  20.0  kN
+      speed        40         40    40  rpm
+      moisture    2.5        2.5   2.5  %
+      lubricant   0.9        0.9   0.9  %
+
+    What blocks each side:
+      force below 10.0 kN: the grid ends
+      force above 20.0 kN: the grid ends
+      speed below 40 rpm: the grid ends
+      speed above 40 rpm: the grid ends
+      moisture below 2.5 %: the grid ends
+      moisture above 2.5 %: the grid ends
+      lubricant below 0.9 %: the grid ends
+      lubricant above 0.9 %: the grid ends
+
+    Operator's card:
+      setting    from   to  unit
+      force        10   20  kN
+      speed        40   40  rpm
+      moisture    2.5  2.5  %
+      lubricant   0.9  0.9  %
+
+    Warning: the card allows unchecked values between grid points: force
+    """
+
+  expect_report(plan, 0, report)
+}
+
+test "the warning names just the rows that allow a value that's off the grid" with scenarios {
+  plan = """
+    setting force "kN" from 14.75 to 15.25 step 0.5 prefer 14.75 places 0
+    setting speed "rpm" from 44.4 to 45.6 step 0.3 prefer 45 places 0
+    setting moisture "%" from 2 to 3 step 0.5 prefer 2.5
+    setting lubricant "%" from 0.82 to 0.88 step 0.03 prefer 0.85 places 1
+    test hardness "N" formula 6*force uncertainty 2 min 80
+    """
+
+  report = """
+    Grid: 2 x 5 x 3 x 3 = 90 points
+      passing                90  100.0%
+      failing                 0    0.0%
+        hardness under 80 N   0    0.0%
+
+    Operating range: 90 points, all passing
+      setting     from  preferred     to  unit
+      force      14.75      14.75  15.25  kN
+      speed       44.4       45.0   45.6  rpm
+      moisture     2.0        2.5    3.0  %
+      lubricant   0.82       0.85   0.88  %
+
+    What blocks each side:
+      force below 14.75 kN: the grid ends
+      force above 15.25 kN: the grid ends
+      speed below 44.4 rpm: the grid ends
+      speed above 45.6 rpm: the grid ends
+      moisture below 2.0 %: the grid ends
+      moisture above 3.0 %: the grid ends
+      lubricant below 0.82 %: the grid ends
+      lubricant above 0.88 %: the grid ends
+
+    Operator's card:
+      setting    from    to  unit
+      force        15    15  kN
+      speed        45    45  rpm
+      moisture    2.0   3.0  %
+      lubricant  none  none  %
+
+    Warning: the card allows unchecked values between grid points: force, moisture
+    """
+
+  expect_report(plan, 0, report)
+}
