@@ -16,6 +16,7 @@ from fractions import Fraction
 from functools import cache
 
 NAMES = ["force", "speed", "moisture", "lubricant"]
+WARNING = "Warning: the card allows unchecked values between grid points"
 getcontext().prec = 200
 
 
@@ -194,7 +195,24 @@ def card_row(name, low, high, places):
     return [name] + [f"{Decimal(digits).scaleb(-places):f}" for digits in (first, last)]
 
 
-def check_card(text, plain):
+def allowed_by(first, last):
+    """Yields each value from one end of a row to the other, at the places that it's printed with."""
+    if first != "none":
+        values = itertools.count(Decimal(first), Decimal(10) ** Decimal(first).as_tuple().exponent)
+        yield from itertools.takewhile(lambda value: value <= Decimal(last), values)
+
+
+def check_warning(warning, rows, axes, safe):
+    unchecked = [
+        name for (name, *ends), values in zip(rows, axes)
+        if any(value not in values for value in allowed_by(*ends))
+    ]
+    assert warning == (f"{WARNING}: {', '.join(unchecked)}\n" if unchecked else "")
+    if not warning:
+        assert safe.issuperset(itertools.product(*(allowed_by(*ends) for _, *ends in rows)))
+
+
+def check_card(text, plain, axes, safe):
     """Gives some settings `places`. `plain` is the run without them, which has been checked."""
     rng = random.Random(text)
     panel = [rng.choice([None, 0, 0, 1, 1, rng.randint(2, 6)]) for _ in NAMES]
@@ -209,7 +227,9 @@ def check_card(text, plain):
     rows = re.findall(r"^  \w+ +(-?[\d.]+) +(\S+) +(\S+)$", rest, re.M)
     ends = [row[:2] for row in rows[4:]] or [row[::2] for row in rows]
     expected = [card_row(name, *pair, places) for name, pair, places in zip(NAMES, ends, panel)]
-    assert [line.split() for line in card.splitlines()[1:]] == expected
+    table, _, warning = card.partition("\n\n")
+    assert [line.split() for line in table.splitlines()[1:]] == expected
+    check_warning(warning, expected, axes, safe)
 
 
 def check(text, axes, preferred, drift, misses):
@@ -224,7 +244,7 @@ def check(text, axes, preferred, drift, misses):
     for (test, word), points in misses.items():
         assert count_after(rf"{test} {word} \S+", run.stdout) == len(points)
 
-    check_card(text, run)
+    check_card(text, run, axes, safe)
     if preferred in safe:
         check_box(run.stdout, axes, preferred, misses)
         check_set_points(run.stdout, axes, drift, safe)
