@@ -1,11 +1,7 @@
 # Notes
 
 ## Open questions
-1. The ticket says that the card is "rounded", but not which way. Rounding 14.44 to the nearest
-   tenth would put 14.4 on the card, which isn't safe, so both ends are rounded inward (rule 8).
-   Is that what you want?
-2. What should the card say if the panel can't take any of a setting's safe values, as with 14.52 to
-   14.58 and `places 1`? For now that row says `none`, and the exit code is still 0.
+None.
 
 ## Rules that must always hold
 1. Every grid point inside the recommended box passes every test, with its uncertainty included.
@@ -21,7 +17,8 @@
 10. No safe set point is nearer than the one I'm given, and I'm told that none is safe only when
     that's so.
 11. The card never shows more decimal places for a setting than its panel takes.
-12. With or without `places`, the rest of my report is the same.
+12. With or without `places`, my report is the same, apart from the card and its warning.
+13. If the card has no warning, every choice of values that it allows is a safe set point.
 
 ## Other rules
 - An uncertainty is one fixed amount for each test, plus or minus, in the test's own unit. A result
@@ -40,7 +37,7 @@
   Ties go to the lowest first setting, then the lowest second, and so on. No range is grown from it.
 - The card's `from` is rounded up and its `to` is rounded down, so it has just the values that the
   panel takes from the first safe set point to the last. They needn't be grid points. If there are
-  none, both columns say `none`.
+  none, both columns say `none`, and the exit code is still 0.
 - `places` goes by its number's value, so `places 2.0` is `places 2`.
 - The counts don't depend on drift. Their shares are rounded to the nearest tenth, so one may print
   as 100.0% when some points fail.

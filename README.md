@@ -103,10 +103,16 @@ Operator's card:
   speed        30    50  rpm
   moisture    2.5   2.5  %
   lubricant  0.90  0.90  %
+
+Warning: the card allows unchecked values between grid points: speed
 ```
 
 - Both ends are rounded inward, so 14.42 to 16.58 also gives 14.5 to 16.5. The card's values may
   fall between grid points, but never outside the safe set points.
+- A row allows every value between its ends, at the places that it's printed with. Only grid points
+  are evaluated, so the warning names each setting whose row allows any other value. Here speed has
+  a step of 5, and 31 rpm was never tried. If there's no warning, every choice of values from the
+  card is a safe set point.
 - If the panel takes no value between the ends, as with 14.52 to 14.58, that row says `none` in both
   columns. The exit code is still 0, but there's nothing in this range to key in for that setting.
 - A setting without `places` keeps its usual places.
@@ -160,7 +166,8 @@ where millions of set points are all within a step or so of being the answer:
 ## What's proved, checked and tested
 Three gaps apply to all the proofs:
 - **They speak of grid points only.** A value between two passing grid points may fail a test, even
-  if it's in the range or on the card. A finer step makes that less likely.
+  if it's in the range or on the card, which then has a warning. A finer step makes that less
+  likely.
 - **Reading your plan and writing the report are only tested.** The proofs start from the plan as
   it's been read, with each formula multiplied out and each drift in whole steps. They end with the
   results, before those are put into words and digits.
@@ -176,6 +183,8 @@ whole uncertainty counted against it.
 - Each row of the card has just the values that the panel takes from the first safe set point to the
   last. It says `none` just when there are no such values.
 - From any values on the card, drift never leaves the grid or reaches a grid point that fails.
+- A row is picked for the warning just when it allows a value that's off its setting's grid. Any
+  choice of the card's values that are all on the grid is a safe set point.
 - The nearest safe set point is safe, no safe one is nearer, and a tie goes to the lowest.
 - You're told that no set point is safe only when that's so. If the passing count is 0, this relies
   on that count, which is only partly proved, as below.

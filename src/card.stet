@@ -2,8 +2,9 @@
 import big { Integer }
 import ./fraction { Fraction }
 import ./grid { Point, Region, axis_count }
+import ./panel { are_on_grid, is_on_grid, shows }
 import ./plan { Plan, Setting }
-import ./ratio { Ratio }
+import ./ratio { Ratio, Whole }
 import ./window { is_operating_range, safe_set_points }
 
 // The values from `first` to `last`, each given by its digits. With one place, 145 is 14.5.
@@ -20,11 +21,11 @@ spec fn is_between(value: Ratio, low: Ratio, high: Ratio) -> Bool {
 // True if the entry has the panel's places, and just the values that those can show from one
 // coordinate's value to another's. An entry is never empty.
 spec fn is_entry_for(entry: Entry?, setting: Setting, low: Int, high: Int) -> Bool {
-  places = setting.panel_places else setting.places
+  places = setting.card_places()
   (if entry is some(ends) { ends.places == places and allows(entry, ends.first.value()) })
-    and every digits: Int {
-      allows(entry, digits)
-        == is_between(Ratio.decimal(digits, places), setting.value(low), setting.value(high))
+    and every digits: Whole {
+      allows(entry, digits.value)
+        == is_between(Ratio.decimal(digits.value, places), setting.value(low), setting.value(high))
     }
 }
 
@@ -37,8 +38,15 @@ spec fn comes_near(setting: Setting, value: Ratio, coordinate: Int) -> Bool {
 
 // True if that can happen from some value that the entry allows.
 spec fn leads_near(entry: Entry?, setting: Setting, coordinate: Int) -> Bool {
-  entry is some(ends) and any digits: Int {
-    allows(entry, digits) and comes_near(setting, Ratio.decimal(digits, ends.places), coordinate)
+  entry is some(ends) and any digits: Whole {
+    allows(entry, digits.value)
+      and comes_near(setting, Ratio.decimal(digits.value, ends.places), coordinate)
+  }
+}
+
+spec fn allows_coordinate(entry: Entry?, setting: Setting, coordinate: Int) -> Bool {
+  any digits: Whole {
+    allows(entry, digits.value) and shows(setting, digits.value, coordinate)
   }
 }
 
@@ -60,6 +68,15 @@ pub fn card_entries(plan: Plan, box: Region) -> List<Entry?> {
     }
   }
 
+  // Any choice of its values that are all on the grid is a safe set point.
+  claim every point: Point {
+    if every axis in 0..axis_count {
+      allows_coordinate(result[axis], plan.settings[axis], point[axis])
+    } {
+      plan.is_safe(point)
+    }
+  }
+
   safe = safe_set_points(plan, box)
   List.filled_by(
     axis_count,
@@ -76,17 +93,33 @@ fn entry_for(setting: Setting, low: Int, high: Int) -> Entry? {
     }
   }
 
-  places = setting.panel_places else setting.places
-  prove every digits: Int {
+  claim every coordinate: Int {
+    if allows_coordinate(result, setting, coordinate) { low <= coordinate <= high }
+  }
+
+  places = setting.card_places()
+  prove every digits: Whole {
     every coordinate: Int {
-      value = Ratio.decimal(digits, places)
+      value = Ratio.decimal(digits.value, places)
       if is_between(value, setting.value(low), setting.value(high))
           and comes_near(setting, value, coordinate) {
         low - setting.drift_steps <= coordinate <= high + setting.drift_steps
       }
     }
   } by {
-    stays_within_drift(setting, Ratio.decimal(digits, places), low, high, coordinate)
+    stays_within_drift(setting, Ratio.decimal(digits.value, places), low, high, coordinate)
+  }
+
+  prove every digits: Whole {
+    every coordinate: Int {
+      value = Ratio.decimal(digits.value, places)
+      if is_between(value, setting.value(low), setting.value(high))
+          and shows(setting, digits.value, coordinate) {
+        low <= coordinate <= high
+      }
+    }
+  } by {
+    stays_between(setting, Ratio.decimal(digits.value, places), low, high, coordinate)
   }
 
   rounded_inward(setting.at(low), setting.at(high), places)
@@ -98,12 +131,22 @@ fn rounded_inward(low: Fraction, high: Fraction, places: Size) -> Entry? {
     entry.places == places and allows(result, entry.first.value())
   }
 
-  claim every digits: Int {
-    allows(result, digits) == is_between(Ratio.decimal(digits, places), low.value(), high.value())
+  claim every digits: Whole {
+    allows(result, digits.value)
+      == is_between(Ratio.decimal(digits.value, places), low.value(), high.value())
   }
 
   (first, last) = (low.digits(places, :ceiling), high.digits(places, :floor))
   if first.compare(last) > 0 { none } else { Entry { first, last, places } }
+}
+
+// True if the entry allows a value between the setting's grid points, where nothing was evaluated.
+pub fn allows_unchecked(entry: Entry?, setting: Setting) -> Bool {
+  claim result == any digits: Whole {
+    allows(entry, digits.value) and not is_on_grid(setting, digits.value)
+  }
+
+  entry is some(ends) and not are_on_grid(setting, ends.first, ends.last)
 }
 
 pub fn Entry.end_texts(self) -> List<Text> {
@@ -124,6 +167,18 @@ proof fn stays_within_drift(setting: Setting, value: Ratio, low: Int, high: Int,
   in_order(setting, high, below)
   at_most_through(setting.value(above), setting.value(low), value)
   at_most_through(value, setting.value(high), setting.value(below))
+}
+
+proof fn stays_between(setting: Setting, value: Ratio, low: Int, high: Int, coordinate: Int) {
+  claim if is_between(value, setting.value(low), setting.value(high))
+      and value.is_same(setting.value(coordinate)) {
+    low <= coordinate <= high
+  }
+
+  in_order(setting, low, coordinate)
+  in_order(setting, coordinate, high)
+  at_most_through(setting.value(low), value, setting.value(coordinate))
+  at_most_through(setting.value(coordinate), value, setting.value(high))
 }
 
 proof fn in_order(setting: Setting, a: Int, b: Int) {

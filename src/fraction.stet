@@ -1,6 +1,6 @@
 // Exact numbers. A file's decimals are read into these, so 0.1 is exactly a tenth.
 import big { Integer }
-import ./ratio { Ratio }
+import ./ratio { Ratio, Whole }
 
 // A fraction is kept in its lowest terms, with a positive denominator, and is `small` whenever both
 // parts fit. So `==` compares values. A plan's numbers are nearly all small, and need no memory.
@@ -58,7 +58,7 @@ pub fn Fraction.from_decimal(digits: Integer, exponent: Int) -> Fraction {
   reduced(digits.mul(power_of_ten(max(exponent, 0))), power_of_ten(max(-exponent, 0)))
 }
 
-fn power_of_ten(exponent: Size) -> Integer {
+pub fn power_of_ten(exponent: Size) -> Integer {
   claim result.value() == Int(10).power(exponent)
 
   proof powers_agree(exponent)
@@ -231,14 +231,14 @@ pub fn Fraction.floor(self) -> Integer { quotient(@numerator(), @denominator(), 
 // Returns the digits as far as `places` after the point, so 1.25 to one place is 12 or 13.
 pub fn Fraction.digits(self, places: Size, rounding: Round) -> Integer {
   claim if rounding is :ceiling {
-    every n: Int {
-      (result.value() <= n) == @value().is_at_most(Ratio.decimal(n, places))
+    every n: Whole {
+      (result.value() <= n.value) == @value().is_at_most(Ratio.decimal(n.value, places))
     }
   }
 
   claim if rounding is :floor {
-    every n: Int {
-      (n <= result.value()) == Ratio.decimal(n, places).is_at_most(@value())
+    every n: Whole {
+      (n.value <= result.value()) == Ratio.decimal(n.value, places).is_at_most(@value())
     }
   }
 

@@ -394,6 +394,8 @@ test "a report with a range ends with the operator's card" with scenarios {
       speed        30    50  rpm
       moisture    2.5   2.5  %
       lubricant  0.90  0.90  %
+
+    Warning: the card allows unchecked values between grid points: speed
     """
 
   expect_report(fine_plan("15 drift 1 places 1", "40", "min 78.88 max 107.12"), 0, report)
@@ -405,7 +407,7 @@ fn without_places(plan: Str) -> Text {
   text
 }
 
-// Also checks that the card is all that `places` adds to the report.
+// Also checks that the card and its warning are all that `places` adds to the report.
 fn expect_card(plan: Str, card: Str) {
   with_tool(() => {
     rest = run_command("-", input: without_places(plan)).stdout
@@ -451,6 +453,8 @@ test "the card has all of the panel's places, though the grid has fewer" with sc
       speed          45.00      60.00  rpm
       moisture        2.00       3.00  %
       lubricant          1          2
+
+    Warning: the card allows unchecked values between grid points: force, speed, moisture
     """
 
   expect_card(plan, card)
@@ -504,6 +508,8 @@ test "the card for three fits, on 39 million points" with scenarios {
       speed        35    49  rpm
       moisture   2.30  3.00  %
       lubricant  0.50  1.00  %
+
+    Warning: the card allows unchecked values between grid points: moisture, lubricant
     """
 
   expect_card(plan, card)
@@ -518,6 +524,8 @@ test "the card doesn't round out to a set point whose drift would fail" with sce
       speed        30    50  rpm
       moisture    2.5   2.5  %
       lubricant  0.90  0.90  %
+
+    Warning: the card allows unchecked values between grid points: speed
     """
 
   expect_card(fine_plan("15 drift 1 places 1", "40", "min 78.52 max 107.48"), card)
@@ -534,6 +542,8 @@ test "the card says none for a setting whose safe values can't be keyed in" with
       speed        30    50  rpm
       moisture    2.5   2.5  %
       lubricant  none  none  %
+
+    Warning: the card allows unchecked values between grid points: speed
     """
 
   expect_card(plan, card)
@@ -644,4 +654,18 @@ test "the warning names just the rows that allow a value that's off the grid" wi
     """
 
   expect_report(plan, 0, report)
+}
+
+test "the warning is exact for values that are too long for a machine word" with scenarios {
+  plan = """
+    setting a from 1e30 to 1000000000000000000000000000002 step 1 prefer 1e30 places 0
+    setting b from 1e30 to 1000000000000000000000000000002 step 1 prefer 1e30 places 1
+    setting c from -1e-30 to 1e-30 step 1e-30 prefer 0
+    setting d from -2e-30 to 2e-30 step 2e-30 prefer 0
+    test t formula a uncertainty 0 min 0
+    """
+
+  with_tool(() => {
+    expect run_command("-", input: plan).stdout.ends_with(" between grid points: b, d\n")
+  })
 }

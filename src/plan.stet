@@ -25,7 +25,7 @@ pub data Setting {
   preferred_step: Size,
   drift_steps: Size,
   panel_places: PanelPlaces?,
-}
+} where step.sign() > 0
 
 pub data Test { name: Text, unit: Text, formula: Polynomial, uncertainty: Number }
 
@@ -49,6 +49,8 @@ pub fn Setting.at(self, coordinate: Int) -> Fraction {
 pub fn Setting.value_text(self, coordinate: Int) -> Text {
   @at(coordinate).to_fixed(@places, :half_even)
 }
+
+pub fn Setting.card_places(self) -> Size { @panel_places else @places }
 
 pub fn Setting.drift_text(self) -> Text {
   @step.mul(Fraction.of(@drift_steps)).to_fixed(@places, :half_even)

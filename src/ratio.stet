@@ -2,6 +2,9 @@
 
 pub spec data Ratio { top: Int, bottom: Int } where bottom > 0
 
+// `every n: Int` only covers 64 bits, and a plan's numbers may be longer.
+pub spec data Whole { value: Int }
+
 pub spec fn Ratio.whole(top: Int) -> Ratio { Ratio { top, bottom: 1 } }
 
 // The number with these digits, of which the last `places` are after the point.

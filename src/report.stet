@@ -1,7 +1,7 @@
 // Puts the results into words and tables.
 import unicode
 import ./blockers { Miss, blocker, misses_in }
-import ./card { card_entries }
+import ./card { allows_unchecked, card_entries }
 import ./counts { Counts }
 import ./fraction { Fraction }
 import ./grid { Point, Region }
@@ -74,12 +74,18 @@ fn card_text(plan: Plan, box: Region) -> Text {
 
   entries = card_entries(plan, box)
   var rows: List<List<Text>> = [["setting", "from", "to", "unit"]]
+  var unchecked = List<Text>()
   for axis, setting in plan.settings {
     values = entries[axis]?.end_texts() else ["none", "none"]
     rows.push([setting.name] + values + [setting.unit])
+    if allows_unchecked(entries[axis], setting) { unchecked.push(setting.name) }
   }
 
-  "Operator's card:\n" + indented_table(rows, [:left, :right, :right])
+  text = "Operator's card:\n" + indented_table(rows, [:left, :right, :right])
+  if unchecked.is_empty() { return text }
+
+  names = unchecked.join(", ")
+  "{text}\nWarning: the card allows unchecked values between grid points: {names}\n"
 }
 
 fn side_text(plan: Plan, margins: [Margin], box: Region, side: Side) -> Text {
