@@ -134,17 +134,21 @@ def check_unsafe(report, axes, preferred, drift, misses):
         assert point_of(example) in points
 
 
-def check_nearest(report, axes, preferred, safe):
+def nearest_of(points, axes, preferred):
     def distance(point):
         moves = zip(point, preferred, axes)
         return sum(Fraction(abs(a - b)) / Fraction(v[-1] - v[0]) for a, b, v in moves if a != b)
 
+    return min(points, key=lambda point: (distance(point), point))
+
+
+def check_nearest(report, axes, preferred, safe):
     blank, last = report.splitlines()[-2:]
     assert blank == ""
     if safe:
         label, point = last.split(": ")
         assert label == "Nearest safe set point"
-        assert point_of(point) == min(safe, key=lambda point: (distance(point), point))
+        assert point_of(point) == nearest_of(safe, axes, preferred)
     else:
         assert last == "No set point is safe"
 
@@ -212,24 +216,55 @@ def check_warning(warning, rows, axes, safe):
         assert safe.issuperset(itertools.product(*(allowed_by(*ends) for _, *ends in rows)))
 
 
-def check_card(text, plain, axes, safe):
-    """Gives some settings `places`. `plain` is the run without them, which has been checked."""
-    rng = random.Random(text)
-    panel = [rng.choice([None, 0, 0, 1, 1, rng.randint(2, 6)]) for _ in NAMES]
-    endings = ("" if places is None else f"  places {places}\n" for places in panel)
-    run = run_plan(re.sub(r"prefer .*\n(  drift .*\n)?", lambda end: end[0] + next(endings), text))
-    rest, _, card = run.stdout.partition("\nOperator's card:\n")
-    assert (run.returncode, rest) == (plain.returncode, plain.stdout)
-    assert bool(card) == (run.returncode == 0 and panel != [None] * 4)
-    if not card:
-        return
-
+def check_card(added, rest, panel, axes, safe):
+    before, _, card = added.partition("\nOperator's card:\n")
+    assert before == ""
     rows = re.findall(r"^  \w+ +(-?[\d.]+) +(\S+) +(\S+)$", rest, re.M)
     ends = [row[:2] for row in rows[4:]] or [row[::2] for row in rows]
     expected = [card_row(name, *pair, places) for name, pair, places in zip(NAMES, ends, panel)]
     table, _, warning = card.partition("\n\n")
     assert [line.split() for line in table.splitlines()[1:]] == expected
     check_warning(warning, expected, axes, safe)
+
+
+def check_panel_point(added, text, panel, axes, preferred, safe):
+    def is_taken(point):
+        pairs = zip(point, panel)
+        return all(places is None or value == round(value, places) for value, places in pairs)
+
+    taken = list(filter(is_taken, safe))
+    if not taken:
+        assert added == "The panel takes no safe set point\n"
+        return
+
+    named = re.fullmatch(r"Nearest that the panel takes: (.*)\n", added)
+    assert named and point_of(named[1]) == nearest_of(taken, axes, preferred)
+
+    # Once it's preferred, each of its values is on the card, and has that row's places.
+    values = iter(point_of(named[1]))
+    report = run_plan(re.sub(r"prefer \S+", lambda _: f"prefer {next(values)}", text)).stdout
+    rows = report.partition("\nOperator's card:\n")[2].splitlines()[1:5]
+    for value, (_, *ends) in zip(point_of(named[1]), map(str.split, rows), strict=True):
+        assert "none" not in ends
+        assert Decimal(ends[0]) <= value <= Decimal(ends[1]) and value.same_quantum(Decimal(ends[0]))
+
+
+def check_places(text, plain, axes, preferred, safe):
+    """Gives some settings `places`. `plain` is the run without them, which has been checked."""
+    rng = random.Random(text)
+    panel = [rng.choice([None, 0, 0, 1, 1, rng.randint(2, 6)]) for _ in NAMES]
+    endings = ("" if places is None else f"  places {places}\n" for places in panel)
+    text = re.sub(r"prefer .*\n(  drift .*\n)?", lambda end: end[0] + next(endings), text)
+    run = run_plan(text)
+    assert run.returncode == plain.returncode and run.stdout.startswith(plain.stdout)
+
+    added = run.stdout.removeprefix(plain.stdout)
+    if panel == [None] * 4 or not safe:
+        assert added == ""
+    elif preferred in safe:
+        check_card(added, plain.stdout, panel, axes, safe)
+    else:
+        check_panel_point(added, text, panel, axes, preferred, safe)
 
 
 def check(text, axes, preferred, drift, misses):
@@ -244,7 +279,7 @@ def check(text, axes, preferred, drift, misses):
     for (test, word), points in misses.items():
         assert count_after(rf"{test} {word} \S+", run.stdout) == len(points)
 
-    check_card(text, run, axes, safe)
+    check_places(text, run, axes, preferred, safe)
     if preferred in safe:
         check_box(run.stdout, axes, preferred, misses)
         check_set_points(run.stdout, axes, drift, safe)
