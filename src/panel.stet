@@ -1,6 +1,9 @@
 // Where the values that the press's panel takes meet those of a setting's grid.
-import big { Integer }
-import ./fraction { power_of_ten }
+part proofs/panel
+
+import big { Division, Integer }
+import ./fraction { exact_quotient, power_of_ten }
+import ./lattice { Marks }
 import ./plan { Setting }
 import ./ratio { Ratio, Whole }
 
@@ -11,6 +14,11 @@ pub spec fn shows(setting: Setting, digits: Int, coordinate: Int) -> Bool {
 
 pub spec fn is_on_grid(setting: Setting, digits: Int) -> Bool {
   any coordinate: Whole { shows(setting, digits, coordinate.value) }
+}
+
+// A setting's usual places show all of its grid, so only a panel's own places leave any out.
+pub spec fn takes(setting: Setting, coordinate: Int) -> Bool {
+  any digits: Whole { shows(setting, digits.value, coordinate) }
 }
 
 // A setting's values, scaled until they're whole. A coordinate is at `start` plus that many times
@@ -83,15 +91,92 @@ pub fn are_on_grid(setting: Setting, first: Integer, last: Integer) -> Bool {
   true
 }
 
-proof fn is_on_grid_at(setting: Setting, digits: Int, coordinate: Whole) {
-  require shows(setting, digits, coordinate.value)
-  claim is_on_grid(setting, digits)
+// Returns the coordinates that the panel takes, if there are any.
+fn marks_of(setting: Setting) -> Marks? {
+  claim every coordinate in 0..=setting.steps {
+    takes(setting, coordinate) == (result is some(marks) and marks.has(coordinate))
+  }
+
+  scale = Scale.of(setting)
+  prove every coordinate: Int { takes(setting, coordinate) == scale.takes(coordinate) } by {
+    at = Whole { value: coordinate }
+    prove every digits: Whole {
+      scale.shows(digits.value, at.value) == shows(setting, digits.value, at.value)
+    }
+  }
+
+  (first, stride) = try scale.coordinates_on_ticks()
+  end = Integer.from_int(setting.steps + 1)
+  if first.compare(end) >= 0 { return none }
+
+  // A stride that's longer than the grid leaves just the first coordinate, whatever its size.
+  shortened = if stride.compare(end) < 0 { stride } else { end }
+  Marks { first: first.to_int() else never, stride: shortened.to_int() else never }
 }
 
-proof fn evenly_spaced(setting: Setting, first: Int, at_first: Int, at_second: Int, digits: Int) {
-  require shows(setting, first, at_first), shows(setting, first + 1, at_second)
-  claim is_on_grid(setting, digits)
+spec fn Scale.takes(self, coordinate: Int) -> Bool {
+  any digits: Whole { @shows(digits.value, coordinate) }
+}
 
-  coordinate = Whole { value: at_first + (digits - first) * (at_second - at_first) }
-  is_on_grid_at(setting, digits, coordinate)
+// Returns the first coordinate that lands on a tick, and how far apart those are.
+fn Scale.coordinates_on_ticks(self) -> (Integer, Integer)? {
+  proved require @step.value() > 0 and @tick.value() > 0
+  claim if result is some((first, stride)) { 0 <= first.value() < stride.value() }
+  claim every coordinate: Int {
+    @takes(coordinate)
+      == (result is some((first, stride)) and coordinate.floor_mod(stride.value()) == first.value())
+  }
+
+  (common, steps, ticks) = extended_gcd(@step, @tick)
+  (rise, stride) = (exact_quotient(@step, common), exact_quotient(@tick, common))
+  start = @start.div_rem_floor(common) else never
+  first = start.quotient.mul(steps).neg().div_rem_floor(stride) else never
+  prove rise.value() * steps.value() + stride.value() * ticks.value() == 1
+  if not start.remainder.is_zero() {
+    prove every coordinate: Int {
+      every digits: Whole { not @shows(digits.value, coordinate) }
+    } by {
+      count = digits.value * stride.value() - coordinate * rise.value()
+      prove digits.value * @tick.value() - coordinate * @step.value() == count * common.value()
+      is_no_multiple(common.value(), start.quotient.value(), start.remainder.value(), count)
+    }
+
+    return none
+  }
+
+  spec reduced = Scale { start: start.quotient, step: rise, tick: stride }
+  prove every coordinate: Int {
+    @takes(coordinate) == (coordinate.floor_mod(stride.value()) == first.remainder.value())
+  } by {
+    @is_multiple_of(reduced, common.value(), coordinate)
+    reduced.is_solved_by(
+      steps.value(),
+      ticks.value(),
+      first.quotient.value(),
+      first.remainder.value(),
+      coordinate,
+    )
+  }
+
+  (first.remainder, stride)
+}
+
+// Euclid's algorithm. Returns the greatest common divisor, and how many of each number add up to
+// it.
+fn extended_gcd(a: Integer, b: Integer) -> (Integer, Integer, Integer) {
+  proved require a.value() > 0 and b.value() > 0
+  claim result.0.value() > 0
+  claim result.0.value() == result.1.value() * a.value() + result.2.value() * b.value()
+
+  (zero, one) = (Integer.from_int(0), Integer.from_int(1))
+  var sum = (a, one, zero), next = (b, zero, one)
+  loop {
+    invariant sum.0.value() > 0 and next.0.value() >= 0
+    invariant sum.0.value() == sum.1.value() * a.value() + sum.2.value() * b.value()
+    invariant next.0.value() == next.1.value() * a.value() + next.2.value() * b.value()
+
+    Division { quotient, remainder } = sum.0.div_rem_floor(next.0) else return sum
+    (sum, next) =
+      (next, (remainder, sum.1.sub(quotient.mul(next.1)), sum.2.sub(quotient.mul(next.2))))
+  }
 }
