@@ -17,8 +17,12 @@ None.
 10. No safe set point is nearer than the one I'm given, and I'm told that none is safe only when
     that's so.
 11. The card never shows more decimal places for a setting than its panel takes.
-12. With or without `places`, my report is the same, apart from the card and its warning.
+12. With or without `places`, my report is the same, apart from the card, its warning and the line
+    about the set point that the panel takes.
 13. If the card has no warning, every choice of values that it allows is a safe set point.
+14. The point that's named for the panel is safe and can be keyed in, and no such point is nearer.
+    I'm told that there's none only when that's so.
+15. Preferring that point gives a card without `none`.
 
 ## Other rules
 - An uncertainty is one fixed amount for each test, plus or minus, in the test's own unit. A result
@@ -32,7 +36,7 @@ None.
 - If the preferred point fails, the counts and the limits that it misses are printed, and nothing
   about its drift. If it passes but isn't safe, they're followed by each side where the drift leaves
   the grid, and then each limit that's missed within drift, counting only points on the grid.
-- Every report without a range ends with the nearest safe set point, or says that none is safe.
+- Every report without a range goes on to the nearest safe set point, or says that none is safe.
   Nearest means the smallest sum of the four moves, each as an exact share of its setting's span.
   Ties go to the lowest first setting, then the lowest second, and so on. No range is grown from it.
 - The card's `from` is rounded up and its `to` is rounded down, so it has just the values that the

@@ -117,6 +117,17 @@ Warning: the card allows unchecked values between grid points: speed
   columns. The exit code is still 0, but there's nothing in this range to key in for that setting.
 - A setting without `places` keeps its usual places.
 
+The nearest safe set point may have more places than the panel takes. So if any setting has
+`places`, that line is followed by one of these, even if it's the same point:
+
+```
+Nearest that the panel takes: force 15.5, speed 45, moisture 2.9, lubricant 0.90
+The panel takes no safe set point
+```
+
+That's the safe grid point nearest to your preferred one, of those that can be keyed in. Its drift
+still reaches the grid points that can't. Prefer it to get a card without `none`.
+
 ## How it works
 The sweep counts the grid in blocks, on all cores, and stores nothing for each point. Where bounds
 on a formula show that a whole block meets a limit or misses it, that block is done. Vector code
@@ -188,6 +199,9 @@ whole uncertainty counted against it.
 - The nearest safe set point is safe, no safe one is nearer, and a tie goes to the lowest.
 - You're told that no set point is safe only when that's so. If the passing count is 0, this relies
   on that count, which is only partly proved, as below.
+- The same goes for the point that's named for the panel, among the safe ones that can be keyed in.
+  You're told that the panel takes none just when that's so.
+- If your preferred point is safe and can be keyed in, the card allows it, so no row says `none`.
 - The limits that are said to block a side are just those that are missed one step beyond it. The
   grid's end is blamed just when that step leaves the grid.
 - The limits that are named for a failing preferred point are just those that it misses. For one
@@ -215,7 +229,8 @@ These checks can't catch every wrong count. A point that's counted on the wrong 
 leave all the totals in agreement.
 
 **Only tested:**
-- Reading the plan, with its refusals and the rounding of drift to steps.
+- Reading the plan, with its refusals and the rounding of drift to steps, and that a setting without
+  `places` gets enough of them to show all its grid.
 - The report's words and digits, including how many places the card shows, and that `places` changes
   nothing else.
 - The counts of failing points beyond a side or within drift, and which sides are named where drift

@@ -2,7 +2,7 @@
 import big { Integer }
 import ./fraction { Fraction }
 import ./grid { Point, Region, axis_count }
-import ./panel { are_on_grid, is_on_grid, shows }
+import ./panel { are_on_grid, can_key_in, is_on_grid, shows, takes }
 import ./plan { Plan, Setting }
 import ./ratio { Ratio, Whole }
 import ./window { is_operating_range, safe_set_points }
@@ -77,7 +77,15 @@ pub fn card_entries(plan: Plan, box: Region) -> List<Entry?> {
     }
   }
 
+  // A preferred point that can be keyed in is on the card, so then no entry is none.
+  claim if can_key_in(plan.preferred(), plan) {
+    every axis in 0..axis_count {
+      allows_coordinate(result[axis], plan.settings[axis], plan.preferred()[axis])
+    }
+  }
+
   safe = safe_set_points(plan, box)
+  prove safe.has(plan.preferred())
   List.filled_by(
     axis_count,
     axis => entry_for(plan.settings[axis], safe.low[axis], safe.high[axis]),
@@ -94,7 +102,8 @@ fn entry_for(setting: Setting, low: Int, high: Int) -> Entry? {
   }
 
   claim every coordinate: Int {
-    if allows_coordinate(result, setting, coordinate) { low <= coordinate <= high }
+    allows_coordinate(result, setting, coordinate)
+      == (takes(setting, coordinate) and low <= coordinate <= high)
   }
 
   places = setting.card_places()
@@ -113,9 +122,8 @@ fn entry_for(setting: Setting, low: Int, high: Int) -> Entry? {
   prove every digits: Whole {
     every coordinate: Int {
       value = Ratio.decimal(digits.value, places)
-      if is_between(value, setting.value(low), setting.value(high))
-          and shows(setting, digits.value, coordinate) {
-        low <= coordinate <= high
+      if shows(setting, digits.value, coordinate) {
+        is_between(value, setting.value(low), setting.value(high)) == (low <= coordinate <= high)
       }
     }
   } by {
@@ -170,15 +178,16 @@ proof fn stays_within_drift(setting: Setting, value: Ratio, low: Int, high: Int,
 }
 
 proof fn stays_between(setting: Setting, value: Ratio, low: Int, high: Int, coordinate: Int) {
-  claim if is_between(value, setting.value(low), setting.value(high))
-      and value.is_same(setting.value(coordinate)) {
-    low <= coordinate <= high
+  claim if value.is_same(setting.value(coordinate)) {
+    is_between(value, setting.value(low), setting.value(high)) == (low <= coordinate <= high)
   }
 
   in_order(setting, low, coordinate)
   in_order(setting, coordinate, high)
   at_most_through(setting.value(low), value, setting.value(coordinate))
   at_most_through(setting.value(coordinate), value, setting.value(high))
+  at_most_through(setting.value(low), setting.value(coordinate), value)
+  at_most_through(value, setting.value(coordinate), setting.value(high))
 }
 
 proof fn in_order(setting: Setting, a: Int, b: Int) {

@@ -67,7 +67,7 @@ fn main() -> u8 {
 
   var text = "{report.counts_text(plan, counts)}\n{verdict}"
   if exit_code == exit_no_window {
-    text += "\n{report.nearest_text(plan, find_set_point(plan, margins, counts))}"
+    text += "\n{report.nearest_text(plan, margins, find_set_point(plan, margins, counts))}"
   }
 
   io.write_stdout(text) catch e {

@@ -561,6 +561,7 @@ test "a report without a range has no card" with scenarios {
       hardness under 79 N: 78.00 +/- 2 N
 
     Nearest safe set point: force 13.50, speed 40, moisture 2.5, lubricant 0.90
+    Nearest that the panel takes: force 13.5, speed 40, moisture 2.5, lubricant 0.90
     """
 
   expect_report(fine_plan("13 places 1", "40 places 0", "min 79"), 1, report)
@@ -749,4 +750,11 @@ test "the panel may take none of the safe set points" with scenarios {
     """
 
   expect_report(plan, 1, report)
+}
+
+test "nothing is said of the panel if no set point is safe" with scenarios {
+  plan = fine_plan("15 drift {each("1", "6")} places 1", "40", "min 85 max 95")
+  with_tool(() => {
+    expect run_command("-", input: plan).stdout.ends_with("\n\nNo set point is safe\n")
+  })
 }

@@ -11,7 +11,9 @@ part proofs/nearest
 
 import ./drift { core_of, is_within_drift, set_points_in, stays_in, widened }
 import ./grid { Point, Region, axis_count }
+import ./lattice { Lattice, all_points }
 import ./margin { Margin }
+import ./panel { can_key_in, panel_points }
 import ./plan { Plan }
 import ./plane { Plane }
 import ./probe { is_probe, probes_for }
@@ -22,11 +24,20 @@ import ./search { is_met_throughout }
 // True if no safe set point is nearer, and none that's as near is lower.
 pub spec fn is_nearest_safe_point(point: Point, plan: Plan) -> Bool {
   plan.is_safe(point) and every other: Point {
-    if plan.is_safe(other) {
-      plan.distance(point).is_at_most(plan.distance(other))
-        and if plan.distance(other).is_at_most(plan.distance(point)) { not is_lower(other, point) }
-    }
+    if plan.is_safe(other) { is_as_good(point, other, plan) }
   }
+}
+
+// The same, of the set points that the panel takes.
+pub spec fn is_nearest_on_panel(point: Point, plan: Plan) -> Bool {
+  plan.is_safe(point) and can_key_in(point, plan) and every other: Point {
+    if plan.is_safe(other) and can_key_in(other, plan) { is_as_good(point, other, plan) }
+  }
+}
+
+spec fn is_as_good(point: Point, other: Point, plan: Plan) -> Bool {
+  plan.distance(point).is_at_most(plan.distance(other))
+    and if plan.distance(other).is_at_most(plan.distance(point)) { not is_lower(other, point) }
 }
 
 // Goes by the first setting, then the second, and so on.
@@ -42,12 +53,44 @@ pub fn nearest_safe_point(plan: Plan, margins: [Margin]) -> Point? {
   claim (result is none) == every point: Point { not plan.is_safe(point) }
   claim if result is some(point) { is_nearest_safe_point(point, plan) }
 
+  prove every point: Point { all_points.has(point) }
+  nearest_on(all_points, plan, margins)
+}
+
+pub fn nearest_on_panel(plan: Plan, margins: [Margin], nearest_of_all: Point) -> Point? {
+  proved require plan.has_margins(margins) and is_nearest_safe_point(nearest_of_all, plan)
+  claim (result is none)
+    == every point: Point { not (plan.is_safe(point) and can_key_in(point, plan)) }
+
+  claim if result is some(point) { is_nearest_on_panel(point, plan) }
+
+  prove every point: Point {
+    if plan.is_safe(point) { plan.has(point) }
+  } by {
+    prove is_within_drift(point, point, plan.drift())
+  }
+
+  lattice = try panel_points(plan)
+  if lattice.has(nearest_of_all) { nearest_of_all } else { nearest_on(lattice, plan, margins) }
+}
+
+// Only the set point has to be on the lattice. Its drift reaches the points between.
+fn nearest_on(lattice: Lattice, plan: Plan, margins: [Margin]) -> Point? {
+  proved require plan.has_margins(margins)
+  claim if result is some(point) { lattice.has(point) and plan.is_safe(point) }
+  claim every other: Point {
+    if lattice.has(other) and plan.is_safe(other) {
+      result is some(point) and is_as_good(point, other, plan)
+    }
+  }
+
   (grid, drift) = (plan.grid(), plan.drift())
   tight = margins.map(margin => margin.tightened(grid))
   prove plan.has_margins(tight)
-  search = Search { margins: tight, drift, ruler: Ruler.new(plan.preferred(), grid) }
+  search = Search { margins: tight, drift, lattice, ruler: Ruler.new(plan.preferred(), grid) }
   prove every point: Point {
-    plan.is_safe(point) == (stays_in(grid, point, drift) and search.is_safe(point))
+    (lattice.has(point) and plan.is_safe(point))
+      == (stays_in(grid, point, drift) and search.is_safe(point))
   }
 
   nearest = try search.nearest_in(try set_points_in(grid, drift))
@@ -64,7 +107,7 @@ pub fn nearest_safe_point(plan: Plan, margins: [Margin]) -> Point? {
   nearest
 }
 
-data Search { margins: [Margin], drift: Point, ruler: Ruler }
+data Search { margins: [Margin], drift: Point, lattice: Lattice, ruler: Ruler }
 
 // No safe set point in the region is nearer than `least_distance`. `doubts` has the indexes of the
 // margins that its drift may miss.
@@ -130,7 +173,8 @@ fn Search.part_for(self, region: Region, ceilings: [Plane], doubts: [Size]) -> P
     @has_no_safe_point(region)
   }
 
-  Part { region, least_distance: try @ruler.least_distance(region, ceilings), doubts }
+  inner = try @lattice.trimmed(region)
+  Part { region: inner, least_distance: try @ruler.least_distance(inner, ceilings), doubts }
 }
 
 // Returns those halves of the part that may have a safe set point.

@@ -2,6 +2,7 @@ import sim
 import ./helpers {
   any_cubic_margin, any_plain_margin, any_point_in, margins_without, points_of, polynomial_of,
 }
+import ./lattice { Marks }
 
 type FailureCount = Int where 0 <= it <= 12
 
@@ -19,9 +20,15 @@ fn any_drift(grid: Region) -> Point {
   drift
 }
 
-fn nearest(margins: [Margin], grid: Region, preferred: Point, drift: Point) -> Point? {
+fn nearest(
+  margins: [Margin],
+  grid: Region,
+  preferred: Point,
+  drift: Point,
+  lattice: Lattice = all_points,
+) -> Point? {
   tight = margins.map(margin => margin.tightened(grid))
-  search = Search { margins: tight, drift, ruler: Ruler.new(preferred, grid) }
+  search = Search { margins: tight, drift, lattice, ruler: Ruler.new(preferred, grid) }
   search.nearest_in(try set_points_in(grid, drift))
 }
 
@@ -31,6 +38,7 @@ fn plain_nearest(
   preferred: Point,
   drift: Point,
   passes: fn(Point) -> Bool,
+  lattice: Lattice = all_points,
 ) -> Point? {
   passing = Set.of(points_of(grid).filter(passes))
   offsets = points_of(Region {
@@ -38,11 +46,13 @@ fn plain_nearest(
     high: [2 * drift[0], 2 * drift[1], 2 * drift[2], 2 * drift[3]],
   })
 
-  safe = points_of(grid).filter(point => offsets.all(offset => {
-    var reached = point
-    for axis in 0..axis_count { reached[axis] += offset[axis] - drift[axis] }
-    passing.has(reached)
-  }))
+  safe = points_of(grid).filter(
+    point => lattice.has(point) and offsets.all(offset => {
+      var reached = point
+      for axis in 0..axis_count { reached[axis] += offset[axis] - drift[axis] }
+      passing.has(reached)
+    })
+  )
 
   // The points are in order, and the first of those that tie is taken.
   spans = grid.high.map(steps => max(steps, 1))
@@ -70,6 +80,28 @@ test "the nearest safe point is the plain version's, between curved limits" (_se
   margins = plain.map(margin => Margin.new(margin.polynomial(), grid))
   expect nearest(margins, grid, preferred, drift)
     == plain_nearest(grid, preferred, drift, point => plain.all(margin => margin.is_met(point)))
+}
+
+fn any_marks(length: Size) -> Marks {
+  stride = 1 + Sim.below(min(length, 5))
+  Marks { first: Sim.below(stride), stride }
+}
+
+test "the nearest safe point on a lattice is the plain version's" (_seed: u8) {
+  grid = any_grid()
+  (preferred, drift) = (any_point_in(grid), any_drift(grid))
+  var lattice = all_points
+  for axis in 0..axis_count { lattice.marks[axis] = any_marks(grid.length(axis)) }
+
+  (plain, failure) = (any_cubic_margin(grid), any_point_in(grid))
+  margins = margins_without(grid, [failure]) + [Margin.new(plain.polynomial(), grid)]
+  expect nearest(margins, grid, preferred, drift, lattice) == plain_nearest(
+    grid,
+    preferred,
+    drift,
+    point => point != failure and plain.is_met(point),
+    lattice,
+  )
 }
 
 test "of points that tie, the lowest first setting wins, and then the lowest second" {

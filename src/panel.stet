@@ -3,8 +3,9 @@ part proofs/panel
 
 import big { Division, Integer }
 import ./fraction { exact_quotient, power_of_ten }
-import ./lattice { Marks }
-import ./plan { Setting }
+import ./grid { Point, axis_count }
+import ./lattice { Lattice, Marks }
+import ./plan { Plan, Setting }
 import ./ratio { Ratio, Whole }
 
 // True if these digits, with the card's places, are the coordinate's value.
@@ -19,6 +20,10 @@ pub spec fn is_on_grid(setting: Setting, digits: Int) -> Bool {
 // A setting's usual places show all of its grid, so only a panel's own places leave any out.
 pub spec fn takes(setting: Setting, coordinate: Int) -> Bool {
   any digits: Whole { shows(setting, digits.value, coordinate) }
+}
+
+pub spec fn can_key_in(point: Point, plan: Plan) -> Bool {
+  every axis in 0..axis_count { takes(plan.settings[axis], point[axis]) }
 }
 
 // A setting's values, scaled until they're whole. A coordinate is at `start` plus that many times
@@ -89,6 +94,18 @@ pub fn are_on_grid(setting: Setting, first: Integer, last: Integer) -> Bool {
   }
 
   true
+}
+
+// Returns the grid points that can be keyed in, if there are any.
+pub fn panel_points(plan: Plan) -> Lattice? {
+  claim every point: Point {
+    if plan.has(point) {
+      can_key_in(point, plan) == (result is some(lattice) and lattice.has(point))
+    }
+  }
+
+  [a, b, c, d] = plan.settings else never
+  Lattice { marks: [try marks_of(a), try marks_of(b), try marks_of(c), try marks_of(d)] }
 }
 
 // Returns the coordinates that the panel takes, if there are any.

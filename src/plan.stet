@@ -52,6 +52,10 @@ pub fn Setting.value_text(self, coordinate: Int) -> Text {
 
 pub fn Setting.card_places(self) -> Size { @panel_places else @places }
 
+pub fn Setting.card_text(self, coordinate: Int) -> Text {
+  @at(coordinate).to_fixed(@card_places(), :half_even)
+}
+
 pub fn Setting.drift_text(self) -> Text {
   @step.mul(Fraction.of(@drift_steps)).to_fixed(@places, :half_even)
 }
@@ -168,6 +172,8 @@ pub fn Plan.margins(self) -> List<Margin> {
   grid = @grid()
   parallel.map(@limits, limit => Margin.new(limit.margin(), grid))
 }
+
+pub fn Plan.has_panel(self) -> Bool { @settings.any(setting => setting.panel_places is not none) }
 
 pub fn Plan.preferred(self) -> Point {
   claim every axis in 0..axis_count { result[axis] == @settings[axis].preferred_step }

@@ -6,7 +6,8 @@ import ./counts { Counts }
 import ./fraction { Fraction }
 import ./grid { Point, Region }
 import ./margin { Margin }
-import ./plan { Limit, Plan }
+import ./nearest { is_nearest_safe_point, nearest_on_panel }
+import ./plan { Limit, Plan, Setting }
 import ./window { Side, all_sides, is_operating_range, safe_set_points }
 
 pub fn counts_text(plan: Plan, counts: Counts) -> Text {
@@ -48,9 +49,7 @@ pub fn window_text(plan: Plan, margins: [Margin], box: Region) -> Text {
 
   text += "\nWhat blocks each side:\n"
   for side in all_sides { text += side_text(plan, margins, box, side) }
-  if plan.settings.any(setting => setting.panel_places is not none) {
-    text += "\n{card_text(plan, box)}"
-  }
+  if plan.has_panel() { text += "\n{card_text(plan, box)}" }
 
   text
 }
@@ -159,17 +158,28 @@ fn unsafe_text(plan: Plan, margins: [Margin]) -> Text {
   text
 }
 
-pub fn nearest_text(plan: Plan, nearest: Point?) -> Text {
-  match nearest {
-    some(point) => "Nearest safe set point: {point_text(plan, point)}\n"
-    none => "No set point is safe\n"
-  }
+pub fn nearest_text(plan: Plan, margins: [Margin], nearest: Point?) -> Text {
+  proved require plan.has_margins(margins)
+  proved require if nearest is some(point) { is_nearest_safe_point(point, plan) }
+
+  point = nearest else return "No set point is safe\n"
+  text = "Nearest safe set point: {point_text(plan, point)}\n"
+  if not plan.has_panel() { return text }
+
+  taken =
+    nearest_on_panel(plan, margins, point) else return "{text}The panel takes no safe set point\n"
+  values = values_text(plan, taken, (setting, at) => setting.card_text(at))
+  "{text}Nearest that the panel takes: {values}\n"
 }
 
 fn point_text(plan: Plan, point: Point) -> Text {
+  values_text(plan, point, (setting, at) => setting.value_text(at))
+}
+
+fn values_text(plan: Plan, point: Point, value_text: fn(Setting, Int) -> Text) -> Text {
   var parts = List<Text>()
   for axis, setting in plan.settings {
-    parts.push("{setting.name} {setting.value_text(point[axis])}")
+    parts.push("{setting.name} {value_text(setting, point[axis])}")
   }
 
   parts.join(", ")

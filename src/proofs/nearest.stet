@@ -1,9 +1,10 @@
 // Why the first safe point that the search comes to is the nearest.
 part of nearest
 
-// This leaves out the grid, which the search's set points keep to anyway.
+// This leaves out the grid, which the search's set points keep to anyway. A set point that's off
+// the lattice doesn't count.
 spec fn Search.is_safe(self, set_point: Point) -> Bool {
-  every point: Point {
+  @lattice.has(set_point) and every point: Point {
     if is_within_drift(point, set_point, @drift) {
       every margin in @margins { margin.is_met(point) }
     }
@@ -32,6 +33,7 @@ spec fn Search.are_ceilings(self, ceilings: [Plane], region: Region) -> Bool {
 spec fn Search.are_parts_of(self, parts: [Part], region: Region) -> Bool {
   (every part in parts {
     region.covers(part.region)
+      and @lattice.has(part.region.low)
       and if part.region.low == part.region.high {
         part.least_distance >= @ruler.measure(part.region.low)
       }
