@@ -7,7 +7,11 @@ import ./drift { is_within_drift, widened }
 import ./grid { Point, Region, axis_count }
 
 // That's enough to halve the largest grid down to a point, and then to try some other places.
-const max_tries = 128
+const usual_tries = 128
+
+// A probe that overlooks a miss leaves unsafe set points to be tried one by one, so that's worth
+// far more tries. They have a limit because bounds never settle a valley that touches zero.
+const max_tries = 4096
 
 // A probe has a point within drift of each set point. On each axis, it either moves with the set
 // point, or stays at one coordinate that they all reach.
@@ -51,17 +55,21 @@ fn probe_through(point: Point, set_points: Region, drift: Point) -> Region {
   Region { low, high }  // allow(slow-guard): it only loops over four axes.
 }
 
-// Returns the lowest point of the region that it finds in a limited number of tries.
+// Returns the lowest point of the region that it finds in a limited number of tries. After the
+// usual number, it only goes on to look for a first miss.
 fn lowest_point(expansion: Expansion, region: Region) -> Point {
   claim region.has(result)
 
   var parts: List<Region> = [region], lowest = region.low, least = Int.max_value()
-  for _ in 0..max_tries {
+  for tries in 0..max_tries {
     invariant region.has(lowest) and every part in parts { region.covers(part) }
+
+    is_extra = tries >= usual_tries
+    if is_extra and least < 0 { break }
 
     part = parts.pop() else break
     shape = expansion.shape_on(part)
-    if shape.floor() >= least { continue }
+    if shape.floor() >= (if is_extra { 0 } else { least }) { continue }
 
     rest = downhill(shape, part)
     if part.low == part.high {

@@ -12,6 +12,12 @@ test "the lowest point is found at a corner, in a bowl or beyond a dip" {
   expect lowest_point(expansion_of("-(a - 10) * (a - 40) * (a - 80)"), cube)[0] == 99
 }
 
+test "a miss is found at the far end of a long, thin hollow" {
+  hollow = "20 * (a - b)^2 + 20 * (b - c)^2 + 20 * (c - d)^2 + (a - {each(0..100)})^2 - 0.5"
+  point = lowest_point(expansion_of(hollow), cube)
+  expect polynomial_of(hollow).at(point).sign() < 0
+}
+
 test "a probe moves with the set point down a slope, and stays in a hollow" {
   set_points = Region { low: [20, 20, 5, 5], high: [24, 24, 9, 5] }
   expect probes_for(expansion_of("(b - 23)^2 - a + c"), set_points, [5, 5, 0, 0]) == [
