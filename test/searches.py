@@ -21,14 +21,14 @@ def report(plan):
 
 
 def any_settings(rng, spans):
-    """Returns their text, and each in units that run from -1 to 1. Most have a large drift."""
+    """Returns their text, and those that vary in units from -1 to 1. Most have a large drift."""
     text = ""
     for name, span in zip("abcd", spans):
         preferred = rng.choice([span // 2, rng.randint(0, span)])
         drift = int(span * rng.uniform(0.1, 0.4)) * (rng.random() < 0.75)
         text += f"setting {name} from 0 to {span / 5} step 0.2 prefer {preferred / 5}"
         text += f" drift {drift / 5} places {rng.choice([0, 1])}\n"
-    return text, [f"({name} / {span / 10} - 1)" for name, span in zip("abcd", spans)]
+    return text, [f"({name} / {span / 10} - 1)" for name, span in zip("abcd", spans) if span]
 
 
 def any_terms(rng, units, degree, size):
@@ -46,6 +46,18 @@ def any_peak(rng):
         formula += f" - {curvature:.3f} * ({any_terms(rng, offsets, 1, 1)})^2"
     limit = 100 - 10 ** rng.uniform(-2.5, 0)
     return f"{settings}test t formula {formula} uncertainty 0 max {limit:.3f}\n"
+
+
+def any_levels(rng):
+    """Two fits, and a setting at a few levels, each of which tilts one fit a different way."""
+    spans = [rng.choice([1, 2, 4])] + rng.choice([[1600, 1200, 900], [60000, 30000, 0]])
+    settings, (level, *others) = any_settings(rng, spans)
+    tilted = f"{any_terms(rng, others, 1, 0.4)} + {level} * ({any_terms(rng, others, 1, 0.6)})"
+    curved = f"{tilted} + {any_terms(rng, others, 2, 0.1)}"
+    return (
+        f"{settings}test t formula {curved} uncertainty 0 max {rng.uniform(0, 1):.2f}\n"
+        f"test u formula {any_terms(rng, others, 1, 0.6)} uncertainty 0 min -1 max 1\n"
+    )
 
 
 def check_drawn(any_plan, count):
@@ -66,3 +78,4 @@ for path in sorted((Path(__file__).parent / "searches").glob("*.plan")):
     assert report(path.read_text()) == path.with_suffix(".report").read_text(), path.name
 
 check_drawn(any_peak, 300)
+check_drawn(any_levels, 200)
