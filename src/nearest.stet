@@ -186,11 +186,19 @@ fn Search.split(self, part: Part) -> List<Part> {
   outlook = @outlook(region, doubts) else return []
   if @share_a_failure(region, doubts) { return [] }
 
-  (early, late) = region.halves(region.steepest_axis(outlook.swings), 1)
+  (early, late) = @cut(region, outlook)
   var halves = List<Part>()
   if @part_for(early, outlook.ceilings, doubts) is some(half) { halves.push(half) }
   if @part_for(late, outlook.ceilings, doubts) is some(half) { halves.push(half) }
   halves
+}
+
+// Cuts the region in two where that should tell the most: across the ceilings' slope, or else
+// across its width.
+fn Search.cut(self, region: Region, outlook: Outlook) -> (Region, Region) {
+  has_slope = outlook.swings.any(swing => swing > 0)
+  axis = if has_slope { region.steepest_axis(outlook.swings) } else { @ruler.widest_axis(region) }
+  region.halves(axis, 1)
 }
 
 // Each ceiling is zero or more at every safe set point of a region. `swings` says how much their
@@ -205,12 +213,13 @@ fn Search.outlook(self, region: Region, doubts: [Size]) -> Outlook? {
   claim if result is some(outlook) { @are_ceilings(outlook.ceilings, region) }
   claim if result is none { @has_no_safe_point(region) }
 
+  sample = @ruler.sample_of(region)
   var outlook = Outlook {}
   for index in doubts {
     invariant @are_ceilings(outlook.ceilings, region)
 
     expansion = @margins[index].expansion
-    for probe in probes_for(expansion, region, @drift) {
+    for probe in probes_for(expansion, region, sample, @drift) {
       shape = expansion.shape_on(probe)
       if shape.floor() >= 0 { continue }
 

@@ -25,30 +25,34 @@ pub spec fn is_probe(probe: Region, set_points: Region, drift: Point) -> Bool {
   }
 }
 
-// The first probe goes through the lowest point that the middle set point reaches. The second is
+// The first probe goes through the lowest point that the sample set point reaches. The second is
 // opposite, since a margin that peaks falls both ways.
-pub fn probes_for(expansion: Expansion, set_points: Region, drift: Point) -> List<Region> {
+pub fn probes_for(
+  expansion: Expansion,
+  set_points: Region,
+  sample: Point,
+  drift: Point,
+) -> List<Region> {
   claim every probe in result { is_probe(probe, set_points, drift) }
 
-  middle = set_points.middle()
-  lowest = lowest_point(expansion, widened(Region { low: middle, high: middle }, drift))
-  var opposite = middle
-  for axis in 0..axis_count { opposite[axis] -= lowest[axis] - middle[axis] }
+  lowest = lowest_point(expansion, widened(Region { low: sample, high: sample }, drift))
+  var opposite = sample
+  for axis in 0..axis_count { opposite[axis] -= lowest[axis] - sample[axis] }
 
   points: List<Point> = if opposite == lowest { [lowest] } else { [lowest, opposite] }
-  points.map(point => probe_through(point, set_points, drift))
+  points.map(point => probe_through(point, set_points, sample, drift))
 }
 
-fn probe_through(point: Point, set_points: Region, drift: Point) -> Region {
-  proved require is_within_drift(point, set_points.middle(), drift)
+fn probe_through(point: Point, set_points: Region, sample: Point, drift: Point) -> Region {
+  proved require is_within_drift(point, sample, drift)
   claim is_probe(result, set_points, drift)
 
   var low = point, high = point
-  for axis, middle in set_points.middle() {
+  for axis in 0..axis_count {
     (first, last) = (set_points.low[axis], set_points.high[axis])
     if last - drift[axis] < point[axis] < first + drift[axis] { continue }
 
-    offset = point[axis] - middle
+    offset = point[axis] - sample[axis]
     (low[axis], high[axis]) = (first + offset, last + offset)
   }
 

@@ -20,8 +20,9 @@ test "a miss is found at the far end of a long, thin hollow" {
 
 test "a probe moves with the set point down a slope, and stays in a hollow" {
   set_points = Region { low: [20, 20, 5, 5], high: [24, 24, 9, 5] }
-  expect probes_for(expansion_of("(b - 23)^2 - a + c"), set_points, [5, 5, 0, 0]) == [
-    Region { low: [25, 23, 5, 5], high: [29, 23, 9, 5] },
-    Region { low: [15, 21, 5, 5], high: [19, 21, 9, 5] },
-  ]
+  expect probes_for(expansion_of("(b - 23)^2 - a + c"), set_points, [22, 22, 7, 5], [5, 5, 0, 0])
+    == [
+      Region { low: [25, 23, 5, 5], high: [29, 23, 9, 5] },
+      Region { low: [15, 21, 5, 5], high: [19, 21, 9, 5] },
+    ]
 }

@@ -72,6 +72,23 @@ fn Ruler.nearest_in(self, region: Region) -> Point {
   point
 }
 
+// Returns the axis along which it's furthest across the region. That needn't have the most steps,
+// since one step of a setting with three levels is half its span.
+pub fn Ruler.widest_axis(self, region: Region) -> Axis {
+  var widths = [i128(0); axis_count]
+  for axis in 0..axis_count { widths[axis] = @weights[axis] * (region.length(axis) - 1) }
+  region.steepest_axis(widths)
+}
+
+// Returns a point to stand for the region. That's its middle, but on the widest axis, whose ends
+// may have little in common, it's as near as it can be. What's there decides the region's distance.
+pub fn Ruler.sample_of(self, region: Region) -> Point {
+  var sample = region.middle()
+  widest = @widest_axis(region)
+  sample[widest] = @nearest_in(region)[widest]
+  sample
+}
+
 pub spec fn is_allowed_by(ceilings: [Plane], point: Point) -> Bool {
   every ceiling in ceilings { ceiling.at(point) >= 0 }
 }
@@ -140,4 +157,11 @@ test "a ceiling puts a region further away, or rules it out" {
 test "a region's nearest point is the origin, moved into it" {
   ruler = Ruler { origin: [5, 5, 0, 1], weights: [1, 1, 1, 1] }
   expect ruler.nearest_in(Region { low: [7, 0, 0, 0], high: [9, 3, 0, 4] }) == [7, 3, 0, 1]
+}
+
+test "one coarse step is wider than many fine ones, and is sampled at its nearer end" {
+  ruler = Ruler.new([2, 0, 0, 0], Region { low: [0, 0, 0, 0], high: [2, 1000, 0, 0] })
+  region = Region { low: [1, 100, 0, 0], high: [2, 500, 0, 0] }
+  expect ruler.widest_axis(region) == 0
+  expect ruler.sample_of(region) == [2, 300, 0, 0]
 }
