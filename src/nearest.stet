@@ -174,10 +174,11 @@ fn Search.part_for(self, region: Region, ceilings: [Plane], doubts: [Size]) -> P
   }
 
   inner = try @lattice.trimmed(region)
-  Part { region: inner, least_distance: try @ruler.least_distance(inner, ceilings), doubts }
+  least = try @ruler.least_distance(inner, ceilings)
+  Part { region: inner, least_distance: @ruler.rounded_up(least, inner, @lattice), doubts }
 }
 
-// Returns those halves of the part that may have a safe set point.
+// Cuts the part in two, and returns the halves that may have a safe set point.
 fn Search.split(self, part: Part) -> List<Part> {
   claim @are_parts_of(result, part.region)
 
@@ -193,9 +194,16 @@ fn Search.split(self, part: Part) -> List<Part> {
   halves
 }
 
-// Cuts the region in two where that should tell the most: across the ceilings' slope, or else
-// across its width.
+// Cuts the region in two where that should tell the most.
 fn Search.cut(self, region: Region, outlook: Outlook) -> (Region, Region) {
+  // A region looks nearer than it is while it spans a preferred value that's off the lattice.
+  for axis, preferred in @ruler.origin {
+    (low, high) = (region.low[axis], region.high[axis])
+    if low < preferred < high and not @lattice.marks[axis].has(preferred) {
+      return (region.slice(axis, low, preferred), region.slice(axis, preferred + 1, high))
+    }
+  }
+
   has_slope = outlook.swings.any(swing => swing > 0)
   axis = if has_slope { region.steepest_axis(outlook.swings) } else { @ruler.widest_axis(region) }
   region.halves(axis, 1)

@@ -113,13 +113,32 @@ test "of points that tie, the lowest first setting wins, and then the lowest sec
 
 const largest = Region { low: [0, 0, 0, 0], high: [315, 315, 315, 315] }
 
-fn nearest_in_largest(formulas: [Text], preferred: Point, drift: Point) -> Point? {
-  nearest(formulas.map(text => Margin.new(polynomial_of(text), largest)), largest, preferred, drift)
+fn nearest_in_largest(
+  formulas: [Text],
+  preferred: Point,
+  drift: Point,
+  lattice: Lattice = all_points,
+) -> Point? {
+  margins = formulas.map(text => Margin.new(polynomial_of(text), largest))
+  nearest(margins, largest, preferred, drift, lattice)
 }
 
 test "millions of points that tie aren't looked at one by one" {
   expect nearest_in_largest(["a + b + c + d - 630"], [0; 4], [0; 4]) == [0, 0, 315, 315]
   expect nearest_in_largest(["630.5 - a - b - c - d"], [315; 4], [3; 4]) == [3, 3, 300, 312]
+}
+
+test "millions of points that tie on a lattice, a step past the limit, aren't each looked at" {
+  evens = Lattice { marks: [Marks { first: 0, stride: 2 }; axis_count] }
+  expect nearest_in_largest(["a + b + c + d - 629"], [0; 4], [0; 4], evens) == [0, 2, 314, 314]
+}
+
+test "a preferred value far from the lattice doesn't send the search all along a limit" {
+  grid = Region { low: [0, 0, 0, 0], high: [2, 1600, 1500, 1300] }
+  margins: List<Margin> = [Margin.new(polynomial_of("b + c + d - 2000"), grid)]
+  var lattice = all_points
+  lattice.marks[0] = Marks { first: 0, stride: 2 }
+  expect nearest(margins, grid, [1, 0, 0, 0], [0; 4], lattice) == [0, 1600, 400, 0]
 }
 
 test "a band that's just wide enough for the drift is told from one that's a step narrower" {

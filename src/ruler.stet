@@ -1,6 +1,7 @@
 // Measures how far a point is from the preferred one: the sum of the four moves, each as a share of
 // its setting's span on the grid.
 import ./grid { Axis, Point, Region, axis_count }
+import ./lattice { Lattice }
 import ./plane { Plane }
 
 // A step on an axis counts as its weight. The weights are whole, so that ties are exact, and as
@@ -117,6 +118,81 @@ pub fn Ruler.least_distance(self, region: Region, ceilings: [Plane]) -> Int? {
   }
 
   least
+}
+
+// The distances of a region's points on a lattice differ by whole multiples of some spacing. This
+// rounds a bound up to the next of those, so that parts which can only tie needn't be looked into.
+pub fn Ruler.rounded_up(self, least: Int, region: Region, lattice: Lattice) -> Int {
+  proved require lattice.has(region.low)
+  claim result >= least
+  claim every point: Point {
+    if region.has(point) and lattice.has(point) and least <= @measure(point) {
+      result <= @measure(point)
+    }
+  }
+
+  (a, b) = (@spacing(region, lattice, 0), @spacing(region, lattice, 1))
+  (c, d) = (@spacing(region, lattice, 2), @spacing(region, lattice, 3))
+  spacing = a.gcd(b).gcd(c.gcd(d))
+  if spacing == 0 { return least }
+
+  corner = @distance(region.low)
+  proof {
+    is_multiple_through(a, a.gcd(b), spacing)
+    is_multiple_through(b, a.gcd(b), spacing)
+    is_multiple_through(c, c.gcd(d), spacing)
+    is_multiple_through(d, c.gcd(d), spacing)
+  }
+
+  prove every point: Point {
+    if region.has(point) and lattice.has(point) and least <= @measure(point) {
+      least + (corner - least).floor_mod(spacing) <= @measure(point)
+    }
+  } by {
+    (e, f) = (@move(point, 0) - @move(region.low, 0), @move(point, 1) - @move(region.low, 1))
+    (g, h) = (@move(point, 2) - @move(region.low, 2), @move(point, 3) - @move(region.low, 3))
+    is_multiple_through(e, a, spacing)
+    is_multiple_through(f, b, spacing)
+    is_multiple_through(g, c, spacing)
+    is_multiple_through(h, d, spacing)
+    multiples_keep_remainder(corner - least, e, f, g, h, spacing)
+  }
+
+  least + (corner - least).floor_mod(spacing)
+}
+
+fn Ruler.spacing(self, region: Region, lattice: Lattice, axis: Axis) -> Int {
+  proved require lattice.has(region.low)
+  claim result >= 0
+  claim every point: Point {
+    if region.has(point) and lattice.has(point) {
+      is_multiple(@move(point, axis) - @move(region.low, axis), result)
+    }
+  }
+
+  (low, high) = (region.low[axis], region.high[axis])
+  if low == high { return 0 }
+
+  @weights[axis] * if low < @origin[axis] < high { 1 } else { lattice.marks[axis].stride }
+}
+
+spec fn is_multiple(number: Int, unit: Int) -> Bool {
+  if unit == 0 { number == 0 } else { number % unit == 0 }
+}
+
+proof fn is_multiple_through(large: Int, middle: Int, small: Int) {
+  require is_multiple(large, middle), is_multiple(middle, small), small > 0
+  claim is_multiple(large, small)
+
+  if middle != 0 { prove large == small * (middle / small * (large / middle)) }
+}
+
+proof fn multiples_keep_remainder(start: Int, a: Int, b: Int, c: Int, d: Int, unit: Int) {
+  require unit > 0, a % unit == 0, b % unit == 0, c % unit == 0, d % unit == 0
+  require start + a + b + c + d >= 0
+  claim start.floor_mod(unit) <= start + a + b + c + d
+
+  prove a + b + c + d == (a / unit + b / unit + c / unit + d / unit) * unit
 }
 
 // Returns a plane that's at least minus the distance, all over the region.
