@@ -182,6 +182,7 @@ proof fn stays_between(setting: Setting, value: Ratio, low: Int, high: Int, coor
     is_between(value, setting.value(low), setting.value(high)) == (low <= coordinate <= high)
   }
 
+  // Values are in the order of their coordinates, and equal values compare alike with each end.
   in_order(setting, low, coordinate)
   in_order(setting, coordinate, high)
   at_most_through(setting.value(low), value, setting.value(coordinate))

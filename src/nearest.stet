@@ -53,7 +53,6 @@ pub fn nearest_safe_point(plan: Plan, margins: [Margin]) -> Point? {
   claim (result is none) == every point: Point { not plan.is_safe(point) }
   claim if result is some(point) { is_nearest_safe_point(point, plan) }
 
-  prove every point: Point { all_points.has(point) }
   nearest_on(all_points, plan, margins)
 }
 
@@ -66,8 +65,6 @@ pub fn nearest_on_panel(plan: Plan, margins: [Margin], nearest_of_all: Point) ->
 
   prove every point: Point {
     if plan.is_safe(point) { plan.has(point) }
-  } by {
-    prove is_within_drift(point, point, plan.drift())
   }
 
   lattice = try panel_points(plan)

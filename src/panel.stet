@@ -59,13 +59,9 @@ fn coordinate_of(setting: Setting, digits: Integer) -> Integer? {
   }
 
   scale = Scale.of(setting)
-  spec keyed = Whole { value: digits.value() }
-  prove every coordinate: Whole {
-    scale.shows(keyed.value, coordinate.value) == shows(setting, keyed.value, coordinate.value)
-  }
-
   offset = digits.mul(scale.tick).sub(scale.start)
   division = offset.div_rem_floor(scale.step) else never
+  spec keyed = Whole { value: digits.value() }
   spec found = Whole { value: division.quotient.value() }
   prove scale.shows(keyed.value, found.value) == shows(setting, keyed.value, found.value)
   if division.remainder.is_zero() { division.quotient } else { none }
@@ -78,14 +74,8 @@ pub fn are_on_grid(setting: Setting, first: Integer, last: Integer) -> Bool {
     if first.value() <= digits.value <= last.value() { is_on_grid(setting, digits.value) }
   }
 
-  spec one = Whole { value: first.value() }
-  spec two = Whole { value: first.value() + 1 }
-  prove is_on_grid(setting, one.value) == is_on_grid(setting, first.value())
-  prove is_on_grid(setting, two.value) == is_on_grid(setting, first.value() + 1)
-
   // The values are evenly spaced, so the first two settle it.
   at_first = coordinate_of(setting, first) else return false
-  proof is_on_grid_at(setting, first.value(), Whole { value: at_first.value() })
   if first.compare(last) == 0 { return true }
 
   at_second = coordinate_of(setting, first.add_int(1)) else return false
@@ -115,12 +105,7 @@ fn marks_of(setting: Setting) -> Marks? {
   }
 
   scale = Scale.of(setting)
-  prove every coordinate: Int { takes(setting, coordinate) == scale.takes(coordinate) } by {
-    at = Whole { value: coordinate }
-    prove every digits: Whole {
-      scale.shows(digits.value, at.value) == shows(setting, digits.value, at.value)
-    }
-  }
+  prove every coordinate: Int { takes(setting, coordinate) == scale.takes(coordinate) }
 
   (first, stride) = try scale.coordinates_on_ticks()
   end = Integer.from_int(setting.steps + 1)
@@ -148,13 +133,11 @@ fn Scale.coordinates_on_ticks(self) -> (Integer, Integer)? {
   (rise, stride) = (exact_quotient(@step, common), exact_quotient(@tick, common))
   start = @start.div_rem_floor(common) else never
   first = start.quotient.mul(steps).neg().div_rem_floor(stride) else never
-  prove rise.value() * steps.value() + stride.value() * ticks.value() == 1
   if not start.remainder.is_zero() {
     prove every coordinate: Int {
       every digits: Whole { not @shows(digits.value, coordinate) }
     } by {
       count = digits.value * stride.value() - coordinate * rise.value()
-      prove digits.value * @tick.value() - coordinate * @step.value() == count * common.value()
       is_no_multiple(common.value(), start.quotient.value(), start.remainder.value(), count)
     }
 

@@ -183,16 +183,12 @@ spec fn is_multiple(number: Int, unit: Int) -> Bool {
 proof fn is_multiple_through(large: Int, middle: Int, small: Int) {
   require is_multiple(large, middle), is_multiple(middle, small), small > 0
   claim is_multiple(large, small)
-
-  if middle != 0 { prove large == small * (middle / small * (large / middle)) }
 }
 
 proof fn multiples_keep_remainder(start: Int, a: Int, b: Int, c: Int, d: Int, unit: Int) {
   require unit > 0, a % unit == 0, b % unit == 0, c % unit == 0, d % unit == 0
   require start + a + b + c + d >= 0
   claim start.floor_mod(unit) <= start + a + b + c + d
-
-  prove a + b + c + d == (a / unit + b / unit + c / unit + d / unit) * unit
 }
 
 // Returns a plane that's at least minus the distance, all over the region.

@@ -11,10 +11,6 @@ proof fn Scale.is_multiple_of(self, reduced: Scale, factor: Int, coordinate: Int
   require @step.value() == factor * reduced.step.value(),
     @tick.value() == factor * reduced.tick.value()
   claim @takes(coordinate) == reduced.takes(coordinate)
-
-  prove every digits: Whole {
-    @shows(digits.value, coordinate) == reduced.shows(digits.value, coordinate)
-  }
 }
 
 proof fn Scale.is_solved_by(self, steps: Int, ticks: Int, laps: Int, first: Int, coordinate: Int) {
