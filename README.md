@@ -74,7 +74,7 @@ Safe set points:
 ```
 
 If it isn't safe, there's no range. The report gives the limits that the point misses, or if it
-passes, where its drift leaves the grid and which limits that misses. It ends with one of these:
+passes, where its drift leaves the grid and which limits that misses. Then comes one of these:
 
 ```
 Nearest safe set point: force 17.8, speed 69, moisture 1.85, lubricant 1.15
@@ -142,37 +142,45 @@ box grows meanwhile, in leaps of many steps. Each leap is checked with the same 
 at a time where those can't tell. The bounds and that check use whole numbers and no floats.
 
 The search for a safe set point halves the grid, nearest part first, and drops a part once those
-bounds show that none of it is safe. It runs on one core, and is skipped if no point passes.
+bounds show that none of it is safe. It runs on one core, and is skipped if no point passes. If the
+panel doesn't take its answer, it runs again on just the points that the panel does take.
 
 On four cores with AVX-512, the example takes 2 ms. examples/study.plan, with four full fits on 8.4
 billion points, takes 16 ms and 3 MB, and others like it take about 10 to 35 ms. With only AVX2 they
-take half as long again.
+take half as long again. If two of the settings have only a few levels, they take up to 0.6 s.
 
-Three kinds of plan are much slower. These times are for about ten billion points, and then for 24
-million.
+Four kinds of plan are much slower to count, and nothing is printed meanwhile. These times are for
+about ten billion points, and then for 24 million. Each is for one plan of its kind, so yours may
+take longer, and a slower machine can nearly double them.
 
-- **A formula of high degree.** A full fit of degree 4 takes half a second, or 10 ms. One of degree
-  10 takes 7 s, or 0.2 s, and one of degree 14 takes 23 s, or 1 s.
+- **A formula of high degree.** A full fit of degree 4 takes 1.3 s, or 15 ms. One of degree 10 takes
+  11 s, or 0.1 s, and one of degree 14 takes 37 s, or 0.5 s.
+- **Over 256 limits.** The tests of examples/study.plan take 0.4 s if they're given 36 times, which
+  is 252 limits. Given 37 times, they take 24 to 41 s, depending on the machine.
 - **A formula with very long numbers that ties with its limit** at much of the grid, since each tie
-  goes to exact arithmetic. With 17 digits and a third of the points tied, the larger grid takes 15
-  s.
+  goes to exact arithmetic. With 17 digits and a third of the points tied, it takes 38 s, or 0.1 s.
 - **A valley that just touches its limit** right across the grid, such as `(a + b - c - d)^4` with
-  `min 0`. Up to degree 4 that takes as much as 10 s, or 0.1 s. It takes minutes or more at degree
-  6 on the larger grid, and at degree 20 on the smaller. Nothing is printed meanwhile.
+  `min 0`. That takes 9 s, or 0.1 s. At degree 6 on the larger grid, and at degree 20 on the
+  smaller, it was still running after 200 s.
 
 On ten billion points, the search for a safe set point usually adds under a quarter of a second for
 quadratic and cubic fits, and up to about 3 s where the limits are only just too tight for the
-drift. Fits of degree 4 and 6 added up to about a second to their slower counts. It takes longer
-where millions of set points are all within a step or so of being the answer:
+drift. Fits of degree 4 and 6 add up to about a second to their slower counts. It takes longer
+where millions of set points are all within a step or so of being the answer. Here each setting runs
+from 0 to 315 in steps of 1, unless others are given:
 
-- **A valley or a ridge right across the grid** that decides what's safe, as with
-  `(a + b - c - d)^2`, or two limits that run side by side a few steps apart. That takes several
-  seconds, or a minute or two if the drift only just fails to fit.
-- **A band with no room to spare, which hardly any grid point lands in.** A cubic with `min 600` and
-  `max 600`, which 6 points passed, took 80 s.
+- **A valley or a ridge right across the grid** that decides what's safe. With `prefer 100 drift 2`
+  for each setting, `(a + b - c - d)^2` takes 13 s with `max 30`. With `max 63`, where the drift
+  only just fails to fit, it takes three to five minutes: 175 to 283 s, depending on the machine. A
+  peak that's some 60 times as long as it's wide is nearly a ridge, and can take 5 to 10 s.
+- **Two curved limits that run side by side,** a few steps apart. That takes 6 s if they're a tenth
+  of a step too close for the drift, and 75 s if it's a thousandth.
+- **A band with no room to spare, which hardly any set point lands in.** A cubic whose `min` and
+  `max` are equal, which one point passes, takes 75 s. If only one value of `a + b + c + d` is safe,
+  and a panel that takes every second step never lands on it, it takes 16 s to say so.
 - **A flat limit that's equally far off all along,** because each setting's whole span moves the
-  formula by the same amount. With equal or round numbers of steps that takes under a second. With
-  317, 313, 311 and 307, it takes two minutes and 2 GB.
+  formula by the same amount. With equal numbers of steps that takes under a second, and with 320,
+  310, 330 and 290, a few seconds. With 317, 313, 311 and 307, it takes 28 s and 1.1 GB.
 
 ## What's proved, checked and tested
 Three gaps apply to all the proofs:
@@ -231,8 +239,8 @@ leave all the totals in agreement.
 **Only tested:**
 - Reading the plan, with its refusals and the rounding of drift to steps, and that a setting without
   `places` gets enough of them to show all its grid.
-- The report's words and digits, including how many places the card shows, and that `places` changes
-  nothing else.
+- The report's words and digits, including how many places the card shows, and that `places` adds
+  only the card, its warning and the line about the panel.
 - The counts of failing points beyond a side or within drift, and which sides are named where drift
   leaves the grid.
 - The order in which the range grows, and that without drift it allows every move smaller than the

@@ -1,4 +1,6 @@
 # Reviews
+Both of the bugs below have since been fixed, as have both gaps of the second review. Of the first
+review's gaps, the card now has a warning, `none` is settled, and README.md has new times.
 
 ## 2027-01-07, a second look
 I found one more slow search, and no wrong answer or panic. The search runs on one core.
