@@ -171,7 +171,7 @@ from 0 to 315 in steps of 1, unless others are given:
 
 - **A valley or a ridge right across the grid** that decides what's safe. With `prefer 100 drift 2`
   for each setting, `(a + b - c - d)^2` takes 13 s with `max 30`. With `max 63`, where the drift
-  only just fails to fit, it takes three to five minutes: 175 to 283 s, depending on the machine. A
+  only just fails to fit, it takes about three minutes, and earlier timings were up to five. A
   peak that's some 60 times as long as it's wide is nearly a ridge, and can take 5 to 10 s.
 - **Two curved limits that run side by side,** a few steps apart. That takes 6 s if they're a tenth
   of a step too close for the drift, and 75 s if it's a thousandth.

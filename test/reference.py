@@ -200,7 +200,7 @@ def card_row(name, low, high, places):
 
 
 def allowed_by(first, last):
-    """Yields each value from one end of a row to the other, at the places that it's printed with."""
+    """Yields each value from a row's first to its last, at the places that it's printed with."""
     if first != "none":
         values = itertools.count(Decimal(first), Decimal(10) ** Decimal(first).as_tuple().exponent)
         yield from itertools.takewhile(lambda value: value <= Decimal(last), values)
@@ -246,7 +246,8 @@ def check_panel_point(added, text, panel, axes, preferred, safe):
     rows = report.partition("\nOperator's card:\n")[2].splitlines()[1:5]
     for value, (_, *ends) in zip(point_of(named[1]), map(str.split, rows), strict=True):
         assert "none" not in ends
-        assert Decimal(ends[0]) <= value <= Decimal(ends[1]) and value.same_quantum(Decimal(ends[0]))
+        assert Decimal(ends[0]) <= value <= Decimal(ends[1])
+        assert value.same_quantum(Decimal(ends[0]))
 
 
 def check_places(text, plain, axes, preferred, safe):
