@@ -1,10 +1,10 @@
-// Says which limits stop each side of the box.
+// Says which limits stop each side of the range.
 import ./grid { Point, Region }
 import ./margin { Margin }
 import ./plan { Limit, Plan }
-import ./search { first_miss }
+import ./range { Side, is_just_beyond }
+import ./region_check { first_miss }
 import ./sweep { sweep }
-import ./window { Side, is_just_beyond }
 
 // A limit that `count` points of a region miss, of which `example` is one. The search finds the
 // example, so the rule here checks the sweep's count against it.
@@ -13,18 +13,18 @@ pub data Miss { limit: Limit, count: Size, example: Point } where count > 0
 // `misses` are those in `layer`, which is the points that the side's next step would add.
 pub type Blocker = grid_edge | tests(layer: Region, misses: List<Miss>)
 
-pub fn blocker(plan: Plan, margins: [Margin], box: Region, side: Side) -> Blocker {
+pub fn blocker(plan: Plan, margins: [Margin], range: Region, side: Side) -> Blocker {
   proved require plan.has_margins(margins)
   claim (result is :grid_edge) == every point: Point {
-    if is_just_beyond(point, box, side) { not plan.has(point) }
+    if is_just_beyond(point, range, side) { not plan.has(point) }
   }
 
   claim if result is :tests(layer, misses) {
-    (every point: Point { layer.has(point) == is_just_beyond(point, box, side) })
+    (every point: Point { layer.has(point) == is_just_beyond(point, range, side) })
       and are_misses_in(misses, plan.limits, layer)
   }
 
-  layer = side.next_layer(box, plan.grid()) else return :grid_edge
+  layer = side.next_layer(range, plan.grid()) else return :grid_edge
   :tests(layer, misses_in(plan, margins, layer))
 }
 

@@ -9,10 +9,10 @@ const two_walls = """
   test wall formula a uncertainty 0 max 4
   """
 
-fn blocker_of(axis: grid.Axis, direction: window.Direction) -> Blocker {
-  box = Region { low: [0, 0, 0, 0], high: [4, 3, 0, 0] }
+fn blocker_of(axis: grid.Axis, direction: range.Direction) -> Blocker {
+  range = Region { low: [0, 0, 0, 0], high: [4, 3, 0, 0] }
   plan = plan_file.parse(two_walls)
-  blocker(plan, plan.margins(), box, Side { axis, direction })
+  blocker(plan, plan.margins(), range, Side { axis, direction })
 }
 
 fn summary(found: Blocker) -> List<Text> {
@@ -27,7 +27,7 @@ test "a side names each limit that its next layer misses, and no other" {
   expect summary(blocker_of(1, :up)) == ["sum max 1/5 [4, 4, 0, 0]"]
 }
 
-test "a side at the end of its range is blocked by the grid" {
+test "a side at the end of its axis is blocked by the grid" {
   expect blocker_of(each(0, 1, 2), :down) is :grid_edge
   expect blocker_of(2, :up) is :grid_edge
 }

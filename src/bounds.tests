@@ -26,10 +26,10 @@ test "a ceiling is never below zero where the margin is met" (_seed: u8) {
   }
 }
 
-const box = Region { low: [10, 10, 10, 10], high: [20, 20, 20, 20] }
+const cube = Region { low: [10, 10, 10, 10], high: [20, 20, 20, 20] }
 
 fn estimate_of(text: Str) -> Estimate {
-  Margin.new(polynomial_of(text), box).expansion.estimate(box)
+  Margin.new(polynomial_of(text), cube).expansion.estimate(cube)
 }
 
 test "a plane is bounded exactly, even where it ties" {
@@ -46,8 +46,8 @@ test "the least value is looked for at the low end of each slope" {
 
 test "a plane is bounded exactly when the center is between two points" {
   even = Region { low: [10, 10, 0, 0], high: [19, 11, 0, 0] }
-  expect Margin.new(polynomial_of("a - b + 1"), box).expansion.estimate(even) is :met
-  expect Margin.new(polynomial_of("a - b - 10"), box).expansion.estimate(even) is :missed
+  expect Margin.new(polynomial_of("a - b + 1"), cube).expansion.estimate(even) is :met
+  expect Margin.new(polynomial_of("a - b - 10"), cube).expansion.estimate(even) is :missed
 }
 
 // The claims only cover calls that return.
@@ -68,8 +68,8 @@ test "a valley across the axes is bounded exactly, even where it ties" {
 }
 
 test "a linear margin's ceiling is below zero just where it's missed" {
-  ceiling = Margin.new(polynomial_of("a - 2 * b + 15"), box).expansion.shape_on(box).ceiling(box)
-  for point in points_of(box) {
+  ceiling = Margin.new(polynomial_of("a - 2 * b + 15"), cube).expansion.shape_on(cube).ceiling(cube)
+  for point in points_of(cube) {
     expect (ceiling.highest_in(Region { low: point, high: point }) < 0)
       == (point[0] - 2 * point[1] + 15 < 0)
   }

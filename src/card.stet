@@ -4,8 +4,8 @@ import ./fraction { Fraction }
 import ./grid { Point, Region, axis_count }
 import ./panel { are_on_grid, can_key_in, is_on_grid, shows, takes }
 import ./plan { Plan, Setting }
-import ./ratio { Ratio, Whole }
-import ./window { is_operating_range, safe_set_points }
+import ./range { is_operating_range, safe_set_points }
+import ./ratio { Ratio, Unbounded }
 
 // The values from `first` to `last`, each given by its digits. With one place, 145 is 14.5.
 pub data Entry { first: Integer, last: Integer, places: Size }
@@ -23,7 +23,7 @@ spec fn is_between(value: Ratio, low: Ratio, high: Ratio) -> Bool {
 spec fn is_entry_for(entry: Entry?, setting: Setting, low: Int, high: Int) -> Bool {
   places = setting.card_places()
   (if entry is some(ends) { ends.places == places and allows(entry, ends.first.value()) })
-    and every digits: Whole {
+    and every digits: Unbounded {
       allows(entry, digits.value)
         == is_between(Ratio.decimal(digits.value, places), setting.value(low), setting.value(high))
     }
@@ -38,25 +38,25 @@ spec fn comes_near(setting: Setting, value: Ratio, coordinate: Int) -> Bool {
 
 // True if that can happen from some value that the entry allows.
 spec fn leads_near(entry: Entry?, setting: Setting, coordinate: Int) -> Bool {
-  entry is some(ends) and any digits: Whole {
+  entry is some(ends) and any digits: Unbounded {
     allows(entry, digits.value)
       and comes_near(setting, Ratio.decimal(digits.value, ends.places), coordinate)
   }
 }
 
 spec fn allows_coordinate(entry: Entry?, setting: Setting, coordinate: Int) -> Bool {
-  any digits: Whole {
+  any digits: Unbounded {
     allows(entry, digits.value) and shows(setting, digits.value, coordinate)
   }
 }
 
 // Returns an entry for each setting, which is none if the panel can't take any of its safe values.
-pub fn card_entries(plan: Plan, box: Region) -> List<Entry?> {
-  proved require is_operating_range(box, plan)
+pub fn card_entries(plan: Plan, range: Region) -> List<Entry?> {
+  proved require is_operating_range(range, plan)
   claim result.size == axis_count
   claim every axis in 0..axis_count {
     setting = plan.settings[axis]
-    (low, high) = (box.low[axis] + setting.drift_steps, box.high[axis] - setting.drift_steps)
+    (low, high) = (range.low[axis] + setting.drift_steps, range.high[axis] - setting.drift_steps)
     is_entry_for(result[axis], setting, low, high)
   }
 
@@ -84,7 +84,7 @@ pub fn card_entries(plan: Plan, box: Region) -> List<Entry?> {
     }
   }
 
-  safe = safe_set_points(plan, box)
+  safe = safe_set_points(plan, range)
   prove safe.has(plan.preferred())
   List.filled_by(
     axis_count,
@@ -107,7 +107,7 @@ fn entry_for(setting: Setting, low: Int, high: Int) -> Entry? {
   }
 
   places = setting.card_places()
-  prove every digits: Whole {
+  prove every digits: Unbounded {
     every coordinate: Int {
       value = Ratio.decimal(digits.value, places)
       if is_between(value, setting.value(low), setting.value(high))
@@ -119,7 +119,7 @@ fn entry_for(setting: Setting, low: Int, high: Int) -> Entry? {
     stays_within_drift(setting, Ratio.decimal(digits.value, places), low, high, coordinate)
   }
 
-  prove every digits: Whole {
+  prove every digits: Unbounded {
     every coordinate: Int {
       value = Ratio.decimal(digits.value, places)
       if shows(setting, digits.value, coordinate) {
@@ -139,7 +139,7 @@ fn rounded_inward(low: Fraction, high: Fraction, places: Size) -> Entry? {
     entry.places == places and allows(result, entry.first.value())
   }
 
-  claim every digits: Whole {
+  claim every digits: Unbounded {
     allows(result, digits.value)
       == is_between(Ratio.decimal(digits.value, places), low.value(), high.value())
   }
@@ -150,7 +150,7 @@ fn rounded_inward(low: Fraction, high: Fraction, places: Size) -> Entry? {
 
 // True if the entry allows a value between the setting's grid points, where nothing was evaluated.
 pub fn allows_unchecked(entry: Entry?, setting: Setting) -> Bool {
-  claim result == any digits: Whole {
+  claim result == any digits: Unbounded {
     allows(entry, digits.value) and not is_on_grid(setting, digits.value)
   }
 

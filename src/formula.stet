@@ -19,9 +19,9 @@ pub const name_chars = ascii_set_where(c => c.is_letter() or c.is_digit() or c =
 const max_exponent = 400
 
 // `places` is the number of digits after the point that it takes to show the number as written.
-pub data Number { value: Fraction, places: Size }
+pub data Number { exact: Fraction, places: Size }
 
-pub fn Number.text(self) -> Text { @value.to_fixed(@places, :half_even) }
+pub fn Number.text(self) -> Text { @exact.to_fixed(@places, :half_even) }
 
 // What each name stands for.
 pub type Names = Map<Text, Polynomial>
@@ -43,7 +43,7 @@ pub fn read_number(edit input: Scanner) -> Number {
   mantissa = Integer.parse_decimal("{sign}{whole}{decimals}")
     else fail input.error_at(start, "this number has too many digits")
   exponent = read_exponent(edit input) - decimals.size
-  Number { value: Fraction.from_decimal(mantissa, exponent), places: max(-exponent, 0) }
+  Number { exact: Fraction.from_decimal(mantissa, exponent), places: max(-exponent, 0) }
 }
 
 fn read_sign(edit input: Scanner) -> Text {
@@ -131,7 +131,7 @@ fn read_operand(edit input: Scanner, names: Names) -> Polynomial {
   }
 
   if input.skip_to_token() is some('0'..='9' | '.') {
-    return Polynomial.constant(read_number(edit input).value)
+    return Polynomial.constant(read_number(edit input).exact)
   }
 
   start = input.offset()

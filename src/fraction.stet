@@ -1,6 +1,6 @@
 // Exact numbers. A file's decimals are read into these, so 0.1 is exactly a tenth.
 import big { Integer }
-import ./ratio { Ratio, Whole }
+import ./ratio { Ratio, Unbounded }
 
 // A fraction is kept in its lowest terms, with a positive denominator, and is `small` whenever both
 // parts fit. So `==` compares values. A plan's numbers are nearly all small, and need no memory.
@@ -231,13 +231,13 @@ pub fn Fraction.floor(self) -> Integer { quotient(@numerator(), @denominator(), 
 // Returns the digits as far as `places` after the point, so 1.25 to one place is 12 or 13.
 pub fn Fraction.digits(self, places: Size, rounding: Round) -> Integer {
   claim if rounding is :ceiling {
-    every n: Whole {
+    every n: Unbounded {
       (result.value() <= n.value) == @value().is_at_most(Ratio.decimal(n.value, places))
     }
   }
 
   claim if rounding is :floor {
-    every n: Whole {
+    every n: Unbounded {
       (n.value <= result.value()) == Ratio.decimal(n.value, places).is_at_most(@value())
     }
   }

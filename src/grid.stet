@@ -1,4 +1,4 @@
-// Places on the grid. A coordinate counts steps from the start of a setting's range.
+// Places on the grid. A coordinate counts steps from a setting's first value.
 
 pub const axis_count = 4
 

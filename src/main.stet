@@ -9,9 +9,9 @@ import ./margin { Margin }
 import ./nearest { is_nearest_safe_point, nearest_safe_point }
 import ./plan { Plan }
 import ./plan_file
+import ./range { operating_range }
 import ./report
 import ./sweep
-import ./window
 
 // Finds a range of press settings in which every tablet test passes.
 data Options {
@@ -20,7 +20,7 @@ data Options {
 
 Options is cli.Cli { plan as "PLAN" }
 
-const exit_no_window = 1
+const exit_no_range = 1
 const exit_bad_plan = 2
 const exit_output_lost = 3
 
@@ -32,11 +32,11 @@ fn report_error(exit_code: u8, message: Str) -> u8 {
 // Returns the exit code, and the part of the report that follows the counts.
 fn find_range(plan: Plan, margins: [Margin]) -> (u8, Text) {
   proved require plan.has_margins(margins)
-  claim result.0 == if plan.is_safe(plan.preferred()) { 0 } else { exit_no_window }
+  claim result.0 == if plan.is_safe(plan.preferred()) { 0 } else { exit_no_range }
 
-  match window.operating_range(plan, margins) {
-    some(box) => (0, report.window_text(plan, margins, box))
-    none => (exit_no_window, report.no_window_text(plan, margins))
+  match operating_range(plan, margins) {
+    some(range) => (0, report.range_text(plan, margins, range))
+    none => (exit_no_range, report.no_range_text(plan, margins))
   }
 }
 
@@ -66,7 +66,7 @@ fn main() -> u8 {
     parallel.both_complete(() => sweep.sweep(margins, plan.grid()), () => find_range(plan, margins))
 
   var text = "{report.counts_text(plan, counts)}\n{verdict}"
-  if exit_code == exit_no_window {
+  if exit_code == exit_no_range {
     text += "\n{report.nearest_text(plan, margins, find_set_point(plan, margins, counts))}"
   }
 

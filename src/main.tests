@@ -22,7 +22,7 @@ const small_counts = """
 
   """
 
-const small_window = """
+const small_range = """
   Operating range: 30 points, all passing
     setting    from  preferred    to  unit
     force       9.0       10.0  11.0  kN
@@ -55,7 +55,7 @@ fn with_tool(scene: fn()) {
 }
 
 test "a plan is read from a file or from standard input" with scenarios {
-  expected = "{small_counts}\n{small_window}"
+  expected = "{small_counts}\n{small_range}"
   with_tool(() => {
     expect run_command("small.plan") == CommandResult { stdout: expected }
     expect run_command("-", input: small_plan) == CommandResult { stdout: expected }
@@ -73,7 +73,7 @@ test "a comment that ends in a carriage return doesn't hide the next test" with 
   plan = small_plan.replace("max 112", "max 112  # From the dossier.").replace("\n", "\r")
   with_tool(() => {
     expect run_command("-", input: plan)
-      == CommandResult { stdout: "{small_counts}\n{small_window}" }
+      == CommandResult { stdout: "{small_counts}\n{small_range}" }
   })
 }
 

@@ -2,7 +2,7 @@
 //
 // Only the margin's sign matters, so it's scaled until its coefficients are whole. The sweep
 // evaluates it in floats, and trusts a result that's at least `tolerance` from zero. The few points
-// that are nearer are settled in exact integers. The search for a box uses no floats, but `fixed`
+// that are nearer are settled in exact integers. Growing the range uses no floats, but `fixed`
 // and `expansion`, whose rounding is proved.
 import big { Integer }
 import ./bounds { Expansion }

@@ -18,8 +18,8 @@ import ./plan { Plan }
 import ./plane { Plane }
 import ./probe { is_probe, probes_for }
 import ./ratio { Ratio }
+import ./region_check { is_met_throughout }
 import ./ruler { Ruler, is_allowed_by }
-import ./search { is_met_throughout }
 
 // True if no safe set point is nearer, and none that's as near is lower.
 pub spec fn is_nearest_safe_point(point: Point, plan: Plan) -> Bool {

@@ -6,7 +6,7 @@ import ./fraction { exact_quotient, power_of_ten }
 import ./grid { Point, axis_count }
 import ./lattice { Lattice, Marks }
 import ./plan { Plan, Setting }
-import ./ratio { Ratio, Whole }
+import ./ratio { Ratio, Unbounded }
 
 // True if these digits, with the card's places, are the coordinate's value.
 pub spec fn shows(setting: Setting, digits: Int, coordinate: Int) -> Bool {
@@ -14,12 +14,12 @@ pub spec fn shows(setting: Setting, digits: Int, coordinate: Int) -> Bool {
 }
 
 pub spec fn is_on_grid(setting: Setting, digits: Int) -> Bool {
-  any coordinate: Whole { shows(setting, digits, coordinate.value) }
+  any coordinate: Unbounded { shows(setting, digits, coordinate.value) }
 }
 
 // A setting's usual places show all of its grid, so only a panel's own places leave any out.
 pub spec fn takes(setting: Setting, coordinate: Int) -> Bool {
-  any digits: Whole { shows(setting, digits.value, coordinate) }
+  any digits: Unbounded { shows(setting, digits.value, coordinate) }
 }
 
 pub spec fn can_key_in(point: Point, plan: Plan) -> Bool {
@@ -36,8 +36,8 @@ spec fn Scale.shows(self, digits: Int, coordinate: Int) -> Bool {
 
 fn Scale.of(setting: Setting) -> Scale {
   claim result.step.value() > 0 and result.tick.value() > 0
-  claim every digits: Whole {
-    every coordinate: Whole {
+  claim every digits: Unbounded {
+    every coordinate: Unbounded {
       result.shows(digits.value, coordinate.value) == shows(setting, digits.value, coordinate.value)
     }
   }
@@ -61,8 +61,8 @@ fn coordinate_of(setting: Setting, digits: Integer) -> Integer? {
   scale = Scale.of(setting)
   offset = digits.mul(scale.tick).sub(scale.start)
   division = offset.div_rem_floor(scale.step) else never
-  spec keyed = Whole { value: digits.value() }
-  spec found = Whole { value: division.quotient.value() }
+  spec keyed = Unbounded { value: digits.value() }
+  spec found = Unbounded { value: division.quotient.value() }
   prove scale.shows(keyed.value, found.value) == shows(setting, keyed.value, found.value)
   if division.remainder.is_zero() { division.quotient } else { none }
 }
@@ -70,7 +70,7 @@ fn coordinate_of(setting: Setting, digits: Integer) -> Integer? {
 // True if no value from the first digits to the last falls between the setting's grid points.
 pub fn are_on_grid(setting: Setting, first: Integer, last: Integer) -> Bool {
   require first.compare(last) <= 0
-  claim result == every digits: Whole {
+  claim result == every digits: Unbounded {
     if first.value() <= digits.value <= last.value() { is_on_grid(setting, digits.value) }
   }
 
@@ -79,7 +79,7 @@ pub fn are_on_grid(setting: Setting, first: Integer, last: Integer) -> Bool {
   if first.compare(last) == 0 { return true }
 
   at_second = coordinate_of(setting, first.add_int(1)) else return false
-  prove every digits: Whole { is_on_grid(setting, digits.value) } by {
+  prove every digits: Unbounded { is_on_grid(setting, digits.value) } by {
     evenly_spaced(setting, first.value(), at_first.value(), at_second.value(), digits.value)
   }
 
@@ -117,7 +117,7 @@ fn marks_of(setting: Setting) -> Marks? {
 }
 
 spec fn Scale.takes(self, coordinate: Int) -> Bool {
-  any digits: Whole { @shows(digits.value, coordinate) }
+  any digits: Unbounded { @shows(digits.value, coordinate) }
 }
 
 // Returns the first coordinate that lands on a tick, and how far apart those are.
@@ -135,7 +135,7 @@ fn Scale.coordinates_on_ticks(self) -> (Integer, Integer)? {
   first = start.quotient.mul(steps).neg().div_rem_floor(stride) else never
   if not start.remainder.is_zero() {
     prove every coordinate: Int {
-      every digits: Whole { not @shows(digits.value, coordinate) }
+      every digits: Unbounded { not @shows(digits.value, coordinate) }
     } by {
       count = digits.value * stride.value() - coordinate * rise.value()
       is_no_multiple(common.value(), start.quotient.value(), start.remainder.value(), count)

@@ -13,14 +13,15 @@ pub const max_panel_places = 6
 // How many digits after the point the press's panel takes for a setting.
 pub type PanelPlaces = Int where 0 <= it <= max_panel_places
 
-// A setting's values are `start` plus 0 to `steps` times `step`, which `places` digits after the
-// point show exactly. It wanders up to `drift_steps` either way. The unit may be empty.
+// A setting's values are `start` plus 0 to `steps` times `step`, which `grid_places` digits after
+// the point show exactly. It wanders up to `drift_steps` either way. `panel_places` is what the
+// plan calls `places`. The unit may be empty.
 pub data Setting {
   name: Text,
   unit: Text,
   start: Fraction,
   step: Fraction,
-  places: Size,
+  grid_places: Size,
   steps: Size,
   preferred_step: Size,
   drift_steps: Size,
@@ -32,7 +33,7 @@ pub data Test { name: Text, unit: Text, formula: Polynomial, uncertainty: Number
 pub type Bound = min | max
 
 // A test with both a minimum and a maximum has two Limits.
-pub data Limit { test: Test, bound: Bound, value: Number }
+pub data Limit { test: Test, bound: Bound, threshold: Number }
 
 pub data Plan { settings: List<Setting>, limits: List<Limit> } where settings.size == axis_count
 
@@ -47,17 +48,17 @@ pub fn Setting.at(self, coordinate: Int) -> Fraction {
 }
 
 pub fn Setting.value_text(self, coordinate: Int) -> Text {
-  @at(coordinate).to_fixed(@places, :half_even)
+  @at(coordinate).to_fixed(@grid_places, :half_even)
 }
 
-pub fn Setting.card_places(self) -> Size { @panel_places else @places }
+pub fn Setting.card_places(self) -> Size { @panel_places else @grid_places }
 
-pub fn Setting.card_text(self, coordinate: Int) -> Text {
+pub fn Setting.card_value_text(self, coordinate: Int) -> Text {
   @at(coordinate).to_fixed(@card_places(), :half_even)
 }
 
 pub fn Setting.drift_text(self) -> Text {
-  @step.mul(Fraction.of(@drift_steps)).to_fixed(@places, :half_even)
+  @step.mul(Fraction.of(@drift_steps)).to_fixed(@grid_places, :half_even)
 }
 
 // Returns the setting's value, in terms of the coordinate on its axis.
@@ -75,10 +76,10 @@ pub fn Setting.polynomial(self, axis: Axis) -> Polynomial {
 // The plan's own words: the formula less its uncertainty is at least the minimum, or the formula
 // plus its uncertainty is at most the maximum.
 pub spec fn Limit.is_met(self, point: Point) -> Bool {
-  (prediction, uncertainty) = (@test.formula.value(point), @test.uncertainty.value.value())
+  (prediction, uncertainty) = (@test.formula.value(point), @test.uncertainty.exact.value())
   match @bound {
-    :min => @value.value.value().is_at_most(prediction.minus(uncertainty))
-    :max => prediction.plus(uncertainty).is_at_most(@value.value.value())
+    :min => @threshold.exact.value().is_at_most(prediction.minus(uncertainty))
+    :max => prediction.plus(uncertainty).is_at_most(@threshold.exact.value())
   }
 }
 
@@ -87,8 +88,8 @@ pub spec fn Limit.is_met(self, point: Point) -> Bool {
 pub fn Limit.margin(self) -> Polynomial {
   claim every point: Point { (result.value(point).top >= 0) == @is_met(point) }
 
-  less_limit = Polynomial.constant(@value.value.neg())
-  less_uncertainty = Polynomial.constant(@test.uncertainty.value.neg())
+  less_limit = Polynomial.constant(@threshold.exact.neg())
+  less_uncertainty = Polynomial.constant(@test.uncertainty.exact.neg())
   excess = @test.formula.add(less_limit)
   spec above = excess
   spare = match @bound {
@@ -99,8 +100,8 @@ pub fn Limit.margin(self) -> Polynomial {
   spec inside = spare
   margin = spare.add(less_uncertainty)
   prove every point: Point { (margin.value(point).top >= 0) == @is_met(point) } by {
-    (prediction, limit) = (@test.formula.value(point), @value.value.value())
-    uncertainty = @test.uncertainty.value.value()
+    (prediction, limit) = (@test.formula.value(point), @threshold.exact.value())
+    uncertainty = @test.uncertainty.exact.value()
     difference(prediction, prediction, less_limit.value(point), limit, above.value(point))
     if @bound is :max {
       same_through(

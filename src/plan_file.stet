@@ -101,13 +101,13 @@ fn read_setting(edit input: Scanner, name: Str, max_values: Int) -> Setting {
   step = read_field(edit input, "step")
   preferred = read_field(edit input, "prefer")
 
-  if step.number.value.sign() <= 0 { fail input.error_at(step.offset, "a step has to be above 0") }
-  if end.number.value.is_below(start.value) {
+  if step.number.exact.sign() <= 0 { fail input.error_at(step.offset, "a step has to be above 0") }
+  if end.number.exact.is_below(start.exact) {
     fail input.error_at(end.offset, "the range ends below its start")
   }
 
-  if preferred.number.value.is_below(start.value)
-      or end.number.value.is_below(preferred.number.value) {
+  if preferred.number.exact.is_below(start.exact)
+      or end.number.exact.is_below(preferred.number.exact) {
     fail input.error_at(preferred.offset, "the preferred value is outside the range")
   }
 
@@ -119,9 +119,9 @@ fn read_setting(edit input: Scanner, name: Str, max_values: Int) -> Setting {
   Setting {
     name,
     unit,
-    start: start.value,
-    step: step.number.value,
-    places: max(start.places, step.number.places),
+    start: start.exact,
+    step: step.number.exact,
+    grid_places: max(start.places, step.number.places),
     steps,
     preferred_step: count_below(steps_to(input, preferred, start, step.number), max_values)
       else panic("the preferred value is inside the range"),
@@ -138,7 +138,7 @@ fn read_drift(edit input: Scanner, step: Number, steps: Size) -> Size {
   if not input.eat_keyword("drift", name_chars) { return 0 }
 
   start = token_start(edit input)
-  drift = read_number(edit input).value
+  drift = read_number(edit input).exact
   if drift.sign() < 0 { fail input.error_at(start, "a drift can't be negative") }
 
   exact = in_steps(drift, step)
@@ -150,7 +150,7 @@ fn read_panel_places(edit input: Scanner) -> PanelPlaces? {
   if not input.eat_keyword("places", name_chars) { return none }
 
   start = token_start(edit input)
-  number = read_number(edit input).value
+  number = read_number(edit input).exact
   if number.is_whole() and number.floor().to_int() is some(n) and 0 <= n <= max_panel_places {
     return n
   }
@@ -159,12 +159,12 @@ fn read_panel_places(edit input: Scanner) -> PanelPlaces? {
 }
 
 fn in_steps(amount: Fraction, step: Number) -> Fraction {
-  amount.mul(step.value.inverse() else panic("a step is above 0"))
+  amount.mul(step.exact.inverse() else panic("a step is above 0"))
 }
 
 // Returns how many steps the field's value is from the start, and fails unless that's whole.
 fn steps_to(input: Scanner, field: Field, start: Number, step: Number) -> Fraction {
-  steps = in_steps(field.number.value.sub(start.value), step)
+  steps = in_steps(field.number.exact.sub(start.exact), step)
   if steps.is_whole() { return steps }
 
   message =
@@ -188,7 +188,7 @@ fn read_test(edit input: Scanner, name: Str, names: Names) -> List<Limit> {
 
   start = token_start(edit input)
   uncertainty = read_number(edit input)
-  if uncertainty.value.sign() < 0 {
+  if uncertainty.exact.sign() < 0 {
     fail input.error_at(start, "an uncertainty can't be negative")
   }
 
@@ -197,12 +197,12 @@ fn read_test(edit input: Scanner, name: Str, names: Names) -> List<Limit> {
   var limits = List<Limit>()
   for bound in Bound.all {
     if input.eat_keyword(bound.name, name_chars) {
-      limits.push(Limit { test, bound, value: read_number(edit input) })
+      limits.push(Limit { test, bound, threshold: read_number(edit input) })
     }
   }
 
   if limits.is_empty() { fail input.error("expected \"min\" or \"max\"") }
-  if limits is [low, high] and high.value.value.is_below(low.value.value) {
+  if limits is [low, high] and high.threshold.exact.is_below(low.threshold.exact) {
     fail input.error_at(limits_start, "the minimum is above the maximum")
   }
 

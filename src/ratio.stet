@@ -3,7 +3,7 @@
 pub spec data Ratio { top: Int, bottom: Int } where bottom > 0
 
 // `every n: Int` only covers 64 bits, and a plan's numbers may be longer.
-pub spec data Whole { value: Int }
+pub spec data Unbounded { value: Int }
 
 pub spec fn Ratio.whole(top: Int) -> Ratio { Ratio { top, bottom: 1 } }
 

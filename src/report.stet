@@ -8,7 +8,7 @@ import ./grid { Point, Region }
 import ./margin { Margin }
 import ./nearest { is_nearest_safe_point, nearest_on_panel }
 import ./plan { Limit, Plan, Setting }
-import ./window { Side, all_sides, is_operating_range, safe_set_points }
+import ./range { Side, all_sides, is_operating_range, safe_set_points }
 
 pub fn counts_text(plan: Plan, counts: Counts) -> Text {
   grid = plan.grid()
@@ -31,25 +31,25 @@ fn count_row(label: Str, count: Size, total: Size) -> List<Text> {
   [label, count.with_commas(), "{percent}%"]
 }
 
-pub fn window_text(plan: Plan, margins: [Margin], box: Region) -> Text {
-  proved require plan.has_margins(margins) and is_operating_range(box, plan)
+pub fn range_text(plan: Plan, margins: [Margin], range: Region) -> Text {
+  proved require plan.has_margins(margins) and is_operating_range(range, plan)
 
   var rows: List<List<Text>> = [["setting", "from", "preferred", "to", "unit"]]
   for axis, setting in plan.settings {
     values =
-      [box.low[axis], setting.preferred_step, box.high[axis]].map(at => setting.value_text(at))
+      [range.low[axis], setting.preferred_step, range.high[axis]].map(at => setting.value_text(at))
     rows.push([setting.name] + values + [setting.unit])
   }
 
-  var text = "Operating range: {points_text(box.point_count())}, all passing\n"
+  var text = "Operating range: {points_text(range.point_count())}, all passing\n"
   text += indented_table(rows, [:left, :right, :right, :right])
   if plan.settings.any(setting => setting.drift_steps > 0) {
-    text += "\n{set_points_text(plan, safe_set_points(plan, box))}"
+    text += "\n{set_points_text(plan, safe_set_points(plan, range))}"
   }
 
   text += "\nWhat blocks each side:\n"
-  for side in all_sides { text += side_text(plan, margins, box, side) }
-  if plan.has_panel() { text += "\n{card_text(plan, box)}" }
+  for side in all_sides { text += side_text(plan, margins, range, side) }
+  if plan.has_panel() { text += "\n{card_text(plan, range)}" }
 
   text
 }
@@ -68,10 +68,10 @@ fn set_points_text(plan: Plan, set_points: Region) -> Text {
   "Safe set points:\n" + indented_table(rows, [:left, :right, :right, :right])
 }
 
-fn card_text(plan: Plan, box: Region) -> Text {
-  proved require is_operating_range(box, plan)
+fn card_text(plan: Plan, range: Region) -> Text {
+  proved require is_operating_range(range, plan)
 
-  entries = card_entries(plan, box)
+  entries = card_entries(plan, range)
   var rows: List<List<Text>> = [["setting", "from", "to", "unit"]]
   var unchecked = List<Text>()
   for axis, setting in plan.settings {
@@ -87,28 +87,28 @@ fn card_text(plan: Plan, box: Region) -> Text {
   "{text}\nWarning: the card allows unchecked values between grid points: {names}\n"
 }
 
-fn side_text(plan: Plan, margins: [Margin], box: Region, side: Side) -> Text {
+fn side_text(plan: Plan, margins: [Margin], range: Region, side: Side) -> Text {
   proved require plan.has_margins(margins)
 
-  match blocker(plan, margins, box, side) {
+  match blocker(plan, margins, range, side) {
     :grid_edge => grid_end_text(plan, side)
     :tests(layer, misses) => {
       limits = misses.map(miss => miss_text(miss.limit)).join(", ")
       details = misses.map(miss => miss_details(plan, miss, layer))
-      "  {beyond_text(plan, box, side)}: {limits}\n{details.join("")}"
+      "  {beyond_text(plan, range, side)}: {limits}\n{details.join("")}"
     }
   }
 }
 
 // Names what's beyond a side, as in "force below 13.0 kN".
-fn beyond_text(plan: Plan, box: Region, side: Side) -> Text {
+fn beyond_text(plan: Plan, range: Region, side: Side) -> Text {
   setting = plan.settings[side.axis]
   direction = match side.direction {
     :down => "below"
     :up => "above"
   }
 
-  with_unit("{setting.name} {direction} {setting.value_text(side.edge(box))}", setting.unit)
+  with_unit("{setting.name} {direction} {setting.value_text(side.edge(range))}", setting.unit)
 }
 
 fn grid_end_text(plan: Plan, side: Side) -> Text {
@@ -124,7 +124,7 @@ fn example_text(plan: Plan, miss: Miss) -> Text {
   "such as {point_text(plan, miss.example)}: {prediction_text(miss.limit, miss.example)}"
 }
 
-pub fn no_window_text(plan: Plan, margins: [Margin]) -> Text {
+pub fn no_range_text(plan: Plan, margins: [Margin]) -> Text {
   proved require plan.has_margins(margins) and not plan.is_safe(plan.preferred())
 
   preferred = plan.preferred()
@@ -168,7 +168,7 @@ pub fn nearest_text(plan: Plan, margins: [Margin], nearest: Point?) -> Text {
 
   taken =
     nearest_on_panel(plan, margins, point) else return "{text}The panel takes no safe set point\n"
-  values = values_text(plan, taken, (setting, at) => setting.card_text(at))
+  values = values_text(plan, taken, (setting, at) => setting.card_value_text(at))
   "{text}Nearest that the panel takes: {values}\n"
 }
 
@@ -193,7 +193,7 @@ fn prediction_text(limit: Limit, point: Point) -> Text {
   }
 
   test = limit.test
-  places = max(limit.value.places, test.uncertainty.places) + 2
+  places = max(limit.threshold.places, test.uncertainty.places) + 2
   prediction = test.formula.at(point).to_fixed(places, rounding)
   with_unit("{prediction} +/- {test.uncertainty.text()}", test.unit)
 }
@@ -205,7 +205,7 @@ fn miss_text(limit: Limit) -> Text {
     :max => "over"
   }
 
-  with_unit("{limit.test.name} {direction} {limit.value.text()}", limit.test.unit)
+  with_unit("{limit.test.name} {direction} {limit.threshold.text()}", limit.test.unit)
 }
 
 fn with_unit(text: Str, unit: Str) -> Text {

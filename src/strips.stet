@@ -7,8 +7,8 @@ import ./counts { Counts }
 import ./grid { Region }
 import ./layout { Layout, bits_between }
 import ./margin { Margin }
-import ./whole { exactly_met }
 import ./polynomial { max_degree }
+import ./whole { exactly_met }
 
 pub const lane_count = 16
 
@@ -52,13 +52,13 @@ inline fn clear_misses<n>(
   strip: Region,
   edit words: [u64],
 ) -> Size {
-  plane = Plane<n>.of(margin, layout, strip)
+  on_strip = StripMargin<n>.of(margin, layout, strip)
   width = strip.length(layout.bits)
   in_use = bits_between(0, width - 1)
   var miss_count = 0
   for start in 0..words.size by lane_count {
     first_lane = strip.low[layout.lanes] + start
-    lines = plane.lines_from(F64(first_lane))
+    lines = on_strip.lines_from(F64(first_lane))
     (met, missed) = classify(lines, F64(strip.low[layout.bits]), width, margin.tolerance)
 
     for lane in 0..min(lane_count, words.size - start) {
@@ -80,24 +80,24 @@ inline fn clear_misses<n>(
 
 // A margin on one strip, where only two coordinates vary. Its coefficients are indexed by the power
 // on the bits axis, and then by the power on the lanes axis, which is at most `lanes_degree`.
-data Plane<n> { coefficients: [[F64; max_degree + 1]; n], lanes_degree: Size }
+data StripMargin<n> { coefficients: [[F64; max_degree + 1]; n], lanes_degree: Size }
 
-inline fn Plane.of<n>(margin: Margin, layout: Layout, strip: Region) -> Plane<n> {
-  var plane = Plane<n> { coefficients: [[0.0; max_degree + 1]; n], lanes_degree: 0 }
+inline fn StripMargin.of<n>(margin: Margin, layout: Layout, strip: Region) -> StripMargin<n> {
+  var on_strip = StripMargin<n> { coefficients: [[0.0; max_degree + 1]; n], lanes_degree: 0 }
   (on_outer, on_inner) = (F64(strip.low[layout.outer]), F64(strip.low[layout.inner]))
   for index, term in margin.terms {
     var value = margin.rounded[index]
     for _ in 0..term.powers[layout.outer] { value *= on_outer }
     for _ in 0..term.powers[layout.inner] { value *= on_inner }
-    plane.coefficients[term.powers[layout.bits]][term.powers[layout.lanes]] += value
-    plane.lanes_degree = max(plane.lanes_degree, term.powers[layout.lanes])
+    on_strip.coefficients[term.powers[layout.bits]][term.powers[layout.lanes]] += value
+    on_strip.lanes_degree = max(on_strip.lanes_degree, term.powers[layout.lanes])
   }
 
-  plane
+  on_strip
 }
 
 // Returns each lane's polynomial along the bits axis, with the constant term first.
-inline fn Plane.lines_from<n>(self, first_lane: F64) -> [Floats; n] {
+inline fn StripMargin.lines_from<n>(self, first_lane: F64) -> [Floats; n] {
   var lines = [[0.0; lane_count]; n], on_lanes = lane_offsets
   for lane in 0..lane_count { on_lanes[lane] += first_lane }
   for lanes_power in reverse 0..@lanes_degree + 1 {

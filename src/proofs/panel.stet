@@ -20,10 +20,10 @@ proof fn Scale.is_solved_by(self, steps: Int, ticks: Int, laps: Int, first: Int,
 
   (start, step, tick) = (@start.value(), @step.value(), @tick.value())
   if coordinate.floor_mod(tick) == first {
-    found = Whole { value: start * ticks + (coordinate.floor_div(tick) - laps) * step }
+    found = Unbounded { value: start * ticks + (coordinate.floor_div(tick) - laps) * step }
     prove @shows(found.value, coordinate)
   } else {
-    prove every digits: Whole {
+    prove every digits: Unbounded {
       if @shows(digits.value, coordinate) { coordinate.floor_mod(tick) == first }
     } by {
       prove coordinate == (digits.value * steps + coordinate * ticks + laps) * tick + first
@@ -31,7 +31,7 @@ proof fn Scale.is_solved_by(self, steps: Int, ticks: Int, laps: Int, first: Int,
   }
 }
 
-proof fn is_on_grid_at(setting: Setting, digits: Int, coordinate: Whole) {
+proof fn is_on_grid_at(setting: Setting, digits: Int, coordinate: Unbounded) {
   require shows(setting, digits, coordinate.value)
   claim is_on_grid(setting, digits)
 }
@@ -40,6 +40,6 @@ proof fn evenly_spaced(setting: Setting, first: Int, at_first: Int, at_second: I
   require shows(setting, first, at_first), shows(setting, first + 1, at_second)
   claim is_on_grid(setting, digits)
 
-  coordinate = Whole { value: at_first + (digits - first) * (at_second - at_first) }
+  coordinate = Unbounded { value: at_first + (digits - first) * (at_second - at_first) }
   is_on_grid_at(setting, digits, coordinate)
 }

@@ -1,9 +1,9 @@
-// Grows the operating window: a box of passing points around the preferred one and its drift.
+// Grows the operating range: a region of passing points around the preferred one and its drift.
 import ./drift { is_within_drift, set_points_in, stays_in }
 import ./grid { Axis, Point, Region, axis_count }
 import ./margin { Margin }
 import ./plan { Plan }
-import ./search { is_met_throughout }
+import ./region_check { is_met_throughout }
 
 pub type Direction = down | up
 
@@ -20,11 +20,11 @@ pub const all_sides: List<Side> = [
   Side { axis: 3, direction: :up },
 ]
 
-// Returns the coordinate of the box's last points on this side.
-pub fn Side.edge(self, box: Region) -> Int {
+// Returns the coordinate of the range's last points on this side.
+pub fn Side.edge(self, range: Region) -> Int {
   match @direction {
-    :down => box.low[@axis]
-    :up => box.high[@axis]
+    :down => range.low[@axis]
+    :up => range.high[@axis]
   }
 }
 
@@ -35,28 +35,28 @@ fn Side.steps_between(self, inner: Region, outer: Region) -> Int {
   }
 }
 
-// Returns the points that the box would gain by some steps on this side.
-fn Side.gain(self, box: Region, steps: Int) -> Region {
+// Returns the points that the range would gain by some steps on this side.
+fn Side.gain(self, range: Region, steps: Int) -> Region {
   match @direction {
-    :down => box.slice(@axis, box.low[@axis] - steps, box.low[@axis] - 1)
-    :up => box.slice(@axis, box.high[@axis] + 1, box.high[@axis] + steps)
+    :down => range.slice(@axis, range.low[@axis] - steps, range.low[@axis] - 1)
+    :up => range.slice(@axis, range.high[@axis] + 1, range.high[@axis] + steps)
   }
 }
 
-// Returns the points that the box would gain by a step on this side, or none if they're off the
+// Returns the points that the range would gain by a step on this side, or none if they're off the
 // grid.
-pub fn Side.next_layer(self, box: Region, grid: Region) -> Region? {
-  require grid.covers(box)
+pub fn Side.next_layer(self, range: Region, grid: Region) -> Region? {
+  require grid.covers(range)
   claim every point: Point {
     (result is some(layer) and layer.has(point))
-      == (is_just_beyond(point, box, self) and grid.has(point))
+      == (is_just_beyond(point, range, self) and grid.has(point))
   }
 
   claim if result is some(layer) {
-    every point: Point { layer.has(point) == is_just_beyond(point, box, self) }
+    every point: Point { layer.has(point) == is_just_beyond(point, range, self) }
   }
 
-  if @edge(box) == @edge(grid) { none } else { @gain(box, 1) }
+  if @edge(range) == @edge(grid) { none } else { @gain(range, 1) }
 }
 
 // True if drift from the preferred point leaves the grid on this side.
@@ -73,10 +73,10 @@ pub fn Side.is_overrun(self, plan: Plan) -> Bool {
   }
 }
 
-fn Side.moved_out(self, box: Region, steps: Int) -> Region {
+fn Side.moved_out(self, range: Region, steps: Int) -> Region {
   match @direction {
-    :down => box.slice(@axis, box.low[@axis] - steps, box.high[@axis])
-    :up => box.slice(@axis, box.low[@axis], box.high[@axis] + steps)
+    :down => range.slice(@axis, range.low[@axis] - steps, range.high[@axis])
+    :up => range.slice(@axis, range.low[@axis], range.high[@axis] + steps)
   }
 }
 
@@ -85,23 +85,23 @@ fn Side.moved_out(self, box: Region, steps: Int) -> Region {
 // two shares.
 fn share_of_span(steps: Int, axis: Axis, grid: Region) -> F64 { F64(steps) / F64(grid.span(axis)) }
 
-// True if `point` is one step outside the box on this side, and within it on the other axes.
-pub spec fn is_just_beyond(point: Point, box: Region, side: Side) -> Bool {
+// True if `point` is one step outside the range on this side, and within it on the other axes.
+pub spec fn is_just_beyond(point: Point, range: Region, side: Side) -> Bool {
   every axis in 0..axis_count {
     if axis != side.axis {
-      box.low[axis] <= point[axis] <= box.high[axis]
+      range.low[axis] <= point[axis] <= range.high[axis]
     } else if side.direction is :down {
-      point[axis] == box.low[axis] - 1
+      point[axis] == range.low[axis] - 1
     } else {
-      point[axis] == box.high[axis] + 1
+      point[axis] == range.high[axis] + 1
     }
   }
 }
 
-pub spec fn Side.corner_beyond(self, box: Region) -> Point {
-  box.low.with_item_at(
+pub spec fn Side.corner_beyond(self, range: Region) -> Point {
+  range.low.with_item_at(
     @axis,
-    if @direction is :down { box.low[@axis] - 1 } else { box.high[@axis] + 1 },
+    if @direction is :down { range.low[@axis] - 1 } else { range.high[@axis] + 1 },
   )
 }
 
@@ -129,29 +129,29 @@ spec fn Study.passes_throughout(self, part: Region) -> Bool {
   }
 }
 
-spec fn Study.is_blocked(self, box: Region, side: Side) -> Bool {
-  any point: Point { is_just_beyond(point, box, side) and not @passes(point) }
+spec fn Study.is_blocked(self, range: Region, side: Side) -> Bool {
+  any point: Point { is_just_beyond(point, range, side) and not @passes(point) }
 }
 
-proof fn Study.blocked_by(self, point: Point, box: Region, side: Side) {
-  require is_just_beyond(point, box, side), not @passes(point)
-  claim @is_blocked(box, side)
+proof fn Study.blocked_by(self, point: Point, range: Region, side: Side) {
+  require is_just_beyond(point, range, side), not @passes(point)
+  claim @is_blocked(range, side)
 }
 
-// Returns the box after some more steps on this side, or none if one of them is blocked.
-fn Study.step_out(self, box: Region, side: Side, steps: Int) -> Region? {
-  proved require @grid.covers(box) and steps > 0
-  claim if result is some(wider) { wider.covers(box) and @grid.covers(wider) }
-  claim if result is some(wider) and @passes_throughout(box) { @passes_throughout(wider) }
+// Returns the range after some more steps on this side, or none if one of them is blocked.
+fn Study.step_out(self, range: Region, side: Side, steps: Int) -> Region? {
+  proved require @grid.covers(range) and steps > 0
+  claim if result is some(wider) { wider.covers(range) and @grid.covers(wider) }
+  claim if result is some(wider) and @passes_throughout(range) { @passes_throughout(wider) }
 
-  claim if result is none and steps == 1 { @is_blocked(box, side) }
+  claim if result is none and steps == 1 { @is_blocked(range, side) }
 
-  if steps > side.steps_between(box, @grid) {
-    proof if steps == 1 { @blocked_by(side.corner_beyond(box), box, side) }
+  if steps > side.steps_between(range, @grid) {
+    proof if steps == 1 { @blocked_by(side.corner_beyond(range), range, side) }
     return none
   }
 
-  if @all_pass(side.gain(box, steps)) { side.moved_out(box, steps) } else { none }
+  if @all_pass(side.gain(range, steps)) { side.moved_out(range, steps) } else { none }
 }
 
 // Moves all the sides out to one share of their spans from `start`, or returns none if a step on
@@ -159,23 +159,23 @@ fn Study.step_out(self, box: Region, side: Side, steps: Int) -> Region? {
 // axis.
 fn Study.leap(
   self,
-  box: Region,
+  range: Region,
   start: Region,
   sides: [Side],
   next: Side,
   stride: Size,
 ) -> Region? {
-  proved require @grid.covers(box)
-  claim if result is some(wider) { wider.covers(box) and @grid.covers(wider) }
-  claim if result is some(wider) and @passes_throughout(box) { @passes_throughout(wider) }
+  proved require @grid.covers(range)
+  claim if result is some(wider) { wider.covers(range) and @grid.covers(wider) }
+  claim if result is some(wider) and @passes_throughout(range) { @passes_throughout(wider) }
 
-  if next.edge(box) == next.edge(@grid) { return none }
+  if next.edge(range) == next.edge(@grid) { return none }
 
   longest = @grid.span(@grid.longest_axis())
-  reach = stride + scaled(next.steps_between(start, box) + 1, longest, @grid.span(next.axis), :up)
-  var wider = box
+  reach = stride + scaled(next.steps_between(start, range) + 1, longest, @grid.span(next.axis), :up)
+  var wider = range
   for side in sides {
-    invariant wider.covers(box) and @grid.covers(wider)
+    invariant wider.covers(range) and @grid.covers(wider)
 
     distance = scaled(reach, @grid.span(side.axis), longest, :down)
     steps = min(distance - side.steps_between(start, wider), side.steps_between(wider, @grid))
@@ -189,24 +189,26 @@ fn scaled(steps: Int, to_span: Size, from_span: Size, rounding: Round) -> Int {
   steps.mul_div(to_span, from_span, rounding) else panic("a distance is near the grid's size")
 }
 
-// The spec's rules for the recommended box, in the plan's own words.
-pub spec fn is_operating_range(box: Region, plan: Plan) -> Bool {
-  box.has(plan.preferred())
+// The spec's rules for the operating range, in the plan's own words.
+pub spec fn is_operating_range(range: Region, plan: Plan) -> Bool {
+  range.has(plan.preferred())
     and (every point: Point {
-      if is_within_drift(point, plan.preferred(), plan.drift()) { box.has(point) }
+      if is_within_drift(point, plan.preferred(), plan.drift()) { range.has(point) }
     })
     and (every point: Point {
-      if box.has(point) { plan.passes(point) }
+      if range.has(point) { plan.passes(point) }
     })
     and every side: Side {
-      any point: Point { is_just_beyond(point, box, side) and not plan.passes(point) }
+      any point: Point {
+        is_just_beyond(point, range, side) and not plan.passes(point)
+      }
     }
 }
 
 pub fn operating_range(plan: Plan, margins: [Margin]) -> Region? {
   proved require plan.has_margins(margins)
   claim (result is none) == not plan.is_safe(plan.preferred())
-  claim if result is some(box) { is_operating_range(box, plan) }
+  claim if result is some(range) { is_operating_range(range, plan) }
 
   if all_sides.any(side => side.is_overrun(plan)) { return none }
 
@@ -216,19 +218,19 @@ pub fn operating_range(plan: Plan, margins: [Margin]) -> Region? {
 }
 
 // Returns the range less the drift on each side.
-pub fn safe_set_points(plan: Plan, box: Region) -> Region {
-  proved require is_operating_range(box, plan)
-  claim every point: Point { result.has(point) == stays_in(box, point, plan.drift()) }
+pub fn safe_set_points(plan: Plan, range: Region) -> Region {
+  proved require is_operating_range(range, plan)
+  claim every point: Point { result.has(point) == stays_in(range, point, plan.drift()) }
   claim every point: Point {
     if result.has(point) { plan.is_safe(point) }
   }
 
   claim every axis in 0..axis_count {
-    result.low[axis] == box.low[axis] + plan.drift()[axis]
-      and result.high[axis] == box.high[axis] - plan.drift()[axis]
+    result.low[axis] == range.low[axis] + plan.drift()[axis]
+      and result.high[axis] == range.high[axis] - plan.drift()[axis]
   }
 
-  set_points_in(box, plan.drift()) else never
+  set_points_in(range, plan.drift()) else never
 }
 
 // Each step goes to the side that it would leave nearest to `start`, so no side takes room that a
@@ -236,34 +238,35 @@ pub fn safe_set_points(plan: Plan, box: Region) -> Region {
 // tried in leaps, which grow while they succeed and shrink when they don't.
 fn Study.grow(self, start: Region) -> Region? {
   require @grid.covers(start)
-  claim if result is some(box) { box.covers(start) and @grid.covers(box) }
+  claim if result is some(range) { range.covers(start) and @grid.covers(range) }
   claim (result is none) == not @passes_throughout(start)
-  claim if result is some(box) { @passes_throughout(box) }
-  claim if result is some(box) {
-    every side: Side { @is_blocked(box, side) }
+  claim if result is some(range) { @passes_throughout(range) }
+  claim if result is some(range) {
+    every side: Side { @is_blocked(range, side) }
   }
 
   if not @all_pass(start) { return none }
 
-  var box = start, open_sides = all_sides, stride: Size = 0
+  var range = start, open_sides = all_sides, stride: Size = 0
   loop {
-    invariant @passes_throughout(box)
+    invariant @passes_throughout(range)
 
-    // A blocked side stays blocked by the same point, since the box only takes in points that pass.
-    invariant every side: Side { open_sides.has(side) or @is_blocked(box, side) }
+    // A blocked side stays blocked by the same point, since the range only takes in points that
+    // pass.
+    invariant every side: Side { open_sides.has(side) or @is_blocked(range, side) }
 
     side = open_sides.min_by(each_side => {
-      share_of_span(each_side.steps_between(start, box) + 1, each_side.axis, @grid)
-    }) else return box
+      share_of_span(each_side.steps_between(start, range) + 1, each_side.axis, @grid)
+    }) else return range
 
     outcome = if stride == 0 {
-      @step_out(box, side, 1)
+      @step_out(range, side, 1)
     } else {
-      @leap(box, start, open_sides, side, stride)
+      @leap(range, start, open_sides, side, stride)
     }
 
     if outcome is some(wider) {
-      (box, stride) = (wider, 2 * stride + 1)
+      (range, stride) = (wider, 2 * stride + 1)
     } else if stride > 0 {
       stride /= 4
     } else {
