@@ -1,0 +1,47 @@
+// Plans that are refused. plan_file.tests and formula.tests try many more mistakes.
+import server/scenarios { CommandResult, run_command }
+import /src/main { with_tool }
+import ./plans { coarse_plan, panel_plan, small_plan }
+
+fn refusal(message: Str) -> CommandResult {
+  CommandResult { exit_code: 2, stderr: "tablet-press: {message}\n" }
+}
+
+fn expect_refusal(plan: Str, message: Str) {
+  with_tool(() => { expect run_command("-", input: plan) == refusal(message) })
+}
+
+test "a plan that can't be read is refused" with scenarios {
+  with_tool(() => {
+    expect run_command("x") == refusal(`"x": no such file or folder`)
+    expect run_command("-", input: small_plan.replace("* speed", "* sped"))
+      == refusal(`line 6, column 37: no setting is named "sped"`)
+
+    scenarios.write_file("latin.plan", [u8(0xb5)])
+    expect run_command("latin.plan") == refusal("line 1, column 1: the plan isn't UTF-8 text")
+    expect run_command("").exit_code == 2
+    expect run_command("--help").stdout.contains("usage")
+  })
+}
+
+test "a byte that isn't UTF-8 is refused with its place" with scenarios {
+  // This is how an editor on Windows may save "±".
+  plan = small_plan.replace("\n", each("\n", "\r\n", "\r"))
+  with_tool(() => {
+    scenarios.write_file("latin.plan", concat([plan, "  # ", [u8(0xb1)], " 0.1"]))
+    expect run_command("latin.plan") == refusal("line 6, column 82: the plan isn't UTF-8 text")
+  })
+}
+
+test "a negative drift is refused at the number" with scenarios {
+  var plan = coarse_plan
+  plan.force.drift = "1"
+  plan.speed.drift = "-5"
+  expect_refusal(plan.text(), "line 2, column 58: a drift can't be negative")
+}
+
+test "places that aren't a whole number from 0 to 6 are refused at the number" with scenarios {
+  var plan = panel_plan
+  plan.speed.places = each("1.5", "7")
+  expect_refusal(plan.text(), "line 2, column 59: expected a whole number of places from 0 to 6")
+}
