@@ -155,6 +155,12 @@ test "the grid may have ten billion points, and no more" {
   }
 }
 
+test "a file that's cut after a limit, or inside its digits, is read as far as it goes" {
+  minimum = each("80", "8")
+  plan = parse("{sample.cut_text("min 80").0}min {minimum}")
+  expect plan.limits.map(limit => limit.threshold.text()) == [minimum]
+}
+
 test "a damaged file is read or refused, without a panic" (position: u16, new_byte: u8?) {
   var bytes = copy sample.bytes
   at = Int(position) % bytes.size

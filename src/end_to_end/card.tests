@@ -204,6 +204,61 @@ test "the card says none for a setting whose safe values can't be keyed in" with
   expect_card(plan.text(), card)
 }
 
+test "a card that allows only grid values has no warning" with scenarios {
+  plan = """
+    setting force "kN" from 10 to 20 step 0.02 prefer 15 drift 1 places 1
+    setting speed "rpm" from 40 to 40 step 1 prefer 40
+    setting moisture "%" from 2.5 to 2.5 step 0.1 prefer 2.5
+    setting lubricant "%" from 0.9 to 0.9 step 0.1 prefer 0.9
+    test hardness "N" formula 6*force uncertainty 2 min 78.52 max 107.48
+    """
+
+  report = """
+    Grid: 501 x 1 x 1 x 1 = 501 points
+      passing                   209  41.7%
+      failing                   292  58.3%
+        hardness under 78.52 N  171  34.1%
+        hardness over 107.48 N  121  24.2%
+
+    Operating range: 209 points, all passing
+      setting     from  preferred     to  unit
+      force      13.42      15.00  17.58  kN
+      speed         40         40     40  rpm
+      moisture     2.5        2.5    2.5  %
+      lubricant    0.9        0.9    0.9  %
+
+    Safe set points:
+      setting     from     to  drift  unit
+      force      14.42  16.58   1.00  kN
+      speed         40     40      0  rpm
+      moisture     2.5    2.5    0.0  %
+      lubricant    0.9    0.9    0.0  %
+
+    What blocks each side:
+      force below 13.42 kN: hardness under 78.52 N
+        hardness fails at 1 of the next 1 point
+          such as force 13.40, speed 40, moisture 2.5, lubricant 0.9: 80.4000 +/- 2 N
+      force above 17.58 kN: hardness over 107.48 N
+        hardness fails at 1 of the next 1 point
+          such as force 17.60, speed 40, moisture 2.5, lubricant 0.9: 105.6000 +/- 2 N
+      speed below 40 rpm: the grid ends
+      speed above 40 rpm: the grid ends
+      moisture below 2.5 %: the grid ends
+      moisture above 2.5 %: the grid ends
+      lubricant below 0.9 %: the grid ends
+      lubricant above 0.9 %: the grid ends
+
+    Operator's card:
+      setting    from    to  unit
+      force      14.5  16.5  kN
+      speed        40    40  rpm
+      moisture    2.5   2.5  %
+      lubricant   0.9   0.9  %
+    """
+
+  expect_report(plan, 0, report)
+}
+
 test "the card warns of values between grid points, which may fail" with scenarios {
   plan = """
     setting force "kN" from 10 to 20 step 2.5 prefer 15 places 0

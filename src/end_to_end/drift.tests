@@ -146,6 +146,34 @@ test "drift may be too wide for both of a test's limits" with scenarios {
   expect_report(plan.text(), 1, report)
 }
 
+test "a drift that's larger than the span reaches the whole axis and both its ends" with scenarios {
+  plan = """
+    setting force "kN" from 10 to 20 step 0.5 prefer 15 drift 50 places 1
+    setting speed "rpm" from 40 to 40 step 1 prefer 40
+    setting moisture "%" from 2.5 to 2.5 step 0.1 prefer 2.5
+    setting lubricant "%" from 0.9 to 0.9 step 0.1 prefer 0.9
+    test hardness "N" formula 6*force uncertainty 2 min 60
+    """
+
+  report = """
+    Grid: 21 x 1 x 1 x 1 = 21 points
+      passing                20  95.2%
+      failing                 1   4.8%
+        hardness under 60 N   1   4.8%
+
+    No operating range: the preferred point isn't safe from drift
+      force 15.0, speed 40, moisture 2.5, lubricant 0.9
+      force below 10.0 kN: the grid ends
+      force above 20.0 kN: the grid ends
+      hardness under 60 N: 1 of 21 points within drift
+        such as force 10.0, speed 40, moisture 2.5, lubricant 0.9: 60.00 +/- 2 N
+
+    No set point is safe
+    """
+
+  expect_report(plan, 1, report)
+}
+
 test "any drift in a setting that's held fixed leaves the grid on both sides" with scenarios {
   var plan = coarse_plan
   plan.moisture.drift = each("1e-9", "1e400")

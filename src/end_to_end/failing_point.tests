@@ -30,6 +30,34 @@ test "a narrow miss isn't printed as a pass" with scenarios {
   })
 }
 
+test "each limit that's missed by a hair is named and counted" with scenarios {
+  plan = """
+    setting force "kN" from 10 to 20 step 0.5 prefer 15
+    setting speed "rpm" from 40 to 40 step 1 prefer 40
+    setting moisture "%" from 2.5 to 2.5 step 0.1 prefer 2.5
+    setting lubricant "%" from 0.9 to 0.9 step 0.1 prefer 0.9
+    test hardness "N" formula 6*force - 1e-30 uncertainty 2 min 88
+    test crumbling "%" formula 2.2 - 0.1*force + 1e-30 uncertainty 0.1 max 0.8
+    """
+
+  report = """
+    Grid: 21 x 1 x 1 x 1 = 21 points
+      passing                 10  47.6%
+      failing                 11  52.4%
+        hardness under 88 N   11  52.4%
+        crumbling over 0.8 %  11  52.4%
+
+    No operating range: the preferred point fails
+      force 15.0, speed 40, moisture 2.5, lubricant 0.9
+      hardness under 88 N: 89.99 +/- 2 N
+      crumbling over 0.8 %: 0.701 +/- 0.1 %
+
+    Nearest safe set point: force 15.5, speed 40, moisture 2.5, lubricant 0.9
+    """
+
+  expect_report(plan, 1, report)
+}
+
 test "the nearest point goes by shares of the spans, even with no drift" with scenarios {
   var plan = coarse_plan
   (plan.force.step, plan.force.prefer) = ("1", "12")

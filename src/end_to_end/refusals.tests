@@ -45,3 +45,27 @@ test "places that aren't a whole number from 0 to 6 are refused at the number" w
   plan.speed.places = each("1.5", "7")
   expect_refusal(plan.text(), "line 2, column 59: expected a whole number of places from 0 to 6")
 }
+
+test "a setting that doesn't end on a step is refused at its end" with scenarios {
+  plan = """
+    setting force "kN" from 10 to 20 step 0.3 prefer 13
+    setting speed "rpm" from 40 to 40 step 1 prefer 40
+    setting moisture "%" from 2.5 to 2.5 step 0.1 prefer 2.5
+    setting lubricant "%" from 0.9 to 0.9 step 0.1 prefer 0.9
+    test hardness "N" formula 6*force uncertainty 2 min 80
+    """
+
+  expect_refusal(plan, "line 1, column 31: 20 isn't 10 plus a whole number of steps of 0.3")
+}
+
+test "a formula that divides by a setting is refused at the divisor" with scenarios {
+  plan = """
+    setting force "kN" from 10 to 20 step 0.5 prefer 15
+    setting speed "rpm" from 20 to 60 step 5 prefer 40
+    setting moisture "%" from 2.5 to 2.5 step 0.1 prefer 2.5
+    setting lubricant "%" from 0.9 to 0.9 step 0.1 prefer 0.9
+    test hardness "N" formula 240*force / speed uncertainty 2 min 80
+    """
+
+  expect_refusal(plan, "line 5, column 39: a polynomial can't divide by a setting")
+}
