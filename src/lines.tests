@@ -1,9 +1,10 @@
 import sim
 import ./grid { Point, Region }
 import ./helpers { any_cubic_margin, any_tile, plain_counts, polynomial_of }
+import ./margin { all_indexes }
 
 fn counts_of(margins: [Margin], layout: Layout) -> Counts {
-  count(margins, List<Size>.filled_by(margins.size, index => index), layout)
+  count(margins, all_indexes(margins), layout)
 }
 
 test "a tile's counts agree with whole-number arithmetic at every point" (_seed: u8) {

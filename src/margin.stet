@@ -101,3 +101,10 @@ pub fn Margin.degree(self, axis: Axis) -> Size { degree_of(@terms, axis) }
 pub spec fn Margin.is_met(self, point: Point) -> Bool { value_of(@terms, point) >= 0 }
 
 pub spec fn Margin.is_met_in(self, region: Region) -> Bool { whole.is_met_in(@terms, region) }
+
+// The sweep and the search list the margins that are still in doubt by index, starting with these.
+pub fn all_indexes(margins: [Margin]) -> List<Size> {
+  claim result.size == margins.size and every index in 0..margins.size { result[index] == index }
+
+  List<Size>.filled_by(margins.size, index => index)
+}

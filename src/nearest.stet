@@ -12,13 +12,13 @@ part proofs/nearest
 import ./drift { core_of, is_within_drift, set_points_in, stays_in, widened }
 import ./grid { Point, Region, axis_count }
 import ./lattice { Lattice, all_points }
-import ./margin { Margin }
+import ./margin { Margin, all_indexes }
 import ./panel { can_key_in, panel_points }
 import ./plan { Plan }
 import ./plane { Plane }
 import ./probe { is_probe, probes_for }
 import ./ratio { Ratio }
-import ./region_check { is_met_throughout }
+import ./region_check { are_met_throughout, is_met_throughout }
 import ./ruler { Ruler, is_allowed_by }
 
 // True if no safe set point is nearer, and none that's as near is lower.
@@ -126,15 +126,14 @@ fn Search.nearest_in(self, set_points: Region) -> Point? {
   }
 
   var parts = Heap<Part>()
-  doubts = List<Size>.filled_by(@margins.size, index => index)
-  parts.push(try @part_for(set_points, [], doubts), comes_before)
+  parts.push(try @part_for(set_points, [], all_indexes(@margins)), comes_before)
   loop {
     invariant is_heap(parts.items(), comes_before) and @are_parts_of(parts.items(), set_points)
 
     part = try parts.pop(comes_before)
     if part.region.low != part.region.high {
       push_all(edit parts, @split(part))
-    } else if @all_are_met(widened(part.region, @drift)) {
+    } else if are_met_throughout(@margins, widened(part.region, @drift)) {
       return part.region.low
     }
   }
@@ -150,16 +149,6 @@ fn push_all(edit heap: Heap<Part>, parts: [Part]) {
 
     heap.push(part, comes_before)
   }
-}
-
-fn Search.all_are_met(self, region: Region) -> Bool {
-  claim result == every margin in @margins { margin.is_met_in(region) }
-
-  for margin in @margins {
-    if not is_met_throughout(margin, region) { return false }
-  }
-
-  true
 }
 
 fn Search.part_for(self, region: Region, ceilings: [Plane], doubts: [Size]) -> Part? {

@@ -59,7 +59,11 @@ fn is_rare_line_ending(c: Char) -> Bool {
 }
 
 fn expect_keyword(edit input: Scanner, keyword: Str) {
-  if not input.eat_keyword(keyword, name_chars) { fail input.error("expected \"{keyword}\"") }
+  if not input.eat_keyword(keyword, name_chars) { fail missing_keyword(input, keyword) }
+}
+
+fn missing_keyword(input: Scanner, keyword: Str) -> scan.ParseError {
+  input.error("expected \"{keyword}\"")
 }
 
 fn read_new_name(edit input: Scanner, is_taken: fn(Str) -> Bool) -> Text {
@@ -84,10 +88,16 @@ fn read_unit(edit input: Scanner) -> Text {
 // A number with its offset in the file, for the checks that come after it has been read.
 data Field { number: Number, offset: Size }
 
-fn read_field(edit input: Scanner, keyword: Str) -> Field {
-  expect_keyword(edit input, keyword)
+// Reads the keyword and its number, or returns none if something else comes next.
+fn read_optional_field(edit input: Scanner, keyword: Str) -> Field? {
+  if not input.eat_keyword(keyword, name_chars) { return none }
+
   offset = token_start(edit input)
   Field { number: read_number(edit input), offset }
+}
+
+fn read_field(edit input: Scanner, keyword: Str) -> Field {
+  read_optional_field(edit input, keyword) else fail missing_keyword(input, keyword)
 }
 
 // The setting may have up to `max_values` values before the grid is too large.
@@ -135,11 +145,11 @@ fn read_setting(edit input: Scanner, name: Str, max_values: Int) -> Setting {
 fn read_drift(edit input: Scanner, step: Number, steps: Size) -> Size {
   require steps < max_points
 
-  if not input.eat_keyword("drift", name_chars) { return 0 }
-
-  start = token_start(edit input)
-  drift = read_number(edit input).exact
-  if drift.sign() < 0 { fail input.error_at(start, "a drift can't be negative") }
+  field = read_optional_field(edit input, "drift") else return 0
+  drift = field.number.exact
+  if drift.sign() < 0 {
+    fail input.error_at(field.offset, "a drift can't be negative")
+  }
 
   exact = in_steps(drift, step)
   whole = count_below(exact, steps + 1) else return steps + 1
@@ -147,15 +157,16 @@ fn read_drift(edit input: Scanner, step: Number, steps: Size) -> Size {
 }
 
 fn read_panel_places(edit input: Scanner) -> PanelPlaces? {
-  if not input.eat_keyword("places", name_chars) { return none }
-
-  start = token_start(edit input)
-  number = read_number(edit input).exact
+  field = try read_optional_field(edit input, "places")
+  number = field.number.exact
   if number.is_whole() and number.floor().to_int() is some(n) and 0 <= n <= max_panel_places {
     return n
   }
 
-  fail input.error_at(start, "expected a whole number of places from 0 to {max_panel_places}")
+  fail input.error_at(
+    field.offset,
+    "expected a whole number of places from 0 to {max_panel_places}",
+  )
 }
 
 fn in_steps(amount: Fraction, step: Number) -> Fraction {
@@ -182,22 +193,18 @@ fn read_test(edit input: Scanner, name: Str, names: Names) -> List<Limit> {
   unit = read_unit(edit input)
   expect_keyword(edit input, "formula")
   formula = read_formula(edit input, names)
-  if not input.eat_keyword("uncertainty", name_chars) {
-    fail input.error("expected an operator such as \"*\", or \"uncertainty\"")
+  uncertainty = read_optional_field(edit input, "uncertainty")
+    else fail input.error("expected an operator such as \"*\", or \"uncertainty\"")
+  if uncertainty.number.exact.sign() < 0 {
+    fail input.error_at(uncertainty.offset, "an uncertainty can't be negative")
   }
 
-  start = token_start(edit input)
-  uncertainty = read_number(edit input)
-  if uncertainty.exact.sign() < 0 {
-    fail input.error_at(start, "an uncertainty can't be negative")
-  }
-
-  test = Test { name, unit, formula, uncertainty }
+  test = Test { name, unit, formula, uncertainty: uncertainty.number }
   limits_start = token_start(edit input)
   var limits = List<Limit>()
   for bound in Bound.all {
-    if input.eat_keyword(bound.name, name_chars) {
-      limits.push(Limit { test, bound, threshold: read_number(edit input) })
+    if read_optional_field(edit input, bound.name) is some(field) {
+      limits.push(Limit { test, bound, threshold: field.number })
     }
   }
 

@@ -3,7 +3,7 @@ import ./drift { is_within_drift, set_points_in, stays_in }
 import ./grid { Axis, Point, Region, axis_count }
 import ./margin { Margin }
 import ./plan { Plan }
-import ./region_check { is_met_throughout }
+import ./region_check { are_met_throughout }
 
 pub type Direction = down | up
 
@@ -107,17 +107,6 @@ pub spec fn Side.corner_beyond(self, range: Region) -> Point {
 
 data Study { margins: [Margin], grid: Region }
 
-fn Study.all_pass(self, region: Region) -> Bool {
-  proved require @grid.covers(region)
-  claim result == @passes_throughout(region)
-
-  for margin in @margins {
-    if not is_met_throughout(margin, region) { return false }
-  }
-
-  true
-}
-
 // A point that's off the grid doesn't pass.
 spec fn Study.passes(self, point: Point) -> Bool {
   @grid.has(point) and every margin in @margins { margin.is_met(point) }
@@ -151,7 +140,11 @@ fn Study.step_out(self, range: Region, side: Side, steps: Int) -> Region? {
     return none
   }
 
-  if @all_pass(side.gain(range, steps)) { side.moved_out(range, steps) } else { none }
+  if are_met_throughout(@margins, side.gain(range, steps)) {
+    side.moved_out(range, steps)
+  } else {
+    none
+  }
 }
 
 // Moves all the sides out to one share of their spans from `start`, or returns none if a step on
@@ -245,7 +238,7 @@ fn Study.grow(self, start: Region) -> Region? {
     every side: Side { @is_blocked(range, side) }
   }
 
-  if not @all_pass(start) { return none }
+  if not are_met_throughout(@margins, start) { return none }
 
   var range = start, open_sides = all_sides, stride: Size = 0
   loop {

@@ -14,6 +14,16 @@ const max_scanned_points = 256
 const work_to_share = 32_768
 const min_parts_to_share = 8
 
+pub fn are_met_throughout(margins: [Margin], region: Region) -> Bool {
+  claim result == every margin in margins { margin.is_met_in(region) }
+
+  for margin in margins {
+    if not is_met_throughout(margin, region) { return false }
+  }
+
+  true
+}
+
 pub fn is_met_throughout(margin: Margin, region: Region) -> Bool {
   claim result == margin.is_met_in(region)
 
@@ -21,7 +31,8 @@ pub fn is_met_throughout(margin: Margin, region: Region) -> Bool {
   var parts: List<Region> = [region], done: Size = 0
   enough = max(work_to_share / margin.expansion.cost(), min_parts_to_share)
   while parts.size - done < enough {
-    invariant done <= parts.size and margin.is_met_in(region) == are_met(margin, parts[done..])
+    invariant done <= parts.size
+      and margin.is_met_in(region) == is_met_in_each(margin, parts[done..])
 
     if done == parts.size { return true }
     part = parts[done]
@@ -32,7 +43,7 @@ pub fn is_met_throughout(margin: Margin, region: Region) -> Bool {
   parallel.map(parts[done..], part => is_met_depth_first(margin, part)).all(is_met => is_met)
 }
 
-spec fn are_met(margin: Margin, parts: [Region]) -> Bool {
+spec fn is_met_in_each(margin: Margin, parts: [Region]) -> Bool {
   every part in parts { margin.is_met_in(part) }
 }
 
@@ -41,7 +52,7 @@ fn is_met_depth_first(margin: Margin, region: Region) -> Bool {
 
   var parts: List<Region> = [region]
   loop {
-    invariant margin.is_met_in(region) == are_met(margin, parts)
+    invariant margin.is_met_in(region) == is_met_in_each(margin, parts)
 
     part = parts.pop() else return true
     if not narrow(margin, part, edit parts) { return false }
@@ -51,7 +62,7 @@ fn is_met_depth_first(margin: Margin, region: Region) -> Bool {
 // Returns false if it finds a miss. Otherwise it adds the parts that are still in doubt.
 fn narrow(margin: Margin, region: Region, edit parts: List<Region>) -> Bool {
   claim (old parts).is_prefix_of(parts)
-  claim margin.is_met_in(region) == (result and are_met(margin, parts[old parts.size..]))
+  claim margin.is_met_in(region) == (result and is_met_in_each(margin, parts[old parts.size..]))
 
   match margin.expansion.estimate(region) {
     :met => {}

@@ -9,7 +9,7 @@ import ./counts { Counts, add_up }
 import ./grid { Axis, Point, Region, axis_count }
 import ./layout { Layout, word_bits }
 import ./lines
-import ./margin { Margin }
+import ./margin { Margin, all_indexes }
 import ./strips
 import ./tile { tile_width }
 
@@ -107,29 +107,23 @@ spec fn Blocks.are_counted_right(self, margins: [Margin]) -> Bool {
 pub fn sweep(margins: [Margin], region: Region) -> Counts {
   claim result.passing + result.failing == region.point_count()
   claim if Blocks.of(margins, region).are_counted_right(margins) {
-    are_right(result, margins, all_indexes(margins.size), region)
+    are_right(result, margins, all_indexes(margins), region)
   }
 
   sweep_in_blocks(margins, region, Blocks.of(margins, region))
-}
-
-fn all_indexes(count: Size) -> List<Size> {
-  claim result.size == count and every index in 0..count { result[index] == index }
-
-  List<Size>.filled_by(count, index => index)
 }
 
 fn sweep_in_blocks(margins: [Margin], region: Region, blocks: Blocks) -> Counts {
   proved require blocks.layout.region.covers(region)
   claim result.passing + result.failing == region.point_count()
   claim if blocks.are_counted_right(margins) {
-    are_right(result, margins, all_indexes(margins.size), region)
+    are_right(result, margins, all_indexes(margins), region)
   }
 
   var jobs = List<Region>()
   blocks.add_jobs(region, region.point_count() / job_count, edit jobs)
 
-  every_margin = all_indexes(margins.size)
+  every_margin = all_indexes(margins)
   parts = parallel.map(jobs, job => count_job(margins, every_margin, job, blocks))
 
   var counts = Counts.none_yet(margins.size)
