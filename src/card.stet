@@ -5,7 +5,7 @@ import ./grid { Point, Region, axis_count }
 import ./panel { are_on_grid, can_key_in, is_on_grid, shows, takes }
 import ./plan { Plan, Setting }
 import ./range { is_operating_range, safe_set_points }
-import ./ratio { Ratio, Unbounded }
+import ./ratio { Ratio, Unbounded, at_most_through }
 
 // The values from `first` to `last`, each given by its digits. With one place, 145 is 14.5.
 pub data Entry { first: Integer, last: Integer, places: Size }
@@ -193,8 +193,4 @@ proof fn stays_between(setting: Setting, value: Ratio, low: Int, high: Int, coor
 
 proof fn in_order(setting: Setting, a: Int, b: Int) {
   claim setting.value(a).is_at_most(setting.value(b)) == (setting.step.value().top * (b - a) >= 0)
-}
-
-proof fn at_most_through(a: Ratio, b: Ratio, c: Ratio) {
-  claim if a.is_at_most(b) and b.is_at_most(c) { a.is_at_most(c) }
 }

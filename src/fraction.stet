@@ -1,5 +1,6 @@
 // Exact numbers. A file's decimals are read into these, so 0.1 is exactly a tenth.
 import big { Integer }
+import ./multiples { exact_quotient }
 import ./ratio { Ratio, Unbounded }
 
 // A fraction is kept in its lowest terms, with a positive denominator, and is `small` whenever both
@@ -79,15 +80,6 @@ fn reduced(numerator: Integer, denominator: Integer) -> Fraction {
   divisor = Integer.from_sign_and_magnitude(denominator.negative, common)
   (top, bottom) = (exact_quotient(numerator, divisor), exact_quotient(denominator, divisor))
   small(top.to_int(), bottom.to_int()) else Fraction { parts: :large(top, bottom) }
-}
-
-// The library doesn't prove its greatest common divisors, so this checks what's left over.
-pub fn exact_quotient(dividend: Integer, divisor: Integer) -> Integer {
-  claim result.value() * divisor.value() == dividend.value() and divisor.value() != 0
-
-  division = dividend.div_rem_floor(divisor) else panic("a denominator is never zero")
-  if not division.remainder.is_zero() { panic("a common divisor leaves nothing over") }
-  take division.quotient
 }
 
 fn quotient(dividend: Integer, divisor: Integer, rounding: Round) -> Integer {

@@ -10,14 +10,14 @@
 part proofs/nearest
 
 import ./drift { core_of, is_within_drift, set_points_in, stays_in, widened }
-import ./grid { Point, Region, axis_count }
+import ./grid { Axis, Point, Region, axis_count }
 import ./lattice { Lattice, all_points }
 import ./margin { Margin, all_indexes }
 import ./panel { can_key_in, panel_points }
 import ./plan { Plan }
 import ./plane { Plane }
 import ./probe { is_probe, probes_for }
-import ./ratio { Ratio }
+import ./ratio { Ratio, shares_add, shares_compare }
 import ./region_check { are_met_throughout, is_met_throughout }
 import ./ruler { Ruler, is_allowed_by }
 
@@ -191,8 +191,28 @@ fn Search.cut(self, region: Region, outlook: Outlook) -> (Region, Region) {
   }
 
   has_slope = outlook.swings.any(swing => swing > 0)
-  axis = if has_slope { region.steepest_axis(outlook.swings) } else { @ruler.widest_axis(region) }
+  axis = if has_slope { region.steepest_axis(outlook.swings) } else { widest_axis(region, @ruler) }
   region.halves(axis, 1)
+}
+
+// Returns the axis along which it's furthest across the region. That needn't have the most steps,
+// since one step of a setting with three levels is half its span.
+fn widest_axis(region: Region, ruler: Ruler) -> Axis {
+  var widths = [i128(0); axis_count]
+  for axis in 0..axis_count {
+    widths[axis] = ruler.weights[axis] * (region.length(axis) - 1)
+  }
+
+  region.steepest_axis(widths)
+}
+
+// Returns a point to stand for the region. That's its middle, but on the widest axis, whose ends
+// may have little in common, it's as near as it can be. What's there decides the region's distance.
+fn sample_of(region: Region, ruler: Ruler) -> Point {
+  var sample = region.middle()
+  widest = widest_axis(region, ruler)
+  sample[widest] = ruler.nearest_in(region)[widest]
+  sample
 }
 
 // Each ceiling is zero or more at every safe set point of a region. `swings` says how much their
@@ -207,7 +227,7 @@ fn Search.outlook(self, region: Region, doubts: [Size]) -> Outlook? {
   claim if result is some(outlook) { @are_ceilings(outlook.ceilings, region) }
   claim if result is none { @has_no_safe_point(region) }
 
-  sample = @ruler.sample_of(region)
+  sample = sample_of(region, @ruler)
   var outlook = Outlook {}
   for index in doubts {
     invariant @are_ceilings(outlook.ceilings, region)

@@ -111,6 +111,13 @@ test "of points that tie, the lowest first setting wins, and then the lowest sec
   expect nearest(margins_without(grid, [middle, [1, 2, 2, 2]]), grid, middle, still) == [2, 1, 2, 2]
 }
 
+test "one coarse step is wider than many fine ones, and is sampled at its nearer end" {
+  ruler = Ruler.new([2, 0, 0, 0], Region { low: [0, 0, 0, 0], high: [2, 1000, 0, 0] })
+  region = Region { low: [1, 100, 0, 0], high: [2, 500, 0, 0] }
+  expect widest_axis(region, ruler) == 0
+  expect sample_of(region, ruler) == [2, 300, 0, 0]
+}
+
 const largest = Region { low: [0, 0, 0, 0], high: [315, 315, 315, 315] }
 
 fn nearest_in_largest(

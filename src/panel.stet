@@ -1,10 +1,11 @@
 // Where the values that the press's panel takes meet those of a setting's grid.
 part proofs/panel
 
-import big { Division, Integer }
-import ./fraction { exact_quotient, power_of_ten }
+import big { Integer }
+import ./fraction { power_of_ten }
 import ./grid { Point, axis_count }
 import ./lattice { Lattice, Marks }
+import ./multiples { exact_quotient, extended_gcd, is_no_multiple }
 import ./plan { Plan, Setting }
 import ./ratio { Ratio, Unbounded }
 
@@ -159,24 +160,4 @@ fn Scale.coordinates_on_ticks(self) -> (Integer, Integer)? {
   }
 
   (first.remainder, stride)
-}
-
-// Euclid's algorithm. Returns the greatest common divisor, and how many of each number add up to
-// it.
-fn extended_gcd(a: Integer, b: Integer) -> (Integer, Integer, Integer) {
-  proved require a.value() > 0 and b.value() > 0
-  claim result.0.value() > 0
-  claim result.0.value() == result.1.value() * a.value() + result.2.value() * b.value()
-
-  (zero, one) = (Integer.from_int(0), Integer.from_int(1))
-  var sum = (a, one, zero), next = (b, zero, one)
-  loop {
-    invariant sum.0.value() > 0 and next.0.value() >= 0
-    invariant sum.0.value() == sum.1.value() * a.value() + sum.2.value() * b.value()
-    invariant next.0.value() == next.1.value() * a.value() + next.2.value() * b.value()
-
-    Division { quotient, remainder } = sum.0.div_rem_floor(next.0) else return sum
-    (sum, next) =
-      (next, (remainder, sum.1.sub(quotient.mul(next.1)), sum.2.sub(quotient.mul(next.2))))
-  }
 }

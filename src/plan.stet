@@ -6,7 +6,7 @@ import ./fraction { Fraction }
 import ./grid { Axis, Point, Region, axis_count }
 import ./margin { Margin }
 import ./polynomial { Polynomial }
-import ./ratio { Ratio, same_signs, same_sums, same_through }
+import ./ratio { Ratio, same_differences, same_signs, same_sums, same_through }
 
 pub const max_panel_places = 6
 
@@ -102,7 +102,7 @@ pub fn Limit.margin(self) -> Polynomial {
   prove every point: Point { (margin.value(point).top >= 0) == @is_met(point) } by {
     (prediction, limit) = (@test.formula.value(point), @threshold.exact.value())
     uncertainty = @test.uncertainty.exact.value()
-    difference(prediction, prediction, less_limit.value(point), limit, above.value(point))
+    same_differences(prediction, prediction, less_limit.value(point), limit, above.value(point))
     if @bound is :max {
       same_through(
         inside.value(point),
@@ -116,11 +116,6 @@ pub fn Limit.margin(self) -> Polynomial {
   }
 
   margin
-}
-
-proof fn difference(left: Ratio, a: Ratio, right: Ratio, b: Ratio, sum: Ratio) {
-  require left.is_same(a), right.is_same(b.negated()), sum.is_same(left.plus(right))
-  claim sum.is_same(a.minus(b))
 }
 
 pub fn Plan.grid(self) -> Region {

@@ -4,6 +4,7 @@ part proofs/polynomial
 import big { Integer }
 import ./fraction { Fraction }
 import ./grid { Axis, Point, axis_count }
+import ./multiples { divides_product, is_multiple }
 import ./ratio { Ratio, same_products, same_signs, same_sums, same_through }
 
 // The bound on rounding errors in the sweep depends on this limit.

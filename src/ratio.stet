@@ -44,6 +44,11 @@ pub proof fn same_sums(a: Ratio, b: Ratio, c: Ratio, d: Ratio) {
   claim a.plus(b).is_same(c.plus(d))
 }
 
+pub proof fn same_differences(left: Ratio, a: Ratio, right: Ratio, b: Ratio, sum: Ratio) {
+  require left.is_same(a), right.is_same(b.negated()), sum.is_same(left.plus(right))
+  claim sum.is_same(a.minus(b))
+}
+
 pub proof fn same_products(a: Ratio, b: Ratio, c: Ratio, d: Ratio) {
   require a.is_same(c), b.is_same(d)
   claim a.times(b).is_same(c.times(d))
@@ -52,4 +57,19 @@ pub proof fn same_products(a: Ratio, b: Ratio, c: Ratio, d: Ratio) {
 pub proof fn same_signs(a: Ratio, b: Ratio) {
   require a.is_same(b)
   claim (a.top < 0) == (b.top < 0) and (a.top == 0) == (b.top == 0)
+}
+
+pub proof fn at_most_through(a: Ratio, b: Ratio, c: Ratio) {
+  claim if a.is_at_most(b) and b.is_at_most(c) { a.is_at_most(c) }
+}
+
+// In these two, `left` is `a` as a share of `whole`, and `right` is `b` as a share of it.
+pub proof fn shares_add(left: Ratio, a: Int, right: Ratio, b: Int, whole: Int) {
+  require left.top * whole == a * left.bottom, right.top * whole == b * right.bottom
+  claim left.plus(right).top * whole == (a + b) * left.plus(right).bottom
+}
+
+pub proof fn shares_compare(left: Ratio, a: Int, right: Ratio, b: Int, whole: Int) {
+  require whole > 0, left.top * whole == a * left.bottom, right.top * whole == b * right.bottom
+  claim left.is_at_most(right) == (a <= b)
 }

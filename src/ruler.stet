@@ -2,6 +2,7 @@
 // its setting's span on the grid.
 import ./grid { Axis, Point, Region, axis_count }
 import ./lattice { Lattice }
+import ./multiples { common_multiple, is_multiple, is_multiple_through, multiples_keep_remainder }
 import ./plane { Plane }
 
 // A step on an axis counts as its weight. The weights are whole, so that ties are exact, and as
@@ -19,27 +20,13 @@ pub fn Ruler.new(origin: Point, grid: Region) -> Ruler {
   (first, second) = (common_multiple(a, b), common_multiple(c, d))
   whole = common_multiple(first, second)
   proof {
-    divides_through(a, first, whole)
-    divides_through(b, first, whole)
-    divides_through(c, second, whole)
-    divides_through(d, second, whole)
+    is_multiple_through(whole, first, a)
+    is_multiple_through(whole, first, b)
+    is_multiple_through(whole, second, c)
+    is_multiple_through(whole, second, d)
   }
 
   Ruler { origin, weights: [whole / a, whole / b, whole / c, whole / d] }
-}
-
-fn common_multiple(a: Int, b: Int) -> Int {
-  require a > 0, b > 0
-  claim result > 0 and result % a == 0 and result % b == 0
-
-  a / a.gcd(b) * b
-}
-
-proof fn divides_through(small: Int, middle: Int, large: Int) {
-  require small > 0, middle > 0, middle % small == 0, large % middle == 0
-  claim large / small * small == large
-
-  prove large == small * (middle / small * (large / middle))
 }
 
 pub spec fn Ruler.move(self, point: Point, axis: Axis) -> Int {
@@ -59,7 +46,7 @@ fn Ruler.distance(self, point: Point) -> Int {
     + @weights[3] * (point[3] - @origin[3]).abs()
 }
 
-fn Ruler.nearest_in(self, region: Region) -> Point {
+pub fn Ruler.nearest_in(self, region: Region) -> Point {
   claim region.has(result)
   claim every point: Point {
     if region.has(point) { @measure(result) <= @measure(point) }
@@ -71,23 +58,6 @@ fn Ruler.nearest_in(self, region: Region) -> Point {
   }
 
   point
-}
-
-// Returns the axis along which it's furthest across the region. That needn't have the most steps,
-// since one step of a setting with three levels is half its span.
-pub fn Ruler.widest_axis(self, region: Region) -> Axis {
-  var widths = [i128(0); axis_count]
-  for axis in 0..axis_count { widths[axis] = @weights[axis] * (region.length(axis) - 1) }
-  region.steepest_axis(widths)
-}
-
-// Returns a point to stand for the region. That's its middle, but on the widest axis, whose ends
-// may have little in common, it's as near as it can be. What's there decides the region's distance.
-pub fn Ruler.sample_of(self, region: Region) -> Point {
-  var sample = region.middle()
-  widest = @widest_axis(region)
-  sample[widest] = @nearest_in(region)[widest]
-  sample
 }
 
 pub spec fn is_allowed_by(ceilings: [Plane], point: Point) -> Bool {
@@ -176,21 +146,6 @@ fn Ruler.spacing(self, region: Region, lattice: Lattice, axis: Axis) -> Int {
   @weights[axis] * if low < @origin[axis] < high { 1 } else { lattice.marks[axis].stride }
 }
 
-spec fn is_multiple(number: Int, unit: Int) -> Bool {
-  if unit == 0 { number == 0 } else { number % unit == 0 }
-}
-
-proof fn is_multiple_through(large: Int, middle: Int, small: Int) {
-  require is_multiple(large, middle), is_multiple(middle, small), small > 0
-  claim is_multiple(large, small)
-}
-
-proof fn multiples_keep_remainder(start: Int, a: Int, b: Int, c: Int, d: Int, unit: Int) {
-  require unit > 0, a % unit == 0, b % unit == 0, c % unit == 0, d % unit == 0
-  require start + a + b + c + d >= 0
-  claim start.floor_mod(unit) <= start + a + b + c + d
-}
-
 // Returns a plane that's at least minus the distance, all over the region.
 fn Ruler.nearness(self, region: Region, origin: Point) -> Plane {
   claim every point: Point {
@@ -229,11 +184,4 @@ test "a ceiling puts a region further away, or rules it out" {
 test "a region's nearest point is the origin, moved into it" {
   ruler = Ruler { origin: [5, 5, 0, 1], weights: [1, 1, 1, 1] }
   expect ruler.nearest_in(Region { low: [7, 0, 0, 0], high: [9, 3, 0, 4] }) == [7, 3, 0, 1]
-}
-
-test "one coarse step is wider than many fine ones, and is sampled at its nearer end" {
-  ruler = Ruler.new([2, 0, 0, 0], Region { low: [0, 0, 0, 0], high: [2, 1000, 0, 0] })
-  region = Region { low: [1, 100, 0, 0], high: [2, 500, 0, 0] }
-  expect ruler.widest_axis(region) == 0
-  expect ruler.sample_of(region) == [2, 300, 0, 0]
 }

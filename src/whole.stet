@@ -1,11 +1,10 @@
 // Polynomials with whole coefficients, and what they come to at a point, in exact integers.
 import big { Integer }
 import masks
-import ./fraction { exact_quotient }
 import ./grid { Axis, Point, Region }
+import ./multiples { divides_product, exact_quotient, is_multiple, quotient_has_same_sign }
 import ./polynomial {
-  Entry, Polynomial, Powers, divides, divides_product, max_degree, monomial, scaled_sum,
-  times_monomial, total_power,
+  Entry, Polynomial, Powers, max_degree, monomial, scaled_sum, times_monomial, total_power,
 }
 
 pub data Term { powers: Powers, exact: Integer } where total_power(powers) <= max_degree
@@ -37,7 +36,7 @@ pub fn terms_of(formula: Polynomial) -> List<Term> {
   var terms = List<Term>()
   for done, entry in entries {
     invariant every earlier in entries[..done] {
-      divides(earlier.value.value().bottom, scale.value())
+      is_multiple(scale.value(), earlier.value.value().bottom)
     }
 
     invariant every point: Point {
@@ -92,11 +91,6 @@ pub fn tightened(terms: [Term]) -> List<Term> {
   }
 
   quotients
-}
-
-proof fn quotient_has_same_sign(quotient: Int, factor: Int, left_over: Int) {
-  require 0 <= left_over < factor
-  claim (quotient >= 0) == (factor * quotient + left_over >= 0)
 }
 
 fn shared_factor(terms: [Term]) -> Integer {

@@ -102,11 +102,6 @@ spec fn is_ruler_for(ruler: Ruler, plan: Plan) -> Bool {
   }
 }
 
-proof fn shares_add(left: Ratio, a: Int, right: Ratio, b: Int, whole: Int) {
-  require left.top * whole == a * left.bottom, right.top * whole == b * right.bottom
-  claim left.plus(right).top * whole == (a + b) * left.plus(right).bottom
-}
-
 proof fn measure_is_distance(ruler: Ruler, plan: Plan, point: Point) {
   require is_ruler_for(ruler, plan)
 
@@ -126,11 +121,6 @@ proof fn measure_is_distance(ruler: Ruler, plan: Plan, point: Point) {
   shares_add(a, e, b, f, whole)
   shares_add(a.plus(b), e + f, c, g, whole)
   shares_add(a.plus(b).plus(c), e + f + g, d, h, whole)
-}
-
-proof fn shares_compare(left: Ratio, a: Int, right: Ratio, b: Int, whole: Int) {
-  require whole > 0, left.top * whole == a * left.bottom, right.top * whole == b * right.bottom
-  claim left.is_at_most(right) == (a <= b)
 }
 
 proof fn measures_compare_as_planned(ruler: Ruler, plan: Plan, point: Point, other: Point) {

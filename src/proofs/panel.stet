@@ -1,11 +1,6 @@
 // Why the values that the panel and the grid share are evenly spaced.
 part of panel
 
-proof fn is_no_multiple(divisor: Int, quotient: Int, remainder: Int, count: Int) {
-  require 0 < remainder < divisor
-  claim quotient * divisor + remainder != count * divisor
-}
-
 proof fn Scale.is_multiple_of(self, reduced: Scale, factor: Int, coordinate: Int) {
   require factor > 0, @start.value() == factor * reduced.start.value()
   require @step.value() == factor * reduced.step.value(),

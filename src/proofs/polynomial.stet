@@ -1,17 +1,8 @@
 // A sum of fractions is easiest to follow over a common denominator.
 part of polynomial
 
-pub spec fn divides(bottom: Int, scale: Int) -> Bool {
-  bottom > 0 and scale / bottom * bottom == scale
-}
-
-pub proof fn divides_product(bottom: Int, factor: Int) {
-  require bottom > 0
-  claim factor * bottom / bottom == factor
-}
-
 pub spec fn is_common_denominator(entries: [Entry], scale: Int) -> Bool {
-  scale > 0 and every entry in entries { divides(entry.value.value().bottom, scale) }
+  scale > 0 and every entry in entries { is_multiple(scale, entry.value.value().bottom) }
 }
 
 pub spec fn scaled(fraction: Fraction, scale: Int) -> Int {
@@ -29,7 +20,7 @@ spec fn over(top: Int, scale: Int) -> Ratio {
 }
 
 proof fn fraction_over(fraction: Fraction, scale: Int) {
-  require scale > 0, divides(fraction.value().bottom, scale)
+  require scale > 0, is_multiple(scale, fraction.value().bottom)
   claim fraction.value().is_same(over(scaled(fraction, scale), scale))
 }
 
@@ -114,7 +105,7 @@ proof fn adding_a_scaled_term(
 ) {
   require is_term_added(before, after, powers, coefficient, sum),
     is_common_denominator(before, scale)
-  require divides(coefficient.value().bottom, scale), divides(sum.value().bottom, scale)
+  require is_multiple(scale, coefficient.value().bottom), is_multiple(scale, sum.value().bottom)
   claim scaled_sum(after, scale, point)
     == scaled_sum(before, scale, point) + scaled(coefficient, scale) * monomial(powers, point)
 
