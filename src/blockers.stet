@@ -1,4 +1,5 @@
 // Says which limits stop each side of the range.
+import ./fraction { Fraction }
 import ./grid { Point, Region }
 import ./margin { Margin }
 import ./plan { Limit, Plan }
@@ -6,23 +7,30 @@ import ./range { Side, is_just_beyond }
 import ./region_check { first_miss }
 import ./sweep { sweep }
 
-// A limit that `count` points of a region miss, of which `example` is one. The search finds the
-// example, so the rule here checks the sweep's count against it.
-pub data Miss { limit: Limit, count: Size, example: Point } where count > 0
+// A limit that `count` points of a region miss, of which `example` is one. `prediction` is the
+// formula's value there. The example is found without the sweep, so the rule here checks the
+// sweep's count against it.
+pub data Miss { limit: Limit, count: Size, example: Point, prediction: Fraction } where count > 0
 
 // `misses` are those in `layer`, which is the points that the side's next step would add.
 pub type Blocker = grid_edge | tests(layer: Region, misses: List<Miss>)
 
-pub fn blocker(plan: Plan, margins: [Margin], range: Region, side: Side) -> Blocker {
-  proved require plan.has_margins(margins)
-  claim (result is :grid_edge) == every point: Point {
+pub spec fn is_blocker_of(found: Blocker, plan: Plan, range: Region, side: Side) -> Bool {
+  leaves_grid = every point: Point {
     if is_just_beyond(point, range, side) { not plan.has(point) }
   }
 
-  claim if result is :tests(layer, misses) {
-    (every point: Point { layer.has(point) == is_just_beyond(point, range, side) })
+  match found {
+    :grid_edge => leaves_grid
+    :tests(layer, misses) => not leaves_grid
+      and (every point: Point { layer.has(point) == is_just_beyond(point, range, side) })
       and are_misses_in(misses, plan.limits, layer)
   }
+}
+
+pub fn blocker(plan: Plan, margins: [Margin], range: Region, side: Side) -> Blocker {
+  proved require plan.has_margins(margins)
+  claim is_blocker_of(result, plan, range, side)
 
   layer = side.next_layer(range, plan.grid()) else return :grid_edge
   :tests(layer, misses_in(plan, margins, layer))
@@ -33,14 +41,16 @@ spec fn is_missed_somewhere(limit: Limit, region: Region) -> Bool {
 }
 
 // True if these are just the limits that some point of the region misses, in the same order, and
-// each example is such a point.
+// each example is such a point, with its exact prediction.
 pub spec fn are_misses_in(misses: [Miss], limits: [Limit], region: Region) -> Bool {
   identical(
     misses.map(miss => miss.limit),
     limits.filter(limit => is_missed_somewhere(limit, region)),
   )
     and every miss in misses {
-      region.has(miss.example) and not miss.limit.is_met(miss.example)
+      region.has(miss.example)
+        and not miss.limit.is_met(miss.example)
+        and miss.prediction.value().is_same(miss.limit.test.formula.value(miss.example))
     }
 }
 
@@ -56,7 +66,7 @@ pub fn misses_in(plan: Plan, margins: [Margin], region: Region) -> List<Miss> {
     prove margins[index].is_met_in(region) == not is_missed_somewhere(limit, region)
     example = first_miss(margins[index], region) else continue
     count = sweep(margins[index..=index], region).failing
-    misses.push(Miss { limit, count, example })
+    misses.push(Miss { limit, count, example, prediction: limit.test.formula.at(example) })
   }
 
   misses

@@ -1,7 +1,7 @@
 // The operator's card: the safe set points, as values that can be keyed in at the press's panel.
 import big { Integer }
 import ./fraction { Fraction }
-import ./grid { Point, Region, axis_count }
+import ./grid { Axis, Point, Region, axis_count }
 import ./panel { are_on_grid, can_key_in, is_on_grid, shows, takes }
 import ./plan { Plan, Setting }
 import ./range { is_operating_range, safe_set_points }
@@ -9,6 +9,8 @@ import ./ratio { Ratio, Unbounded, at_most_through }
 
 // The values from `first` to `last`, each given by its digits. With one place, 145 is 14.5.
 pub data Entry { first: Integer, last: Integer, places: Size }
+
+pub data CardRow { entry: Entry?, needs_warning: Bool }
 
 spec fn allows(entry: Entry?, digits: Int) -> Bool {
   entry is some(ends) and ends.first.value() <= digits <= ends.last.value()
@@ -27,6 +29,12 @@ spec fn is_entry_for(entry: Entry?, setting: Setting, low: Int, high: Int) -> Bo
       allows(entry, digits.value)
         == is_between(Ratio.decimal(digits.value, places), setting.value(low), setting.value(high))
     }
+}
+
+// The same, from one side of the range to the other, less the drift on each.
+spec fn is_safe_entry(entry: Entry?, setting: Setting, range: Region, axis: Axis) -> Bool {
+  (low, high) = (range.low[axis] + setting.drift_steps, range.high[axis] - setting.drift_steps)
+  is_entry_for(entry, setting, low, high)
 }
 
 // True if the setting can drift from `value` to less than a step from this coordinate. So a value
@@ -50,14 +58,39 @@ spec fn allows_coordinate(entry: Entry?, setting: Setting, coordinate: Int) -> B
   }
 }
 
+spec fn allows_off_grid(entry: Entry?, setting: Setting) -> Bool {
+  any digits: Unbounded {
+    allows(entry, digits.value) and not is_on_grid(setting, digits.value)
+  }
+}
+
+// True if there's a row for each setting, which has just the panel's values from its first safe set
+// point to its last, and needs a warning just when one of those is off the grid.
+pub spec fn is_card_for(rows: [CardRow], plan: Plan, range: Region) -> Bool {
+  rows.size == axis_count and every axis in 0..axis_count {
+    (row, setting) = (rows[axis], plan.settings[axis])
+    is_safe_entry(row.entry, setting, range, axis)
+      and row.needs_warning == allows_off_grid(row.entry, setting)
+  }
+}
+
+pub fn card_rows(plan: Plan, range: Region) -> List<CardRow> {
+  proved require is_operating_range(range, plan)
+  claim is_card_for(result, plan, range)
+
+  entries = card_entries(plan, range)
+  List.filled_by(axis_count, axis => CardRow {
+    entry: entries[axis],
+    needs_warning: allows_unchecked(entries[axis], plan.settings[axis]),
+  })
+}
+
 // Returns an entry for each setting, which is none if the panel can't take any of its safe values.
-pub fn card_entries(plan: Plan, range: Region) -> List<Entry?> {
+fn card_entries(plan: Plan, range: Region) -> List<Entry?> {
   proved require is_operating_range(range, plan)
   claim result.size == axis_count
   claim every axis in 0..axis_count {
-    setting = plan.settings[axis]
-    (low, high) = (range.low[axis] + setting.drift_steps, range.high[axis] - setting.drift_steps)
-    is_entry_for(result[axis], setting, low, high)
+    is_safe_entry(result[axis], plan.settings[axis], range, axis)
   }
 
   // Whatever the operator keys in from the card, the press never drifts near a point that fails or
@@ -149,10 +182,8 @@ fn rounded_inward(low: Fraction, high: Fraction, places: Size) -> Entry? {
 }
 
 // True if the entry allows a value between the setting's grid points, where nothing was evaluated.
-pub fn allows_unchecked(entry: Entry?, setting: Setting) -> Bool {
-  claim result == any digits: Unbounded {
-    allows(entry, digits.value) and not is_on_grid(setting, digits.value)
-  }
+fn allows_unchecked(entry: Entry?, setting: Setting) -> Bool {
+  claim result == allows_off_grid(entry, setting)
 
   entry is some(ends) and not are_on_grid(setting, ends.first, ends.last)
 }

@@ -32,8 +32,9 @@ pub data Test { name: Text, unit: Text, formula: Polynomial, uncertainty: Number
 
 pub type Bound = min | max
 
-// A test with both a minimum and a maximum has two Limits.
-pub data Limit { test: Test, bound: Bound, threshold: Number }
+// A test with both a minimum and a maximum has two Limits. An answer keeps a copy of a limit for
+// each side that it blocks, so the copies share their test and its formula.
+pub data Limit { test: Frozen<Test>, bound: Bound, threshold: Number }
 
 pub data Plan { settings: List<Setting>, limits: List<Limit> } where settings.size == axis_count
 

@@ -199,7 +199,7 @@ fn read_test(edit input: Scanner, name: Str, names: Names) -> List<Limit> {
     fail input.error_at(uncertainty.offset, "an uncertainty can't be negative")
   }
 
-  test = Test { name, unit, formula, uncertainty: uncertainty.number }
+  test = Frozen.of(Test { name, unit, formula, uncertainty: uncertainty.number })
   limits_start = token_start(edit input)
   var limits = List<Limit>()
   for bound in Bound.all {

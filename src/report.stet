@@ -1,16 +1,26 @@
-// Puts the results into words and tables.
+// Puts an answer into words and tables. All of it has been worked out already, in answer.stet.
 import unicode
-import ./blockers { Miss, blocker, misses_in }
-import ./card { allows_unchecked, card_entries }
+import ./answer { Answer, Nearest, PanelPoint, Reason, Recommendation }
+import ./blockers { Blocker, Miss }
+import ./card { CardRow }
 import ./counts { Counts }
 import ./fraction { Fraction }
 import ./grid { Point, Region }
-import ./margin { Margin }
-import ./nearest { is_nearest_safe_point, nearest_on_panel }
 import ./plan { Limit, Plan, Setting }
-import ./range { Side, all_sides, is_operating_range, safe_set_points }
+import ./range { Side, all_sides }
 
-pub fn counts_text(plan: Plan, counts: Counts) -> Text {
+pub fn report_text(plan: Plan, answer: Answer) -> Text {
+  proved require answer.is_right_for(plan)
+
+  verdict = match answer.verdict {
+    :range(recommendation) => range_text(plan, recommendation)
+    :no_range(reason, nearest) => "{reason_text(plan, reason)}\n{nearest_text(plan, nearest)}"
+  }
+
+  "{counts_text(plan, answer.counts)}\n{verdict}"
+}
+
+fn counts_text(plan: Plan, counts: Counts) -> Text {
   grid = plan.grid()
   total = grid.point_count()
   shape = plan.settings.map(setting => (setting.steps + 1).with_commas()).join(" x ")
@@ -31,9 +41,8 @@ fn count_row(label: Str, count: Size, total: Size) -> List<Text> {
   [label, count.with_commas(), "{percent}%"]
 }
 
-pub fn range_text(plan: Plan, margins: [Margin], range: Region) -> Text {
-  proved require plan.has_margins(margins) and is_operating_range(range, plan)
-
+fn range_text(plan: Plan, recommendation: Recommendation) -> Text {
+  Recommendation { range, set_points, blockers, card } = recommendation
   var rows: List<List<Text>> = [["setting", "from", "preferred", "to", "unit"]]
   for axis, setting in plan.settings {
     values =
@@ -44,21 +53,17 @@ pub fn range_text(plan: Plan, margins: [Margin], range: Region) -> Text {
   var text = "Operating range: {points_text(range.point_count())}, all passing\n"
   text += indented_table(rows, [:left, :right, :right, :right])
   if plan.settings.any(setting => setting.drift_steps > 0) {
-    text += "\n{set_points_text(plan, safe_set_points(plan, range))}"
+    text += "\n{set_points_text(plan, set_points)}"
   }
 
   text += "\nWhat blocks each side:\n"
-  for side in all_sides { text += side_text(plan, margins, range, side) }
-  if plan.has_panel() { text += "\n{card_text(plan, range)}" }
+  for index, side in all_sides { text += side_text(plan, range, side, blockers[index]) }
+  if card is some(card_rows) { text += "\n{card_text(plan, card_rows)}" }
 
   text
 }
 
 fn set_points_text(plan: Plan, set_points: Region) -> Text {
-  proved require every point: Point {
-    if set_points.has(point) { plan.is_safe(point) }
-  }
-
   var rows: List<List<Text>> = [["setting", "from", "to", "drift", "unit"]]
   for axis, setting in plan.settings {
     values = [set_points.low[axis], set_points.high[axis]].map(at => setting.value_text(at))
@@ -68,16 +73,13 @@ fn set_points_text(plan: Plan, set_points: Region) -> Text {
   "Safe set points:\n" + indented_table(rows, [:left, :right, :right, :right])
 }
 
-fn card_text(plan: Plan, range: Region) -> Text {
-  proved require is_operating_range(range, plan)
-
-  entries = card_entries(plan, range)
+fn card_text(plan: Plan, card: [CardRow]) -> Text {
   var rows: List<List<Text>> = [["setting", "from", "to", "unit"]]
   var unchecked = List<Text>()
   for axis, setting in plan.settings {
-    values = entries[axis]?.end_texts() else ["none", "none"]
+    values = card[axis].entry?.end_texts() else ["none", "none"]
     rows.push([setting.name] + values + [setting.unit])
-    if allows_unchecked(entries[axis], setting) { unchecked.push(setting.name) }
+    if card[axis].needs_warning { unchecked.push(setting.name) }
   }
 
   text = "Operator's card:\n" + indented_table(rows, [:left, :right, :right])
@@ -87,10 +89,8 @@ fn card_text(plan: Plan, range: Region) -> Text {
   "{text}\nWarning: the card allows unchecked values between grid points: {names}\n"
 }
 
-fn side_text(plan: Plan, margins: [Margin], range: Region, side: Side) -> Text {
-  proved require plan.has_margins(margins)
-
-  match blocker(plan, margins, range, side) {
+fn side_text(plan: Plan, range: Region, side: Side, blocker: Blocker) -> Text {
+  match blocker {
     :grid_edge => grid_end_text(plan, side)
     :tests(layer, misses) => {
       limits = misses.map(miss => miss_text(miss.limit)).join(", ")
@@ -121,36 +121,31 @@ fn miss_details(plan: Plan, miss: Miss, layer: Region) -> Text {
 }
 
 fn example_text(plan: Plan, miss: Miss) -> Text {
-  "such as {point_text(plan, miss.example)}: {prediction_text(miss.limit, miss.example)}"
+  "such as {point_text(plan, miss.example)}: {prediction_text(miss)}"
 }
 
-pub fn no_range_text(plan: Plan, margins: [Margin]) -> Text {
-  proved require plan.has_margins(margins) and not plan.is_safe(plan.preferred())
+fn reason_text(plan: Plan, reason: Reason) -> Text {
+  match reason {
+    :point_fails(misses) => point_fails_text(plan, misses)
+    :drift_fails(overruns, reach, misses) => drift_fails_text(plan, overruns, reach, misses)
+  }
+}
 
-  preferred = plan.preferred()
-  misses = misses_in(plan, margins, Region { low: preferred, high: preferred })
-  if misses.is_empty() { return unsafe_text(plan, margins) }
-
-  var text = "No operating range: the preferred point fails\n  {point_text(plan, preferred)}\n"
+fn point_fails_text(plan: Plan, misses: [Miss]) -> Text {
+  var text = "No operating range: the preferred point fails\n"
+  text += "  {point_text(plan, plan.preferred())}\n"
   for miss in misses {
-    text += "  {miss_text(miss.limit)}: {prediction_text(miss.limit, preferred)}\n"
+    text += "  {miss_text(miss.limit)}: {prediction_text(miss)}\n"
   }
 
   text
 }
 
-fn unsafe_text(plan: Plan, margins: [Margin]) -> Text {
-  proved require plan.has_margins(margins) and not plan.is_safe(plan.preferred())
-  proved require every limit in plan.limits { limit.is_met(plan.preferred()) }
-
+fn drift_fails_text(plan: Plan, overruns: [Side], reach: Region, misses: [Miss]) -> Text {
   var text = "No operating range: the preferred point isn't safe from drift\n"
   text += "  {point_text(plan, plan.preferred())}\n"
-  for side in all_sides {
-    if side.is_overrun(plan) { text += grid_end_text(plan, side) }
-  }
-
-  reach = plan.reach()
-  for miss in misses_in(plan, margins, reach) {
+  for side in overruns { text += grid_end_text(plan, side) }
+  for miss in misses {
     share = "{miss.count.with_commas()} of {points_text(reach.point_count())}"
     text += "  {miss_text(miss.limit)}: {share} within drift\n    {example_text(plan, miss)}\n"
   }
@@ -158,18 +153,20 @@ fn unsafe_text(plan: Plan, margins: [Margin]) -> Text {
   text
 }
 
-pub fn nearest_text(plan: Plan, margins: [Margin], nearest: Point?) -> Text {
-  proved require plan.has_margins(margins)
-  proved require if nearest is some(point) { is_nearest_safe_point(point, plan) }
+fn nearest_text(plan: Plan, nearest: Nearest?) -> Text {
+  Nearest { point, on_panel } = nearest else return "No set point is safe\n"
+  "Nearest safe set point: {point_text(plan, point)}\n{panel_point_text(plan, on_panel)}"
+}
 
-  point = nearest else return "No set point is safe\n"
-  text = "Nearest safe set point: {point_text(plan, point)}\n"
-  if not plan.has_panel() { return text }
-
-  taken =
-    nearest_on_panel(plan, margins, point) else return "{text}The panel takes no safe set point\n"
-  values = values_text(plan, taken, (setting, at) => setting.card_value_text(at))
-  "{text}Nearest that the panel takes: {values}\n"
+fn panel_point_text(plan: Plan, on_panel: PanelPoint) -> Text {
+  match on_panel {
+    :no_panel => ""
+    :takes_none => "The panel takes no safe set point\n"
+    :takes(point) => {
+      values = values_text(plan, point, (setting, at) => setting.card_value_text(at))
+      "Nearest that the panel takes: {values}\n"
+    }
+  }
 }
 
 fn point_text(plan: Plan, point: Point) -> Text {
@@ -186,7 +183,8 @@ fn values_text(plan: Plan, point: Point, value_text: fn(Setting, Int) -> Text) -
 }
 
 // The prediction is rounded toward failing, so that a narrow miss never looks like a pass.
-fn prediction_text(limit: Limit, point: Point) -> Text {
+fn prediction_text(miss: Miss) -> Text {
+  limit = miss.limit
   rounding: Round = match limit.bound {
     :min => :floor
     :max => :ceiling
@@ -194,7 +192,7 @@ fn prediction_text(limit: Limit, point: Point) -> Text {
 
   test = limit.test
   places = max(limit.threshold.places, test.uncertainty.places) + 2
-  prediction = test.formula.at(point).to_fixed(places, rounding)
+  prediction = miss.prediction.to_fixed(places, rounding)
   with_unit("{prediction} +/- {test.uncertainty.text()}", test.unit)
 }
 
