@@ -1,15 +1,14 @@
 #!/usr/bin/env python3
-"""Checks the built program, $PROGRAM, against itself, on grids that are too large for Python.
+"""Checks the built program against itself, on grids that are too large for Python.
 
 Quadratics and cubics are counted by where they cross their limits. One more test, of degree 4,
 makes the program evaluate every point of each block that a limit may cut through. Every point
 passes that test, so the rest of the report has to stay the same.
 """
 import itertools
-import os
 import random
-import subprocess
-import sys
+
+from program import report_for, seeds, shown_on_failure
 
 NAMES = ["force", "speed", "moisture", "lubricant"]
 SHAPES = [[800, 24, 20, 18], [150, 50, 40, 33], [2500, 70, 9, 5], [40000, 37, 3, 2]]
@@ -54,17 +53,12 @@ def any_plan(rng, shapes):
     return text + "".join(any_test(rng, f"t{index}", counts) for index in range(rng.randint(1, 4)))
 
 
-def report(plan):
-    run = subprocess.run([os.environ["PROGRAM"], "-"], input=plan, capture_output=True, text=True)
-    assert run.returncode in (0, 1), run.stderr
-    return [line.split() for line in run.stdout.splitlines() if "quartic" not in line]
+def words_of_report(plan):
+    return [line.split() for line in report_for(plan).splitlines() if "quartic" not in line]
 
 
-def main():
-    for seed in range(int(sys.argv[1]) if sys.argv[1:] else 24):
-        for shapes in [SHAPES, LONG_SHAPES]:
-            plan = any_plan(random.Random(seed), shapes)
-            assert report(plan) == report(plan + ALWAYS_MET), f"seed {seed} differs:\n{plan}"
-
-
-main()
+for seed in seeds(24):
+    for shapes in [SHAPES, LONG_SHAPES]:
+        plan = any_plan(random.Random(seed), shapes)
+        with shown_on_failure(seed, plan):
+            assert words_of_report(plan) == words_of_report(plan + ALWAYS_MET)

@@ -1,16 +1,15 @@
 #!/usr/bin/env python3
-"""Checks the built program, $PROGRAM, on axes of up to ten billion values, against known answers.
+"""Checks the built program on axes of up to ten billion values, against known answers.
 
 Each formula is a product of factors such as (3*a - 2*b + d - 7), so it changes sign only where one
 of them does. Python cuts each line along a at those places, and tries one point of each stretch.
 """
 import itertools
 import math
-import os
 import random
 import re
-import subprocess
-import sys
+
+from program import report_for, seeds, shown_on_failure
 
 SHAPES = [[10**10, 1, 1, 1], [10**9, 5, 2, 1], [10**8, 9, 3, 3], [5 * 10**7, 17, 9, 1]]
 
@@ -43,7 +42,8 @@ def known_counts(shape, tests):
     return counts
 
 
-def check(rng):
+def check(seed):
+    rng = random.Random(seed)
     shape = rng.choice(SHAPES)
     tests = [any_factors(rng, shape[0]) for _ in range(rng.randint(1, 3))]
     plan = ""
@@ -52,12 +52,12 @@ def check(rng):
     for index, factors in enumerate(tests):
         plan += f"test t{index} formula {formula_text(factors)} uncertainty 0 min 0\n"
 
-    run = subprocess.run([os.environ["PROGRAM"], "-"], input=plan, capture_output=True, text=True)
-    assert run.returncode in (0, 1), run.stderr + plan
-    counts = [int(text.replace(",", "")) for text in re.findall(r" ([\d,]+) +\S+%", run.stdout)]
-    expected = known_counts(shape, tests)
-    assert counts == [math.prod(shape) - expected[0], *expected], plan
+    with shown_on_failure(seed, plan):
+        printed = re.findall(r" ([\d,]+) +\S+%", report_for(plan))
+        counts = [int(text.replace(",", "")) for text in printed]
+        expected = known_counts(shape, tests)
+        assert counts == [math.prod(shape) - expected[0], *expected]
 
 
-for seed in range(int(sys.argv[1]) if sys.argv[1:] else 40):
-    check(random.Random(seed))
+for seed in seeds(40):
+    check(seed)

@@ -1,23 +1,77 @@
 #!/usr/bin/env python3
-"""Checks the built program, $PROGRAM, against Python's exact fractions, on generated plans.
+"""Checks the built program against Python's exact fractions, on generated plans.
 
 Python evaluates each formula's own text at each grid point, so this shares nothing with the
-program: not its parser, its algebra, its way of growing a box or its search for a safe point.
+program: not its parser, its algebra, its way of growing a range or its search for a safe point.
 """
 import itertools
 import math
-import os
 import random
 import re
-import subprocess
 from collections import Counter
+from dataclasses import dataclass
 from decimal import Decimal, getcontext
 from fractions import Fraction
-from functools import cache
+from functools import cache, cached_property
+
+from program import check_gets_range, has_range, report_for, shown_on_failure, values_of
 
 NAMES = ["force", "speed", "moisture", "lubricant"]
 WARNING = "Warning: the card allows unchecked values between grid points"
 getcontext().prec = 200
+
+
+@dataclass
+class Plan:
+    """A drawn plan, and what's true of it. A point is a tuple of the settings' values."""
+
+    text: str
+    axes: list  # Each setting's values.
+    preferred: tuple
+    drift: list  # In whole steps.
+    misses: dict  # The points that miss each limit, whose key is such as ("hardness", "under").
+    panel: list  # Each setting's `places`, or None. `text` leaves these out.
+
+    def text_with_places(self):
+        endings = ("" if places is None else f"  places {places}\n" for places in self.panel)
+        return re.sub(r"prefer .*\n(  drift .*\n)?", lambda end: end[0] + next(endings), self.text)
+
+    @cached_property
+    def failing(self):
+        return set().union(*self.misses.values())
+
+    @cached_property
+    def safe(self):
+        def is_safe(point):
+            reach, overruns = self.reach_of(point)
+            return not overruns and self.failing.isdisjoint(reach)
+
+        return set(filter(is_safe, itertools.product(*self.axes)))
+
+    def reach_of(self, point):
+        """Returns the grid points within drift, and each side and edge where it leaves the grid."""
+        ranges, overruns = [], []
+        for name, values, value, steps in zip(NAMES, self.axes, point, self.drift):
+            at = values.index(value)
+            ranges.append(values[max(at - steps, 0):at + steps + 1])
+            overruns += [(name, "below", values[0])] * (at - steps < 0)
+            overruns += [(name, "above", values[-1])] * (at + steps >= len(values))
+        return set(itertools.product(*ranges)), overruns
+
+    def misses_in(self, region):
+        """Returns the region's points that miss each limit, for the limits that have any."""
+        return {limit: region & points for limit, points in self.misses.items() if region & points}
+
+    def can_key_in(self, point):
+        pairs = zip(point, self.panel)
+        return all(places is None or value == round(value, places) for value, places in pairs)
+
+    def nearest_of(self, points):
+        def distance(point):
+            moves = zip(point, self.preferred, self.axes)
+            return sum(Fraction(abs(a - b)) / Fraction(v[-1] - v[0]) for a, b, v in moves if a != b)
+
+        return min(points, key=lambda point: (distance(point), point))
 
 
 def any_values(rng, count):
@@ -29,6 +83,10 @@ def any_values(rng, count):
 def any_drift(rng, count):
     """Returns a number of steps, which needn't be whole."""
     return Decimal(rng.choice([0, rng.randint(0, min(2 * count - 1, 60))])) / 10
+
+
+def any_panel(rng):
+    return [rng.choice([None, 0, 0, 1, 1, rng.randint(2, 6)]) for _ in NAMES]
 
 
 def any_formula(rng):
@@ -53,7 +111,6 @@ def as_decimal(fraction):
 
 
 def any_plan(rng, has_drift):
-    """Returns a plan's text, axes, preferred point, drift in steps and the misses of each limit."""
     counts = rng.choice([[5, 6, 7, 4], [1, 2, 17, 66], [1, 1, 1, 200], [3, 3, 9, 20]])
     rng.shuffle(counts)
     text, axes, preferred, drift, misses = "", [], (), [], {}
@@ -82,7 +139,7 @@ def any_plan(rng, has_drift):
         misses[test, "under"] = {p for p, value in predicted.items() if value - uncertainty < low}
         misses[test, "over"] = {p for p, value in predicted.items() if value + uncertainty > high}
 
-    return text, axes, preferred, drift, misses
+    return Plan(text, axes, preferred, drift, misses, any_panel(random.Random(text)))
 
 
 def count_after(label, report):
@@ -90,42 +147,32 @@ def count_after(label, report):
 
 
 def point_of(text):
-    return tuple(Decimal(part.split()[1]) for part in text.split(", "))
+    return tuple(map(Decimal, values_of(text)))
 
 
-def reach_of(point, axes, drift):
-    """Returns the grid points within drift, and each side and edge where it leaves the grid."""
-    ranges, overruns = [], []
-    for name, values, value, steps in zip(NAMES, axes, point, drift):
-        at = values.index(value)
-        ranges.append(values[max(at - steps, 0):at + steps + 1])
-        overruns += [(name, "below", values[0])] * (at - steps < 0)
-        overruns += [(name, "above", values[-1])] * (at + steps >= len(values))
-    return set(itertools.product(*ranges)), overruns
-
-
-def check_set_points(report, axes, drift, safe):
-    assert ("Safe set points:" in report) == any(drift)
-    if not any(drift):
+def check_set_points(plan, report):
+    assert ("Safe set points:" in report) == any(plan.drift)
+    if not any(plan.drift):
         return
 
     rows = re.findall(r"^  \w+ +(-?[\d.]+) +(\S+) +(\S+)$", report, re.M)
     rows = [list(map(Decimal, row)) for row in rows]
     assert len(rows) == 8
     ranges = []
-    for values, steps, (first, _, last), (low, high, amount) in zip(axes, drift, rows, rows[4:]):
+    for values, steps, range_row, safe_row in zip(plan.axes, plan.drift, rows, rows[4:]):
+        (first, _, last), (low, high, amount) = range_row, safe_row
         assert amount == values[steps] - values[0]
         assert (low, high) == (first + amount, last - amount)
         ranges.append([value for value in values if low <= value <= high])
-    assert all(ranges) and safe.issuperset(itertools.product(*ranges))
+    assert all(ranges) and plan.safe.issuperset(itertools.product(*ranges))
 
 
-def check_unsafe(report, axes, preferred, drift, misses):
-    reach, overruns = reach_of(preferred, axes, drift)
+def check_unsafe(plan, report):
+    reach, overruns = plan.reach_of(plan.preferred)
     sides = re.findall(r"^  (\w+) (below|above) (\S+): the grid ends$", report, re.M)
     assert [(name, word, Decimal(edge)) for name, word, edge in sides] == overruns
 
-    missed = {limit: reach & points for limit, points in misses.items() if reach & points}
+    missed = plan.misses_in(reach)
     pattern = r"^  (\w+) (under|over) \S+: (\S+) of (\S+) points within drift\n +such as (.*):"
     details = re.findall(pattern, report, re.M)
     assert [detail[:2] for detail in details] == list(missed)
@@ -134,47 +181,40 @@ def check_unsafe(report, axes, preferred, drift, misses):
         assert point_of(example) in points
 
 
-def nearest_of(points, axes, preferred):
-    def distance(point):
-        moves = zip(point, preferred, axes)
-        return sum(Fraction(abs(a - b)) / Fraction(v[-1] - v[0]) for a, b, v in moves if a != b)
-
-    return min(points, key=lambda point: (distance(point), point))
-
-
-def check_nearest(report, axes, preferred, safe):
+def check_nearest(plan, report):
     blank, last = report.splitlines()[-2:]
     assert blank == ""
-    if safe:
+    if plan.safe:
         label, point = last.split(": ")
         assert label == "Nearest safe set point"
-        assert point_of(point) == nearest_of(safe, axes, preferred)
+        assert point_of(point) == plan.nearest_of(plan.safe)
     else:
         assert last == "No set point is safe"
 
 
-def check_box(report, axes, preferred, misses):
-    box = []
-    for name, values, wanted in zip(NAMES, axes, preferred):
+def check_range(plan, report):
+    inside = []
+    for name, values, wanted in zip(NAMES, plan.axes, plan.preferred):
         row = re.search(rf"^  {name} +(\S+) +(\S+) +(\S+)$", report, re.M)
         low, middle, high = map(Decimal, row.groups())
         assert low in values and high in values and low <= middle == wanted <= high
-        box.append([value for value in values if low <= value <= high])
+        inside.append([value for value in values if low <= value <= high])
 
-    for points in misses.values():
-        assert points.isdisjoint(itertools.product(*box))
+    for points in plan.misses.values():
+        assert points.isdisjoint(itertools.product(*inside))
 
     for axis, name in enumerate(NAMES):
-        for word, edge, step in [("below", box[axis][0], -1), ("above", box[axis][-1], 1)]:
+        for word, edge, step in [("below", inside[axis][0], -1), ("above", inside[axis][-1], 1)]:
             side = re.search(rf"^  {name} {word} (\S+): (.*)\n((?:    .*\n)*)", report, re.M)
             assert Decimal(side[1]) == edge
-            beyond = axes[axis].index(edge) + step
-            if not 0 <= beyond < len(axes[axis]):
+            beyond = plan.axes[axis].index(edge) + step
+            if not 0 <= beyond < len(plan.axes[axis]):
                 assert side[2] == "the grid ends"
                 continue
 
-            layer = set(itertools.product(*box[:axis], [axes[axis][beyond]], *box[axis + 1:]))
-            blocking = {limit: layer & points for limit, points in misses.items() if layer & points}
+            next_value = plan.axes[axis][beyond]
+            layer = set(itertools.product(*inside[:axis], [next_value], *inside[axis + 1:]))
+            blocking = plan.misses_in(layer)
             assert blocking, f"{name} could go further {word}"
             assert re.findall(r"(\w+) (under|over)", side[2]) == list(blocking)
             details = re.findall(r"fails at (\S+) of .*\n +such as (.*):", side[3])
@@ -184,12 +224,9 @@ def check_box(report, axes, preferred, misses):
                 assert point_of(example) in points
 
 
-def run_plan(text):
-    return subprocess.run([os.environ["PROGRAM"], "-"], input=text, capture_output=True, text=True)
-
-
-def card_row(name, low, high, places):
-    """`low` and `high` are the setting's first and last safe values, as the report prints them."""
+def card_row(name, ends, places):
+    """`ends` are the setting's first and last safe values, as the report prints them."""
+    low, high = ends
     if places is None:
         return [name, low, high]
 
@@ -206,43 +243,38 @@ def allowed_by(first, last):
         yield from itertools.takewhile(lambda value: value <= Decimal(last), values)
 
 
-def check_warning(warning, rows, axes, safe):
+def check_warning(plan, warning, rows):
     unchecked = [
-        name for (name, *ends), values in zip(rows, axes)
+        name for (name, *ends), values in zip(rows, plan.axes)
         if any(value not in values for value in allowed_by(*ends))
     ]
     assert warning == (f"{WARNING}: {', '.join(unchecked)}\n" if unchecked else "")
     if not warning:
-        assert safe.issuperset(itertools.product(*(allowed_by(*ends) for _, *ends in rows)))
+        assert plan.safe.issuperset(itertools.product(*(allowed_by(*ends) for _, *ends in rows)))
 
 
-def check_card(added, rest, panel, axes, safe):
+def check_card(plan, added, rest):
     before, _, card = added.partition("\nOperator's card:\n")
     assert before == ""
     rows = re.findall(r"^  \w+ +(-?[\d.]+) +(\S+) +(\S+)$", rest, re.M)
     ends = [row[:2] for row in rows[4:]] or [row[::2] for row in rows]
-    expected = [card_row(name, *pair, places) for name, pair, places in zip(NAMES, ends, panel)]
+    expected = list(map(card_row, NAMES, ends, plan.panel))
     table, _, warning = card.partition("\n\n")
     assert [line.split() for line in table.splitlines()[1:]] == expected
-    check_warning(warning, expected, axes, safe)
+    check_warning(plan, warning, expected)
 
 
-def check_panel_point(added, text, panel, axes, preferred, safe):
-    def is_taken(point):
-        pairs = zip(point, panel)
-        return all(places is None or value == round(value, places) for value, places in pairs)
-
-    taken = list(filter(is_taken, safe))
+def check_panel_point(plan, added):
+    taken = list(filter(plan.can_key_in, plan.safe))
     if not taken:
         assert added == "The panel takes no safe set point\n"
         return
 
     named = re.fullmatch(r"Nearest that the panel takes: (.*)\n", added)
-    assert named and point_of(named[1]) == nearest_of(taken, axes, preferred)
+    assert named and point_of(named[1]) == plan.nearest_of(taken)
 
     # Once it's preferred, each of its values is on the card, and has that row's places.
-    values = iter(point_of(named[1]))
-    report = run_plan(re.sub(r"prefer \S+", lambda _: f"prefer {next(values)}", text)).stdout
+    report = check_gets_range(plan.text_with_places(), values_of(named[1]))
     rows = report.partition("\nOperator's card:\n")[2].splitlines()[1:5]
     for value, (_, *ends) in zip(point_of(named[1]), map(str.split, rows), strict=True):
         assert "none" not in ends
@@ -250,64 +282,53 @@ def check_panel_point(added, text, panel, axes, preferred, safe):
         assert value.same_quantum(Decimal(ends[0]))
 
 
-def check_places(text, plain, axes, preferred, safe):
-    """Gives some settings `places`. `plain` is the run without them, which has been checked."""
-    rng = random.Random(text)
-    panel = [rng.choice([None, 0, 0, 1, 1, rng.randint(2, 6)]) for _ in NAMES]
-    endings = ("" if places is None else f"  places {places}\n" for places in panel)
-    text = re.sub(r"prefer .*\n(  drift .*\n)?", lambda end: end[0] + next(endings), text)
-    run = run_plan(text)
-    assert run.returncode == plain.returncode and run.stdout.startswith(plain.stdout)
+def check_places(plan, plain):
+    """Checks what `places` adds to `plain`, which is the report without them."""
+    report = report_for(plan.text_with_places())
+    assert has_range(report) == has_range(plain) and report.startswith(plain)
 
-    added = run.stdout.removeprefix(plain.stdout)
-    if panel == [None] * 4 or not safe:
+    added = report.removeprefix(plain)
+    if plan.panel == [None] * 4 or not plan.safe:
         assert added == ""
-    elif preferred in safe:
-        check_card(added, plain.stdout, panel, axes, safe)
+    elif plan.preferred in plan.safe:
+        check_card(plan, added, plain)
     else:
-        check_panel_point(added, text, panel, axes, preferred, safe)
+        check_panel_point(plan, added)
 
 
-def check(text, axes, preferred, drift, misses):
+def check(plan):
     """Returns which kind of report the plan gets."""
-    run = run_plan(text)
-    failing = set().union(*misses.values())
-    reaches = {point: reach_of(point, axes, drift) for point in itertools.product(*axes)}
-    safe = {p for p, (reach, ends) in reaches.items() if not ends and failing.isdisjoint(reach)}
-    assert run.returncode == int(preferred not in safe), run.stderr
-    assert count_after("failing", run.stdout) == len(failing)
-    assert count_after("passing", run.stdout) == math.prod(map(len, axes)) - len(failing)
-    for (test, word), points in misses.items():
-        assert count_after(rf"{test} {word} \S+", run.stdout) == len(points)
+    report = report_for(plan.text)
+    assert has_range(report) == (plan.preferred in plan.safe)
+    assert count_after("failing", report) == len(plan.failing)
+    assert count_after("passing", report) == math.prod(map(len, plan.axes)) - len(plan.failing)
+    for (test, word), points in plan.misses.items():
+        assert count_after(rf"{test} {word} \S+", report) == len(points)
 
-    check_places(text, run, axes, preferred, safe)
-    if preferred in safe:
-        check_box(run.stdout, axes, preferred, misses)
-        check_set_points(run.stdout, axes, drift, safe)
-        assert "Nearest" not in run.stdout
+    check_places(plan, report)
+    if plan.preferred in plan.safe:
+        check_range(plan, report)
+        check_set_points(plan, report)
+        assert "Nearest" not in report
         return "range"
 
-    assert "Operating range" not in run.stdout
-    check_nearest(run.stdout, axes, preferred, safe)
-    if preferred in failing:
-        reasons = re.findall(r"^  (\w+) (under|over) \S+:", run.stdout, re.M)
-        assert reasons == [limit for limit, points in misses.items() if preferred in points]
-        assert "drift" not in run.stdout
+    check_nearest(plan, report)
+    if plan.preferred in plan.failing:
+        reasons = re.findall(r"^  (\w+) (under|over) \S+:", report, re.M)
+        assert reasons == list(plan.misses_in({plan.preferred}))
+        assert "drift" not in report
         return "fails"
 
-    check_unsafe(run.stdout, axes, preferred, drift, misses)
-    return "unsafe" if safe else "none safe"
+    check_unsafe(plan, report)
+    return "unsafe" if plan.safe else "none safe"
 
 
 def outcomes_of(seeds, has_drift):
     outcomes = []
     for seed in seeds:
         plan = any_plan(random.Random(seed), has_drift)
-        try:
-            outcomes.append(check(*plan))
-        except Exception:
-            print(f"seed {seed} failed, with this plan:\n{plan[0]}")
-            raise
+        with shown_on_failure(seed, plan.text):
+            outcomes.append(check(plan))
     return Counter(outcomes)
 
 

@@ -1,25 +1,18 @@
 #!/usr/bin/env python3
-"""Runs the built program, $PROGRAM, on billions of points that are easy to search badly.
+"""Times the search for a safe set point, on billions of points that are easy to search badly.
 
-A run is stopped after 60 seconds, since a bad search takes minutes. An argument says how many plans
-of each kind to draw. Try a few thousand, with the faster program from `stet build`.
+Each run has a time limit, since a bad search takes minutes. An argument says how many plans of each
+kind to draw. Try a few thousand, with the faster program from `stet build`.
 """
 import itertools
-import os
 import random
-import re
-import subprocess
-import sys
-from pathlib import Path
+
+from program import (
+    ROOT, check_gets_range, has_range, named_points, report_for, seeds, shown_on_failure,
+    with_drift, with_preferred,
+)
 
 SHAPES = [[300, 300, 300, 300], [1600, 600, 900, 6], [3200, 240, 180, 30], [8000, 1200, 36, 6]]
-
-
-def report(plan):
-    command = [os.environ["PROGRAM"], "-"]
-    run = subprocess.run(command, input=plan, capture_output=True, text=True, timeout=60)
-    assert run.returncode == int("Operating range" not in run.stdout), run.stderr
-    return run.stdout
 
 
 def any_settings(rng, spans):
@@ -62,23 +55,70 @@ def any_levels(rng):
     )
 
 
-def check_drawn(any_plan, count):
-    """Also checks that each set point that's named gets a range, once it's preferred."""
-    for seed in range(count):
+def search(plan, timeout):
+    """Returns the report, and checks that each set point that it names gets a range."""
+    report = report_for(plan, timeout)
+    for values in named_points(report):
+        check_gets_range(plan, values, timeout)
+    return report
+
+
+def has_safe_point(plan):
+    """The plan's preferred point mustn't be safe."""
+    report = search(plan, timeout=20)
+    assert not has_range(report)
+    if report.endswith("\n\nNo set point is safe\n"):
+        return False
+
+    assert report.splitlines()[-1].startswith("Nearest safe set point: ")
+    return True
+
+
+def close_in(is_safe, safe, unsafe):
+    """Bisects for where the last safe point goes, which is where the search works hardest."""
+    assert is_safe(safe) and not is_safe(unsafe)
+    for _ in range(12):
+        middle = (safe + unsafe) / 2
+        safe, unsafe = (middle, unsafe) if is_safe(middle) else (safe, middle)
+
+
+def check_study():
+    """Four full fits on 8.4 billion points, with a drift of some share of each span."""
+    study = (ROOT / "examples/study.plan").read_text()
+    spans = [16, 60, 3, 1.8]
+    for corner in [[8, 20, 1, 0.2], [24, 80, 1, 2]]:
+        def is_safe(share):
+            drift = [share * span for span in spans]
+            return has_safe_point(with_drift(with_preferred(study, corner), drift))
+
+        close_in(is_safe, 0.01, 0.45)
+
+
+def check_band():
+    """A cubic that's nearly flat, so that its band is nearly as narrow right across the grid."""
+    settings = "".join(f"setting {name} from 0 to 315 step 1 prefer 0 drift 2\n" for name in "abcd")
+    flat = "1.007*a + 0.913*b + 1.212*c + 0.831*d"
+    cubic = f"{flat} + 3.1e-5*a*b - 4.2e-5*c^2 + 3e-5*a*d + 1e-8*a*b*c"
+    plan = f"{settings}test t formula {cubic} uncertainty 0 min 600"
+    close_in(lambda high: has_safe_point(f"{plan} max {high}"), 630, 601)
+
+
+def check_saved():
+    """Each plan in searches/ was once slow."""
+    for path in sorted((ROOT / "test/searches").glob("*.plan")):
+        expected = path.with_suffix(".report").read_text()
+        assert report_for(path.read_text(), timeout=60) == expected, path.name
+
+
+def check_drawn(any_plan):
+    for seed in seeds(25):
         plan = any_plan(random.Random(seed))
-        try:
-            for point in re.findall(r"^Nearest .*: (.*)", report(plan), re.M):
-                values = iter(re.findall(r"[\d.]+", point))
-                moved = re.sub(r"prefer \S+", lambda _: f"prefer {next(values)}", plan)
-                assert "Operating range" in report(moved)
-        except Exception:
-            print(f"{any_plan.__name__} failed at seed {seed}, with this plan:\n{plan}")
-            raise
+        with shown_on_failure(seed, plan):
+            search(plan, timeout=60)
 
 
-for path in sorted((Path(__file__).parent / "searches").glob("*.plan")):
-    assert report(path.read_text()) == path.with_suffix(".report").read_text(), path.name
-
-count = int(sys.argv[1]) if sys.argv[1:] else 25
-check_drawn(any_peak, count)
-check_drawn(any_levels, count)
+check_study()
+check_band()
+check_saved()
+check_drawn(any_peak)
+check_drawn(any_levels)
