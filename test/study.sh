@@ -1,6 +1,6 @@
 #!/bin/sh
 # Runs the built program, $PROGRAM, on a final study of 8.4 billion points. The expected report came
-# from an earlier version, which evaluated every point and grew the box a step at a time.
+# from an earlier version, which evaluated every point and grew the range a step at a time.
 set -eu
 
 examples=$(dirname "$0")/../examples
